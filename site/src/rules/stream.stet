@@ -1,0 +1,39 @@
+// Everything that's in the air, oldest first.
+import ./contents { Portion }
+import ./drop { Drop }
+import ./space { chance }
+
+pub fn units(drops: [Drop]) -> Int { drops.sum(drop => drop.portion.liquid + drop.portion.froth) }
+
+pub fn froth(drops: [Drop]) -> Int { drops.sum(drop => drop.portion.froth) }
+
+// Lets every drop fall for a tick. A thread that pinches off may be drawn into the bead ahead of
+// it, which gives beads of uneven sizes with gaps between them.
+pub fn fall(drops: [Drop], time: F64) -> List<Drop> {
+  claim units(result) == units(drops)
+  claim if drops.is_empty() { result.is_empty() }
+
+  var fallen = List<Drop>()
+  for drop in drops {
+    var next = copy drop
+    next.fall(time)
+    has_pinched_off = drop.form == :thread and next.form == :bead
+    if has_pinched_off and fallen.last() is some(ahead) and is_drawn_into(next, ahead) {
+      fallen[fallen.size - 1].portion = joined(ahead.portion, next.portion)
+    } else {
+      fallen.push(next)
+    }
+  }
+
+  fallen
+}
+
+fn is_drawn_into(bead: Drop, ahead: Drop) -> Bool {
+  ahead.form == :bead
+    and (ahead.position - bead.position).length() < 4.5
+    and chance(bead.born, purpose: 3) < 0.65
+}
+
+fn joined(a: Portion, b: Portion) -> Portion {
+  Portion { liquid: a.liquid + b.liquid, froth: a.froth + b.froth }
+}
