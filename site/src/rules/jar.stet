@@ -1,7 +1,7 @@
 // A jar of chocolate: how it's carried, how it sloshes, and when it pours.
-import ./contents { Contents, Portion }
+import ./contents { Contents, Portion, gentle_speed, smallest_pool }
 import ./pose { Pose }
-import ./space { Vector, side_of, tick, xy }
+import ./space { Vector, side_of, tick, turned_clockwise, xy }
 import ./spring { Spring }
 import ./surface
 
@@ -50,6 +50,9 @@ pub fn Jar.velocity(self) -> Vector { xy(@x.speed, @y.speed) }
 pub fn Jar.lean(self) -> F64 { @tilt.value + @slosh.value }
 
 pub fn Jar.lip(self) -> Vector { @pose().lip(side_of(@lean())) }
+
+// Straight up from the surface, in the room.
+pub fn Jar.surface_normal(self) -> Vector { turned_clockwise(xy(0.0, 1.0), -@slosh.value) }
 
 // These two are measured from the lower lip, and are negative below it.
 pub fn Jar.liquid_level(self) -> F64 { surface.liquid_level(@contents, @lean()) }
@@ -139,6 +142,9 @@ pub fn Jar.receive(edit self, portion: Portion, speed: Size) -> Size {
   claim @units() == old @units() + portion.units()
   claim @contents.froth == old @contents.froth + portion.froth + result
   claim result <= portion.liquid
+  claim if result > 0 {
+    speed > gentle_speed and old @contents.liquid >= smallest_pool
+  }
 
   @contents.add_froth(portion.froth)
   @contents.plunge(portion.liquid, speed)

@@ -1,0 +1,72 @@
+// What happens where a falling drop meets a jar.
+import ./contents { Portion }
+import ./drop { Drop }
+import ./jar { Jar }
+import ./pose { Pose, depth, outer_radius, radius }
+import ./space { chance, scatter, side_of, tick, turned_clockwise, xy }
+
+// A drop that comes down on the rim goes to whichever side of this it's on.
+const mid_wall = radius + pose.wall / 2.0
+
+// Chocolate has to land at this many centimeters a second to splash.
+const splashing_speed = 190.0
+
+// Turns the drop aside if it has hit a wall, and returns whether it has landed in the jar.
+pub fn meet(edit drop: Drop, jar: Jar) -> Bool {
+  claim drop.portion == old drop.portion
+
+  place = jar.pose()
+  if (drop.position - place.mouth).length() > 2.0 * pose.height { return false }
+  here = place.to_jar(drop.position)
+  if here.y > 0.0 { return false }
+
+  // A fast drop can cross a wall in one tick, so go by the side that it came from.
+  before = place.to_jar(drop.position - (drop.velocity - jar.velocity()) * tick)
+  is_inside = before.x.abs() < mid_wall and before.y > -pose.height
+  if is_inside {
+    if here.x.abs() > radius {
+      run_down_wall(edit drop, place, side_of(here.x) * (radius - 0.2))
+    }
+
+    return here.y <= -depth or is_under_surface(drop, jar)
+  }
+
+  if here.x.abs() < outer_radius and here.y > -pose.height {
+    run_down_wall(edit drop, place, side_of(before.x) * (outer_radius + 0.2))
+  }
+
+  false
+}
+
+// Liquid plunges through the head, but froth settles on top of it.
+fn is_under_surface(drop: Drop, jar: Jar) -> Bool {
+  level = if drop.form == :clump { jar.froth_level() } else { jar.liquid_level() }
+  (drop.position - jar.lip()).dot(jar.surface_normal()) <= level
+}
+
+// The wall takes most of a drop's speed, so a pour down the side raises little froth.
+fn run_down_wall(edit drop: Drop, place: Pose, wall_x: F64) {
+  down = turned_clockwise(xy(0.0, -1.0), place.tilt)
+  drop.position = place.to_room(xy(wall_x, place.to_jar(drop.position).y))
+  drop.velocity = down * (0.3 * drop.velocity.dot(down))
+}
+
+// Now and then a hard landing throws one unit of the drop back up. A thick head smothers that.
+pub fn splash(drop: Drop, head_thickness: F64, now: Int) -> Drop? {
+  claim if result is some(bead) {
+    bead.portion == Portion { liquid: 1 } and drop.portion.liquid > 1
+  }
+
+  speed = drop.velocity.length()
+  likelihood = (speed - splashing_speed) / 300.0 - head_thickness / 12.0
+  if drop.portion.liquid <= 1 or chance(drop.born, purpose: 4) >= likelihood { return none }
+
+  rebound = xy(0.16 * scatter(drop.born, purpose: 5), 0.18 + 0.27 * chance(drop.born, purpose: 6))
+  Drop {
+    portion: Portion { liquid: 1 },
+    form: :bead,
+    position: drop.position - drop.velocity * tick,
+    velocity: rebound * speed,
+    born: now,
+  }
+}

@@ -1,0 +1,55 @@
+import ./contents { Contents }
+
+// Lets a bead go from a point, and gives it as it lands in the jar, or none if it misses.
+fn landing(jar: Jar, x: F64, y: F64, sideways: F64 = 0.0) -> Drop? {
+  var drop = Drop {
+    portion: Portion { liquid: 5 },
+    form: :bead,
+    position: xy(x, y),
+    velocity: xy(sideways, 0.0),
+    born: 0,
+  }
+
+  while drop.position.y > 0.0 {
+    drop.fall(0.0)
+    if meet(edit drop, jar) { return drop }
+  }
+
+  none
+}
+
+fn standing(liquid: Size) -> Jar { Jar(Pose.standing_at(0.0), Contents(liquid)) }
+
+test "a drop through the mouth lands at the surface" {
+  // 6,400 units are 10 cm deep, on a bottom that's 1.6 thick. A drop moves 2.4 cm in its last tick.
+  drop = landing(standing(6400), 3.0, 90.0) else panic("it missed")
+  expect 9.2 < drop.position.y <= 11.6
+  expect drop.velocity.y < -280.0
+}
+
+test "a drop that's outside the mouth misses, even if it's flung at the wall" {
+  expect landing(standing(6400), 9.0, 22.0) is none
+  expect landing(standing(6400), -14.0, 15.0, sideways: 400.0) is none
+}
+
+test "a drop that hits the inside wall stays in, but loses its speed" {
+  drop = landing(standing(640), 0.0, 22.0, sideways: 75.0) else panic("it missed")
+  expect drop.position.x.is_near(7.8, 0.3) and drop.velocity.length() < 140.0
+}
+
+fn splashes(speed: F64, head: F64) -> Int {
+  var count = 0
+  for born in 0..1000 {
+    portion = Portion { liquid: 9 }
+    drop = Drop { portion, form: :thread, position: xy(0.0, 9.0), velocity: xy(0.0, -speed), born }
+    if splash(drop, head, 0) is not none { count += 1 }
+  }
+
+  count
+}
+
+test "only a hard landing on a thin head splashes" {
+  expect splashes(180.0, 0.0) == 0
+  expect 450 < splashes(340.0, 0.0) < 550
+  expect splashes(340.0, 6.0) == 0
+}
