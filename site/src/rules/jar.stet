@@ -130,6 +130,11 @@ fn whole_units(edit due: F64, rate: F64, least: Size) -> Size {
   units
 }
 
+// The middle of the flow, as it passes over the lip.
+pub fn Jar.spout(self) -> Vector {
+  @lip() + @surface_normal() * (@liquid_level().clamp(0.0, 6.0) / 2.0)
+}
+
 // The velocity of chocolate as it leaves the lip. A deeper flow is thrown further.
 pub fn Jar.outflow_velocity(self) -> Vector {
   xy(side_of(@lean()) * outflow_speed(@liquid_level()), -8.0) + @velocity() * 0.4

@@ -20,13 +20,13 @@ fn poured(each_tick: Size) -> List<Drop> {
 
 test "a thick stream is one unbroken thread" {
   drops = poured(12)
-  expect drops.size == 60 and units(drops) == 720
+  expect drops.size == 60 and drops.sum(Drop.units) == 720
   for i in 1..60 { expect drops[i].follows(drops[i - 1]) }
 }
 
 test "a thin stream gathers into fewer, larger beads, and loses nothing" {
   drops = poured(2)
-  expect drops.size < 50 and units(drops) == 120
+  expect drops.size < 50 and drops.sum(Drop.units) == 120
   expect drops.any(drop => drop.form == :bead and drop.units() >= 4)
   expect drops[drops.size - 1].form == :thread
 }

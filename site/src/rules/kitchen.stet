@@ -1,0 +1,227 @@
+// The whole batch of chocolate, wherever it is, and how it moves in a tick.
+import ./contents { Contents, Portion, gentle_speed }
+import ./drop { Drop }
+import ./floor { Floor }
+import ./glaze { Glaze }
+import ./impact
+import ./jar { Jar }
+import ./pose { Pose }
+import ./space { tick }
+import ./stream
+import ./surface
+
+// The Maya counted cacao by the pik, which is 8,000 beans.
+pub const batch = 8000
+
+// The jar that's being held, and where it's wanted.
+pub data Grip { glaze: Glaze, pose: Pose }
+
+// A drop's arrival in a jar, or on the floor if `jar` is none. `whipped` is the new froth it made.
+pub data Landing { jar: Glaze?, x: F64, portion: Portion, speed: Size, whipped: Size = 0 }
+
+// What happened in one tick.
+pub data Report { poured: List<Drop> = [], landings: List<Landing> = [] }
+
+pub type Kitchen {
+  pub readonly red: Jar,
+  pub readonly blue: Jar,
+  pub readonly drops: List<Drop> = [],
+  pub readonly floor: Floor = Floor(),
+  pub readonly ticks: Int = 0,
+}
+  // No unit of chocolate is ever made or lost.
+  claim @red.units() + @blue.units() + stream.units(@drops) + @floor.units() == batch
+
+pub fn Kitchen.new() -> Kitchen {
+  Kitchen { red: Jar(Glaze.red.home(), Contents(batch)), blue: Jar(Glaze.blue.home(), Contents(0)) }
+}
+
+pub fn Kitchen.jar(self, glaze: Glaze) -> read Jar {
+  if glaze == :red { @red } else { @blue }
+}
+
+pub fn Kitchen.seconds(self) -> F64 { F64(@ticks) * tick }
+
+spec fn Kitchen.froth_in_jars(self) -> Int { @red.contents.froth + @blue.contents.froth }
+
+// Where the batch is. The first two are liquid, and `froth` is the head on both jars.
+pub data Tally { red: Int, blue: Int, froth: Int, falling: Int, spilled: Int }
+
+pub fn Kitchen.tally(self) -> Tally {
+  claim result.red + result.blue + result.froth + result.falling + result.spilled == batch
+
+  Tally {
+    red: @red.contents.liquid,
+    blue: @blue.contents.liquid,
+    froth: @red.contents.froth + @blue.contents.froth,
+    falling: @drops.sum(drop => drop.portion.liquid + drop.portion.froth),
+    spilled: @floor.puddles.sum(puddle => puddle.units),
+  }
+}
+
+pub fn Kitchen.step(edit self, grip: Grip?) -> Report {
+  claim keeps_what_is_below_its_lip(old @red, @red)
+  claim keeps_what_is_below_its_lip(old @blue, @blue)
+
+  // The jars' froth only grows by what lands: froth that slid across, or new froth from a plunge.
+  claim @froth_in_jars() <= old @froth_in_jars() + froth_gained(result.landings)
+  claim every landing in result.landings { is_fair(landing) }
+
+  // What's spilled stays spilled.
+  claim @floor.units() >= old @floor.units()
+
+  poured = pour(edit @red, :red, @ticks) + pour(edit @blue, :blue, @ticks)
+  falling = stream.fall(@drops, F64(@ticks) * tick)
+  (airborne, landings) = land(falling, edit @red, edit @blue, edit @floor, @ticks)
+  @drops = airborne + poured
+  carry(edit @red, :red, grip)
+  carry(edit @blue, :blue, grip)
+  @red.drain()
+  @blue.drain()
+  @ticks += 1
+  Report { poured, landings }
+}
+
+// A jar only loses liquid while the liquid's surface is above its lip, and only loses chocolate of
+// any kind while that or the top of its froth is.
+spec fn keeps_what_is_below_its_lip(before: Jar, after: Jar) -> Bool {
+  before.liquid_level() > 0.0
+    or (after.contents.liquid >= before.contents.liquid
+      and (before.froth_level() > 0.0 or after.units() >= before.units()))
+}
+
+spec fn froth_gained(landings: [Landing]) -> Int {
+  landings.sum(landing => landing.portion.froth + landing.whipped)
+}
+
+spec fn is_fair(landing: Landing) -> Bool {
+  landing.whipped == 0
+    or (landing.jar is not none
+      and landing.speed > gentle_speed
+      and landing.whipped <= landing.portion.liquid)
+}
+
+// Returns what leaves the jar in this tick, as a thread of liquid and a clump of froth.
+fn pour(edit jar: Jar, glaze: Glaze, now: Int) -> List<Drop> {
+  claim jar.units() + stream.units(result) == old jar.units()
+  claim jar.contents.froth <= old jar.contents.froth
+  claim keeps_what_is_below_its_lip(old jar, jar)
+
+  spout = Drop {
+    portion: Portion {},
+    form: :thread,
+    position: jar.spout(),
+    velocity: jar.outflow_velocity(),
+    born: now,
+    source: glaze,
+    flow: jar.liquid_rate(),
+  }
+
+  out = jar.pour()
+  var drops = List<Drop>()
+  if out.liquid > 0 {
+    drops.push(Drop { ..spout, portion: Portion { liquid: out.liquid } })
+  }
+
+  if out.froth > 0 {
+    drops.push(Drop { ..spout, portion: Portion { froth: out.froth }, form: :clump })
+  }
+
+  drops
+}
+
+// Puts each drop that has landed where it belongs, and returns those that are still in the air.
+fn land(
+  drops: [Drop],
+  edit red: Jar,
+  edit blue: Jar,
+  edit floor: Floor,
+  now: Int,
+) -> (List<Drop>, List<Landing>) {
+  claim red.units() + blue.units() + floor.units() + stream.units(result.0)
+    == old red.units() + old blue.units() + old floor.units() + stream.units(drops)
+  claim red.units() >= old red.units() and blue.units() >= old blue.units()
+  claim red.contents.liquid >= old red.contents.liquid
+  claim blue.contents.liquid >= old blue.contents.liquid
+  claim floor.units() >= old floor.units()
+  claim red.contents.froth + blue.contents.froth
+    <= old red.contents.froth + old blue.contents.froth + froth_gained(result.1)
+  claim every landing in result.1 { is_fair(landing) }
+
+  var airborne = List<Drop>(), landings = List<Landing>()
+  for i, falling in drops {
+    invariant red.units() + blue.units() + floor.units() + stream.units(airborne)
+      == old red.units() + old blue.units() + old floor.units() + stream.units(drops[..i])
+    invariant floor.units() >= old floor.units()
+
+    var drop = copy falling
+    if drop.source != :red and impact.meet(edit drop, red) {
+      landings.push(land_in_jar(drop, edit red, :red, edit airborne, now))
+    } else if drop.source != :blue and impact.meet(edit drop, blue) {
+      landings.push(land_in_jar(drop, edit blue, :blue, edit airborne, now))
+    } else if drop.position.y <= 0.0 {
+      landings.push(land_on_floor(drop, edit floor, edit airborne, now))
+    } else {
+      airborne.push(drop)
+    }
+  }
+
+  (airborne, landings)
+}
+
+fn land_in_jar(
+  drop: Drop,
+  edit jar: Jar,
+  glaze: Glaze,
+  edit airborne: List<Drop>,
+  now: Int,
+) -> Landing {
+  claim jar.units() + stream.units(airborne)
+    == old jar.units() + stream.units(old airborne) + drop.units()
+  claim jar.units() >= old jar.units() and jar.contents.liquid >= old jar.contents.liquid
+  claim jar.contents.froth == old jar.contents.froth + result.portion.froth + result.whipped
+  claim is_fair(result)
+
+  portion = after_splash(drop, surface.head_thickness(jar.contents.froth), edit airborne, now)
+  speed = (drop.velocity - jar.velocity()).length().to_int_clamped(0, 10_000)
+  whipped = jar.receive(portion, speed)
+  Landing { jar: glaze, x: drop.position.x, portion, speed, whipped }
+}
+
+fn land_on_floor(drop: Drop, edit floor: Floor, edit airborne: List<Drop>, now: Int) -> Landing {
+  claim floor.units() + stream.units(airborne)
+    == old floor.units() + stream.units(old airborne) + drop.units()
+  claim floor.units() >= old floor.units() and result.whipped == 0
+
+  portion = after_splash(drop, 0.0, edit airborne, now)
+  floor.spill(drop.position.x, portion.units())
+  speed = drop.velocity.length().to_int_clamped(0, 10_000)
+  Landing { jar: none, x: drop.position.x, portion, speed }
+}
+
+// Returns what's left of a drop once any splash has gone back into the air.
+fn after_splash(drop: Drop, head: F64, edit airborne: List<Drop>, now: Int) -> Portion {
+  bead = impact.splash(drop, head, now) else return drop.portion
+  airborne.push(bead)
+  Portion { ..drop.portion, liquid: drop.portion.liquid - 1 }
+}
+
+fn carry(edit jar: Jar, glaze: Glaze, grip: Grip?) {
+  claim identical(jar.contents, old jar.contents)
+
+  goal = if grip is some(held) and held.glaze == glaze { held.pose } else { way_home(jar, glaze) }
+  jar.follow(goal, glaze.other().home_x)
+}
+
+// A jar that's put down is righted first, so that it doesn't pour on the way. It then heads for a
+// point that's a little way ahead, which keeps it to a gentle pace.
+fn way_home(jar: Jar, glaze: Glaze) -> Pose {
+  here = jar.pose()
+  upright = space.approach(here.tilt, 0.0, 0.6)
+  if jar.froth_level() > 0.0 and here.tilt.abs() > 0.2 { return Pose { ..here, tilt: upright } }
+
+  home = glaze.home().mouth
+  x = space.approach(here.mouth.x, home.x, 9.0)
+  y = space.approach(here.mouth.y, home.y, 20.0)
+  Pose { mouth: space.xy(x, y), tilt: upright }
+}
