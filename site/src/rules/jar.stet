@@ -58,6 +58,13 @@ pub fn Jar.surface_normal(self) -> Vector { turned_clockwise(xy(0.0, 1.0), -@slo
 pub fn Jar.liquid_level(self) -> F64 { surface.liquid_level(@contents, @lean()) }
 pub fn Jar.froth_level(self) -> F64 { surface.froth_level(@contents, @lean()) }
 
+// The point of the liquid's surface that's nearest to the middle of the jar.
+pub fn Jar.surface_middle(self) -> Vector {
+  middle = @pose().to_room(xy(0.0, -pose.depth / 2.0))
+  normal = @surface_normal()
+  middle + normal * (@liquid_level() - (middle - @lip()).dot(normal))
+}
+
 // Moves a tick toward `goal`, keeping clear of the jar that stands at `other_x`.
 pub fn Jar.follow(edit self, goal: Pose, other_x: F64) {
   claim identical(@contents, old @contents)

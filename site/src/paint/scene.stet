@@ -1,0 +1,27 @@
+// Everything that moves, painted from back to front.
+import ./brush { Pen }
+import ./liquid
+import ./pottery
+import ../rules/glaze { Glaze }
+import ../rules/jar { Jar }
+import ../rules/kitchen { Kitchen }
+import ../rules/pose
+import ../rules/space { xy }
+
+pub fn draw(pen: Pen, kitchen: Kitchen) {
+  for glaze in Glaze.all { draw_shadow(pen, kitchen.jar(glaze)) }
+  for glaze in Glaze.all {
+    pottery.draw(pen, glaze, kitchen.jar(glaze).pose())
+    liquid.draw(pen, kitchen.jar(glaze))
+  }
+}
+
+// A shadow spreads and fades as its jar rises.
+fn draw_shadow(pen: Pen, jar: Jar) {
+  middle = jar.pose().to_room(xy(0.0, -pose.height / 2.0))
+  spread = 1.0 + max(middle.y - pose.height / 2.0, 0.0) / 70.0
+  color = "rgb(56 25 15 / {(0.2 / spread / spread).to_fixed(3)})"
+  for size in [1.0, 1.2] {
+    brush.oval(pen, xy(middle.x + 0.8, 0.0), xy(9.6, 1.3) * (size * spread), color)
+  }
+}
