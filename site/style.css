@@ -31,3 +31,6 @@ h1 em { display: block; color: var(--gold); font-size: 0.72em; font-weight: 400;
 
 .stage { grid-area: stage; position: relative; overflow: hidden; background: #f0d9aa }
 .stage canvas { position: absolute; inset: 0; width: 100%; height: 100% }
+#jars { touch-action: none; user-select: none; -webkit-tap-highlight-color: transparent }
+#jars.grab { cursor: grab }
+#jars.grabbing { cursor: grabbing }

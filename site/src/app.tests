@@ -1,5 +1,6 @@
-import test_tabs
-import ./helpers { camera_for, is_chocolate, open_page }
+import test_tabs { wait }
+import ./helpers { camera_for, is_chocolate, jars, lift, open_page, tip }
+import ./rules/space { xy }
 
 with test_tabs
 
@@ -11,4 +12,32 @@ test "the red jar starts with 12.5 cm of chocolate, and the blue one is empty" {
   for y in [5.0, 10.0, 13.5] { expect is_chocolate(tab, camera, -15.0, y) }
   expect not is_chocolate(tab, camera, -15.0, 15.2)
   expect not is_chocolate(tab, camera, 15.0, 6.5)
+}
+
+test "a jar that's dragged up stays there, and its bead pours it into the other" {
+  tab = open_page()
+  mouth = xy(-3.0, 70.0)
+  camera = camera_for(tab, aloft: mouth)
+  lift(tab, :red, mouth)
+  expect is_chocolate(tab, camera, -3.0, 60.0) and not is_chocolate(tab, camera, -15.0, 4.0)
+  expect not is_chocolate(tab, camera, 15.0, 6.5)
+
+  tip(tab, mouth, 1.9)
+  wait(2s)
+  expect is_chocolate(tab, camera, 15.0, 6.5)
+}
+
+test "the wheel tips a lifted jar, and what misses makes a puddle" {
+  tab = open_page()
+  mouth = xy(-42.0, 50.0)
+  camera = camera_for(tab, aloft: mouth)
+  lift(tab, :red, mouth)
+  expect not is_chocolate(tab, camera, -24.0, -0.5)
+  for _ in 0..16 {
+    tab.scroll_by(jars(), 0.0, 100.0)
+    wait(200ms)
+  }
+
+  wait(1s)
+  expect is_chocolate(tab, camera, -24.0, -0.5)
 }

@@ -2,6 +2,8 @@
 import test_tabs { BrowserTab, css, open_tab, wait }
 import ./camera { Camera }
 import ./rules/glaze { Glaze }
+import ./rules/grip { bead_of }
+import ./rules/pose { Pose }
 import ./rules/space { Vector, xy }
 
 pub fn jars() -> Text { css("#jars") }
@@ -24,4 +26,32 @@ pub fn is_chocolate(tab: BrowserTab, camera: Camera, x: F64, y: F64) -> Bool {
   pixel = camera.to_screen(xy(x, y))
   color = tab.color_at(jars(), pixel.x, pixel.y)
   color.a > 200 and 35 < color.r < 125 and color.b < color.g < color.r * 6 / 10 and color.b < 40
+}
+
+pub fn point_at(tab: BrowserTab, camera: Camera, point: Vector) {
+  pixel = camera.to_screen(point)
+  tab.point_at(jars(), pixel.x, pixel.y)
+}
+
+// Drags a standing jar by its middle until its mouth is at `mouth`, and lets go.
+pub fn lift(tab: BrowserTab, glaze: Glaze, mouth: Vector) {
+  middle = xy(0.0, -10.0)
+  point_at(tab, camera_for(tab), glaze.home().mouth + middle)
+  tab.pointer_down()
+  point_at(tab, camera_for(tab, aloft: mouth), mouth + middle)
+  wait(4s)
+  tab.pointer_up()
+}
+
+// Pulls the bead of an upright jar round to `tilt`, a little at a time.
+pub fn tip(tab: BrowserTab, mouth: Vector, tilt: F64) {
+  camera = camera_for(tab, aloft: mouth)
+  point_at(tab, camera, bead_of(Pose { mouth }))
+  tab.pointer_down()
+  for step in 1..=20 {
+    point_at(tab, camera, bead_of(Pose { mouth, tilt: tilt * F64(step) / 20.0 }))
+    wait(250ms)
+  }
+
+  tab.pointer_up()
 }

@@ -1,14 +1,25 @@
 // The page's state, and all the ways in which it changes.
 import ./camera { Camera }
 import ./rules/glaze { Glaze }
+import ./rules/hand { Hand, Target }
 import ./rules/kitchen { Kitchen }
 import ./rules/space { Vector, tick }
 
 // A hidden tab gets no frames, so a longer gap than this many seconds counts as this many.
 const longest_frame = 0.1
 
+// A press this many pixels from the middle of the bead still takes hold of it.
+const bead_slack = 26.0
+
 pub var kitchen = Kitchen()
+pub var hand = Hand()
 pub var camera = Camera { width: 1.0, height: 1.0, scale: 1.0 }
+
+// The pointer that's dragging, and where it is on the stage. It's kept in pixels because the
+// camera moves under it.
+data Pointer { id: Int, pixel: Vector }
+
+var pointer: Pointer? = none
 
 // The time that has passed, but that doesn't yet add up to a tick.
 var spare_seconds = 0.0
@@ -16,12 +27,39 @@ var spare_seconds = 0.0
 // Runs the ticks of one frame, on a stage of the given size in pixels.
 pub fn advance(elapsed: F64, stage: Vector) {
   seconds = elapsed.clamp(0.0, longest_frame)
+  if @pointer is some(pointer) { @hand.drag_to(@camera.to_room(pointer.pixel)) }
   @spare_seconds += seconds
   while @spare_seconds >= tick {
     @spare_seconds -= tick
-    _ = @kitchen.step(none)
+    _ = @kitchen.step(@hand.grip)
   }
 
   mouths = Glaze.all.map(glaze => @kitchen.jar(glaze).pose().mouth)
   @camera = @camera.toward(Camera.framing(stage.x, stage.y, mouths), seconds)
 }
+
+pub fn target_at(pixel: Vector) -> Target? {
+  @hand.target_at(@kitchen, @camera.to_room(pixel), bead_slack / @camera.scale)
+}
+
+// Only one pointer drags at a time, and any others are ignored.
+pub fn press(id: Int, pixel: Vector) {
+  if @pointer is some(other) and other.id != id { return }
+  if @hand.press(@kitchen, @camera.to_room(pixel), bead_slack / @camera.scale) {
+    @pointer = Pointer { id, pixel }
+  }
+}
+
+pub fn move(id: Int, pixel: Vector) {
+  if @pointer?.id == id { @pointer = Pointer { id, pixel } }
+}
+
+pub fn release(id: Int) {
+  last = @pointer else return
+  if last.id != id { return }
+  @hand.drag_to(@camera.to_room(last.pixel))
+  @hand.release()
+  @pointer = none
+}
+
+pub fn tip_by(angle: F64) { @hand.tip_by(angle) }

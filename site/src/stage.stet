@@ -2,21 +2,43 @@
 import browser
 import ./camera { Camera }
 import ./paint/brush
+import ./paint/guides
 import ./paint/room
 import ./paint/scene
 import ./rules/space { xy }
 import ./session
 
+const tilt_per_wheel_pixel = 0.0006
+
 pub view Stage() {
+  var is_over_target = false
+
   <div class="stage">
     <canvas aria-hidden="true" on.mount={await paint_room(element)}></canvas>
     <canvas
       id="jars"
       role="img"
       aria-label="A red jar and a blue jar"
+      class.grab={@is_over_target}
+      class.grabbing={session.hand.drag is not none}
       on.mount={await animate(element)}
+      on.pointerdown={if event.button == 0 { session.press(event.id, xy(event.x, event.y)) }}
+      on.pointermove={
+        session.move(event.id, xy(event.x, event.y))
+        @is_over_target = session.target_at(xy(event.x, event.y)) is not none
+      }
+      on.pointerup={session.release(event.id)}
+      on.pointercancel={session.release(event.id)}
+      on.wheel={turn_wheel(event)}
     ></canvas>
   </div>
+}
+
+// With no jar in hand, or with Ctrl held, the wheel is left to scroll or zoom the page.
+fn turn_wheel(event: PointerEvent) {
+  if session.hand.grip is none or event.ctrl { return }
+  event.prevent_default()
+  session.tip_by(event.dy.clamp(-120.0, 120.0) * tilt_per_wheel_pixel)
 }
 
 fn animate(canvas: HTMLCanvasElement) {
@@ -27,8 +49,16 @@ fn animate(canvas: HTMLCanvasElement) {
     size = xy(F64(max(canvas.client_width, 1)), F64(max(canvas.client_height, 1)))
     session.advance((now - last_frame) / 1000.0, size)
     last_frame = now
-    brush.begin(pen, session.camera)
-    scene.draw(pen, session.kitchen)
+    paint(pen)
+  }
+}
+
+fn paint(pen: brush.Pen) {
+  brush.begin(pen, session.camera)
+  held = session.hand.grip?.glaze else :red
+  scene.draw(pen, session.kitchen, held)
+  if session.hand.bead(session.kitchen) is not none {
+    guides.draw_bead(pen, session.kitchen.jar(held).pose(), 1.0 / session.camera.scale)
   }
 }
 

@@ -2,18 +2,23 @@
 import ./brush { Pen }
 import ./liquid
 import ./pottery
+import ./pouring
 import ../rules/glaze { Glaze }
 import ../rules/jar { Jar }
 import ../rules/kitchen { Kitchen }
 import ../rules/pose
 import ../rules/space { xy }
 
-pub fn draw(pen: Pen, kitchen: Kitchen) {
+pub fn draw(pen: Pen, kitchen: Kitchen, front: Glaze) {
   for glaze in Glaze.all { draw_shadow(pen, kitchen.jar(glaze)) }
-  for glaze in Glaze.all {
-    pottery.draw(pen, glaze, kitchen.jar(glaze).pose())
-    liquid.draw(pen, kitchen.jar(glaze))
-  }
+  pouring.draw_puddles(pen, kitchen.floor.puddles)
+
+  // The stream goes in front of the standing jar's far side, and behind what's in that jar.
+  standing = front.other()
+  pottery.draw(pen, standing, kitchen.jar(standing).pose())
+  pottery.draw(pen, front, kitchen.jar(front).pose())
+  pouring.draw_stream(pen, kitchen.drops)
+  for glaze in [standing, front] { liquid.draw(pen, kitchen.jar(glaze)) }
 }
 
 // A shadow spreads and fades as its jar rises.

@@ -3,6 +3,7 @@ import ./contents { Contents, Portion, gentle_speed }
 import ./drop { Drop }
 import ./floor { Floor }
 import ./glaze { Glaze }
+import ./grip { Grip }
 import ./impact
 import ./jar { Jar }
 import ./pose { Pose }
@@ -12,9 +13,6 @@ import ./surface
 
 // The Maya counted cacao by the pik, which is 8,000 beans.
 pub const batch = 8000
-
-// The jar that's being held, and where it's wanted.
-pub data Grip { glaze: Glaze, pose: Pose }
 
 // A drop's arrival in a jar, or on the floor if `jar` is none. `whipped` is the new froth it made.
 pub data Landing { jar: Glaze?, x: F64, portion: Portion, speed: Size, whipped: Size = 0 }
