@@ -34,3 +34,17 @@ h1 em { display: block; color: var(--gold); font-size: 0.72em; font-weight: 400;
 #jars { touch-action: none; user-select: none; -webkit-tap-highlight-color: transparent }
 #jars.grab { cursor: grab }
 #jars.grabbing { cursor: grabbing }
+
+.controls {
+  grid-area: controls;
+  display: flex;
+  flex-wrap: wrap;
+  align-items: center;
+  gap: 0.6rem 1.5rem;
+  padding: 0.8rem 1.25rem 0.8rem 0;
+}
+.controls .pour { min-width: 7.5rem; height: 2.75rem; font-size: 1.1rem; font-weight: 600 }
+.controls .height { display: flex; flex: 1 1 11rem; align-items: center; gap: 0.7rem; max-width: 26rem }
+.controls .height input { flex: 1; min-width: 0 }
+.controls .height span { min-width: 3.4rem; font-variant-numeric: tabular-nums; white-space: nowrap }
+.controls .extras { display: flex; gap: 0.25rem; margin-inline-start: auto }

@@ -1,4 +1,5 @@
 // Pour chocolate from jar to jar, and raise a head of froth.
+import ./controls { Controls }
 import ./stage { Stage }
 
 view Page() {
@@ -8,5 +9,6 @@ view Page() {
       <p>"Maya cooks raised a prized foam on their chocolate by pouring it from jar to jar."</p>
     </header>
     <Stage/>
+    <Controls/>
   </main>
 }

@@ -41,3 +41,29 @@ test "the wheel tips a lifted jar, and what misses makes a puddle" {
   wait(1s)
   expect is_chocolate(tab, camera, -24.0, -0.5)
 }
+
+test "Pour empties one jar into the other, and then pours it back" {
+  tab = open_page()
+  tab.click("Pour")
+  expect tab.is_visible("Stop")
+  wait(13s)
+  camera = camera_for(tab)
+  expect is_chocolate(tab, camera, 15.0, 6.5) and not is_chocolate(tab, camera, -15.0, 4.0)
+
+  tab.click("Pour")
+  wait(13s)
+  expect is_chocolate(tab, camera, -15.0, 4.0) and not is_chocolate(tab, camera, 15.0, 6.5)
+}
+
+test "the slider lifts the full jar, and Put down returns it" {
+  tab = open_page()
+  expect tab.is_disabled("Put down")
+  tab.type("Height", "100")
+  wait(2s)
+  expect tab.is_visible("100 cm")
+  expect is_chocolate(tab, camera_for(tab, aloft: xy(-15.0, 100.0)), -15.0, 90.0)
+
+  tab.click("Put down")
+  wait(3s)
+  expect is_chocolate(tab, camera_for(tab), -15.0, 10.0)
+}

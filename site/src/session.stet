@@ -15,6 +15,8 @@ pub var kitchen = Kitchen()
 pub var hand = Hand()
 pub var camera = Camera { width: 1.0, height: 1.0, scale: 1.0 }
 
+pub live has_chocolate = @kitchen.red.units() + @kitchen.blue.units() > 0
+
 // The pointer that's dragging, and where it is on the stage. It's kept in pixels because the
 // camera moves under it.
 data Pointer { id: Int, pixel: Vector }
@@ -31,7 +33,7 @@ pub fn advance(elapsed: F64, stage: Vector) {
   @spare_seconds += seconds
   while @spare_seconds >= tick {
     @spare_seconds -= tick
-    _ = @kitchen.step(@hand.grip)
+    _ = @kitchen.step(@hand.step(@kitchen))
   }
 
   mouths = Glaze.all.map(glaze => @kitchen.jar(glaze).pose().mouth)
@@ -63,3 +65,16 @@ pub fn release(id: Int) {
 }
 
 pub fn tip_by(angle: F64) { @hand.tip_by(angle) }
+
+pub fn lift_to(height: F64) { @hand.lift_to(@kitchen, height) }
+
+pub fn toggle_pouring() {
+  if @hand.is_pouring() { @hand.stop_pouring() } else { @hand.start_pouring(@kitchen) }
+}
+
+pub fn put_down() { @hand.put_down() }
+
+pub fn start_over() {
+  @kitchen = Kitchen()
+  @hand = Hand()
+}

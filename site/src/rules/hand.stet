@@ -3,7 +3,11 @@ import ./glaze { Glaze }
 import ./grip { Grip, bead_of }
 import ./kitchen { Kitchen }
 import ./pose { Pose }
-import ./space { Vector }
+import ./space { Vector, approach, xy }
+import ./steady { SteadyPour }
+
+// The lowest that a jar is lifted for a steady pour, which is just clear of the other's rim.
+pub const lowest_pour = 30.0
 
 // What the pointer has hold of. Each has the offset from the pointer, so that nothing jumps to it.
 pub type Drag = jar(Vector) | bead(Vector)
@@ -12,7 +16,14 @@ pub type Drag = jar(Vector) | bead(Vector)
 pub type Target = jar(Glaze) | bead
 
 // A jar stays in the air when the pointer lets go of it, so there can be a grip with no drag.
-pub type Hand { pub readonly grip: Grip? = none, pub readonly drag: Drag? = none }
+pub type Hand {
+  pub readonly grip: Grip? = none,
+  pub readonly drag: Drag? = none,
+  steady_pour: SteadyPour? = none,
+
+  // The height at which a jar was last left, to which the next is lifted.
+  last_height: F64 = 60.0,
+}
 
 pub fn Hand.new() -> Hand { Hand {} }
 
@@ -44,6 +55,7 @@ pub fn Hand.press(edit self, kitchen: Kitchen, point: Vector, slack: F64) -> Boo
 
   place = kitchen.jar(glaze).pose()
   is_held = @grip?.glaze == glaze
+  if target is :bead or not is_held { @steady_pour = none }
   @grip = Grip { glaze, pose: Pose { ..place, tilt: if is_held { place.tilt } else { 0.0 } } }
   @drag = if target is :bead { :bead(bead_of(place) - point) } else { :jar(place.mouth - point) }
   true
@@ -61,19 +73,73 @@ pub fn Hand.drag_to(edit self, point: Vector) {
 
 pub fn Hand.release(edit self) {
   @drag = none
-  if @grip is some(held) and held.is_grounded() { @put_down() }
+  held = @grip else return
+  if held.is_grounded() { @put_down() } else { @last_height = held.pose.mouth.y }
 }
 
 pub fn Hand.put_down(edit self) {
   @grip = none
   @drag = none
+  @steady_pour = none
 }
 
 // Tips the held jar toward the other one by `angle`, or back as far as upright if that's negative.
 pub fn Hand.tip_by(edit self, angle: F64) {
+  @steady_pour = none
   if edit @grip is some(held) {
     tilt = held.pose.tilt
     side = if tilt == 0.0 { held.pouring_side() } else { tilt.sign() }
     held.tip_to(side * max(tilt.abs() + angle, 0.0))
   }
+}
+
+// The height of the held jar's mouth, or else the height to which the next will be lifted.
+pub fn Hand.height(self) -> F64 { @grip?.pose.mouth.y else max(@last_height, lowest_pour) }
+
+// Takes the held jar to a height, or the fuller one if none is held.
+pub fn Hand.lift_to(edit self, kitchen: Kitchen, height: F64) {
+  var held = @grip else Grip { glaze: kitchen.fuller_jar(), pose: kitchen.fuller_jar().home() }
+  held.move_to(xy(held.pose.mouth.x, height))
+  @last_height = held.pose.mouth.y
+  @grip = held
+}
+
+pub fn Hand.is_pouring(self) -> Bool { @steady_pour is not none }
+
+// Starts a steady pour from the held jar, or from the other if that one is empty.
+pub fn Hand.start_pouring(edit self, kitchen: Kitchen) {
+  if kitchen.jar(kitchen.fuller_jar()).units() == 0 { return }
+  if @grip is some(held) and kitchen.jar(held.glaze).units() == 0 { @put_down() }
+  if @drag is some(:bead(_)) { @drag = none }
+  @lift_to(kitchen, max(@height(), lowest_pour))
+  @steady_pour = @grip.map(held => SteadyPour { side: held.pouring_side() })
+}
+
+pub fn Hand.stop_pouring(edit self) {
+  @steady_pour = none
+  if edit @grip is some(held) { held.tip_to(0.0) }
+}
+
+// Moves on by a tick, and returns the grip for the kitchen to follow.
+pub fn Hand.step(edit self, kitchen: Kitchen) -> Grip? {
+  glaze = (try @grip).glaze
+  jar = kitchen.jar(glaze)
+  if @is_pouring() and jar.units() == 0 {
+    if @drag is none { @put_down() } else { @stop_pouring() }
+  }
+
+  // Unless it's dragged, a jar waits for the other to be back in its place.
+  if @drag is none and not kitchen.is_home(glaze.other()) { return none }
+  if edit @steady_pour is some(pour) and edit @grip is some(held) {
+    pour.steer(edit held, jar, @drag is none)
+  }
+
+  if @drag is none { @grip.map(held => paced(held, jar.pose())) } else { @grip }
+}
+
+// A jar that's sent somewhere goes at an arm's pace, by heading for a point a little way ahead.
+fn paced(goal: Grip, now: Pose) -> Grip {
+  x = approach(now.mouth.x, goal.pose.mouth.x, 7.0)
+  y = approach(now.mouth.y, goal.pose.mouth.y, 14.0)
+  Grip { ..goal, pose: Pose { mouth: xy(x, y), tilt: approach(now.tilt, goal.pose.tilt, 0.5) } }
 }

@@ -1,12 +1,14 @@
-import ./space { xy }
-
 fn lifted(edit kitchen: Kitchen, to: Vector) -> Hand {
   var hand = Hand()
   expect hand.press(kitchen, xy(-15.0, 10.0), 3.0)
   hand.drag_to(to)
   hand.release()
-  for _ in 0..240 { _ = kitchen.step(hand.grip) }
+  run(edit hand, edit kitchen, 2)
   hand
+}
+
+fn run(edit hand: Hand, edit kitchen: Kitchen, seconds: Int) {
+  for _ in 0..seconds * 120 { _ = kitchen.step(hand.step(kitchen)) }
 }
 
 test "a press on the wall takes hold of nothing" {
@@ -47,4 +49,69 @@ test "the wheel tips toward the other jar from either side, and comes back only 
   expect hand.grip?.pose.tilt == side * 0.25
   hand.tip_by(-1.0)
   expect hand.grip?.pose.tilt == 0.0
+}
+
+test "a steady pour goes there and back from any height, and loses under 1% to splashes" {
+  var hand = Hand(), kitchen = Kitchen()
+  hand.lift_to(kitchen, each(30.0, 45.0, 80.0, 120.0))
+  for glaze in [Glaze.red, Glaze.blue, Glaze.red, Glaze.blue] {
+    hand.start_pouring(kitchen)
+    for _ in 0..13 * 120 {
+      _ = kitchen.step(hand.step(kitchen))
+
+      // A splash has no source, so this is the stream itself, which never gets past the rim.
+      for drop in kitchen.drops {
+        if drop.source is none or drop.position.y > pose.height { continue }
+        expect (drop.position.x - glaze.other().home_x).abs() < pose.outer_radius
+      }
+    }
+
+    expect kitchen.jar(glaze).units() == 0
+    expect hand.grip is none and not hand.is_pouring()
+  }
+
+  expect kitchen.tally().spilled < 8000 / 100
+}
+
+test "a steady pour can be made from the far side" {
+  var kitchen = Kitchen()
+  var hand = lifted(edit kitchen, xy(40.0, 60.0))
+  hand.start_pouring(kitchen)
+  run(edit hand, edit kitchen, 14)
+  expect kitchen.blue.units() > 7980 and kitchen.is_home(:red)
+}
+
+test "a steady pour keeps its aim while the jar is raised and lowered" {
+  var hand = Hand(), kitchen = Kitchen()
+  hand.start_pouring(kitchen)
+  for height in [40.0, 120.0, 40.0] {
+    run(edit hand, edit kitchen, 2)
+    hand.lift_to(kitchen, height)
+  }
+
+  run(edit hand, edit kitchen, 8)
+  expect kitchen.blue.units() > 7950
+}
+
+test "stopping a pour rights the jar, and keeps it in the air with the rest" {
+  var hand = Hand(), kitchen = Kitchen()
+  hand.start_pouring(kitchen)
+  run(edit hand, edit kitchen, 5)
+  hand.stop_pouring()
+  run(edit hand, edit kitchen, 2)
+  left = kitchen.red.units()
+  run(edit hand, edit kitchen, 2)
+  expect 2000 < left < 7000 and kitchen.red.units() == left
+  expect kitchen.red.pose().mouth.y.is_near(60.0, 0.1) and kitchen.tally().spilled < 10
+}
+
+test "pouring from an empty jar puts it down, and takes the full one" {
+  var hand = Hand(), kitchen = Kitchen()
+  expect hand.press(kitchen, xy(15.0, 10.0), 3.0)
+  hand.drag_to(xy(-15.0, 60.0))
+  hand.release()
+  run(edit hand, edit kitchen, 2)
+  hand.start_pouring(kitchen)
+  run(edit hand, edit kitchen, 14)
+  expect kitchen.blue.units() > 7980
 }

@@ -38,6 +38,14 @@ pub fn Kitchen.jar(self, glaze: Glaze) -> read Jar {
   if glaze == :red { @red } else { @blue }
 }
 
+pub fn Kitchen.fuller_jar(self) -> Glaze {
+  if @blue.units() > @red.units() { :blue } else { :red }
+}
+
+pub fn Kitchen.is_home(self, glaze: Glaze) -> Bool {
+  (@jar(glaze).pose().mouth - glaze.home().mouth).length() < 2.0
+}
+
 pub fn Kitchen.seconds(self) -> F64 { F64(@ticks) * tick }
 
 spec fn Kitchen.froth_in_jars(self) -> Int { @red.contents.froth + @blue.contents.froth }

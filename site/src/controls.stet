@@ -1,0 +1,42 @@
+// The buttons under the stage.
+import icons { Icon }
+import ./rules/grip
+import ./rules/hand { lowest_pour }
+import ./session
+
+pub view Controls() {
+  live is_pouring = session.hand.is_pouring()
+  live height = session.hand.height().round().to_int_clamped()
+
+  <div class="controls">
+    <button
+      class="primary pour"
+      disabled={not session.has_chocolate}
+      on.click={session.toggle_pouring()}
+    >
+      if @is_pouring { "Stop" } else { "Pour" }
+    </button>
+    <div class="height">
+      <label for="height">"Height"</label>
+      <input
+        id="height"
+        type="range"
+        min={lowest_pour}
+        max={grip.highest}
+        value={@height}
+        on.input={session.lift_to(F64(value))}
+      />
+      <span>"{@height} cm"</span>
+    </div>
+    <div class="extras">
+      <button class="ghost" disabled={session.hand.grip is none} on.click={session.put_down()}>
+        <Icon name={icons.arrow_down_to_line}/>
+        "Put down"
+      </button>
+      <button class="ghost" on.click={session.start_over()}>
+        <Icon name={icons.rotate_ccw}/>
+        "Start over"
+      </button>
+    </div>
+  </div>
+}
