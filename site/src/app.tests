@@ -1,5 +1,5 @@
 import test_tabs { wait }
-import ./helpers { camera_for, is_chocolate, jars, lift, open_page, tip }
+import ./helpers { camera_for, is_chocolate, is_froth, jars, lift, open_page, tip }
 import ./rules/space { xy }
 
 with test_tabs
@@ -66,4 +66,20 @@ test "the slider lifts the full jar, and Put down returns it" {
   tab.click("Put down")
   wait(3s)
   expect is_chocolate(tab, camera_for(tab), -15.0, 10.0)
+}
+
+test "a high pour leaves a head of the counted thickness, which drains away" {
+  tab = open_page()
+  tab.type("Height", "120")
+  tab.click("Pour")
+  wait(13s)
+
+  // About 760 units of froth make 4.7 cm, on 11.2 of liquid and the 1.6 of the jar's bottom.
+  camera = camera_for(tab)
+  expect is_chocolate(tab, camera, 15.0, 11.8)
+  for y in [13.6, 15.0, 17.3] { expect is_froth(tab, camera, 15.0, y) }
+  expect not is_froth(tab, camera, 15.0, 20.2)
+
+  wait(60s)
+  expect is_chocolate(tab, camera, 15.0, 12.8) and not is_froth(tab, camera, 15.0, 15.9)
 }

@@ -55,3 +55,10 @@ pub fn tip(tab: BrowserTab, mouth: Vector, tilt: F64) {
 
   tab.pointer_up()
 }
+
+// Whether a point is the tan of froth.
+pub fn is_froth(tab: BrowserTab, camera: Camera, x: F64, y: F64) -> Bool {
+  pixel = camera.to_screen(xy(x, y))
+  color = tab.color_at(jars(), pixel.x, pixel.y)
+  color.a > 200 and color.r > 140 and color.r * 55 / 100 < color.g < color.r * 90 / 100
+}

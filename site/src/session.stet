@@ -1,5 +1,6 @@
 // The page's state, and all the ways in which it changes.
 import ./camera { Camera }
+import ./paint/tremor { Tremors }
 import ./rules/glaze { Glaze }
 import ./rules/hand { Hand, Target }
 import ./rules/kitchen { Kitchen }
@@ -13,7 +14,8 @@ const bead_slack = 26.0
 
 pub var kitchen = Kitchen()
 pub var hand = Hand()
-pub var camera = Camera { width: 1.0, height: 1.0, scale: 1.0 }
+pub var tremors = Tremors {}
+pub var camera = Camera.framing(1.0, 1.0, [Glaze.red.home().mouth])
 
 pub live has_chocolate = @kitchen.red.units() + @kitchen.blue.units() > 0
 
@@ -33,11 +35,16 @@ pub fn advance(elapsed: F64, stage: Vector) {
   @spare_seconds += seconds
   while @spare_seconds >= tick {
     @spare_seconds -= tick
-    _ = @kitchen.step(@hand.step(@kitchen))
+    step()
   }
 
   mouths = Glaze.all.map(glaze => @kitchen.jar(glaze).pose().mouth)
   @camera = @camera.toward(Camera.framing(stage.x, stage.y, mouths), seconds)
+}
+
+fn step() {
+  report = @kitchen.step(@hand.step(@kitchen))
+  @tremors.step(@kitchen, report)
 }
 
 pub fn target_at(pixel: Vector) -> Target? {
@@ -77,4 +84,5 @@ pub fn put_down() { @hand.put_down() }
 pub fn start_over() {
   @kitchen = Kitchen()
   @hand = Hand()
+  @tremors = Tremors {}
 }

@@ -39,6 +39,9 @@ fn draw_far_side(pen: Pen, glaze: Glaze) {
   if glaze == :red { draw_jaguar_spots(pen) } else { draw_flower(pen) }
   draw_foot_band(pen, glaze)
 
+  // A wash of the jar's own color quiets the pattern, so that a stream stands out against it.
+  brush.band(pen, radius, -depth, 0.0, "{slip(glaze)}38")
+
   // Shading at both sides makes the flat picture into a cylinder.
   shades = ["#1a080099", "#1a080018", "#ffffff14", "#1a080000", "#1a080030", "#1a0800a8"]
   brush.blend(pen, xy(-radius, 0.0), xy(radius, 0.0), shades)
@@ -97,7 +100,7 @@ fn draw_rosette(pen: Pen) {
   for third in 0..3 {
     pen.begin_path()
     pen.arc(0, 0, 0.9, F64(third) * tau / 3.0, F64(third) * tau / 3.0 + 1.2)
-    brush.stroke(pen, ink, 0.45)
+    brush.stroke(pen, "#6b2410", 0.42)
   }
 }
 

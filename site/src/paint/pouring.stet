@@ -29,11 +29,17 @@ fn links_of(drops: [Drop]) -> List<Link> {
   for i, drop in threads {
     // A drop that leads its thread reaches to where it's going, so no gap opens at the surface.
     is_joined = i > 0 and drop.follows(threads[i - 1])
-    to = if is_joined { threads[i - 1].position } else { drop.position + drop.velocity * tick }
+    to = if is_joined { threads[i - 1].position } else { next_position(drop) }
     links.push(Link { from: drop.position, to, width: swollen_width(drop) })
   }
 
   links
+}
+
+// This stops short of the floor, or a stream would poke through the bottom of an empty jar.
+fn next_position(drop: Drop) -> Vector {
+  next = drop.position + drop.velocity * tick
+  xy(next.x, max(next.y, min(drop.position.y, 2.0)))
 }
 
 // Swellings ride down a thread, and grow until it pinches off between them.

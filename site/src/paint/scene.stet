@@ -1,24 +1,30 @@
 // Everything that moves, painted from back to front.
 import ./brush { Pen }
+import ./froth
 import ./liquid
 import ./pottery
 import ./pouring
+import ./tremor { Tremors }
 import ../rules/glaze { Glaze }
 import ../rules/jar { Jar }
 import ../rules/kitchen { Kitchen }
 import ../rules/pose
 import ../rules/space { xy }
 
-pub fn draw(pen: Pen, kitchen: Kitchen, front: Glaze) {
+// `front` is the jar that covers the other, if they pass.
+pub fn draw(pen: Pen, kitchen: Kitchen, tremors: Tremors, front: Glaze) {
+  time = kitchen.seconds()
   for glaze in Glaze.all { draw_shadow(pen, kitchen.jar(glaze)) }
   pouring.draw_puddles(pen, kitchen.floor.puddles)
 
-  // The stream goes in front of the standing jar's far side, and behind what's in that jar.
-  standing = front.other()
-  pottery.draw(pen, standing, kitchen.jar(standing).pose())
-  pottery.draw(pen, front, kitchen.jar(front).pose())
+  // The stream goes in front of a jar's far side, and behind what's in the jar.
+  for glaze in [front.other(), front] { pottery.draw(pen, glaze, kitchen.jar(glaze).pose()) }
   pouring.draw_stream(pen, kitchen.drops)
-  for glaze in [standing, front] { liquid.draw(pen, kitchen.jar(glaze)) }
+  froth.draw_clumps(pen, kitchen.drops, time)
+  for glaze in [front.other(), front] {
+    froth.draw_head(pen, kitchen.jar(glaze), tremors.of(glaze), time)
+    liquid.draw(pen, kitchen.jar(glaze), tremors.of(glaze), time)
+  }
 }
 
 // A shadow spreads and fades as its jar rises.

@@ -61,7 +61,7 @@ pub fn splash(drop: Drop, head_thickness: F64, now: Int) -> Drop? {
   likelihood = (speed - splashing_speed) / 300.0 - head_thickness / 12.0
   if drop.portion.liquid <= 1 or chance(drop.born, purpose: 4) >= likelihood { return none }
 
-  rebound = xy(0.16 * scatter(drop.born, purpose: 5), 0.18 + 0.27 * chance(drop.born, purpose: 6))
+  rebound = xy(0.16 * scatter(drop.born, purpose: 5), 0.18 + 0.24 * chance(drop.born, purpose: 6))
   Drop {
     portion: Portion { liquid: 1 },
     form: :bead,

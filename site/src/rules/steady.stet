@@ -8,7 +8,7 @@ import ./space { approach, tick, xy }
 import ./surface
 
 // The pour starts as a trickle, and swells. These are the liquid's levels above the lip.
-const trickle = 0.3
+const trickle = 0.45
 const full_flow = 1.35
 
 // The fastest that the jar is tipped, in radians a second.
@@ -26,7 +26,7 @@ pub fn SteadyPour.steer(edit self, edit grip: Grip, jar: Jar, may_aim: Bool) {
   has_arrived = (mouth.x - mark.x).abs() < 1.5 and mouth.y > mark.y - 15.0
   if @seconds > 0.0 or has_arrived or not may_aim { @seconds += tick }
 
-  level = (trickle + 0.5 * (@seconds - 1.5)).clamp(trickle, full_flow)
+  level = (trickle + 0.5 * (@seconds - 1.9)).clamp(trickle, full_flow)
   tilt = if @seconds > 0.0 { @side * tilt_for(jar.contents, level) } else { 0.0 }
   grip.tip_to(approach(grip.pose.tilt, tilt, tipping_speed * tick))
 }
