@@ -48,3 +48,59 @@ h1 em { display: block; color: var(--gold); font-size: 0.72em; font-weight: 400;
 .controls .height input { flex: 1; min-width: 0 }
 .controls .height span { min-width: 3.4rem; font-variant-numeric: tabular-nums; white-space: nowrap }
 .controls .extras { display: flex; gap: 0.25rem; margin-inline-start: auto }
+
+.app > aside {
+  grid-area: panel;
+  display: flex;
+  flex-direction: column;
+  gap: 1.6rem;
+  padding: 1.6rem 1.5rem 1rem;
+  overflow-y: auto;
+  font-variant-numeric: tabular-nums;
+}
+aside h2 {
+  display: flex;
+  justify-content: space-between;
+  align-items: baseline;
+  margin: 0 0 0.5rem;
+  font-size: 1.15rem;
+  letter-spacing: 0;
+}
+aside h2 small { color: var(--faded); font: 0.8rem var(--font-sans) }
+
+.in-red { --place: #d9603a }
+.in-blue { --place: #48aab3 }
+.in-froth { --place: #e6bd8c }
+.in-falling { --place: #fff6e4 }
+.in-spilled { --place: #8a6650 }
+
+.head p { display: flex; justify-content: space-between; align-items: baseline; margin: 0 0 0.5rem }
+.head strong { font: 600 2.4rem / 1 var(--font-heading); white-space: nowrap }
+.head em { color: var(--gold); font: italic 1.25rem var(--font-heading) }
+.meter, .shares { position: relative; height: 0.7rem; overflow: hidden; border-radius: 1rem; background: #42251a }
+.meter > * { position: absolute; inset-block: 0 }
+.meter .best { background: #6d4730 }
+.meter .froth { background: linear-gradient(90deg, #b87c48, #f3d3a6) }
+.meter span { width: 2px; background: var(--cocoa) }
+
+.shares { display: flex }
+.shares div { background: var(--place) }
+.ledger dl { display: grid; grid-template-columns: 1fr; gap: 0.25rem; margin: 0.7rem 0 0 }
+.ledger dl div { display: flex; align-items: center; gap: 0.6rem }
+.ledger dl div::before { content: ""; width: 0.6rem; height: 0.6rem; border-radius: 50%; background: var(--place) }
+.ledger dt { flex: 1; margin: 0; color: var(--faded); font-size: inherit; font-weight: 400 }
+.ledger dd { margin: 0 }
+
+.pours p { margin: 0; color: var(--faded) }
+.pours ol { display: grid; gap: 0.4rem; margin: 0; padding: 0 }
+.pours li {
+  display: grid;
+  grid-template-columns: 1.5rem 5.4rem auto 1fr;
+  align-items: center;
+  gap: 0.4rem;
+  margin: 0;
+  white-space: nowrap;
+}
+.pours .count { border-radius: 0.4rem; background: var(--place); color: var(--cocoa); font-weight: 600; text-align: center }
+.pours b { color: var(--gold); font-weight: 600 }
+.pours small { color: var(--faded); text-align: end }

@@ -1,5 +1,6 @@
 // Pour chocolate from jar to jar, and raise a head of froth.
 import ./controls { Controls }
+import ./panel
 import ./stage { Stage }
 
 view Page() {
@@ -10,5 +11,10 @@ view Page() {
     </header>
     <Stage/>
     <Controls/>
+    <aside aria-label="The figures">
+      <panel.Head/>
+      <panel.Ledger/>
+      <panel.Pours/>
+    </aside>
   </main>
 }

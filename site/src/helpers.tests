@@ -3,6 +3,7 @@ import test_tabs { BrowserTab, css, open_tab, wait }
 import ./camera { Camera }
 import ./rules/glaze { Glaze }
 import ./rules/grip { bead_of }
+import ./rules/kitchen { Tally }
 import ./rules/pose { Pose }
 import ./rules/space { Vector, xy }
 
@@ -61,4 +62,15 @@ pub fn is_froth(tab: BrowserTab, camera: Camera, x: F64, y: F64) -> Bool {
   pixel = camera.to_screen(xy(x, y))
   color = tab.color_at(jars(), pixel.x, pixel.y)
   color.a > 200 and color.r > 140 and color.r * 55 / 100 < color.g < color.r * 90 / 100
+}
+
+fn number_in(text: Str) -> Int {
+  text.replace(",", "").to_int() else panic("it isn't a number")
+}
+
+// The five figures of the ledger, as the page shows them.
+pub fn ledger(tab: BrowserTab) -> Tally {
+  [red, blue, froth, falling, spilled] =
+    tab.texts(css(".ledger dd")).map(number_in) else panic("the ledger should have five figures")
+  Tally { red, blue, froth, falling, spilled }
 }

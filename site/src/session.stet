@@ -3,6 +3,7 @@ import ./camera { Camera }
 import ./paint/tremor { Tremors }
 import ./rules/glaze { Glaze }
 import ./rules/hand { Hand, Target }
+import ./rules/journal { Journal }
 import ./rules/kitchen { Kitchen }
 import ./rules/space { Vector, tick }
 
@@ -14,6 +15,7 @@ const bead_slack = 26.0
 
 pub var kitchen = Kitchen()
 pub var hand = Hand()
+pub var journal = Journal()
 pub var tremors = Tremors {}
 pub var camera = Camera.framing(1.0, 1.0, [Glaze.red.home().mouth])
 
@@ -44,6 +46,7 @@ pub fn advance(elapsed: F64, stage: Vector) {
 
 fn step() {
   report = @kitchen.step(@hand.step(@kitchen))
+  @journal.record(@kitchen, report, @hand.grip?.glaze)
   @tremors.step(@kitchen, report)
 }
 
@@ -84,5 +87,6 @@ pub fn put_down() { @hand.put_down() }
 pub fn start_over() {
   @kitchen = Kitchen()
   @hand = Hand()
+  @journal = Journal()
   @tremors = Tremors {}
 }

@@ -48,7 +48,8 @@ pub fn Kitchen.is_home(self, glaze: Glaze) -> Bool {
 
 pub fn Kitchen.seconds(self) -> F64 { F64(@ticks) * tick }
 
-spec fn Kitchen.froth_in_jars(self) -> Int { @red.contents.froth + @blue.contents.froth }
+// The froth on both jars together.
+pub fn Kitchen.head_units(self) -> Size { @red.contents.froth + @blue.contents.froth }
 
 // Where the batch is. The first two are liquid, and `froth` is the head on both jars.
 pub data Tally { red: Int, blue: Int, froth: Int, falling: Int, spilled: Int }
@@ -59,7 +60,7 @@ pub fn Kitchen.tally(self) -> Tally {
   Tally {
     red: @red.contents.liquid,
     blue: @blue.contents.liquid,
-    froth: @red.contents.froth + @blue.contents.froth,
+    froth: @head_units(),
     falling: @drops.sum(drop => drop.portion.liquid + drop.portion.froth),
     spilled: @floor.puddles.sum(puddle => puddle.units),
   }
@@ -70,7 +71,7 @@ pub fn Kitchen.step(edit self, grip: Grip?) -> Report {
   claim keeps_what_is_below_its_lip(old @blue, @blue)
 
   // The jars' froth only grows by what lands: froth that slid across, or new froth from a plunge.
-  claim @froth_in_jars() <= old @froth_in_jars() + froth_gained(result.landings)
+  claim @head_units() <= old @head_units() + froth_gained(result.landings)
   claim every landing in result.landings { is_fair(landing) }
 
   // What's spilled stays spilled.

@@ -33,6 +33,10 @@ pub fn head_thickness(froth: Size) -> F64 {
   F64(froth) * froth_swell / units_per_area / (2.0 * radius)
 }
 
+pub fn head_millimeters(froth: Size) -> Size {
+  (10.0 * head_thickness(froth)).round().to_int_clamped(0, 10_000)
+}
+
 // As a leaning rectangle fills, the wet part is a triangle, then a trapezoid, and at last all but
 // a triangle.
 fn level(area: F64, length: F64, lean: F64) -> F64 {

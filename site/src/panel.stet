@@ -1,0 +1,93 @@
+// The figures beside the stage.
+import ./rules/journal { Pour }
+import ./rules/kitchen { batch }
+import ./rules/surface { head_millimeters }
+import ./rules/verdict { Verdict, verdict_on }
+import ./session
+
+// The head's meter is full at this many millimeters, which is as much as a jar can hold up.
+const meter_size = 140
+
+fn centimeters(millimeters: Size) -> Text { "{millimeters / 10}.{millimeters % 10} cm" }
+
+fn percent(part: Int, whole: Int) -> F64 { min(100.0 * F64(part) / F64(whole), 100.0) }
+
+pub view Head() {
+  live now = head_millimeters(session.kitchen.head_units())
+  live best = head_millimeters(session.journal.most_froth)
+
+  <section class="head" aria-label="The head of froth">
+    <h2>"The head" <small id="best">"Best {centimeters(@best)}"</small></h2>
+    <p><strong>{centimeters(@now)}</strong> <em>{verdict_on(@now).words}</em></p>
+    <div class="meter" aria-hidden="true">
+      <div class="best" style.width="{percent(@best, meter_size)}%"></div>
+      <div class="froth" style.width="{percent(@now, meter_size)}%"></div>
+      for verdict in Verdict.all[2..] {
+        <span style.left="{percent(verdict.least, meter_size)}%"></span>
+      }
+    </div>
+  </section>
+}
+
+table Place | label: Str {
+  red       | "Liquid in the red jar"
+  blue      | "Liquid in the blue jar"
+  froth     | "Froth on top"
+  falling   | "In the air"
+  spilled   | "Spilled"
+}
+
+pub view Ledger() {
+  live tally = session.kitchen.tally()
+
+  fn units_in(place: Place) -> Int {
+    match place {
+      :red => @tally.red
+      :blue => @tally.blue
+      :froth => @tally.froth
+      :falling => @tally.falling
+      :spilled => @tally.spilled
+    }
+  }
+
+  <section class="ledger">
+    <h2>"Where it all is" <small>"{batch.with_commas()} units"</small></h2>
+    <div class="shares" aria-hidden="true">
+      for place in Place.all {
+        <div class="in-{place.name}" style.width="{percent(units_in(place), batch)}%"></div>
+      }
+    </div>
+    <dl>
+      for place in Place.all {
+        <div class="in-{place.name}">
+          <dt>{place.label}</dt>
+          <dd>{units_in(place).with_commas()}</dd>
+        </div>
+      }
+    </dl>
+  </section>
+}
+
+pub view Pours() {
+  <section class="pours">
+    <h2>"Latest pours"</h2>
+    if session.journal.pours.is_empty() {
+      <p>"None yet. The further the chocolate falls, the more air it traps."</p>
+    } else {
+      <ol>
+        for pour in session.journal.pours { <PourLine pour={pour}/> }
+      </ol>
+    }
+  </section>
+}
+
+view PourLine(pour: Pour) {
+  <li>
+    <span class="count in-{pour.from.name}">{pour.number}</span>
+    <span>"from {pour.mean_height().to_fixed(0)} cm"</span>
+    <b>"+{pour.whipped.with_commas()} froth"</b>
+    <small>
+      if pour.spilled == 0 { "clean" } else { "{pour.spilled.with_commas()} spilled" }
+    </small>
+  </li>
+}

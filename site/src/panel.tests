@@ -1,0 +1,60 @@
+import test_tabs { css, wait }
+import ./helpers { ledger, open_page }
+
+with test_tabs
+
+const opening_ledger: List<Text> = [
+  "Liquid in the red jar 8,000",
+  "Liquid in the blue jar 0",
+  "Froth on top 0",
+  "In the air 0",
+  "Spilled 0",
+]
+
+test "the figures start with everything in the red jar" {
+  tab = open_page()
+  expect tab.texts(css(".ledger dl div")) == opening_ledger
+  expect tab.texts(css(".head p > *")) == ["0.0 cm", "Quite flat"]
+  expect tab.has_text(css(".pours"), "None yet.")
+}
+
+test "the ledger adds up to 8,000 all through a pour" {
+  tab = open_page()
+  tab.type("Height", "120")
+  tab.click("Pour")
+  var most_falling = 0
+  for _ in 0..26 {
+    wait(500ms)
+    now = ledger(tab)
+    expect now.red + now.blue + now.froth + now.falling + now.spilled == 8000
+    most_falling = max(most_falling, now.falling)
+  }
+
+  // The full flow is about 1,300 units a second, and is in the air for 0.65 of one.
+  expect 700 < most_falling < 1000
+  expect ledger(tab).red == 0 and ledger(tab).blue > 7000
+}
+
+test "a pour's figures agree with the physics, and Start over clears them" {
+  tab = open_page()
+  tab.type("Height", "120")
+  tab.click("Pour")
+  wait(12s)
+
+  // A centimeter of head is 160 units.
+  now = ledger(tab)
+  expect 740 < now.froth < 810 and now.spilled > 0
+  thickness = (F64(now.froth) / 16.0).round() / 10.0
+  expect tab.texts(css(".head p > *")) == ["{thickness.to_fixed(1)} cm", "A proper head"]
+  expect tab.texts(css(".pours li span")) == ["1", "from 120 cm"]
+  expect tab.texts(css(".pours li small")) == ["{now.spilled} spilled"]
+
+  // 7,600 units plunge, and 7,600 × (342 - 140) / 1,800 is 853. Some 6% drains during the pour.
+  expect any units in 840..870 { tab.texts(css(".pours li b")) == ["+{units} froth"] }
+  wait(10s)
+  expect tab.texts(css("#best")) == ["Best 5.0 cm"]
+
+  tab.click("Start over")
+  expect tab.texts(css(".ledger dl div")) == opening_ledger
+  expect tab.texts(css("#best")) == ["Best 0.0 cm"] and tab.count(css(".pours li")) == 0
+}
