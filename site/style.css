@@ -43,6 +43,7 @@ h1 em { display: block; color: var(--gold); font-size: 0.72em; font-weight: 400;
   gap: 0.6rem 1.5rem;
   padding: 0.8rem 1.25rem 0.8rem 0;
 }
+.controls [role=status] { flex-basis: 100%; margin: 0; font: italic 1.15rem / 1.25 var(--font-heading) }
 .controls .pour { min-width: 7.5rem; height: 2.75rem; font-size: 1.1rem; font-weight: 600 }
 .controls .height { display: flex; flex: 1 1 11rem; align-items: center; gap: 0.7rem; max-width: 26rem }
 .controls .height input { flex: 1; min-width: 0 }

@@ -9,6 +9,7 @@ pub view Controls() {
   live height = session.hand.height().round().to_int_clamped()
 
   <div class="controls">
+    <p role="status">{session.hint.words}</p>
     <button
       class="primary pour"
       disabled={not session.has_chocolate}

@@ -74,3 +74,5 @@ pub fn ledger(tab: BrowserTab) -> Tally {
     tab.texts(css(".ledger dd")).map(number_in) else panic("the ledger should have five figures")
   Tally { red, blue, froth, falling, spilled }
 }
+
+pub fn hint(tab: BrowserTab) -> Text { tab.texts(css(".controls [role=status]")).join("") }

@@ -3,6 +3,7 @@ import ./camera { Camera }
 import ./paint/tremor { Tremors }
 import ./rules/glaze { Glaze }
 import ./rules/hand { Hand, Target }
+import ./rules/hint { hint_for }
 import ./rules/journal { Journal }
 import ./rules/kitchen { Kitchen }
 import ./rules/space { Vector, tick }
@@ -19,6 +20,7 @@ pub var journal = Journal()
 pub var tremors = Tremors {}
 pub var camera = Camera.framing(1.0, 1.0, [Glaze.red.home().mouth])
 
+pub live hint = hint_for(@kitchen, @hand)
 pub live has_chocolate = @kitchen.red.units() + @kitchen.blue.units() > 0
 
 // The pointer that's dragging, and where it is on the stage. It's kept in pixels because the

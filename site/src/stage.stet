@@ -57,9 +57,7 @@ fn paint(pen: brush.Pen) {
   brush.begin(pen, session.camera)
   held = session.hand.grip?.glaze else :red
   scene.draw(pen, session.kitchen, session.tremors, held)
-  if session.hand.bead(session.kitchen) is not none {
-    guides.draw_bead(pen, session.kitchen.jar(held).pose(), 1.0 / session.camera.scale)
-  }
+  guides.draw(pen, session.kitchen, session.hand, session.hint, 1.0 / session.camera.scale)
 }
 
 fn paint_room(canvas: HTMLCanvasElement) {

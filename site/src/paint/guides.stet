@@ -1,36 +1,93 @@
-// The marks that help with a held jar: the bead that tips it, and where its stream would land.
+// The marks that help with a jar: the bead that tips it, its aim, and its height on the wall.
+// In each function, `pixel` is a pixel's size in centimeters, so a mark keeps its size on screen.
 import browser
-import ./brush { Pen, ink }
-import ../rules/grip { bead_of }
+import ./brush { Pen, cream, ink }
+import ./gauge
+import ../rules/aim { Aim }
+import ../rules/grip { Grip, bead_of }
+import ../rules/hand { Hand }
+import ../rules/hint { Hint }
+import ../rules/kitchen { Kitchen }
 import ../rules/pose { Pose, steepest_tilt }
 import ../rules/space { Vector, xy }
 
-const jade = "#2f9e6b"
+const jade = "#23885a"
 
-// `pixel` is a pixel's size in centimeters, by which the bead stays easy to hit from afar.
-pub fn draw_bead(pen: Pen, jar: Pose, pixel: F64) {
-  track = List.filled_by(41, step => {
-    bead_of(Pose { ..jar, tilt: steepest_tilt * F64(step - 20) / 20.0 })
+pub fn draw(pen: Pen, kitchen: Kitchen, hand: Hand, hint: Hint, pixel: F64) {
+  if hand.grip is some(wanted) and hand.bead(kitchen) is not none {
+    jar = kitchen.jar(wanted.glaze)
+    held = Grip { ..wanted, pose: jar.pose() }
+    aim = Aim(held)
+    is_free = not hand.is_pouring() or hand.drag is not none
+    is_landing = aim.is_true() and jar.liquid_level() > 0.3
+    if is_free and jar.units() > 0 and not is_landing { draw_aim(pen, aim, pixel) }
+    if not hand.is_pouring() { draw_track(pen, held.pose, aim.velocity.x.sign(), pixel) }
+    draw_height(pen, held.pose.mouth.y, pixel)
+    draw_bead(pen, held.pose, pixel)
+    if hint == :tip {
+      label(pen, "Pull to tip", bead_of(held.pose) - xy(0.0, 36.0 * pixel), pixel)
+    }
+  } else if hand.grip is none and hint == :lift and kitchen.is_home(kitchen.fuller_jar()) {
+    label(pen, "↑ Lift me", kitchen.fuller_jar().home().mouth + xy(0.0, 28.0 * pixel), pixel)
+  }
+}
+
+fn draw_aim(pen: Pen, aim: Aim, pixel: F64) {
+  end = if aim.is_true() { pose.height } else { 0.0 }
+
+  // The points crowd toward the lip, where the curve is sharpest.
+  path = List.filled_by(25, step => {
+    aim.point_at_height(aim.lip.y + (end - aim.lip.y) * (F64(step) / 24.0).powi(2))
   })
 
-  dotted(pen, track, "#2f9e6b70", pixel)
+  dotted(pen, path, if aim.is_true() { jade } else { "#a4401f" }, pixel)
+}
 
+// The bead's path, as it tips the jar toward `side`.
+fn draw_track(pen: Pen, jar: Pose, side: F64, pixel: F64) {
+  pen.begin_path()
+  for step in 0..=20 {
+    point = bead_of(Pose { ..jar, tilt: side * steepest_tilt * F64(step) / 20.0 })
+    pen.line_to(point.x, point.y)
+  }
+
+  brush.stroke(pen, "{jade}38", 9.0 * pixel)
+}
+
+fn draw_height(pen: Pen, y: F64, pixel: F64) {
+  tip = xy(gauge.x - 0.4, y)
+  pen.begin_path()
+  brush.add_line(pen, [tip + xy(-13.0, 7.0) * pixel, tip, tip + xy(-13.0, -7.0) * pixel])
+  brush.fill(pen, jade)
+}
+
+fn draw_bead(pen: Pen, jar: Pose, pixel: F64) {
   bead = bead_of(jar)
   size = max(1.7, 12.0 * pixel)
   brush.line(pen, [jar.to_room(xy(0.0, -pose.height)), bead], "#8a5a2b", 0.45)
-  brush.disc(pen, bead, size * 1.5, "#2f9e6b30")
-  brush.disc(pen, bead, size, jade)
+  brush.disc(pen, bead, size, "#2f9e6b")
   brush.stroke(pen, ink, 0.22)
-  brush.placed(pen, bead, jar.tilt, () => {
-    for side in [-size, size] {
-      arrow = [xy(0.25, 0.32), xy(0.58, 0.0), xy(0.25, -0.32)]
-      brush.line(pen, arrow.map(point => point * side), "#eafff2", size * 0.16)
-    }
-  })
+  brush.disc(pen, bead + xy(-0.12, 0.14) * size, 0.7 * size, "#4fbd88")
+  brush.disc(pen, bead + xy(-0.35, 0.38) * size, 0.22 * size, "#e2fff0")
 }
 
 fn dotted(pen: Pen, points: [Vector], color: Str, pixel: F64) {
   pen.set_line_dash([0.0, 9.0 * pixel])
-  brush.line(pen, points, color, 3.0 * pixel)
+  brush.line(pen, points, color, 3.5 * pixel)
   pen.set_line_dash(List<F64>())
+}
+
+fn label(pen: Pen, words: Str, center: Vector, pixel: F64) {
+  brush.placed(pen, center, 0.0, () => {
+    pen.scale(pixel, -pixel)
+    pen.font = "600 15px system-ui, sans-serif"
+    pen.text_align = :center
+    pen.text_baseline = :middle
+    half_width = pen.measure_text(words).width / 2.0 + 13.0
+    pen.begin_path()
+    pen.round_rect(-half_width, -15, 2.0 * half_width, 30, 15)
+    brush.fill(pen, ink)
+    pen.fill_style = cream
+    pen.fill_text(words, 0, 1)
+  })
 }

@@ -1,0 +1,39 @@
+// What to try next.
+import ./aim { Aim }
+import ./hand { Hand }
+import ./kitchen { Kitchen }
+import ./surface { head_millimeters }
+import ./verdict { verdict_on }
+
+pub table Hint | words: Str {
+  lift         | "Drag the full jar up into the air, or just press Pour."
+  aim          | "Move the jar until the dotted line falls into the other one."
+  tip          | "Now pull the jade bead sideways and up to tip the jar."
+  keep_tipping | "Keep tipping, gently. A thin stream breaks into beads."
+  raise        | "Raise the jar as it pours. The longer the fall, the more froth."
+  empty        | "This jar is empty, so take the other one."
+  again        | "Pour it back from higher still, before the head drains."
+  done         | "That's a head to serve to a king. Drink it while it stands!"
+  all_spilled  | "It's all on the floor. Start over with a fresh batch."
+}
+
+pub fn hint_for(kitchen: Kitchen, hand: Hand) -> Hint {
+  if kitchen.jar(kitchen.fuller_jar()).units() == 0 and kitchen.drops.is_empty() {
+    return :all_spilled
+  }
+
+  if hand.is_pouring() { return :raise }
+  held = hand.grip else return hint_at_rest(kitchen)
+  if kitchen.jar(held.glaze).units() == 0 { return :empty }
+  if held.is_grounded() { return :lift }
+  if not Aim(held).is_true() { return :aim }
+  if held.pose.tilt.abs() < 0.3 { :tip } else { :keep_tipping }
+}
+
+fn hint_at_rest(kitchen: Kitchen) -> Hint {
+  match verdict_on(head_millimeters(kitchen.head_units())) {
+    :flat => :lift
+    :royal => :done
+    else => :again
+  }
+}
