@@ -26,12 +26,12 @@ body { background: var(--cocoa) }
 
 .app > header { grid-area: header; padding: 1.5rem 1.5rem 0 }
 .app > header p { margin: 0.6rem 0 0; color: var(--faded) }
-h1 { margin: 0; font-size: 2.5rem; font-weight: 600; line-height: 1 }
+h1 { margin: 0; font-size: 2.5rem; font-weight: 600; line-height: 1; letter-spacing: 0 }
 h1 em { display: block; color: var(--gold); font-size: 0.72em; font-weight: 400; line-height: 1.2 }
 
 .stage { grid-area: stage; position: relative; overflow: hidden; background: #f0d9aa }
 .stage canvas { position: absolute; inset: 0; width: 100%; height: 100% }
-#jars { touch-action: none; user-select: none; -webkit-tap-highlight-color: transparent }
+#jars { outline: none; touch-action: none; user-select: none; -webkit-tap-highlight-color: transparent }
 #jars.grab { cursor: grab }
 #jars.grabbing { cursor: grabbing }
 
@@ -59,12 +59,13 @@ h1 em { display: block; color: var(--gold); font-size: 0.72em; font-weight: 400;
   overflow-y: auto;
   font-variant-numeric: tabular-nums;
 }
-aside h2 {
+aside footer { display: flex; gap: 0.25rem; margin: auto -0.6rem 0 }
+aside section h2 {
   display: flex;
   justify-content: space-between;
   align-items: baseline;
   margin: 0 0 0.5rem;
-  font-size: 1.15rem;
+  font: 600 1.25rem var(--font-heading);
   letter-spacing: 0;
 }
 aside h2 small { color: var(--faded); font: 0.8rem var(--font-sans) }
@@ -105,3 +106,8 @@ aside h2 small { color: var(--faded); font: 0.8rem var(--font-sans) }
 .pours .count { border-radius: 0.4rem; background: var(--place); color: var(--cocoa); font-weight: 600; text-align: center }
 .pours b { color: var(--gold); font-weight: 600 }
 .pours small { color: var(--faded); text-align: end }
+
+.about { width: 36rem; background: #2e1810; color: var(--cream); font-size: 1.05rem }
+.about :is(h2, h3) { color: var(--gold); font-family: var(--font-heading); outline: none }
+.about h2 { font-size: 1.7rem }
+.about h3 { font-size: 1.25rem }

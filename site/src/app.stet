@@ -1,10 +1,12 @@
 // Pour chocolate from jar to jar, and raise a head of froth.
+import ./about { About }
 import ./controls { Controls }
+import ./keys
 import ./panel
 import ./stage { Stage }
 
 view Page() {
-  <main class="app dark">
+  <main class="app dark" on.keydown={keys.press(event)}>
     <header>
       <h1>"Chocolate " <em>"from a Height"</em></h1>
       <p>"Maya cooks raised a prized foam on their chocolate by pouring it from jar to jar."</p>
@@ -15,6 +17,7 @@ view Page() {
       <panel.Head/>
       <panel.Ledger/>
       <panel.Pours/>
+      <footer on.keydown={keys.keep_for_button(event)}><About/></footer>
     </aside>
   </main>
 }

@@ -1,5 +1,6 @@
 // The buttons under the stage.
 import icons { Icon }
+import ./keys
 import ./rules/grip
 import ./rules/hand { lowest_pour }
 import ./session
@@ -14,6 +15,7 @@ pub view Controls() {
       class="primary pour"
       disabled={not session.has_chocolate}
       on.click={session.toggle_pouring()}
+      on.keydown={keys.keep_for_button(event)}
     >
       if @is_pouring { "Stop" } else { "Pour" }
     </button>
@@ -26,10 +28,11 @@ pub view Controls() {
         max={grip.highest}
         value={@height}
         on.input={session.lift_to(F64(value))}
+        on.keydown={keys.keep_for_slider(event)}
       />
       <span>"{@height} cm"</span>
     </div>
-    <div class="extras">
+    <div class="extras" on.keydown={keys.keep_for_button(event)}>
       <button class="ghost" disabled={session.hand.grip is none} on.click={session.put_down()}>
         <Icon name={icons.arrow_down_to_line}/>
         "Put down"

@@ -80,6 +80,8 @@ pub fn tip_by(angle: F64) { @hand.tip_by(angle) }
 
 pub fn lift_to(height: F64) { @hand.lift_to(@kitchen, height) }
 
+pub fn nudge(offset: Vector) { @hand.nudge(@kitchen, offset) }
+
 pub fn toggle_pouring() {
   if @hand.is_pouring() { @hand.stop_pouring() } else { @hand.start_pouring(@kitchen) }
 }

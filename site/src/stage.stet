@@ -18,6 +18,7 @@ pub view Stage() {
     <canvas
       id="jars"
       role="img"
+      tabindex="-1"
       aria-label="A red jar and a blue jar"
       class.grab={@is_over_target}
       class.grabbing={session.hand.drag is not none}

@@ -104,6 +104,15 @@ pub fn Hand.lift_to(edit self, kitchen: Kitchen, height: F64) {
   @grip = held
 }
 
+// Moves the held jar a step. A step upward takes the fuller jar if none is held, and a step
+// sideways takes the aim away from a steady pour.
+pub fn Hand.nudge(edit self, kitchen: Kitchen, step: Vector) {
+  if @grip is none and step.y > 0.0 { @lift_to(kitchen, pose.height) }
+  if step.x != 0.0 { @steady_pour = none }
+  if edit @grip is some(held) { held.move_to(held.pose.mouth + step) }
+  if @drag is none { @release() }
+}
+
 pub fn Hand.is_pouring(self) -> Bool { @steady_pour is not none }
 
 // Starts a steady pour from the held jar, or from the other if that one is empty.

@@ -1,0 +1,49 @@
+// The keyboard. A key that's held repeats, and the jar glides between the steps.
+import widgets/shortcuts { Command }
+import ./rules/space { xy }
+import ./session
+
+pub type Move = pour | up | down | left | right | tip | untip | put_down
+
+pub const commands: List<Command<Move>> = [
+  Command { id: :pour, label: "Pour, or stop", keys: "space" },
+  Command { id: :up, label: "Lift the jar", keys: "up" },
+  Command { id: :down, label: "Lower it", keys: "down" },
+  Command { id: :left, label: "Move it left", keys: "left" },
+  Command { id: :right, label: "Move it right", keys: "right" },
+  Command { id: :tip, label: "Tip it further", keys: "t" },
+  Command { id: :untip, label: "Tip it back", keys: "r" },
+  Command { id: :put_down, label: "Put it down", keys: "escape" },
+]
+
+const lift_step = 5.0
+const side_step = 2.0
+const tilt_step = 0.03
+
+var listener = shortcuts.Listener()
+
+pub fn press(event: KeyEvent) {
+  move = @listener.press(event, commands) else return
+
+  // This takes the focus off whichever button was last clicked, or Space would press it again.
+  Window.focus("jars")
+  match move {
+    :pour => if not event.repeat { session.toggle_pouring() }
+    :up => session.nudge(xy(0.0, lift_step))
+    :down => session.nudge(xy(0.0, -lift_step))
+    :left => session.nudge(xy(-side_step, 0.0))
+    :right => session.nudge(xy(side_step, 0.0))
+    :tip => session.tip_by(tilt_step)
+    :untip => session.tip_by(-tilt_step)
+    :put_down => session.put_down()
+  }
+}
+
+// Space presses a button that has the focus, and the arrows move a slider, as they do anywhere.
+pub fn keep_for_button(event: KeyEvent) {
+  if event.key == " " { event.stop_propagation() }
+}
+
+pub fn keep_for_slider(event: KeyEvent) {
+  if event.key.starts_with("Arrow") { event.stop_propagation() }
+}

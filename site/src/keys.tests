@@ -1,0 +1,67 @@
+import test_tabs { BrowserTab, css, wait }
+import ./helpers { hint, ledger, open_page }
+
+with test_tabs
+
+fn press_often(tab: BrowserTab, key: Str, times: Int) {
+  for _ in 0..times {
+    tab.press(key)
+    wait(100ms)
+  }
+}
+
+test "a jar can be lifted, aimed and emptied by the keys alone" {
+  set_time_limit(120s)
+  tab = open_page()
+
+  // It starts 20.6 cm up, and 15 left of the middle.
+  press_often(tab, "up", 8)
+  press_often(tab, "right", 6)
+  expect tab.is_visible("61 cm")
+  expect hint(tab) == "Now pull the jade bead sideways and up to tip the jar."
+  press_often(tab, "t", 65)
+  wait(1s)
+  expect ledger(tab).red == 0 and ledger(tab).spilled < 30
+
+  tab.press("escape")
+  expect tab.is_disabled("Put down")
+}
+
+test "lowering a jar to the floor puts it down" {
+  tab = open_page()
+  press_often(tab, "up", 2)
+  expect tab.is_enabled("Put down")
+  press_often(tab, "down", 3)
+  expect tab.is_disabled("Put down")
+}
+
+test "Space pours and stops, and holding it counts once" {
+  tab = open_page()
+  tab.key_down("space")
+  tab.key_repeat("space")
+  tab.key_up("space")
+  expect tab.is_visible("Stop")
+  tab.press("space")
+  expect tab.is_visible("Pour")
+}
+
+test "a button with the focus keeps Space, until another key takes the jar" {
+  tab = open_page()
+  tab.press_in("Pour", "space")
+  expect tab.is_visible("Stop")
+  tab.press_in("Start over", "space")
+  expect tab.is_visible("Pour")
+
+  tab.press("up")
+  tab.press("space")
+  expect tab.is_visible("Stop")
+}
+
+test "About lists the keys, and they don't reach the jars from there" {
+  tab = open_page()
+  tab.click("About")
+  expect tab.has_text(css("dialog"), "Tip it further")
+  tab.press("up")
+  tab.click("Back to the jars")
+  expect tab.count(css("dialog")) == 0 and tab.is_disabled("Put down")
+}
