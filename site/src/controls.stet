@@ -33,6 +33,15 @@ pub view Controls() {
       <span>"{@height} cm"</span>
     </div>
     <div class="extras" on.keydown={keys.keep_for_button(event)}>
+      <button
+        class="ghost"
+        aria-pressed={session.cook is not none}
+        disabled={not session.has_chocolate}
+        on.click={session.toggle_cook()}
+      >
+        <Icon name={icons.sparkles}/>
+        "Show me"
+      </button>
       <button class="ghost" disabled={session.hand.grip is none} on.click={session.put_down()}>
         <Icon name={icons.arrow_down_to_line}/>
         "Put down"

@@ -1,9 +1,10 @@
 // The page's state, and all the ways in which it changes.
 import ./camera { Camera }
 import ./paint/tremor { Tremors }
+import ./rules/cook { Cook }
 import ./rules/glaze { Glaze }
 import ./rules/hand { Hand, Target }
-import ./rules/hint { hint_for }
+import ./rules/hint { Hint, hint_for }
 import ./rules/journal { Journal }
 import ./rules/kitchen { Kitchen }
 import ./rules/space { Vector, tick }
@@ -16,12 +17,13 @@ const bead_slack = 26.0
 
 pub var kitchen = Kitchen()
 pub var hand = Hand()
+pub var cook: Cook? = none
 pub var journal = Journal()
 pub var tremors = Tremors {}
 pub var camera = Camera.framing(1.0, 1.0, [Glaze.red.home().mouth])
 
-pub live hint = hint_for(@kitchen, @hand)
-pub live has_chocolate = @kitchen.red.units() + @kitchen.blue.units() > 0
+pub live hint: Hint = if @cook is none { hint_for(@kitchen, @hand) } else { :watch }
+pub live has_chocolate = @kitchen.has_chocolate()
 
 // The pointer that's dragging, and where it is on the stage. It's kept in pixels because the
 // camera moves under it.
@@ -47,6 +49,7 @@ pub fn advance(elapsed: F64, stage: Vector) {
 }
 
 fn step() {
+  if edit @cook is some(cook) and not cook.step(edit @hand, @kitchen) { @cook = none }
   report = @kitchen.step(@hand.step(@kitchen))
   @journal.record(@kitchen, report, @hand.grip?.glaze)
   @tremors.step(@kitchen, report)
@@ -61,6 +64,7 @@ pub fn press(id: Int, pixel: Vector) {
   if @pointer is some(other) and other.id != id { return }
   if @hand.press(@kitchen, @camera.to_room(pixel), bead_slack / @camera.scale) {
     @pointer = Pointer { id, pixel }
+    @cook = none
   }
 }
 
@@ -76,21 +80,35 @@ pub fn release(id: Int) {
   @pointer = none
 }
 
-pub fn tip_by(angle: F64) { @hand.tip_by(angle) }
-
-pub fn lift_to(height: F64) { @hand.lift_to(@kitchen, height) }
-
-pub fn nudge(offset: Vector) { @hand.nudge(@kitchen, offset) }
-
-pub fn toggle_pouring() {
-  if @hand.is_pouring() { @hand.stop_pouring() } else { @hand.start_pouring(@kitchen) }
+// Whatever the person does with a jar, the cook steps aside.
+fn take_over(change: fn()) {
+  @cook = none
+  change()
 }
 
-pub fn put_down() { @hand.put_down() }
+pub fn tip_by(angle: F64) { take_over(() => @hand.tip_by(angle)) }
+
+pub fn lift_to(height: F64) { take_over(() => @hand.lift_to(@kitchen, height)) }
+
+pub fn nudge(offset: Vector) { take_over(() => @hand.nudge(@kitchen, offset)) }
+
+pub fn put_down() { take_over(() => @hand.put_down()) }
+
+pub fn toggle_pouring() {
+  take_over(() => {
+    if @hand.is_pouring() { @hand.stop_pouring() } else { @hand.start_pouring(@kitchen) }
+  })
+}
+
+pub fn toggle_cook() {
+  @hand.put_down()
+  @cook = if @cook is none { Cook() } else { none }
+}
 
 pub fn start_over() {
   @kitchen = Kitchen()
   @hand = Hand()
+  @cook = none
   @journal = Journal()
   @tremors = Tremors {}
 }

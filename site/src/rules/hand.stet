@@ -117,7 +117,7 @@ pub fn Hand.is_pouring(self) -> Bool { @steady_pour is not none }
 
 // Starts a steady pour from the held jar, or from the other if that one is empty.
 pub fn Hand.start_pouring(edit self, kitchen: Kitchen) {
-  if kitchen.jar(kitchen.fuller_jar()).units() == 0 { return }
+  if not kitchen.has_chocolate() { return }
   if @grip is some(held) and kitchen.jar(held.glaze).units() == 0 { @put_down() }
   if @drag is some(:bead(_)) { @drag = none }
   @lift_to(kitchen, max(@height(), lowest_pour))

@@ -42,6 +42,8 @@ pub fn Kitchen.fuller_jar(self) -> Glaze {
   if @blue.units() > @red.units() { :blue } else { :red }
 }
 
+pub fn Kitchen.has_chocolate(self) -> Bool { @red.units() + @blue.units() > 0 }
+
 pub fn Kitchen.is_home(self, glaze: Glaze) -> Bool {
   (@jar(glaze).pose().mouth - glaze.home().mouth).length() < 2.0
 }

@@ -1,0 +1,36 @@
+import test_tabs { BrowserTab, css, wait }
+import ./helpers { hint, ledger, open_page }
+
+with test_tabs
+
+fn is_cook_at_work(tab: BrowserTab) -> Bool { tab.attribute("Show me", "aria-pressed") == "true" }
+
+test "Show me pours there and back, higher the second time" {
+  set_time_limit(120s)
+  tab = open_page()
+  tab.click("Show me")
+  expect hint(tab) == "The cook pours back and forth, ever higher. Take a jar when you like."
+  wait(22s)
+  expect tab.texts(css(".pours li span")) == ["2", "from 90 cm", "1", "from 60 cm"]
+  expect is_cook_at_work(tab)
+}
+
+test "the cook steps aside for any control, and doesn't begin another pour" {
+  tab = open_page()
+  tab.click("Show me")
+  wait(1s)
+  expect is_cook_at_work(tab)
+  tab.click(each("Show me", "Stop", "Put down", "Start over"))
+  wait(4s)
+  expect not is_cook_at_work(tab) and tab.is_visible("Pour") and ledger(tab).red == 8000
+}
+
+test "Start over in the middle of a pour leaves nothing in the air" {
+  tab = open_page()
+  tab.click("Pour")
+  wait(4s)
+  expect ledger(tab).falling > 0
+  tab.click("Start over")
+  wait(1s)
+  expect ledger(tab).red == 8000 and tab.is_visible("Pour")
+}
