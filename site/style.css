@@ -35,6 +35,19 @@ h1 em { display: block; color: var(--gold); font-size: 0.72em; font-weight: 400;
 #jars.grab { cursor: grab }
 #jars.grabbing { cursor: grabbing }
 
+#lens {
+  inset: auto auto 1rem 1rem;
+  height: auto;
+  aspect-ratio: 1;
+  border-radius: 50%;
+  box-shadow: 0 0 0 4px var(--cocoa), 0 0 0 6px var(--gold), 0 0.5rem 2rem #24120b80;
+  opacity: 0;
+  visibility: hidden;
+  pointer-events: none;
+  transition: opacity 0.25s, visibility 0.25s;
+}
+#lens.shown { opacity: 1; visibility: visible }
+
 .controls {
   grid-area: controls;
   display: flex;

@@ -1,6 +1,7 @@
 // The canvases, and the loop that keeps them moving.
 import browser
 import ./camera { Camera }
+import ./lens { Lens }
 import ./paint/brush
 import ./paint/guides
 import ./paint/room
@@ -32,6 +33,7 @@ pub view Stage() {
       on.pointercancel={session.release(event.id)}
       on.wheel={turn_wheel(event)}
     ></canvas>
+    <Lens/>
   </div>
 }
 

@@ -7,7 +7,7 @@ import ./gauge
 import ../camera { Camera, floor_depth }
 import ../rules/space { Vector, chance, scatter, xy }
 
-pub const plaster = "#f3dfb4"
+const plaster = "#f3dfb4"
 
 // The wall meets the floor a little way behind the jars, and so a little above their feet.
 const skirting = 4.0
@@ -23,6 +23,12 @@ pub fn draw(pen: Pen, camera: Camera) {
   draw_floor(pen, corner.x)
   gauge.draw(pen)
   draw_light(pen, corner)
+}
+
+// Just the colors of the wall and the floor, for `reach` around the middle of the floor.
+pub fn draw_plain(pen: Pen, reach: F64) {
+  brush.band(pen, reach, skirting, reach, plaster)
+  brush.band(pen, reach, -reach, skirting, "#cfa064")
 }
 
 fn draw_mural(pen: Pen, corner: Vector) {
