@@ -11,7 +11,7 @@
   --gold: #eeb45c;
 }
 
-body { background: var(--cocoa) }
+html, body { background: var(--cocoa) }
 
 .app {
   display: grid;
@@ -110,7 +110,7 @@ aside h2 small { color: var(--faded); font: 0.8rem var(--font-sans) }
 .pours ol { display: grid; gap: 0.4rem; margin: 0; padding: 0 }
 .pours li {
   display: grid;
-  grid-template-columns: 1.5rem 5.4rem auto 1fr;
+  grid-template-columns: 1.7em 6em auto 1fr;
   align-items: center;
   gap: 0.4rem;
   margin: 0;
@@ -124,3 +124,44 @@ aside h2 small { color: var(--faded); font: 0.8rem var(--font-sans) }
 .about :is(h2, h3) { color: var(--gold); font-family: var(--font-heading); outline: none }
 .about h2 { font-size: 1.7rem }
 .about h3 { font-size: 1.25rem }
+
+/* A hint that wraps mustn't resize the stage under a drag, so room is kept for two lines. */
+@media (max-width: 60rem) {
+  .controls [role=status] { display: flex; align-items: center; min-height: 2.5em; font-size: 1.05rem }
+}
+
+/* On a phone the stage fills the first screen, down to the head's meter, and the rest scrolls. */
+@media (max-width: 60rem) and (orientation: portrait) {
+  .app {
+    grid-template:
+      "header" auto
+      "stage" max(20rem, 100svh - 19.5rem)
+      "controls" auto
+      "panel" auto / minmax(0, 1fr);
+    height: auto;
+  }
+  .app > header { padding: 0.7rem 1rem }
+  .app > header p { display: none }
+  h1 { font-size: 1.55rem }
+  h1 em { display: inline; font-size: 1em }
+  .controls { gap: 0.35rem 1rem; padding: 0.4rem 1rem 0 }
+  .controls .pour { min-width: 5rem }
+  .controls .height { min-width: 0 }
+  .controls .extras { flex-basis: 100%; justify-content: space-between; gap: 0; margin: 0 }
+  .controls .extras button { padding-inline: 0.2rem; font-size: min(1rem, 4vw) }
+  .app > aside { padding: 0.5rem 1rem 1rem; overflow: visible }
+}
+
+@media (max-height: 30rem) and (orientation: landscape) {
+  .app { grid-template-columns: 15.5rem minmax(0, 1fr) }
+  .app > header { padding: 0.7rem 0.8rem 0 }
+  .app > header p, .controls [role=status], .controls .height label, .controls svg, .pours small { display: none }
+  h1 { font-size: 1.6rem }
+  .head strong { font-size: 1.7rem }
+  .head em { font-size: 1.05rem }
+  .app > aside { gap: 1rem; padding: 0.8rem }
+  .controls { flex-wrap: nowrap; gap: 0.6rem; padding: 0.3rem 0.3rem 0.3rem 0 }
+  .controls .pour { min-width: 4.5rem }
+  .controls .height { flex-basis: 8rem }
+  .controls .extras button { padding-inline: 0.3rem; font-size: 0.85rem }
+}

@@ -6,7 +6,7 @@ import ../rules/space { Vector, xy }
 const red = "#a4401f"
 
 // The scale's place along the wall.
-pub const x = 33.0
+pub const x = 27.2
 
 // A bar is five, and a dot is one.
 data Numeral { bars: Int, dots: Int }

@@ -32,8 +32,8 @@ pub fn draw_plain(pen: Pen, reach: F64) {
 }
 
 fn draw_mural(pen: Pen, corner: Vector) {
-  draw_sun(pen, xy(11.0, 100.0))
-  for i, x in [-35.0, 72.0, -112.0, 150.0] {
+  draw_sun(pen, xy(5.0, 103.0))
+  for i, x in [-35.0, 68.0, -112.0, 150.0] {
     if x.abs() - 36.0 > corner.x { continue }
     brush.placed(pen, xy(x, dado_top - 1.0), 0.0, () => {
       pen.scale(-x.sign() * 0.95, 0.95)

@@ -36,8 +36,9 @@ pub fn Hand.bead(self, kitchen: Kitchen) -> Vector? {
 
 // `slack` is how many centimeters a press may miss the bead by.
 pub fn Hand.target_at(self, kitchen: Kitchen, point: Vector, slack: F64) -> Target? {
-  if @bead(kitchen) is some(bead) and (bead - point).length() <= slack { return :bead }
   front = @grip?.glaze else :red
+  is_near_bead = @bead(kitchen) is some(bead) and (bead - point).length() <= slack
+  if is_near_bead and not kitchen.jar(front).pose().covers(point) { return :bead }
   for glaze in [front, front.other()] {
     if kitchen.jar(glaze).pose().covers(point, margin: 1.5) { return :jar(glaze) }
   }

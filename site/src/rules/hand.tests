@@ -41,6 +41,15 @@ test "taking the other jar lets go of the first" {
   expect hand.grip?.glaze == :blue
 }
 
+test "the slack around the bead doesn't take a press away from the jar" {
+  var kitchen = Kitchen()
+  hand = lifted(edit kitchen, xy(-15.0, 60.0))
+
+  // The jar's foot is 50 cm up, and the bead is at 44.5.
+  expect hand.target_at(kitchen, xy(-15.0, 52.0), 14.0) == :jar(:red)
+  expect hand.target_at(kitchen, xy(-25.0, 42.0), 14.0) == :bead
+}
+
 test "the wheel tips toward the other jar from either side, and comes back only to upright" {
   (x, side) = each((-15.0, 1.0), (35.0, -1.0))
   var kitchen = Kitchen()

@@ -1,0 +1,123 @@
+import test_tabs { BrowserTab, css, open_blank_tab, wait }
+import ./helpers { camera_for, is_chocolate, jars, ledger, lift, open_page, point_at }
+import ./rules/grip { bead_of }
+import ./rules/pose { Pose }
+import ./rules/space { Vector }
+
+with test_tabs
+
+fn open_phone(width: Int = 390, height: Int = 760) -> BrowserTab {
+  tab = open_blank_tab()
+  tab.add_touch_screen()
+  tab.resize(width, height)
+  tab.visit("/")
+  tab.set_frame_rate(12)
+  wait(300ms)
+  tab
+}
+
+fn touch(tab: BrowserTab, camera: Camera, point: Vector, finger: Int = 1) {
+  pixel = camera.to_screen(point)
+  tab.finger_down(jars(), pixel.x, pixel.y, finger: finger)
+}
+
+fn slide(tab: BrowserTab, camera: Camera, point: Vector, finger: Int = 1) {
+  pixel = camera.to_screen(point)
+  tab.finger_move(jars(), pixel.x, pixel.y, finger: finger)
+}
+
+test "the page fits a phone either way up, with Pour on the first screen" {
+  (width, height) = each((320, 640), (390, 760), (780, 360))
+  tab = open_phone(width: width, height: height)
+  expect not tab.overflows_horizontally(css("html"))
+  button = tab.bounding_box("Pour")
+  expect button.y + button.height <= F64(height) and tab.bounding_box(jars()).height >= 300.0
+  expect is_chocolate(tab, camera_for(tab), -15.0, 10.0)
+}
+
+test "a finger lifts a jar, and tips it by the bead" {
+  tab = open_phone()
+  mouth = xy(-3.0, 70.0)
+  far = camera_for(tab, aloft: mouth)
+  touch(tab, camera_for(tab), xy(-15.0, 10.6))
+  slide(tab, far, xy(-3.0, 60.0))
+  wait(4s)
+  tab.finger_up()
+  expect tab.is_visible("70 cm")
+
+  touch(tab, far, bead_of(Pose { mouth }))
+  slide(tab, far, bead_of(Pose { mouth, tilt: 45.0.to_radians() }))
+  wait(5s)
+
+  // At 45 degrees the jar holds 7,040 units, and a little more sloshes out on the way there.
+  expect 6700 < ledger(tab).red < 7100 and ledger(tab).blue > 800
+}
+
+test "a second finger doesn't steal the drag, or end it" {
+  tab = open_phone()
+  near = camera_for(tab)
+  touch(tab, near, xy(-15.0, 10.6))
+  touch(tab, near, xy(15.0, 10.6), finger: 2)
+  slide(tab, near, xy(15.0, 50.0), finger: 2)
+  tab.finger_up(finger: 2)
+
+  far = camera_for(tab, aloft: xy(-15.0, 70.0))
+  slide(tab, far, xy(-15.0, 60.0))
+  wait(4s)
+  expect is_chocolate(tab, far, -15.0, 60.0)
+}
+
+test "an interrupted touch leaves the jar where it is, and the next touch works" {
+  tab = open_phone()
+  far = camera_for(tab, aloft: xy(-15.0, 70.0))
+  touch(tab, camera_for(tab), xy(-15.0, 10.6))
+  slide(tab, far, xy(-15.0, 60.0))
+  wait(4s)
+  tab.cancel_touch()
+  wait(1s)
+  expect is_chocolate(tab, far, -15.0, 60.0)
+
+  touch(tab, far, xy(-15.0, 60.0), finger: 2)
+  slide(tab, far, xy(-15.0, 2.0), finger: 2)
+  tab.finger_up(finger: 2)
+  expect tab.is_disabled("Put down")
+}
+
+test "Put down in the middle of a drag ends the drag" {
+  tab = open_page()
+  point_at(tab, camera_for(tab), xy(-15.0, 10.6))
+  tab.pointer_down()
+  point_at(tab, camera_for(tab), xy(-15.0, 40.0))
+  wait(1s)
+  tab.press("escape")
+  point_at(tab, camera_for(tab), xy(-20.0, 45.0))
+  wait(3s)
+  tab.pointer_up()
+  expect tab.is_disabled("Put down") and is_chocolate(tab, camera_for(tab), -15.0, 10.0)
+}
+
+test "taking a jar from the cook makes it yours" {
+  tab = open_page()
+  tab.click("Show me")
+  lift(tab, :blue, xy(30.0, 50.0))
+  expect tab.attribute("Show me", "aria-pressed") == "false"
+  expect tab.is_visible("50 cm") and ledger(tab).red == 8000
+}
+
+test "a pour waits while the tab is hidden" {
+  tab = open_page()
+  tab.click("Pour")
+  wait(4s)
+  before = ledger(tab).red
+  tab.hide()
+  wait(1m)
+  tab.show()
+  wait(200ms)
+  expect before - 500 < ledger(tab).red < before
+}
+
+test "nothing that's done at random breaks the page" {
+  set_time_limit(120s)
+  tab = open_page()
+  tab.run_random_steps(40)
+}
