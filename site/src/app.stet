@@ -3,6 +3,7 @@ import ./about { About }
 import ./controls { Controls }
 import ./keys
 import ./panel
+import ./sound { SoundButton }
 import ./stage { Stage }
 
 view Page() {
@@ -17,7 +18,7 @@ view Page() {
       <panel.Head/>
       <panel.Ledger/>
       <panel.Pours/>
-      <footer on.keydown={keys.keep_for_button(event)}><About/></footer>
+      <footer on.keydown={keys.keep_for_button(event)}><About/><SoundButton/></footer>
     </aside>
   </main>
 }

@@ -34,3 +34,15 @@ test "Start over in the middle of a pour leaves nothing in the air" {
   wait(1s)
   expect ledger(tab).red == 8000 and tab.is_visible("Pour")
 }
+
+test "sound is off until it's asked for, and a pour goes on with it" {
+  tab = open_page()
+  expect tab.attribute("Sound", "aria-pressed") == "false"
+  tab.click("Sound")
+  expect tab.attribute("Sound", "aria-pressed") == "true"
+  tab.click("Pour")
+  wait(5s)
+  expect ledger(tab).blue > 1000
+  tab.click("Sound")
+  expect tab.attribute("Sound", "aria-pressed") == "false"
+}

@@ -8,6 +8,7 @@ import ./rules/hint { Hint, hint_for }
 import ./rules/journal { Journal }
 import ./rules/kitchen { Kitchen }
 import ./rules/space { Vector, tick }
+import ./sound
 
 // A hidden tab gets no frames, so a longer gap than this many seconds counts as this many.
 const longest_frame = 0.1
@@ -53,6 +54,7 @@ fn step() {
   report = @kitchen.step(@hand.step(@kitchen))
   @journal.record(@kitchen, report, @hand.grip?.glaze)
   @tremors.step(@kitchen, report)
+  sound.play(report, @kitchen)
 }
 
 pub fn target_at(pixel: Vector) -> Target? {
