@@ -138,8 +138,12 @@ pub fn Hand.step(edit self, kitchen: Kitchen) -> Grip? {
     if @drag is none { @put_down() } else { @stop_pouring() }
   }
 
-  // Unless it's dragged, a jar waits for the other to be back in its place.
-  if @drag is none and not kitchen.is_home(glaze.other()) { return none }
+  // Unless it's dragged, a jar doesn't leave the floor or pour until the other is back in its
+  // place.
+  if @drag is none and not kitchen.is_home(glaze.other()) {
+    return if kitchen.is_home(glaze) { none } else { @grip.map(held => paced(held, jar.pose())) }
+  }
+
   if edit @steady_pour is some(pour) and edit @grip is some(held) {
     pour.steer(edit held, jar, @drag is none)
   }

@@ -124,3 +124,17 @@ test "pouring from an empty jar puts it down, and takes the full one" {
   run(edit hand, edit kitchen, 14)
   expect kitchen.blue.units() > 7980
 }
+
+test "a jar that's let go in the air stays there while the other is still on its way home" {
+  var kitchen = Kitchen()
+  var hand = lifted(edit kitchen, xy(-45.0, 110.0))
+  expect hand.press(kitchen, xy(15.0, 10.0), 3.0)
+  hand.drag_to(xy(30.0, 60.0))
+  for _ in 0..60 { _ = kitchen.step(hand.step(kitchen)) }
+  hand.release()
+  expect not kitchen.is_home(:red)
+  for _ in 0..120 {
+    _ = kitchen.step(hand.step(kitchen))
+    expect kitchen.blue.pose().mouth.y > 69.0
+  }
+}
