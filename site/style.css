@@ -24,6 +24,11 @@ html, body { background: var(--cocoa) }
   color: var(--cream);
 }
 
+button.ghost { color: var(--cream) }
+button.ghost:disabled { opacity: 0.45 }
+button.ghost:hover:enabled { background: #42251a }
+button.ghost[aria-pressed=true] { background: #42251a; color: var(--gold) }
+
 .app > header { grid-area: header; padding: 1.5rem 1.5rem 0 }
 .app > header p { margin: 0.6rem 0 0; color: var(--faded) }
 h1 { margin: 0; font-size: 2.5rem; font-weight: 600; line-height: 1; letter-spacing: 0 }
@@ -121,6 +126,9 @@ aside h2 small { color: var(--faded); font: 0.8rem var(--font-sans) }
 .pours small { color: var(--faded); text-align: end }
 
 .about { width: 36rem; background: #2e1810; color: var(--cream); font-size: 1.05rem }
+.about p { color: inherit }
+.about .shortcuts { display: grid; grid-template-columns: repeat(auto-fit, minmax(13rem, 1fr)); column-gap: 2rem }
+.about kbd { border-color: #6d4730; color: var(--cream) }
 .about :is(h2, h3) { color: var(--gold); font-family: var(--font-heading); outline: none }
 .about h2 { font-size: 1.7rem }
 .about h3 { font-size: 1.25rem }

@@ -61,6 +61,7 @@ test "the slider lifts the full jar, and Put down returns it" {
   tab.type("Height", "100")
   wait(2s)
   expect tab.is_visible("100 cm")
+  expect tab.name_of(jars()) == "The red jar is in the air, above the blue one."
   expect is_chocolate(tab, camera_for(tab, aloft: xy(-15.0, 100.0)), -15.0, 90.0)
 
   tab.click("Put down")

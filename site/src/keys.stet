@@ -7,13 +7,13 @@ pub type Move = pour | up | down | left | right | tip | untip | put_down
 
 pub const commands: List<Command<Move>> = [
   Command { id: :pour, label: "Pour, or stop", keys: "space" },
-  Command { id: :up, label: "Lift the jar", keys: "up" },
+  Command { id: :put_down, label: "Put the jar down", keys: "escape" },
+  Command { id: :up, label: "Lift it", keys: "up" },
   Command { id: :down, label: "Lower it", keys: "down" },
   Command { id: :left, label: "Move it left", keys: "left" },
   Command { id: :right, label: "Move it right", keys: "right" },
   Command { id: :tip, label: "Tip it further", keys: "t" },
   Command { id: :untip, label: "Tip it back", keys: "r" },
-  Command { id: :put_down, label: "Put it down", keys: "escape" },
 ]
 
 const lift_step = 5.0

@@ -13,6 +13,11 @@ const tilt_per_wheel_pixel = 0.0006
 
 pub view Stage() {
   var is_over_target = false
+  live description = match session.hand.grip {
+    some(held) =>
+      "The {held.glaze.name} jar is in the air, above the {held.glaze.other().name} one."
+    none => "A red jar and a blue jar stand on the floor."
+  }
 
   <div class="stage">
     <canvas aria-hidden="true" on.mount={await paint_room(element)}></canvas>
@@ -20,7 +25,7 @@ pub view Stage() {
       id="jars"
       role="img"
       tabindex="-1"
-      aria-label="A red jar and a blue jar"
+      aria-label={@description}
       class.grab={@is_over_target}
       class.grabbing={session.hand.drag is not none}
       on.mount={await animate(element)}
@@ -31,10 +36,16 @@ pub view Stage() {
       }
       on.pointerup={session.release(event.id)}
       on.pointercancel={session.release(event.id)}
+      on.contextmenu={keep_menu_out_of_drag(event)}
       on.wheel={turn_wheel(event)}
     ></canvas>
     <Lens/>
   </div>
+}
+
+// A menu that opened during a drag would swallow the release, and leave the jar on the pointer.
+fn keep_menu_out_of_drag(event: PointerEvent) {
+  if session.hand.drag is not none { event.prevent_default() }
 }
 
 // With no jar in hand, or with Ctrl held, the wheel is left to scroll or zoom the page.

@@ -61,11 +61,12 @@ fn head_puffs(jar: Jar, thickness: F64, tremor: Tremor, time: F64) -> List<Puff>
       height = (y / max(thickness, 1.0)).clamp(0.0, 1.0)
       center = base + right * (x + sway_at(height, thickness, tremor)) + up * y
 
-      // A puff shrinks away as it leaves the jar, and so never pops out of sight.
+      // A puff shrinks back into the head as it leaves the jar, and so never pops out of sight.
       room = (room_around(place.to_jar(center), bulge) + 0.7).clamp(0.0, 1.0)
       if room == 0.0 { continue }
-      full_size = size * (0.82 + 0.2 * chance(seed, purpose: 2))
-      puffs.push(Puff { center, radius: room * full_size, seed, height })
+      full_size = size * ((if row == 0 { 0.82 } else { 0.95 }) + 0.2 * chance(seed, purpose: 2))
+      tucked = center + (base - center).normalize_or_zero() * (0.9 * (1.0 - room))
+      puffs.push(Puff { center: tucked, radius: room * full_size, seed, height })
     }
   }
 

@@ -4,6 +4,7 @@ import math { tau }
 import ./brush { Pen, cream }
 import ./cacao
 import ./gauge
+import ./quetzal
 import ../camera { Camera, floor_depth }
 import ../rules/space { Vector, chance, scatter, xy }
 
@@ -41,6 +42,7 @@ fn draw_mural(pen: Pen, corner: Vector) {
     })
   }
 
+  brush.placed(pen, xy(9.0, 48.0), 0.0, () => quetzal.draw(pen))
   if corner.y > sky_band { draw_sky_band(pen, corner) }
 
   // The paint has faded, which keeps it behind the jars.

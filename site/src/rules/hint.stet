@@ -11,7 +11,7 @@ pub table Hint | words: Str {
   tip          | "Now pull the jade bead sideways and up to tip the jar."
   keep_tipping | "Keep tipping, gently. A thin stream breaks into beads."
   raise        | "Raise the jar as it pours. The longer the fall, the more froth."
-  watch | "The cook pours back and forth, ever higher. Take a jar when you like."
+  watch        | "The cook pours back and forth, ever higher. Take a jar when you like."
   empty        | "This jar is empty, so take the other one."
   again        | "Pour it back from higher still, before the head drains."
   done         | "That's a head to serve to a king. Drink it while it stands!"
@@ -19,9 +19,7 @@ pub table Hint | words: Str {
 }
 
 pub fn hint_for(kitchen: Kitchen, hand: Hand) -> Hint {
-  if not kitchen.has_chocolate() and kitchen.drops.is_empty() {
-    return :all_spilled
-  }
+  if not kitchen.has_chocolate() and kitchen.drops.is_empty() { return :all_spilled }
 
   if hand.is_pouring() { return :raise }
   held = hand.grip else return hint_at_rest(kitchen)
