@@ -41,6 +41,7 @@ pub fn Contents.has_pool(self) -> Bool { @liquid >= smallest_pool }
 pub fn air_trapped(units: Size, speed: Size) -> Int {
   claim 0 <= result <= units * air_per_unit
   claim (result == 0) == (units == 0 or speed <= gentle_speed)
+  claim if 0 <= speed - gentle_speed <= air_per_unit { result == units * (speed - gentle_speed) }
 
   units * (speed - gentle_speed).clamp(0, air_per_unit)
 }
@@ -49,7 +50,7 @@ pub fn air_trapped(units: Size, speed: Size) -> Int {
 pub fn Contents.plunge(edit self, units: Size, speed: Size) -> Size {
   claim @units() == old @units() + units
   claim @froth == old @froth + result
-  claim if old @has_pool() {
+  claim if old @liquid >= smallest_pool {
     result * air_per_unit + @air == old @air + air_trapped(units, speed)
   }
 

@@ -1,5 +1,5 @@
 // A jar of chocolate: how it's carried, how it sloshes, and when it pours.
-import ./contents { Contents, Portion, gentle_speed, smallest_pool }
+import ./contents { Contents, Portion, air_per_unit, air_trapped, gentle_speed, smallest_pool }
 import ./pose { Pose }
 import ./space { Vector, side_of, tick, turned_clockwise, xy }
 import ./spring { Spring }
@@ -154,6 +154,10 @@ pub fn Jar.receive(edit self, portion: Portion, speed: Size) -> Size {
   claim @units() == old @units() + portion.units()
   claim @contents.froth == old @contents.froth + portion.froth + result
   claim result <= portion.liquid
+  claim if old @contents.liquid >= smallest_pool {
+    result * air_per_unit + @contents.air == old @contents.air + air_trapped(portion.liquid, speed)
+  }
+
   claim if result > 0 {
     speed > gentle_speed and old @contents.liquid >= smallest_pool
   }

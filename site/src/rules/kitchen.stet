@@ -72,8 +72,8 @@ pub fn Kitchen.step(edit self, grip: Grip?) -> Report {
   claim keeps_what_is_below_its_lip(old @red, @red)
   claim keeps_what_is_below_its_lip(old @blue, @blue)
 
-  // The jars' froth only grows by what lands: froth that slid across, or new froth from a plunge.
-  claim @head_units() <= old @head_units() + froth_gained(result.landings)
+  // All new froth, on the jars or in the air, comes from a fast landing in a jar.
+  claim @all_froth() <= old @all_froth() + whipped_by(result.landings)
   claim every landing in result.landings { is_fair(landing) }
 
   // What's spilled stays spilled.
@@ -99,9 +99,11 @@ spec fn keeps_what_is_below_its_lip(before: Jar, after: Jar) -> Bool {
       and (before.froth_level() > 0.0 or after.units() >= before.units()))
 }
 
-spec fn froth_gained(landings: [Landing]) -> Int {
-  landings.sum(landing => landing.portion.froth + landing.whipped)
+spec fn Kitchen.all_froth(self) -> Int {
+  @red.contents.froth + @blue.contents.froth + stream.froth(@drops)
 }
+
+spec fn whipped_by(landings: [Landing]) -> Int { landings.sum(landing => landing.whipped) }
 
 spec fn is_fair(landing: Landing) -> Bool {
   landing.whipped == 0
@@ -113,7 +115,7 @@ spec fn is_fair(landing: Landing) -> Bool {
 // Returns what leaves the jar in this tick, as a thread of liquid and a clump of froth.
 fn pour(edit jar: Jar, glaze: Glaze, now: Int) -> List<Drop> {
   claim jar.units() + stream.units(result) == old jar.units()
-  claim jar.contents.froth <= old jar.contents.froth
+  claim jar.contents.froth + stream.froth(result) == old jar.contents.froth
   claim keeps_what_is_below_its_lip(old jar, jar)
 
   spout = Drop {
@@ -153,8 +155,8 @@ fn land(
   claim red.contents.liquid >= old red.contents.liquid
   claim blue.contents.liquid >= old blue.contents.liquid
   claim floor.units() >= old floor.units()
-  claim red.contents.froth + blue.contents.froth
-    <= old red.contents.froth + old blue.contents.froth + froth_gained(result.1)
+  claim red.contents.froth + blue.contents.froth + stream.froth(result.0)
+    <= old red.contents.froth + old blue.contents.froth + stream.froth(drops) + whipped_by(result.1)
   claim every landing in result.1 { is_fair(landing) }
 
   var airborne = List<Drop>(), landings = List<Landing>()
@@ -162,6 +164,10 @@ fn land(
     invariant red.units() + blue.units() + floor.units() + stream.units(airborne)
       == old red.units() + old blue.units() + old floor.units() + stream.units(drops[..i])
     invariant floor.units() >= old floor.units()
+    invariant red.contents.froth + blue.contents.froth + stream.froth(airborne)
+      <= old (red.contents.froth + blue.contents.froth)
+        + stream.froth(drops[..i])
+        + whipped_by(landings)
 
     var drop = copy falling
     if drop.source != :red and impact.meet(edit drop, red) {
@@ -188,7 +194,8 @@ fn land_in_jar(
   claim jar.units() + stream.units(airborne)
     == old jar.units() + stream.units(old airborne) + drop.units()
   claim jar.units() >= old jar.units() and jar.contents.liquid >= old jar.contents.liquid
-  claim jar.contents.froth == old jar.contents.froth + result.portion.froth + result.whipped
+  claim jar.contents.froth + stream.froth(airborne)
+    == old jar.contents.froth + stream.froth(old airborne) + drop.portion.froth + result.whipped
   claim is_fair(result)
 
   portion = after_splash(drop, surface.head_thickness(jar.contents.froth), edit airborne, now)
@@ -201,6 +208,7 @@ fn land_on_floor(drop: Drop, edit floor: Floor, edit airborne: List<Drop>, now: 
   claim floor.units() + stream.units(airborne)
     == old floor.units() + stream.units(old airborne) + drop.units()
   claim floor.units() >= old floor.units() and result.whipped == 0
+  claim stream.froth(airborne) == stream.froth(old airborne)
 
   portion = after_splash(drop, 0.0, edit airborne, now)
   floor.spill(drop.position.x, portion.units())

@@ -7,10 +7,12 @@ pub spec fn units(drops: [Drop]) -> Int {
   drops.sum(drop => drop.portion.liquid + drop.portion.froth)
 }
 
+pub spec fn froth(drops: [Drop]) -> Int { drops.sum(drop => drop.portion.froth) }
+
 // Lets every drop fall for a tick. A thread that pinches off may be drawn into the bead ahead of
 // it, which gives beads of uneven sizes with gaps between them.
 pub fn fall(drops: [Drop], time: F64) -> List<Drop> {
-  claim units(result) == units(drops)
+  claim units(result) == units(drops) and froth(result) == froth(drops)
 
   var fallen = List<Drop>()
   for drop in drops {
