@@ -29,7 +29,7 @@ Nothing is saved, so a reload starts a fresh batch. With Node 22.15 or later:
 - a landing makes `units × (speed − 140) / 1,800` of froth, with the speed in cm/s, the remainder carried over, and never more froth than what landed;
 - it makes none at 140 cm/s or less, or in a jar that has under 200 units of liquid;
 - more or faster never makes less;
-- the froth on the jars and in the air grows in no other way.
+- the froth on the jars and in the air only grows when liquid lands fast in a jar.
 
 Which jar a drop lands in, and its speed there, are only tested.
 

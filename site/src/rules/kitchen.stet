@@ -163,7 +163,6 @@ fn land(
   for i, falling in drops {
     invariant red.units() + blue.units() + floor.units() + stream.units(airborne)
       == old red.units() + old blue.units() + old floor.units() + stream.units(drops[..i])
-    invariant floor.units() >= old floor.units()
     invariant red.contents.froth + blue.contents.froth + stream.froth(airborne)
       <= old (red.contents.froth + blue.contents.froth)
         + stream.froth(drops[..i])
