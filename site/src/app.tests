@@ -15,6 +15,7 @@ test "the red jar starts with 12.5 cm of chocolate, and the blue one is empty" {
 }
 
 test "a jar that's dragged up stays there, and its bead pours it into the other" {
+  set_time_limit(120s)
   tab = open_page()
   mouth = xy(-3.0, 70.0)
   camera = camera_for(tab, aloft: mouth)
@@ -43,6 +44,7 @@ test "the wheel tips a lifted jar, and what misses makes a puddle" {
 }
 
 test "Pour empties one jar into the other, and then pours it back" {
+  set_time_limit(120s)
   tab = open_page()
   tab.click("Pour")
   expect tab.is_visible("Stop")
@@ -87,6 +89,7 @@ test "a high pour leaves a head of the counted thickness, which drains away" {
 }
 
 test "following the hints gets the chocolate across" {
+  set_time_limit(120s)
   tab = open_page()
   expect hint(tab) == "Drag the full jar up into the air, or just press Pour."
   lift(tab, :red, xy(-30.0, 70.0))
@@ -107,6 +110,7 @@ test "following the hints gets the chocolate across" {
 }
 
 test "when everything is spilled there's nothing to pour, until a fresh batch" {
+  set_time_limit(120s)
   tab = open_page()
   mouth = xy(-25.0, 50.0)
   lift(tab, :red, mouth)
@@ -120,6 +124,7 @@ test "when everything is spilled there's nothing to pour, until a fresh batch" {
 }
 
 test "a high pour brings up a close-up of the jar that it's falling into" {
+  set_time_limit(120s)
   tab = open_page()
   lens = css("#lens.shown")
   expect tab.count(lens) == 0

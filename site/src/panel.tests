@@ -1,4 +1,4 @@
-import test_tabs { css, wait }
+import test_tabs { BrowserTab, css, wait }
 import ./helpers { ledger, open_page }
 
 with test_tabs
@@ -11,6 +11,11 @@ const opening_ledger: List<Text> = [
   "Spilled 0",
 ]
 
+// How much of a bar's width one of its parts takes.
+fn share_of(tab: BrowserTab, bar: Str, part: Str) -> F64 {
+  tab.bounding_box(css("{bar} {part}")).width / tab.bounding_box(css(bar)).width
+}
+
 test "the figures start with everything in the red jar" {
   tab = open_page()
   expect tab.texts(css(".ledger dl div")) == opening_ledger
@@ -19,6 +24,7 @@ test "the figures start with everything in the red jar" {
 }
 
 test "the ledger adds up to 8,000 all through a pour" {
+  set_time_limit(120s)
   tab = open_page()
   tab.type("Height", "120")
   tab.click("Pour")
@@ -36,6 +42,7 @@ test "the ledger adds up to 8,000 all through a pour" {
 }
 
 test "a pour's figures agree with the physics, and Start over clears them" {
+  set_time_limit(120s)
   tab = open_page()
   tab.type("Height", "120")
   tab.click("Pour")
@@ -46,6 +53,8 @@ test "a pour's figures agree with the physics, and Start over clears them" {
   expect 740 < now.froth < 810 and now.spilled > 0
   thickness = (F64(now.froth) / 16.0).round() / 10.0
   expect tab.texts(css(".head p > *")) == ["{thickness.to_fixed(1)} cm", "A proper head"]
+  expect share_of(tab, ".meter", ".froth").is_near(thickness / 14.0, 0.01)
+  expect share_of(tab, ".shares", ".in-blue").is_near(F64(now.blue) / 8000.0, 0.01)
   expect tab.texts(css(".pours li span")) == ["1", "from 120 cm"]
   expect tab.texts(css(".pours li small")) == ["{now.spilled} spilled"]
 

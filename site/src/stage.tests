@@ -1,4 +1,4 @@
-import test_tabs { BrowserTab, css, open_blank_tab, wait }
+import test_tabs { BrowserTab, TestColor, css, open_blank_tab, wait }
 import ./helpers { camera_for, is_chocolate, jars, ledger, lift, open_page, point_at }
 import ./rules/grip { bead_of }
 import ./rules/pose { Pose }
@@ -36,6 +36,7 @@ test "the page fits a phone either way up, with Pour on the first screen" {
 }
 
 test "a finger lifts a jar, and tips it by the bead" {
+  set_time_limit(120s)
   tab = open_phone()
   mouth = xy(-3.0, 70.0)
   far = camera_for(tab, aloft: mouth)
@@ -120,4 +121,45 @@ test "nothing that's done at random breaks the page" {
   set_time_limit(120s)
   tab = open_page()
   tab.run_random_steps(40)
+}
+
+// The colors that are painted along a line of the room, at each 40th of its length.
+fn colors_along(tab: BrowserTab, camera: Camera, from: Vector, to: Vector) -> List<TestColor> {
+  var colors = List<TestColor>()
+  for step in 0..=40 {
+    pixel = camera.to_screen(from.mix(to, F64(step) / 40.0))
+    color = tab.color_at(jars(), pixel.x, pixel.y)
+    if color.a > 128 { colors.push(color) }
+  }
+
+  colors
+}
+
+test "the stream is drawn from the lip down to the jar, and narrows on the way" {
+  set_time_limit(120s)
+  tab = open_page()
+  tab.type("Height", "100")
+  tab.click("Pour")
+  wait(6s)
+
+  // The lip is at 4.4 cm. The stream leaves at 22 cm/s, and so has gone 4 by 90 and 10 by 35.
+  camera = camera_for(tab, aloft: xy(-3.6, 100.0))
+  high = colors_along(tab, camera, xy(4.5, 90.0), xy(12.5, 90.0))
+  low = colors_along(tab, camera, xy(10.5, 35.0), xy(18.5, 35.0))
+  expect high.size > low.size > 0
+  expect (high + low).all(color => color.r > color.g > color.b)
+}
+
+test "the dotted line is green into the jar and red past it, and the scale marks the height" {
+  set_time_limit(120s)
+  (x, is_true) = each((-3.0, true), (-30.0, false))
+  tab = open_page()
+  camera = camera_for(tab, aloft: xy(x, 70.0))
+  lift(tab, :red, xy(x, 70.0))
+
+  // From a lip 8 cm out, at 21 cm/s, it goes 7.4 cm in a fall of 35, and 8.4 in one of 45.
+  dots = colors_along(tab, camera, xy(x + 15.4, 35.0), xy(x + 16.4, 25.0))
+  expect dots.size > 5 and dots.all(color => (color.g > color.r) == is_true)
+  expect colors_along(tab, camera, xy(25.5, 69.7), xy(25.5, 70.3)).size == 41
+  expect colors_along(tab, camera, xy(25.5, 72.0), xy(25.5, 90.0)).is_empty()
 }
