@@ -25,7 +25,7 @@ pub type Contents {
   pub readonly liquid: Size,
   pub readonly froth: Size = 0,
   pub readonly air: Int = 0,
-  seepage: Int = 0,
+  pub readonly seepage: Int = 0,
 }
   claim 0 <= @air < air_per_unit
   claim 0 <= @seepage < froth_lifetime

@@ -1,4 +1,5 @@
 // The whole batch of chocolate, wherever it is, and how it moves in a tick.
+import ./account
 import ./contents { Contents, Portion, gentle_speed }
 import ./drop { Drop }
 import ./floor { Floor }
@@ -58,6 +59,8 @@ pub data Tally { red: Int, blue: Int, froth: Int, falling: Int, spilled: Int }
 
 pub fn Kitchen.tally(self) -> Tally {
   claim result.red + result.blue + result.froth + result.falling + result.spilled == batch
+  claim result.red == @red.contents.liquid and result.blue == @blue.contents.liquid
+  claim result.falling == stream.units(@drops) and result.spilled == @floor.units()
 
   Tally {
     red: @red.contents.liquid,
@@ -72,12 +75,21 @@ pub fn Kitchen.step(edit self, grip: Grip?) -> Report {
   claim keeps_what_is_below_its_lip(old @red, @red)
   claim keeps_what_is_below_its_lip(old @blue, @blue)
 
+  // Each jar ends with just what the froth's formula gives, and the report says what that made.
+  claim is_accounted_for(old @red, @red, :red, result)
+  claim is_accounted_for(old @blue, @blue, :blue, result)
+
   // All new froth, on the jars or in the air, comes from a fast landing in a jar.
   claim @all_froth() <= old @all_froth() + whipped_by(result.landings)
   claim every landing in result.landings { is_fair(landing) }
 
-  // What's spilled stays spilled.
+  // Froth that lands was froth in the air, so none can appear under another name.
+  claim stream.froth(@drops) + froth_landed(result.landings)
+    == stream.froth(old @drops) + stream.froth(result.poured)
+
+  // What's spilled stays spilled, and is just what landed outside the jars.
   claim @floor.units() >= old @floor.units()
+  claim @floor.units() == old @floor.units() + spilled_by(result.landings)
 
   poured = pour(edit @red, :red, @ticks) + pour(edit @blue, :blue, @ticks)
   falling = stream.fall(@drops, F64(@ticks) * tick)
@@ -99,11 +111,30 @@ spec fn keeps_what_is_below_its_lip(before: Jar, after: Jar) -> Bool {
       and (before.froth_level() > 0.0 or after.units() >= before.units()))
 }
 
+spec fn is_accounted_for(before: Jar, after: Jar, glaze: Glaze, report: Report) -> Bool {
+  opening = account.of(before.contents)
+  account.of(after.contents) == opening.after_tick(glaze, report)
+    and opening.after_pouring(glaze, report.poured).agrees_with(glaze, report.landings)
+}
+
+// The same, for just the part of a tick in which drops land.
+spec fn has_received(before: Jar, after: Jar, glaze: Glaze, landings: [Landing]) -> Bool {
+  opening = account.of(before.contents)
+  account.of(after.contents) == opening.after_landings(glaze, landings)
+    and opening.agrees_with(glaze, landings)
+}
+
 spec fn Kitchen.all_froth(self) -> Int {
   @red.contents.froth + @blue.contents.froth + stream.froth(@drops)
 }
 
 spec fn whipped_by(landings: [Landing]) -> Int { landings.sum(landing => landing.whipped) }
+
+spec fn froth_landed(landings: [Landing]) -> Int { landings.sum(landing => landing.portion.froth) }
+
+spec fn spilled_by(landings: [Landing]) -> Int {
+  landings.sum(landing => if landing.jar is none { landing.portion.units() } else { 0 })
+}
 
 spec fn is_fair(landing: Landing) -> Bool {
   landing.whipped == 0
@@ -117,6 +148,8 @@ fn pour(edit jar: Jar, glaze: Glaze, now: Int) -> List<Drop> {
   claim jar.units() + stream.units(result) == old jar.units()
   claim jar.contents.froth + stream.froth(result) == old jar.contents.froth
   claim keeps_what_is_below_its_lip(old jar, jar)
+  claim every drop in result { drop.source == glaze }
+  claim account.of(jar.contents) == account.of(old jar.contents).after_pouring(glaze, result)
 
   spout = Drop {
     portion: Portion {},
@@ -155,9 +188,12 @@ fn land(
   claim red.contents.liquid >= old red.contents.liquid
   claim blue.contents.liquid >= old blue.contents.liquid
   claim floor.units() >= old floor.units()
+  claim floor.units() == old floor.units() + spilled_by(result.1)
+  claim stream.froth(result.0) + froth_landed(result.1) == stream.froth(drops)
   claim red.contents.froth + blue.contents.froth + stream.froth(result.0)
     <= old red.contents.froth + old blue.contents.froth + stream.froth(drops) + whipped_by(result.1)
   claim every landing in result.1 { is_fair(landing) }
+  claim has_received(old red, red, :red, result.1) and has_received(old blue, blue, :blue, result.1)
 
   var airborne = List<Drop>(), landings = List<Landing>()
   for i, falling in drops {
@@ -167,6 +203,10 @@ fn land(
       <= old (red.contents.froth + blue.contents.froth)
         + stream.froth(drops[..i])
         + whipped_by(landings)
+    invariant floor.units() == old floor.units() + spilled_by(landings)
+    invariant stream.froth(airborne) + froth_landed(landings) == stream.froth(drops[..i])
+    invariant has_received(old red, red, :red, landings)
+    invariant has_received(old blue, blue, :blue, landings)
 
     var drop = copy falling
     if drop.source != :red and impact.meet(edit drop, red) {
@@ -195,7 +235,9 @@ fn land_in_jar(
   claim jar.units() >= old jar.units() and jar.contents.liquid >= old jar.contents.liquid
   claim jar.contents.froth + stream.froth(airborne)
     == old jar.contents.froth + stream.froth(old airborne) + drop.portion.froth + result.whipped
-  claim is_fair(result)
+  claim is_fair(result) and result.jar == glaze and result.portion.froth == drop.portion.froth
+  claim account.of(jar.contents) == account.of(old jar.contents).after_landing(result)
+  claim result.whipped == account.of(old jar.contents).new_froth(result)
 
   portion = after_splash(drop, surface.head_thickness(jar.contents.froth), edit airborne, now)
   speed = (drop.velocity - jar.velocity()).length().to_int_clamped(0, 10_000)
@@ -206,8 +248,10 @@ fn land_in_jar(
 fn land_on_floor(drop: Drop, edit floor: Floor, edit airborne: List<Drop>, now: Int) -> Landing {
   claim floor.units() + stream.units(airborne)
     == old floor.units() + stream.units(old airborne) + drop.units()
-  claim floor.units() >= old floor.units() and result.whipped == 0
+  claim floor.units() >= old floor.units() and result.whipped == 0 and result.jar is none
+  claim floor.units() == old floor.units() + result.portion.units()
   claim stream.froth(airborne) == stream.froth(old airborne)
+  claim result.portion.froth == drop.portion.froth
 
   portion = after_splash(drop, 0.0, edit airborne, now)
   floor.spill(drop.position.x, portion.units())
