@@ -1,4 +1,5 @@
 import ./contents { Contents }
+import ./drop { Form }
 
 // Lets a bead go from a point, and gives it as it lands in the jar, or none if it misses.
 fn landing(jar: Jar, x: F64, y: F64, sideways: F64 = 0.0) -> Drop? {
@@ -52,4 +53,15 @@ test "only a hard landing on a thin head splashes" {
   expect splashes(180.0, 0.0) == 0
   expect 450 < splashes(340.0, 0.0) < 550
   expect splashes(340.0, 6.0) == 0
+}
+
+test "liquid plunges through a head, and a clump settles on top of it" {
+  // The liquid comes up to 9.6 cm above the floor, and the froth to 17.6.
+  (form, level) = each((Form.thread, 9.6), (Form.bead, 9.6), (Form.clump, 17.6))
+  jar = Jar(Pose.standing_at(0.0), Contents(5120, froth: 1280))
+  for (offset, has_landed) in [(0.1, false), (-0.1, true)] {
+    position = xy(2.0, level + offset)
+    var drop = Drop { portion: Portion {}, form, position, velocity: xy(0.0, -50.0), born: 0 }
+    expect meet(edit drop, jar) == has_landed
+  }
 }

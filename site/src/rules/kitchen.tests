@@ -1,5 +1,5 @@
 import ./drop { reach }
-import ./space { ticks_per_second, xy }
+import ./space { Vector, ticks_per_second, xy }
 
 // Pours all of one jar at the other from `height`, `wide_by` off the mark, and puts it down.
 fn pour_across(edit kitchen: Kitchen, glaze: Glaze, height: F64, wide_by: F64 = 0.0) {
@@ -98,4 +98,64 @@ test "however the jars are thrown about, all that's in the air comes down" (jerk
   for glaze in Glaze.all {
     expect (kitchen.jar(glaze).pose().mouth - glaze.home().mouth).length() < 0.01
   }
+}
+
+// The claims start from a landing's jar and speed, so the next tests check how those are found.
+
+// Both jars are about half full, with their surfaces 7.7 cm above the floor.
+fn with_bead(position: Vector, velocity: Vector) -> Kitchen {
+  bead = Drop { portion: Portion { liquid: 200 }, form: :bead, position, velocity, born: 0 }
+  Kitchen {
+    red: Jar(Glaze.red.home(), Contents(3900)),
+    blue: Jar(Glaze.blue.home(), Contents(3900)),
+    drops: [bead],
+  }
+}
+
+fn first_landing(edit kitchen: Kitchen, grip: Grip? = none) -> Landing {
+  for _ in 0..2 * ticks_per_second {
+    if kitchen.step(grip).landings.first() is some(landing) { return landing }
+  }
+
+  panic("nothing landed")
+}
+
+// The draft carries a drop up to 4 cm, and one that reaches the wall is slowed (impact.tests).
+type Offset = Int where -4 <= it <= 4
+type Height = Int where 22 <= it <= 140
+
+test "a drop lands in the jar that it's over, at the speed of its fall" (
+  glaze: Glaze,
+  offset: Offset,
+  height: Height,
+) {
+  var kitchen = with_bead(xy(glaze.home_x + F64(offset), F64(height)), xy(0.0, 0.0))
+  landing = first_landing(edit kitchen)
+  expect landing.jar == glaze
+
+  // It gains 4.3 cm/s in a tick, and is only found at the end of one.
+  expect F64(landing.speed).is_near((2.0 * 520.0 * (F64(height) - 7.7)).sqrt(), 4.4)
+  expect kitchen.jar(glaze).contents.froth
+    == landing.portion.liquid * max(landing.speed - 140, 0) / 1800
+  expect kitchen.jar(glaze.other()).contents == Contents(3900)
+}
+
+test "a drop that's over neither jar lands on the floor" {
+  x = each(-26.0, -4.0, 0.0, 4.0, 26.0)
+  var kitchen = with_bead(xy(x, 60.0), xy(0.0, 0.0))
+  landing = first_landing(edit kitchen)
+
+  // The draft carries it 1.7 cm.
+  expect landing.jar is none and landing.x.is_near(x, 2.0) and kitchen.head_units() == 0
+}
+
+test "a jar that's swung up at a drop adds its own speed" {
+  var kitchen = with_bead(xy(-15.0, 22.0), xy(0.0, 0.0))
+  landing =
+    first_landing(edit kitchen, grip: Grip { glaze: :red, pose: Pose { mouth: xy(-15.0, 60.0) } })
+
+  // The jar is still moving at about 200 cm/s, and the drop alone would be too gentle to froth.
+  falling_speed = 520.0 * kitchen.seconds()
+  expect falling_speed < 60.0 and landing.jar == :red and landing.whipped > 0
+  expect F64(landing.speed).is_near(falling_speed + kitchen.red.velocity().y, 10.0)
 }
