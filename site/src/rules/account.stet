@@ -20,10 +20,17 @@ pub spec fn Account.after_tick(self, glaze: Glaze, report: Report) -> Account {
 pub spec fn Account.after_pouring(self, glaze: Glaze, poured: [Drop]) -> Account {
   Account {
     ..self,
-    liquid: @liquid
-      - poured.sum(drop => if drop.source == glaze { drop.portion.liquid } else { 0 }),
-    froth: @froth - poured.sum(drop => if drop.source == glaze { drop.portion.froth } else { 0 }),
+    liquid: @liquid - liquid_from(glaze, poured),
+    froth: @froth - froth_from(glaze, poured),
   }
+}
+
+pub spec fn liquid_from(glaze: Glaze, poured: [Drop]) -> Int {
+  poured.sum(drop => if drop.source == glaze { drop.portion.liquid } else { 0 })
+}
+
+pub spec fn froth_from(glaze: Glaze, poured: [Drop]) -> Int {
+  poured.sum(drop => if drop.source == glaze { drop.portion.froth } else { 0 })
 }
 
 pub spec fn Account.after_landings(self, glaze: Glaze, landings: [Landing]) -> Account {

@@ -30,6 +30,7 @@ pub type Jar {
   liquid_due: F64 = 0.0,
   froth_due: F64 = 0.0,
 }
+  claim @liquid_due >= 0.0
 
 pub fn Jar.new(pose: Pose, contents: Contents) -> Jar {
   Jar {
@@ -91,10 +92,16 @@ fn Jar.rock(edit self, push: F64) {
   }
 }
 
-// The units a second that are running out. As at a weir, it goes by the level to the power of 1.5.
-pub fn Jar.liquid_rate(self) -> F64 {
-  level = max(@liquid_level(), 0.0)
-  liquid_flow * level * level.sqrt()
+// The units a second that are running out.
+pub fn Jar.liquid_rate(self) -> F64 { weir_flow(@liquid_level()) }
+
+// As at a weir, the flow goes by the level to the power of 1.5.
+fn weir_flow(level: F64) -> F64 {
+  claim if level > 0.0 { result >= 0.0 }
+  claim if level >= 0.25 { result >= 130.0 }
+
+  depth = max(level, 0.0)
+  liquid_flow * depth * depth.sqrt()
 }
 
 // Froth slumps off where it overhangs, and some rides out on the liquid.
@@ -111,6 +118,7 @@ pub fn Jar.pour(edit self) -> Portion {
   claim @contents.froth == old @contents.froth - result.froth
   claim if result.liquid > 0 { old @liquid_level() > 0.0 }
   claim if result.froth > 0 { old @froth_level() > 0.0 }
+  claim if old @liquid_level() >= 0.25 and old @contents.liquid > 0 { result.liquid > 0 }
 
   var wanted = Portion {}
   (liquid_rate, froth_rate) = (@liquid_rate(), @froth_rate())
@@ -130,6 +138,9 @@ const smallest_clump = 12
 
 // Adds a tick's flow to what's due, and takes out the whole units once there are `least` of them.
 fn whole_units(edit due: F64, rate: F64, least: Size) -> Size {
+  claim if old due >= 0.0 and rate >= 0.0 { due >= 0.0 }
+  claim if old due >= 0.0 and rate >= 130.0 and least == 1 { result > 0 }
+
   due += rate * tick
   if due < F64(least) { return 0 }
   units = due.floor().to_int_clamped(0, 1_000_000)

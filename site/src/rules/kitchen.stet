@@ -75,6 +75,10 @@ pub fn Kitchen.step(edit self, grip: Grip?) -> Report {
   claim keeps_what_is_below_its_lip(old @red, @red)
   claim keeps_what_is_below_its_lip(old @blue, @blue)
 
+  // That holds of what leaves it too, so a leak can't hide behind what lands in the same tick.
+  claim pours_by_its_level(old @red, :red, result.poured)
+  claim pours_by_its_level(old @blue, :blue, result.poured)
+
   // Each jar ends with just what the froth's formula gives, and the report says what that made.
   claim is_accounted_for(old @red, @red, :red, result)
   claim is_accounted_for(old @blue, @blue, :blue, result)
@@ -109,6 +113,14 @@ spec fn keeps_what_is_below_its_lip(before: Jar, after: Jar) -> Bool {
   before.liquid_level() > 0.0
     or (after.contents.liquid >= before.contents.liquid
       and (before.froth_level() > 0.0 or after.units() >= before.units()))
+}
+
+// Nothing leaves from below the lip, and liquid that's a quarter of a centimeter above it does.
+spec fn pours_by_its_level(jar: Jar, glaze: Glaze, poured: [Drop]) -> Bool {
+  liquid = account.liquid_from(glaze, poured)
+  (if liquid > 0 { jar.liquid_level() > 0.0 })
+    and (if account.froth_from(glaze, poured) > 0 { jar.froth_level() > 0.0 })
+    and (if jar.liquid_level() >= 0.25 and jar.contents.liquid > 0 { liquid > 0 })
 }
 
 spec fn is_accounted_for(before: Jar, after: Jar, glaze: Glaze, report: Report) -> Bool {
@@ -148,6 +160,7 @@ fn pour(edit jar: Jar, glaze: Glaze, now: Int) -> List<Drop> {
   claim jar.units() + stream.units(result) == old jar.units()
   claim jar.contents.froth + stream.froth(result) == old jar.contents.froth
   claim keeps_what_is_below_its_lip(old jar, jar)
+  claim pours_by_its_level(old jar, glaze, result)
   claim every drop in result { drop.source == glaze }
   claim account.of(jar.contents) == account.of(old jar.contents).after_pouring(glaze, result)
 
