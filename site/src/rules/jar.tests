@@ -60,3 +60,44 @@ test "shaking an upright jar slops chocolate over its lip" {
 
   expect jar.contents.liquid < 8000
 }
+
+type Batch = Int where 1 <= it <= 8000
+type Tilt = Int where -111 <= it <= 111
+type Slosh = Int where -57 <= it <= 57
+
+// The levels go by the lean, but drops land on a surface in the room, and that's what is drawn.
+test "the surface in the room has the jar's liquid under it, and is measured from the lower lip" (
+  liquid: Batch,
+  tilt: Tilt,
+  slosh: Slosh,
+) {
+  jar = Jar {
+    ..Jar(aloft(F64(tilt)), Contents(liquid)),
+    slosh: Spring { value: F64(slosh).to_radians() },
+  }
+
+  (place, middle, up) = (jar.pose(), jar.surface_middle(), jar.surface_normal())
+  lowest_lip = min(place.lip(-1.0).dot(up), place.lip(1.0).dot(up))
+  expect jar.liquid_level().is_near(middle.dot(up) - lowest_lip, 1e-6)
+
+  // Each 2 mm square holds 1.6 units.
+  var well_under = 0.0, about_under = 0.0
+  for across in 0..80 {
+    for down in 0..95 {
+      square = place.to_room(xy(F64(across) * 0.2 - 7.9, F64(down) * -0.2 - 0.1))
+      height = (square - middle).dot(up)
+      if height < -0.2 { well_under += 1.6 }
+      if height < 0.2 { about_under += 1.6 }
+    }
+  }
+
+  expect well_under <= F64(liquid) <= about_under
+}
+
+test "a centimeter above the lip pours 1,100 units a second, and four pour eight times that" {
+  expect weir_flow(1.0) == 1100.0 and weir_flow(4.0) == 8800.0 and weir_flow(-1.0) == 0.0
+
+  // At 45 degrees the surface is 22.6 cm long at the lip, so 865 units more raise it by one.
+  var jar = Jar(aloft(45.0), Contents(7040 + 865))
+  expect jar.liquid_level().is_near(1.0, 0.01) and jar.pour() == Portion { liquid: 9 }
+}

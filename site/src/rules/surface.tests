@@ -20,21 +20,25 @@ test "a full batch reaches the lip at 39 degrees, either way" {
 }
 
 type Batch = Int where 0 <= it <= 8000
-type Degrees = Int where -160 <= it <= 160
+
+// The steepest tilt and the steepest slosh come to 169 degrees.
+type Degrees = Int where -170 <= it <= 170
 
 // The slow way to measure the liquid: count the 2 mm squares of the jar that lie under a level.
-fn units_under(level_above_lip: F64, tilt: F64) -> F64 {
+// With a `collar`, the walls go on that far past the rim.
+fn units_under(level_above_lip: F64, tilt: F64, collar: F64 = 0.0) -> F64 {
   jar = Pose { mouth: xy(0.0, 0.0), tilt }
   surface_y = jar.lip(side_of(tilt)).y + level_above_lip
+  row = (19.0 + collar) / 95.0
   var squares = 0
   for across in 0..80 {
     for down in 0..95 {
-      middle = xy(F64(across) * 0.2 - 7.9, F64(down) * -0.2 - 0.1)
+      middle = xy(F64(across) * 0.2 - 7.9, collar - (F64(down) + 0.5) * row)
       if jar.to_room(middle).y < surface_y { squares += 1 }
     }
   }
 
-  F64(squares) * 0.04 * 40.0
+  F64(squares) * 0.2 * row * 40.0
 }
 
 test "the level is within a square's width of where counting puts it" (
@@ -44,6 +48,24 @@ test "the level is within a square's width of where counting puts it" (
   lean = F64(tilt).to_radians()
   found = liquid_level(Contents(liquid), lean)
   expect units_under(found - 0.2, lean) <= F64(liquid) <= units_under(found + 0.2, lean)
+}
+
+test "the top of the froth is within a square's width of where counting puts it" (
+  liquid: Batch,
+  froth: Batch,
+  tilt: Degrees,
+) {
+  lean = F64(tilt).to_radians()
+  contents = Contents(liquid, froth: froth)
+  found = froth_level(contents, lean)
+  room_taken = F64(liquid + 4 * froth)
+  collar = 8.0 * max(lean.cos(), 0.0)
+  expect units_under(found + 0.3, lean, collar: collar)
+    >= min(room_taken, 640.0 * (19.0 + collar) - 1.0)
+
+  // The collar would swallow a thin head on running liquid, so that's put at the liquid's level.
+  expect units_under(found - 0.3, lean, collar: collar) <= room_taken
+    or found == liquid_level(contents, lean)
 }
 
 test "froth lies on the liquid, and more of it never lies lower" (
