@@ -1,0 +1,59 @@
+import test_tabs
+import ../rules/drop { Form }
+import ../twin { Twin }
+
+with test_tabs
+
+// The drops of one form that are between the two jars, where there's nothing else on the canvas.
+fn in_the_open(twin: Twin, form: Form) -> List<Drop> {
+  twin.kitchen.drops.filter(drop => drop.form == form and 24.0 < drop.position.y < 112.0)
+}
+
+test "a thin stream is drawn as an unbroken thread, and then as beads with gaps between them" {
+  set_time_limit(120s)
+  var twin = Twin()
+  twin.pour_from(120)
+  twin.run(3300ms)
+  twin.enlarge()
+
+  threads = in_the_open(twin, :thread)
+  expect threads.size > 20
+  for i in 1..threads.size {
+    between = threads[i].position.mix(threads[i - 1].position, 0.5)
+    expect twin.color_at(between).a > 200 and twin.is_bare(between + xy(1.0, 0.0))
+  }
+
+  // Here a bead has 4 units or more, and so a radius of 0.4 to 0.8 cm.
+  beads = in_the_open(twin, :bead).filter(bead => bead.source is not none)
+  expect beads.size >= 6 and beads[0].position.y < 35.0
+  for bead in beads {
+    expect twin.is_chocolate(bead.position + xy(0.25, 0.0))
+    expect twin.is_bare(bead.position + xy(1.5, 0.0))
+  }
+
+  for i in 1..beads.size {
+    (above, below) = (beads[i].position, beads[i - 1].position)
+    if above.y - below.y > 3.0 { expect twin.is_bare(above.mix(below, 0.5)) }
+  }
+}
+
+test "a thick stream is drawn without a break, and as wide as it is at each height" {
+  set_time_limit(120s)
+  var twin = Twin()
+  twin.pour_from(120)
+  twin.run(6s)
+  twin.enlarge()
+
+  threads = in_the_open(twin, :thread)
+  expect threads[0].position.y < 28.0 and threads.size > 50
+  for i in 1..threads.size {
+    between = threads[i].position.mix(threads[i - 1].position, 0.5)
+    expect twin.is_chocolate(between + xy(0.1, 0.0))
+
+    // It only begins to swell and neck once it's well on its way to pinching off.
+    if threads[i].pinch > 0.5 { continue }
+    half_width = xy(threads[i].width() / 2.0, 0.0)
+    expect twin.is_chocolate(between + half_width * 0.6)
+      and twin.is_bare(between + half_width * 1.5)
+  }
+}
