@@ -17,6 +17,9 @@ pub data Twin {
   kitchen: Kitchen = Kitchen(),
   hand: Hand = Hand(),
   tremors: Tremors = Tremors {},
+
+  // The pixel that the pointer is on, once it has hold of a jar.
+  pointer: Vector? = none,
 }
 
 pub fn Twin.new() -> Twin {
@@ -39,6 +42,7 @@ fn framing(tab: BrowserTab, kitchen: Kitchen) -> Camera {
 pub fn Twin.run(edit self, time: Duration) {
   wait(time)
   for _ in 0..time.ms() * frames_per_second / 1000 {
+    if @pointer is some(pixel) { @hand.drag_to(@camera.to_room(pixel)) }
     for _ in 0..ticks_per_second / frames_per_second {
       report = @kitchen.step(@hand.step(@kitchen))
       @tremors.step(@kitchen, report)
@@ -59,6 +63,24 @@ pub fn Twin.pour_from(edit self, height: Int) {
   @lift_to(height)
   @tab.click("Pour")
   @hand.start_pouring(@kitchen)
+}
+
+// Presses on a jar, and keeps the button down.
+pub fn Twin.grab(edit self, point: Vector) {
+  pixel = @point_at(point)
+  @tab.pointer_down()
+  expect @hand.press(@kitchen, @camera.to_room(pixel), 0.0)
+  @pointer = pixel
+}
+
+pub fn Twin.drag_to(edit self, point: Vector) { @pointer = @point_at(point) }
+
+// A browser may round the pointer's place, so this keeps to whole pixels.
+fn Twin.point_at(self, point: Vector) -> Vector {
+  exact = @camera.to_screen(point)
+  pixel = xy(exact.x.round(), exact.y.round())
+  @tab.point_at(jars(), pixel.x, pixel.y)
+  pixel
 }
 
 // Makes the window large enough to read small things, which takes a frame. It's slow to paint.
