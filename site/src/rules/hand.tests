@@ -138,3 +138,83 @@ test "a jar that's let go in the air stays there while the other is still on its
     expect kitchen.blue.pose().mouth.y > 69.0
   }
 }
+
+type Across = Int where -70 <= it <= 70
+type Up = Int where -10 <= it <= 150
+type Step = Int where -5 <= it <= 5
+
+// All that the pointer, the keys and the buttons can do with a hand.
+type Move =
+  | grab(Glaze)
+  | grab_bead
+  | drag(Across, Up)
+  | release
+  | tip(Step)
+  | nudge(Step, Step)
+  | lift(Up)
+  | pour
+  | stop
+  | put_down
+
+fn Hand.make(edit self, move: Move, kitchen: Kitchen) {
+  match move {
+    :grab(glaze) => _ = @press(kitchen, kitchen.jar(glaze).pose().to_room(xy(0.0, -10.0)), 3.0)
+    :grab_bead => if @bead(kitchen) is some(bead) { _ = @press(kitchen, bead, 3.0) }
+    :drag(x, y) => @drag_to(xy(F64(x), F64(y)))
+    :release => @release()
+    :tip(steps) => @tip_by(0.4 * F64(steps))
+    :nudge(x, y) => @nudge(kitchen, xy(2.0 * F64(x), 5.0 * F64(y)))
+    :lift(height) => @lift_to(kitchen, F64(height))
+    :pour => @start_pouring(kitchen)
+    :stop => @stop_pouring()
+    :put_down => @put_down()
+  }
+}
+
+type Ticks = Int where 0 <= it <= 200
+
+test "whatever a person does, the jars stay in the room, and can then be poured as usual" (
+  moves: [(Move, Ticks); 12],
+) {
+  set_time_limit(120s)
+  play(moves)
+}
+
+test "a pour is over once the jar is empty, even if a splash then falls back into it" {
+  play([
+    (:stop, 0), (:release, 12), (:lift(0), 140), (:pour, 139), (:pour, 181), (:release, 152),
+    (:lift(118), 42), (:pour, 15), (:pour, 195), (:grab(:blue), 182), (:put_down, 140),
+    (:pour, 119),
+  ])
+}
+
+fn play(moves: [(Move, Ticks)]) {
+  var hand = Hand(), kitchen = Kitchen()
+  for (move, ticks) in moves {
+    hand.make(move, kitchen)
+    for _ in 0..ticks {
+      _ = kitchen.step(hand.step(kitchen))
+      for glaze in Glaze.all {
+        place = kitchen.jar(glaze).pose()
+        expect place.mouth.x.abs() < 46.0 and place.mouth.y < 121.0 and place.tilt.abs() < 2.0
+        expect place.corners().all(corner => corner.y > -0.001)
+      }
+    }
+  }
+
+  hand.put_down()
+  run(edit hand, edit kitchen, 6)
+  expect kitchen.drops.is_empty() and kitchen.is_home(:red) and kitchen.is_home(:blue)
+
+  (glaze, spilled) = (kitchen.fuller_jar(), kitchen.tally().spilled)
+  hand.start_pouring(kitchen)
+  deadline = kitchen.seconds() + 14.0
+  while hand.is_pouring() {
+    _ = kitchen.step(hand.step(kitchen))
+    expect kitchen.seconds() < deadline
+  }
+
+  expect kitchen.jar(glaze).units() == 0 and hand.grip is none
+  run(edit hand, edit kitchen, 3)
+  expect kitchen.tally().spilled - spilled < 80
+}

@@ -101,3 +101,14 @@ test "a centimeter above the lip pours 1,100 units a second, and four pour eight
   var jar = Jar(aloft(45.0), Contents(7040 + 865))
   expect jar.liquid_level().is_near(1.0, 0.01) and jar.pour() == Portion { liquid: 9 }
 }
+
+test "a head reaches the lip before the liquid under it, and slides out first" {
+  // At 40 degrees this liquid is still 2.3 cm below the lip.
+  var jar = Jar(aloft(40.0), Contents(6000, froth: 1200))
+  poured = hold(edit jar, aloft(40.0), 5.0)
+  expect jar.liquid_level().is_near(-2.3, 0.1)
+
+  // Up to a crown of 3.1 cm there's room for 10,420 units, and these take 10,800. That's 95 units
+  // of froth too many, which go in clumps of 12.
+  expect poured == Portion { froth: 96 }
+}
