@@ -2,6 +2,7 @@ import test_tabs { TestColor, css }
 import ../helpers
 import ../rules/contents { Contents }
 import ../rules/glaze { Glaze }
+import ../rules/pose { Pose }
 import ../rules/spring { Spring }
 import ../twin { Twin }
 
@@ -147,4 +148,16 @@ test "a stretch raises the top of the head, and a plunge dents it" {
 test "a slide carries the whole head along" {
   (top, base) = shifts(Tremor { slide: -0.5 })
   expect top.x.is_near(-0.5, 1e-9) and base.x.is_near(-0.5, 1e-9)
+}
+
+test "a head rides on the slope of a slosh" {
+  side = each(-1.0, 1.0)
+  var jar = Jar(Pose { mouth: xy(0.0, 60.0) }, Contents(5000, froth: 480))
+  for _ in 0..15 { jar.follow(Pose { mouth: xy(-60.0 * side, 60.0) }, 500.0) }
+  expect jar.lean() * side > 0.3
+
+  // A seed is 32 times the column, plus the row. These two are 4.2 cm each side of the middle.
+  puffs = head_puffs(jar, 3.0, Tremor {}, 0.0)
+  across = center_of(puffs, 4 * 32) - center_of(puffs, 508 * 32)
+  expect across.y.atan2(across.x).is_near(jar.lean(), 0.06)
 }

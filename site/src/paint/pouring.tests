@@ -37,7 +37,7 @@ test "a thin stream is drawn as an unbroken thread, and then as beads with gaps 
   }
 }
 
-test "a thick stream is drawn without a break, and as wide as it is at each height" {
+test "a thick stream is drawn without a break, and narrows as it falls" {
   set_time_limit(120s)
   var twin = Twin()
   twin.pour_from(120)
@@ -49,11 +49,20 @@ test "a thick stream is drawn without a break, and as wide as it is at each heig
   for i in 1..threads.size {
     between = threads[i].position.mix(threads[i - 1].position, 0.5)
     expect twin.is_chocolate(between + xy(0.1, 0.0))
-
-    // It only begins to swell and neck once it's well on its way to pinching off.
-    if threads[i].pinch > 0.5 { continue }
-    half_width = xy(threads[i].width() / 2.0, 0.0)
-    expect twin.is_chocolate(between + half_width * 0.6)
-      and twin.is_bare(between + half_width * 1.5)
   }
+
+  // It only begins to swell and neck once it's well on its way to pinching off.
+  smooth = threads.filter(thread => thread.pinch < 0.5)
+  widths = smooth.map(thread => painted_width(twin, thread.position))
+  for i, thread in smooth { expect widths[i].is_near(thread.width(), 0.2) }
+  expect widths[widths.size - 1] > 1.3 * widths[0]
+}
+
+fn painted_width(twin: Twin, middle: Vector) -> F64 {
+  var width = 0.0
+  for step in -24..=24 {
+    if twin.color_at(middle + xy(0.05 * F64(step), 0.0)).a > 128 { width += 0.05 }
+  }
+
+  width
 }
