@@ -21,19 +21,33 @@ Nothing is saved, so a reload starts a fresh batch. With Node 22.15 or later:
 
 ## Its rules
 
-**Chocolate is counted in whole units.** It's proved that the two jars, their froth, what's in the air and what's spilled always add up to 8,000, and that so do the five figures that are worked out for the ledger. It's also proved that a spill never comes back, short of starting over. That the page shows each figure beside the right label is only tested.
+**Chocolate is counted in whole units.** It's proved that the two jars, their froth, what's in the air and what's spilled always add up to 8,000, and that the five figures that are worked out for the ledger are those amounts. It's also proved that in a tick the spills grow by just what lands outside the jars, and never shrink. That the page shows each figure beside the right label is only tested.
 
-**It pours only when its surface is above the lip.** It's proved that in any tick a jar loses no liquid unless the liquid's level is above the lower lip, and loses nothing at all unless that or the top of the froth is. Working out those levels is only tested: the liquid's against counting the squares under it, and the froth's on examples. That a jar does pour when it should, and how fast, is only tested too.
+**It pours only when its surface is above the lip.** It's proved that in any tick:
+- no liquid leaves a jar unless the liquid's level is above the lower lip, and no froth unless the top of the froth is, whatever lands in the jar meanwhile;
+- some liquid does leave, if there is any and its level is a quarter of a centimeter or more above the lip.
 
-**New froth depends on the speed and the amount that land in liquid.** It's proved that:
-- a landing makes `units × (speed − 140) / 1,800` of froth, with the speed in cm/s, the remainder carried over, and never more froth than what landed;
-- it makes none at 140 cm/s or less, or in a jar that has under 200 units of liquid;
-- more or faster never makes less;
-- the froth on the jars and in the air only grows when liquid lands fast in a jar.
+Working out those two levels is only tested, against counting the squares under them. So is how fast a jar pours, and that froth does slide off when it should.
 
-Which jar a drop lands in, and its speed there, are only tested.
+**New froth depends on the speed and the amount that land in liquid.** It's proved that after any tick each jar holds exactly the liquid and the froth that come of pouring, then taking in each landing in turn, and then draining, where:
+- a landing makes `units × (speed − 140) / 1,800` of froth, with the speed in whole cm/s, the remainder carried over, and never more froth than what landed;
+- it makes none at 140 cm/s or less, or in a jar that has under 200 units of liquid as it lands;
+- a 6,000th of the froth drains back into the liquid, with the remainder carried over, and with a head of under 100 units draining as fast as one of 100.
 
-The proofs are about calls that return, and don't show that the page can't panic. Everything else is only tested: the slosh, the stream's narrowing and its beads, splashes, draining, the aim, the cook, the controls and the layout. Page tests read pixels back to check where the chocolate and the head are drawn. The rest of the painting was checked by eye. The sound's notes are tested, but nobody has listened to it.
+It's also proved that more or faster never makes less, that the tick reports the froth that each landing really made, and that the froth on the jars and in the air grows in no other way.
+
+These proofs start from a landing's jar, speed and amount. Which jar a drop lands in, its speed there, and whether a unit of it splashes back up are only tested. So is adding the landings up for "Latest pours".
+
+**What you see** is only tested. Page tests read pixels back to check:
+- the chocolate in a standing jar and a tipped one, and that a slosh is high at the lip that it slops over;
+- that the stream is unbroken and narrows, and that a thin one goes on as beads;
+- the bubbles that a high pour drives into the liquid;
+- that the head is as thick as it's counted, jiggles under the stream, settles, drains, slides to the lip and crosses in clumps;
+- a puddle, the close-up, the dotted line and the mark of the height.
+
+Several of these learn where to look from a twin of the page, which runs the same rules beside it. They show that the picture follows the rules, and not that the rules are right. The rest of the painting, such as the patterns, the room and the ripples on bare chocolate, was checked by eye.
+
+The proofs are about calls that return, and don't show that the page can't panic. Nothing is left to a check at run time, apart from the language's own guards. Everything else is only tested: the slosh, the stream's fall, the aim, the cook, the controls and the layout. The sound's notes are tested, but nobody has listened to it.
 
 ## What was decided
 
@@ -48,9 +62,10 @@ The brief leaves these open.
 
 | In site/src | |
 |-|-|
-| rules/ | The simulation, with no vars or views. Start at kitchen.stet, which has the tick and the main claims |
+| rules/ | The simulation, with no vars or views. Start at kitchen.stet, which has the tick and the main claims. account.stet has the formulas that those claims hold it to |
 | paint/ | The drawing, which never changes the simulation |
 | session.stet | The page's state |
+| twin.tests | The twin that the tests of the drawing run beside the page |
 | app.stet and the rest | The views, the camera, the keys and the sound |
 
 Of Stet's parts it uses the look, icons, the dialog and shortcuts. It leaves extra/gestures, which pans and zooms a whole picture, since a drag here takes hold of one jar. It leaves extra/data_table, since the ledger and the four latest pours are short lists with nothing to sort or filter.
