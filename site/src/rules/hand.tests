@@ -60,6 +60,28 @@ test "the wheel tips toward the other jar from either side, and comes back only 
   expect hand.grip?.pose.tilt == 0.0
 }
 
+test "a jar that has poured before, and is taken hold of twice, still tips toward the other" {
+  var hand = Hand(), kitchen = Kitchen()
+  for _ in 0..2 {
+    hand.start_pouring(kitchen)
+    run(edit hand, edit kitchen, 13)
+  }
+
+  // The red jar last poured to the right, and is now carried to the right of the blue one.
+  hand.lift_to(kitchen, 70.0)
+  run(edit hand, edit kitchen, 2)
+  expect hand.press(kitchen, xy(-15.0, 60.0), 3.0)
+  hand.drag_to(xy(33.0, 60.0))
+  hand.release()
+  run(edit hand, edit kitchen, 3)
+  for _ in 0..10 {
+    hand.tip_by(0.2)
+    run(edit hand, edit kitchen, 1)
+  }
+
+  expect kitchen.tally().spilled < 80 and kitchen.red.units() == 0
+}
+
 test "a steady pour goes there and back from any height, and loses under 1% to splashes" {
   var hand = Hand(), kitchen = Kitchen()
   hand.lift_to(kitchen, each(30.0, 45.0, 80.0, 120.0))
