@@ -1,3 +1,6 @@
+import ./aim { Aim }
+import ./person { Across, Move, Ticks, Up, make }
+
 fn lifted(edit kitchen: Kitchen, to: Vector) -> Hand {
   var hand = Hand()
   expect hand.press(kitchen, xy(-15.0, 10.0), 3.0)
@@ -161,40 +164,6 @@ test "a jar that's let go in the air stays there while the other is still on its
   }
 }
 
-type Across = Int where -70 <= it <= 70
-type Up = Int where -10 <= it <= 150
-type Step = Int where -5 <= it <= 5
-
-// All that the pointer, the keys and the buttons can do with a hand.
-type Move =
-  | grab(Glaze)
-  | grab_bead
-  | drag(Across, Up)
-  | release
-  | tip(Step)
-  | nudge(Step, Step)
-  | lift(Up)
-  | pour
-  | stop
-  | put_down
-
-fn Hand.make(edit self, move: Move, kitchen: Kitchen) {
-  match move {
-    :grab(glaze) => _ = @press(kitchen, kitchen.jar(glaze).pose().to_room(xy(0.0, -10.0)), 3.0)
-    :grab_bead => if @bead(kitchen) is some(bead) { _ = @press(kitchen, bead, 3.0) }
-    :drag(x, y) => @drag_to(xy(F64(x), F64(y)))
-    :release => @release()
-    :tip(steps) => @tip_by(0.4 * F64(steps))
-    :nudge(x, y) => @nudge(kitchen, xy(2.0 * F64(x), 5.0 * F64(y)))
-    :lift(height) => @lift_to(kitchen, F64(height))
-    :pour => @start_pouring(kitchen)
-    :stop => @stop_pouring()
-    :put_down => @put_down()
-  }
-}
-
-type Ticks = Int where 0 <= it <= 200
-
 test "whatever a person does, the jars stay in the room, and can then be poured as usual" (
   moves: [(Move, Ticks); 12],
 ) {
@@ -213,7 +182,7 @@ test "a pour is over once the jar is empty, even if a splash then falls back int
 fn play(moves: [(Move, Ticks)]) {
   var hand = Hand(), kitchen = Kitchen()
   for (move, ticks) in moves {
-    hand.make(move, kitchen)
+    make(move, edit hand, kitchen)
     for _ in 0..ticks {
       _ = kitchen.step(hand.step(kitchen))
       for glaze in Glaze.all {
@@ -239,4 +208,27 @@ fn play(moves: [(Move, Ticks)]) {
   expect kitchen.jar(glaze).units() == 0 and hand.grip is none
   run(edit hand, edit kitchen, 3)
   expect kitchen.tally().spilled - spilled < 80
+}
+
+test "whatever came before, a jar tips toward the side that its dotted line leaves from" (
+  moves: [(Move, Ticks); 4],
+  glaze: Glaze,
+  x: Across,
+  y: Up,
+) {
+  var hand = Hand(), kitchen = Kitchen()
+  person.perform(moves, edit hand, edit kitchen)
+  carry: List<(Move, Ticks)> = [
+    (:stop, 200),
+    (:grab(glaze), 0),
+    (:drag(x, y), 200),
+    (:release, 200),
+  ]
+  person.perform(carry, edit hand, edit kitchen)
+  held = hand.grip else return
+  aim = Aim(Grip { ..held, pose: kitchen.jar(held.glaze).pose() })
+
+  hand.tip_by(0.5)
+  run(edit hand, edit kitchen, 1)
+  expect kitchen.jar(held.glaze).pose().tilt * aim.velocity.x > 0.0
 }
