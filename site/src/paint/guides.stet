@@ -4,7 +4,7 @@ import browser
 import ./brush { Pen, cream, ink }
 import ./gauge
 import ../rules/aim { Aim }
-import ../rules/grip { Grip, bead_of }
+import ../rules/grip { bead_of }
 import ../rules/hand { Hand }
 import ../rules/hint { Hint }
 import ../rules/kitchen { Kitchen }
@@ -14,18 +14,18 @@ import ../rules/space { Vector, xy }
 const jade = "#23885a"
 
 pub fn draw(pen: Pen, kitchen: Kitchen, hand: Hand, hint: Hint, pixel: F64) {
-  if hand.grip is some(wanted) and hand.bead(kitchen) is not none {
-    jar = kitchen.jar(wanted.glaze)
-    held = Grip { ..wanted, pose: jar.pose() }
-    aim = Aim(held)
+  if hand.grip is some(held) and hand.bead(kitchen) is not none {
+    jar = kitchen.jar(held.glaze)
+    place = jar.pose()
+    aim = Aim(held, place)
     is_free = not hand.is_pouring() or hand.drag is not none
     is_landing = aim.is_true() and jar.liquid_level() > 0.3
     if is_free and jar.units() > 0 and not is_landing { draw_aim(pen, aim, pixel) }
-    if not hand.is_pouring() { draw_track(pen, held.pose, aim.velocity.x.sign(), pixel) }
-    draw_height(pen, held.pose.mouth.y, pixel)
-    draw_bead(pen, held.pose, pixel)
+    if not hand.is_pouring() { draw_track(pen, place, aim.velocity.x.sign(), pixel) }
+    draw_height(pen, place.mouth.y, pixel)
+    draw_bead(pen, place, pixel)
     if hint == :tip {
-      label(pen, "Pull to tip", bead_of(held.pose) - xy(0.0, 36.0 * pixel), pixel)
+      label(pen, "Pull to tip", bead_of(place) - xy(0.0, 36.0 * pixel), pixel)
     }
   } else if hand.grip is none and hint == :lift and kitchen.is_home(kitchen.fuller_jar()) {
     label(pen, "↑ Lift me", kitchen.fuller_jar().home().mouth + xy(0.0, 28.0 * pixel), pixel)

@@ -7,11 +7,11 @@ import ./space { Vector, xy }
 
 pub data Aim { lip: Vector, velocity: Vector, target_x: F64 }
 
-// An upright jar is taken to be about to pour toward the other.
-pub fn Aim.new(held: Grip) -> Aim {
-  side = if held.pose.tilt.abs() > 0.1 { held.pose.tilt.sign() } else { held.pouring_side() }
+// `place` is where the jar is, which may be higher than it's held if it rests over the other.
+pub fn Aim.new(held: Grip, place: Pose) -> Aim {
+  side = held.tipping_side()
   velocity = xy(side * outflow_speed(0.8), -8.0)
-  Aim { lip: held.pose.lip(side), velocity, target_x: held.glaze.other().home_x }
+  Aim { lip: place.lip(side), velocity, target_x: held.glaze.other().home_x }
 }
 
 pub fn Aim.point_at_height(self, y: F64) -> Vector { xy(@lip.x + reach(@velocity, @lip.y - y), y) }
@@ -21,7 +21,10 @@ pub fn Aim.is_true(self) -> Bool {
   @lip.y > pose.height and (@point_at_height(pose.height).x - @target_x).abs() < pose.radius - 2.0
 }
 
-fn aim_from(x: F64, y: F64) -> Aim { Aim(Grip { glaze: :red, pose: Pose { mouth: xy(x, y) } }) }
+fn aim_from(x: F64, y: F64) -> Aim {
+  place = Pose { mouth: xy(x, y) }
+  Aim(Grip { glaze: :red, pose: place }, place)
+}
 
 test "the higher the jar, the further back it has to be" {
   // The lip is 8 cm from the mouth. The stream goes 4 cm on the way down from 30, and 13 from 120.

@@ -26,6 +26,12 @@ pub fn Grip.is_grounded(self) -> Bool { @pose.mouth.y < pose.height + 4.0 }
 // The sign of a tilt that pours toward the other jar.
 pub fn Grip.pouring_side(self) -> F64 { side_of(@glaze.other().home_x - @pose.mouth.x) }
 
+// The sign of the tilt if it's tipped further. A jar never quite comes back to upright, so one
+// that's nearly there tips toward the other.
+pub fn Grip.tipping_side(self) -> F64 {
+  if @pose.tilt.abs() > 0.1 { @pose.tilt.sign() } else { @pouring_side() }
+}
+
 pub fn bead_of(jar: Pose) -> Vector { jar.to_room(xy(0.0, -bead_drop)) }
 
 // Tips the jar so that its bead swings toward `point`. The foot goes one way, and it pours the

@@ -84,13 +84,12 @@ pub fn Hand.put_down(edit self) {
   @steady_pour = none
 }
 
-// Tips the held jar toward the other one by `angle`, or back as far as upright if that's negative.
+// Tips the held jar further by `angle`, or back as far as upright if that's negative.
 pub fn Hand.tip_by(edit self, angle: F64) {
   @steady_pour = none
   if edit @grip is some(held) {
-    tilt = held.pose.tilt
-    side = if tilt == 0.0 { held.pouring_side() } else { tilt.sign() }
-    held.tip_to(side * max(tilt.abs() + angle, 0.0))
+    side = held.tipping_side()
+    held.tip_to(side * max(side * held.pose.tilt + angle, 0.0))
   }
 }
 

@@ -1,6 +1,5 @@
 // What to try next.
 import ./aim { Aim }
-import ./grip { Grip }
 import ./hand { Hand }
 import ./kitchen { Kitchen }
 import ./surface { head_millimeters }
@@ -26,9 +25,7 @@ pub fn hint_for(kitchen: Kitchen, hand: Hand) -> Hint {
   held = hand.grip else return hint_at_rest(kitchen)
   if kitchen.jar(held.glaze).units() == 0 { return :empty }
   if held.is_grounded() { return :lift }
-
-  // The jar may be resting higher than it's held, and the dotted line starts from where it is.
-  if not Aim(Grip { ..held, pose: kitchen.jar(held.glaze).pose() }).is_true() { return :aim }
+  if not Aim(held, kitchen.jar(held.glaze).pose()).is_true() { return :aim }
   if held.pose.tilt.abs() < 0.3 { :tip } else { :keep_tipping }
 }
 
