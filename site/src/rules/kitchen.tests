@@ -159,3 +159,23 @@ test "a jar that's swung up at a drop adds its own speed" {
   expect falling_speed < 60.0 and landing.jar == :red and landing.whipped > 0
   expect F64(landing.speed).is_near(falling_speed + kitchen.red.velocity().y, 10.0)
 }
+
+test "a jar that's swung under its own stream catches it" {
+  var kitchen = Kitchen()
+  hold(edit kitchen, Grip { glaze: :red, pose: Pose { mouth: xy(-40.0, 120.0), tilt: 0.6 } }, 3)
+  for step in 0..240 {
+    pose = Pose { mouth: xy(-40.0, 120.0), tilt: 0.6 + F64(step) * 0.002 }
+    _ = kitchen.step(Grip { glaze: :red, pose })
+  }
+
+  // The stream is about 25 cm left of the middle, and the jar gets there ahead of the last of it.
+  under = Grip { glaze: :red, pose: Pose { mouth: xy(-23.0, 50.0) } }
+  var caught = 0
+  for _ in 0..2 * ticks_per_second {
+    for landing in kitchen.step(under).landings {
+      if landing.jar == :red and landing.portion.units() > 1 { caught += landing.portion.units() }
+    }
+  }
+
+  expect caught > 100
+}

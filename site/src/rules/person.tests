@@ -26,8 +26,7 @@ pub type Move =
 
 pub fn make(move: Move, edit hand: Hand, kitchen: Kitchen) {
   match move {
-    :grab(glaze) =>
-      _ = hand.press(kitchen, kitchen.jar(glaze).pose().to_room(xy(0.0, -10.0)), 3.0)
+    :grab(glaze) => _ = hand.press(kitchen, kitchen.jar(glaze).pose().to_room(xy(0.0, -10.0)), 3.0)
     :grab_bead => if hand.bead(kitchen) is some(bead) { _ = hand.press(kitchen, bead, 3.0) }
     :drag(x, y) => hand.drag_to(xy(F64(x), F64(y)))
     :release => hand.release()
