@@ -1,5 +1,10 @@
 import ./contents { Contents }
 import ./drop { Form }
+import ./glaze { Glaze }
+import ./hand { Hand }
+import ./kitchen { Kitchen }
+import ./person { Move }
+import ./space { Vector }
 
 // Lets a bead go from a point, and gives it as it lands in the jar, or none if it misses.
 fn landing(jar: Jar, x: F64, y: F64, sideways: F64 = 0.0) -> Drop? {
@@ -63,5 +68,61 @@ test "liquid plunges through a head, and a clump settles on top of it" {
     position = xy(2.0, level + offset)
     var drop = Drop { portion: Portion {}, form, position, velocity: xy(0.0, -50.0), born: 0 }
     expect meet(edit drop, jar) == has_landed
+  }
+}
+
+// How deep a point is inside a jar's hollow, or none if it's outside that.
+fn depth_in(jar: Jar, point: Vector) -> F64? {
+  local = jar.pose().to_jar(point)
+  if local.x.abs() <= radius and -depth < local.y <= 0.0 { -local.y } else { none }
+}
+
+fn is_same(a: Drop, b: Drop) -> Bool {
+  a.born == b.born and a.source == b.source and (a.form == :clump) == (b.form == :clump)
+}
+
+fn are_passing(kitchen: Kitchen) -> Bool {
+  Glaze.all.any(glaze => {
+    (one, other) = (kitchen.jar(glaze).pose(), kitchen.jar(glaze.other()).pose())
+    one.covers(other.to_room(xy(0.0, -10.0)))
+      or other.corners().any(corner => one.covers(corner, margin: 0.5))
+  })
+}
+
+// A brisk person gets a jar to chocolate that's still in the air.
+type Brief = Int where 0 <= it <= 50
+
+test "chocolate that's well inside a jar only gets out by its mouth" (moves: [(Move, Brief); 10]) {
+  set_time_limit(120s)
+  var hand = Hand(), kitchen = Kitchen()
+  person.perform([(:lift(110), 200), (:pour, 200), (:grab(:red), 200)], edit hand, edit kitchen)
+
+  var inside = List<(Glaze, Drop)>()
+  for (move, ticks) in moves {
+    person.make(move, edit hand, kitchen)
+    for _ in 0..ticks {
+      // A tick moves the drops first, and the jars after them.
+      jars = copy kitchen
+      _ = kitchen.step(hand.step(kitchen))
+
+      // While the jars pass in front of each other, a drop that's on both can only stay in one.
+      if are_passing(jars) { inside.clear() }
+      for (glaze, earlier) in inside {
+        drop = kitchen.drops.first_where(drop => is_same(drop, earlier)) else continue
+        jar = jars.jar(glaze)
+        expect depth_in(jar, drop.position) is not none or jar.pose().to_jar(drop.position).y > -5.0
+      }
+
+      inside.clear()
+      for drop in kitchen.drops {
+        // Two splashes of the same tick can't be told apart.
+        if kitchen.drops.count(other => is_same(other, drop)) > 1 { continue }
+        for glaze in Glaze.all {
+          if depth_in(jars.jar(glaze), drop.position) is some(deep) and deep > 5.0 {
+            inside.push((glaze, drop))
+          }
+        }
+      }
+    }
   }
 }
