@@ -21,7 +21,7 @@ pub data Drop {
   // The tick at which it took to the air.
   born: Int,
 
-  // The jar that it was poured from, which it's taken to fall clear of. A splash has none.
+  // The jar that it was poured from. A splash has none.
   source: Glaze? = none,
 
   // The units a second that were pouring as it left.

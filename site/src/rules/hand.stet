@@ -133,7 +133,9 @@ pub fn Hand.stop_pouring(edit self) {
 pub fn Hand.step(edit self, kitchen: Kitchen) -> Grip? {
   glaze = (try @grip).glaze
   jar = kitchen.jar(glaze)
-  if @is_pouring() and jar.units() == 0 {
+
+  // An empty jar waits for the last of its stream to land, since its way home may cross that.
+  if @is_pouring() and jar.units() == 0 and kitchen.drops.all(drop => drop.source != glaze) {
     if @drag is none { @put_down() } else { @stop_pouring() }
   }
 

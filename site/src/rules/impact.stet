@@ -1,6 +1,7 @@
 // What happens where a falling drop meets a jar.
 import ./contents { Portion }
 import ./drop { Drop }
+import ./glaze { Glaze }
 import ./jar { Jar }
 import ./pose { Pose, depth, outer_radius, radius }
 import ./space { chance, scatter, side_of, tick, turned_clockwise, xy }
@@ -11,6 +12,15 @@ const mid_wall = radius + pose.wall / 2.0
 // Chocolate has to land at this many centimeters a second to splash.
 const splashing_speed = 190.0
 
+// The flow over a lip is within this many centimeters of it.
+const lip_reach = 4.0
+
+// Whether the drop is still on its way over the lip of this jar. After that it meets the jar that
+// it came from as it would any other.
+pub fn is_leaving(drop: Drop, jar: Jar, glaze: Glaze) -> Bool {
+  drop.source == glaze and (drop.position - jar.lip()).length() < lip_reach
+}
+
 // Turns the drop aside if it has hit a wall, and returns whether it has landed in the jar.
 pub fn meet(edit drop: Drop, jar: Jar) -> Bool {
   claim drop.portion == old drop.portion
@@ -20,8 +30,8 @@ pub fn meet(edit drop: Drop, jar: Jar) -> Bool {
   here = place.to_jar(drop.position)
   if here.y > 0.0 { return false }
 
-  // A fast drop can cross a wall in one tick, so go by the side that it came from.
-  before = place.to_jar(drop.position - (drop.velocity - jar.velocity()) * tick)
+  // A drop and a wall can cross in one tick, so go by the side that it came from.
+  before = jar.last_pose.to_jar(drop.position - drop.velocity * tick)
   is_inside = before.x.abs() < mid_wall and before.y > -pose.height
   if is_inside {
     if here.x.abs() > radius {

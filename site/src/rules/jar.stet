@@ -26,6 +26,9 @@ pub type Jar {
   tilt: Spring = Spring {},
   slosh: Spring = Spring {},
 
+  // Where it was a tick ago.
+  pub readonly last_pose: Pose,
+
   // The part of a unit that's on its way over the lip. It's still counted in the jar.
   liquid_due: F64 = 0.0,
   froth_due: F64 = 0.0,
@@ -38,6 +41,7 @@ pub fn Jar.new(pose: Pose, contents: Contents) -> Jar {
     x: Spring { value: pose.mouth.x },
     y: Spring { value: pose.mouth.y },
     tilt: Spring { value: pose.tilt },
+    last_pose: pose,
   }
 }
 
@@ -70,6 +74,7 @@ pub fn Jar.surface_middle(self) -> Vector {
 pub fn Jar.follow(edit self, goal: Pose, other_x: F64) {
   claim identical(@contents, old @contents)
 
+  @last_pose = @pose()
   (speed_before, spin_before) = (@x.speed, @tilt.speed)
   @x.pull(goal.mouth.x, carry_frequency, 1.0)
   @y.pull(goal.mouth.y, carry_frequency, 1.0)

@@ -222,9 +222,9 @@ fn land(
     invariant has_received(old blue, blue, :blue, landings)
 
     var drop = copy falling
-    if drop.source != :red and impact.meet(edit drop, red) {
+    if not impact.is_leaving(drop, red, :red) and impact.meet(edit drop, red) {
       landings.push(land_in_jar(drop, edit red, :red, edit airborne, now))
-    } else if drop.source != :blue and impact.meet(edit drop, blue) {
+    } else if not impact.is_leaving(drop, blue, :blue) and impact.meet(edit drop, blue) {
       landings.push(land_in_jar(drop, edit blue, :blue, edit airborne, now))
     } else if drop.position.y <= 0.0 {
       landings.push(land_on_floor(drop, edit floor, edit airborne, now))
