@@ -17,10 +17,9 @@ const least_gain = 1.45
 
 pub view Lens() {
   live diameter = min(0.29 * session.camera.width, 0.42 * session.camera.height).round()
-  live is_worthwhile = @diameter / field > least_gain * session.camera.scale
-
-  // The fuller jar stands in while none is held, so that the picture doesn't jump as it fades.
-  live subject = session.hand.grip?.glaze.other() else session.kitchen.fuller_jar()
+  live subject = session.kitchen.lower_jar()
+  live is_worthwhile =
+    session.kitchen.is_home(@subject) and @diameter / field > least_gain * session.camera.scale
 
   fn animate(canvas: HTMLCanvasElement) {
     pen = canvas.get_context("2d") else return

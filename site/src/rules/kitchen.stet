@@ -43,6 +43,10 @@ pub fn Kitchen.fuller_jar(self) -> Glaze {
   if @blue.units() > @red.units() { :blue } else { :red }
 }
 
+pub fn Kitchen.lower_jar(self) -> Glaze {
+  if @blue.pose().mouth.y < @red.pose().mouth.y { :blue } else { :red }
+}
+
 pub fn Kitchen.has_chocolate(self) -> Bool { @red.units() + @blue.units() > 0 }
 
 pub fn Kitchen.is_home(self, glaze: Glaze) -> Bool {
