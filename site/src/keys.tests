@@ -65,3 +65,10 @@ test "About lists the keys, and they don't reach the jars from there" {
   tab.click("Back to the jars")
   expect tab.count(css("dialog")) == 0 and tab.is_disabled("Put down")
 }
+
+test "after one step up there's no dotted line yet, so the hint is still to lift the jar" {
+  tab = open_page()
+  tab.press("up")
+  wait(1s)
+  expect hint(tab) == "Drag the full jar up into the air, or just press Pour."
+}
