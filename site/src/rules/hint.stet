@@ -19,6 +19,9 @@ pub table Hint | words: Str {
 }
 
 pub fn hint_for(kitchen: Kitchen, hand: Hand) -> Hint {
+  // These speak of the dotted line and the bead, which are only drawn while the bead hangs free.
+  claim if result is :aim | :tip { hand.bead(kitchen) is not none }
+
   if not kitchen.has_chocolate() and kitchen.drops.is_empty() { return :all_spilled }
 
   if hand.is_pouring() { return :raise }
