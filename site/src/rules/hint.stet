@@ -27,7 +27,7 @@ pub fn hint_for(kitchen: Kitchen, hand: Hand) -> Hint {
   if hand.is_pouring() { return :raise }
   held = hand.grip else return hint_at_rest(kitchen)
   if kitchen.jar(held.glaze).units() == 0 { return :empty }
-  if held.is_grounded() { return :lift }
+  if held.is_grounded() or hand.bead(kitchen) is none { return :lift }
   if not Aim(held, kitchen.jar(held.glaze).pose()).is_true() { return :aim }
   if held.pose.tilt.abs() < 0.3 { :tip } else { :keep_tipping }
 }
