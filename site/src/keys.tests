@@ -72,3 +72,11 @@ test "after one step up there's no dotted line yet, so the hint is still to lift
   wait(1s)
   expect hint(tab) == "Drag the full jar up into the air, or just press Pour."
 }
+
+test "Space pours after Put down has been clicked" {
+  tab = open_page()
+  tab.type("Height", "80")
+  tab.click("Put down")
+  tab.press("space")
+  expect tab.is_visible("Stop")
+}
