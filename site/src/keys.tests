@@ -80,3 +80,15 @@ test "Space pours after Put down has been clicked" {
   tab.press("space")
   expect tab.is_visible("Stop")
 }
+
+test "after any button is pressed, it either has the focus or leaves Space to pour" {
+  button = each("Pour", "Show me", "Put down", "Start over", "Sound", "About")
+  tab = open_page()
+  tab.type("Height", "80")
+  if each(true, false) { tab.click(button) } else { tab.press_in(button, "space") }
+  if button == "About" { tab.click("Back to the jars") }
+  if tab.count(css("button:focus:enabled")) == 1 { return }
+
+  tab.press("space")
+  expect tab.is_visible("Stop")
+}
