@@ -32,21 +32,31 @@ pub view Controls() {
       />
       <span>"{@height} cm"</span>
     </div>
-    <div class="extras" on.keydown={keys.keep_for_button(event)}>
+    <div class="extras">
       <button
         class="ghost"
         aria-pressed={session.cook is not none}
         disabled={not session.has_chocolate}
         on.click={session.toggle_cook()}
+        on.keydown={keys.keep_for_button(event)}
       >
         <Icon name={icons.sparkles}/>
         "Show me"
       </button>
-      <button class="ghost" disabled={session.hand.grip is none} on.click={session.put_down()}>
+      <button
+        class="ghost"
+        disabled={session.hand.grip is none}
+        on.click={session.put_down()}
+        on.keydown={keys.keep_for_button(event)}
+      >
         <Icon name={icons.arrow_down_to_line}/>
         "Put down"
       </button>
-      <button class="ghost" on.click={session.start_over()}>
+      <button
+        class="ghost"
+        on.click={session.start_over()}
+        on.keydown={keys.keep_for_button(event)}
+      >
         <Icon name={icons.rotate_ccw}/>
         "Start over"
       </button>

@@ -40,6 +40,8 @@ pub fn press(event: KeyEvent) {
 }
 
 // Space presses a button that has the focus, and the arrows move a slider, as they do anywhere.
+// A button that can be disabled needs this on itself, since a wrapper with a key handler would
+// then be given its focus.
 pub fn keep_for_button(event: KeyEvent) {
   if event.key == " " { event.stop_propagation() }
 }
