@@ -92,3 +92,18 @@ test "after any button is pressed, it either has the focus or leaves Space to po
   tab.press("space")
   expect tab.is_visible("Stop")
 }
+
+test "a little that's been poured can be poured back by the keys alone" {
+  set_time_limit(120s)
+  tab = open_page()
+  tab.press("space")
+  wait(4s)
+  tab.press("escape")
+  wait(3s)
+  expect 0 < ledger(tab).blue < ledger(tab).red
+
+  tab.press("right")
+  tab.press("space")
+  wait(8s)
+  expect ledger(tab).blue == 0 and ledger(tab).red > 7800
+}
