@@ -1,5 +1,6 @@
 import test_tabs { BrowserTab, css, wait }
-import ./helpers { hint, ledger, open_page }
+import ./helpers { hint, jars, ledger, open_page }
+import ./rules/glaze { Glaze }
 
 with test_tabs
 
@@ -106,4 +107,19 @@ test "a little that's been poured can be poured back by the keys alone" {
   tab.press("space")
   wait(8s)
   expect ledger(tab).blue == 0 and ledger(tab).red > 7800
+}
+
+test "each jar, full or empty, is taken by one of the keys that About lists" {
+  set_time_limit(120s)
+  tab = open_page()
+  var descriptions = List<Text>()
+  for command in commands {
+    tab.press(command.keys)
+    descriptions.push(tab.name_of(jars()))
+    tab.press("escape")
+  }
+
+  for glaze in Glaze.all {
+    expect descriptions.any(words => words.starts_with("The {glaze.name} jar is in the air"))
+  }
 }
