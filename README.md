@@ -10,7 +10,7 @@ It's written in Stet and draws on a 2D canvas. Stet's pages are experimental, an
 - **Pull its jade bead,** or turn the wheel, to tip it.
 - **Pour** aims and tips for you, and leaves you the height, which you can change as it pours.
 - **Show me** has the cook make five pours, starting with whatever is in the jars.
-- The arrow keys move a jar, T and R tip it and bring it back, Space pours, and Escape puts it down.
+- The arrow keys move a jar, T and R tip it and bring it back, Space pours, and Escape puts it down. With no jar in hand, ↑ takes the fuller one, and ← or → takes the one on that side.
 
 Nothing is saved, so a reload starts a fresh batch. With Node 22.15 or later:
 

@@ -10,8 +10,8 @@ pub const commands: List<Command<Move>> = [
   Command { id: :put_down, label: "Put the jar down", keys: "escape" },
   Command { id: :up, label: "Lift it", keys: "up" },
   Command { id: :down, label: "Lower it", keys: "down" },
-  Command { id: :left, label: "Move it left", keys: "left" },
-  Command { id: :right, label: "Move it right", keys: "right" },
+  Command { id: :left, label: "Move it left, or take the jar on the left", keys: "left" },
+  Command { id: :right, label: "Move it right, or take the jar on the right", keys: "right" },
   Command { id: :tip, label: "Tip it further", keys: "t" },
   Command { id: :untip, label: "Tip it back", keys: "r" },
 ]

@@ -104,9 +104,15 @@ pub fn Hand.lift_to(edit self, kitchen: Kitchen, height: F64) {
   @grip = held
 }
 
-// Moves the held jar a step. A step upward takes the fuller jar if none is held, and a step
-// sideways takes the aim away from a steady pour.
+// Moves the held jar a step, which if it's sideways takes the aim away from a steady pour. If none
+// is held, a step sideways takes the jar on that side, and a step upward takes the fuller one.
 pub fn Hand.nudge(edit self, kitchen: Kitchen, step: Vector) {
+  if @grip is none and step.x != 0.0 {
+    glaze: Glaze = if step.x < 0.0 { :red } else { :blue }
+    @grip = Grip { glaze, pose: Pose { mouth: xy(glaze.home_x, lowest_pour) } }
+    return
+  }
+
   if @grip is none and step.y > 0.0 { @lift_to(kitchen, pose.height) }
   if step.x != 0.0 { @steady_pour = none }
   if edit @grip is some(held) { held.move_to(held.pose.mouth + step) }
