@@ -35,6 +35,11 @@ test "the page fits a phone either way up, with Pour on the first screen" {
   expect is_chocolate(tab, camera_for(tab), -15.0, 10.0)
 }
 
+test "Start over is on the screen of a small phone that's on its side" {
+  button = open_phone(width: 667, height: 375).bounding_box("Start over")
+  expect button.x + button.width <= 667.0
+}
+
 test "a finger lifts a jar, and tips it by the bead" {
   set_time_limit(120s)
   tab = open_phone()
