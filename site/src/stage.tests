@@ -40,6 +40,23 @@ test "Start over is on the screen of a small phone that's on its side" {
   expect button.x + button.width <= 667.0
 }
 
+test "at any size of window, every control keeps its name and fits across it" {
+  set_time_limit(120s)
+  tab = open_page()
+
+  // These are on both sides of each size at which style.css changes the layout.
+  for width in [320, 390, 560, 561, 640, 667, 740, 960, 961] {
+    for height in [320, 375, 480, 481, 600, 1000] {
+      tab.resize(width, height)
+      expect tab.name_of(css("#height")) == "Height"
+      for control in ["Pour", "Height", "Show me", "Put down", "Start over", "About", "Sound"] {
+        box = tab.bounding_box(control)
+        expect box.x >= 0.0 and box.x + box.width <= F64(width) and box.width >= 40.0
+      }
+    }
+  }
+}
+
 test "a finger lifts a jar, and tips it by the bead" {
   set_time_limit(120s)
   tab = open_phone()
