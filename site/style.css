@@ -66,7 +66,7 @@ h1 em { display: block; color: var(--gold); font-size: 0.72em; font-weight: 400;
 .controls .height { display: flex; flex: 1 1 11rem; align-items: center; gap: 0.7rem; max-width: 26rem }
 .controls .height input { flex: 1; min-width: 0 }
 .controls .height span { min-width: 3.4rem; font-variant-numeric: tabular-nums; white-space: nowrap }
-.controls .extras { display: flex; gap: 0.25rem; margin-inline-start: auto }
+.controls .extras { display: flex; flex-wrap: wrap; gap: 0.25rem; margin-inline-start: auto }
 
 .app > aside {
   grid-area: panel;
@@ -139,7 +139,7 @@ aside h2 small { color: var(--faded); font: 0.8rem var(--font-sans) }
 }
 
 /* On a phone the stage fills the first screen, down to the head's meter, and the rest scrolls. */
-@media (max-width: 60rem) and (orientation: portrait) {
+@media (max-width: 60rem) and (orientation: portrait), (max-width: 35rem) {
   .app {
     grid-template:
       "header" auto
@@ -160,7 +160,7 @@ aside h2 small { color: var(--faded); font: 0.8rem var(--font-sans) }
   .app > aside { padding: 0.5rem 1rem 1rem; overflow: visible }
 }
 
-@media (max-height: 30rem) and (orientation: landscape) {
+@media (max-height: 30rem) and (width > 35rem) {
   .app { grid-template-columns: 15.5rem minmax(0, 1fr) }
   .app > header { padding: 0.7rem 0.8rem 0 }
   .app > header p, .controls [role=status], .controls .height label, .controls svg, .pours small { display: none }
@@ -168,8 +168,8 @@ aside h2 small { color: var(--faded); font: 0.8rem var(--font-sans) }
   .head strong { font-size: 1.7rem }
   .head em { font-size: 1.05rem }
   .app > aside { gap: 1rem; padding: 0.8rem }
-  .controls { flex-wrap: nowrap; gap: 0.6rem; padding: 0.3rem 0.3rem 0.3rem 0 }
+  .controls { gap: 0 0.6rem; padding: 0.3rem 0.3rem 0.3rem 0 }
   .controls .pour { min-width: 4.5rem }
-  .controls .height { flex-basis: 8rem }
+  .controls .height { flex-basis: 8rem; min-width: 0 }
   .controls .extras button { padding-inline: 0.3rem; font-size: 0.85rem }
 }

@@ -24,6 +24,7 @@ pub view Controls() {
       <input
         id="height"
         type="range"
+        aria-label="Height"
         min={lowest_pour}
         max={grip.highest}
         value={@height}
