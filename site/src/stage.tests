@@ -76,6 +76,21 @@ test "a finger lifts a jar, and tips it by the bead" {
   expect 6700 < ledger(tab).red < 7100 and ledger(tab).blue > 800
 }
 
+test "on a phone, the bead of a jar that's tipped at arm's length is still on the screen" {
+  set_time_limit(120s)
+  tab = open_phone()
+  mouth = xy(-44.0, 60.0)
+  lift(tab, :red, mouth)
+  for _ in 0..42 { tab.press("t") }
+  wait(2s)
+
+  // It's a finger's only way to tip the jar back.
+  pixel = camera_for(tab, aloft: mouth).to_screen(bead_of(Pose { mouth, tilt: 42.0 * 0.03 }))
+  expect pixel.x > 0.0
+  jade = tab.color_at(jars(), pixel.x, pixel.y)
+  expect jade.a == 255 and jade.g > jade.r + 60
+}
+
 test "a second finger doesn't steal the drag, or end it" {
   tab = open_phone()
   near = camera_for(tab)
