@@ -14,7 +14,7 @@ pub fn Camera.framing(width: F64, height: F64, mouths: [Vector]) -> Camera {
   var tall = 1.0, wide = 1.0
   for mouth in mouths {
     tall = max(tall, 50.0 + 0.92 * mouth.y)
-    wide = max(wide, 2.0 * (21.0 + 0.85 * max(mouth.x.abs(), 15.0)))
+    wide = max(wide, 2.0 * (24.0 + 0.92 * max(mouth.x.abs(), 15.0)))
   }
 
   Camera { width, height, scale: min(height / tall, width / wide) }
