@@ -4,9 +4,18 @@ Maya cooks raised a prized foam on chocolate by pouring it from one jar into ano
 
 It's written in Stet and draws on a 2D canvas. Stet's pages are experimental, and this one has only been tried in Chromium.
 
+## Open questions
+
+The brief doesn't settle these, so each is left as it is until the owner decides.
+- **Should the dotted line follow a heavy stream?** It shows a gentle one, and a heavier one is thrown further. From 120 cm, with the line green but in the far half of the jar, holding T down spills up to 90% of the batch. The line could follow the real flow, or turn green only where any flow would land.
+- **Should "Latest pours" trace each drop to its own pour?** Whatever lands counts toward the newest. So if the standing jar is snatched away and slops while a stream is still falling, that stream's spills are listed under the slop.
+- **Should the jars be solid to each other?** One that's going home passes in front of the held one, and chocolate that's on both at that moment may go through a wall.
+- **Should froth need liquid at the very spot where a drop lands?** It needs 200 units anywhere in the jar, so a drop on the bare bottom of a tipped jar can make some.
+- **Should the best head be kept?** A reload or Start over clears it, with no way back.
+
 ## Using it
 
-- **Drag a jar** into the air, and it stays there. A dotted line shows where its stream would land.
+- **Drag a jar** into the air, and it stays there. A dotted line shows where a gentle stream would land.
 - **Pull its jade bead,** or turn the wheel, to tip it.
 - **Pour** aims and tips for you, and leaves you the height, which you can change as it pours.
 - **Show me** has the cook make five pours, starting with whatever is in the jars.
@@ -36,7 +45,7 @@ Working out those two levels is only tested, against counting the squares under 
 
 It's also proved that more or faster never makes less, that the tick reports the froth that each landing really made, and that the froth on the jars and in the air grows in no other way.
 
-These proofs start from a landing's jar, speed and amount. Which jar a drop lands in, its speed there, and whether a unit of it splashes back up are only tested. So is adding the landings up for "Latest pours".
+These proofs start from a landing's jar, speed and amount. Which jar a drop lands in, its speed there, and whether a unit of it splashes back up are only tested. So is adding the landings up for "Latest pours", and that chocolate in a jar only gets out by its mouth, even if it has fallen back into the jar that poured it.
 
 **What you see** is only tested. Page tests read pixels back to check:
 - the chocolate in a standing jar and a tipped one, and that a slosh is high at the lip that it slops over;
@@ -47,7 +56,7 @@ These proofs start from a landing's jar, speed and amount. Which jar a drop land
 
 Several of these learn where to look from a twin of the page, which runs the same rules beside it. They show that the picture follows the rules, and not that the rules are right. The rest of the painting, such as the patterns, the room and the ripples on bare chocolate, was checked by eye.
 
-The proofs are about calls that return, and don't show that the page can't panic. Nothing is left to a check at run time, apart from the language's own guards. Everything else is only tested: the slosh, the stream's fall, the aim, the cook, the controls and the layout. The sound's notes are tested, but nobody has listened to it.
+The proofs are about calls that return, and don't show that the page can't panic. Nothing is left to a check at run time, apart from the language's own guards. Of the hints, it's proved only that none asks for the dotted line or the bead while the jar is too low to have them. Everything else is only tested: the slosh, the stream's fall, the aim, the cook, the controls and the layout. The sound's notes are tested, but nobody has listened to it.
 
 ## What was decided
 
@@ -56,7 +65,8 @@ The brief leaves these open.
 - Froth takes four times the room of its liquid, and half of it drains in 35 seconds. It can stand 4 cm above an upright rim, and any more slumps off.
 - A head reaches the lip before the liquid under it does, so it can slide out first.
 - "The head" is the froth on both jars, as thick as it would be in one. A pour's height is that of the lip above the floor.
-- Only one jar is held at a time. The other goes back to its place, and the two can pass in front of each other on the way.
+- Only one jar is held at a time, and the other goes back to its place. After Pour, the empty jar waits for the last of its stream to land.
+- The wheel and T tip a jar that's upright, or within 6° of it, toward the other one.
 
 ## The code
 
