@@ -76,3 +76,10 @@ pub fn ledger(tab: BrowserTab) -> Tally {
 }
 
 pub fn hint(tab: BrowserTab) -> Text { tab.texts(css(".controls [role=status]")).join("") }
+
+pub fn press_often(tab: BrowserTab, key: Str, times: Int) {
+  for _ in 0..times {
+    tab.press(key)
+    wait(100ms)
+  }
+}

@@ -1,15 +1,8 @@
-import test_tabs { BrowserTab, css, wait }
-import ./helpers { hint, jars, ledger, open_page }
+import test_tabs { css, wait }
+import ./helpers { hint, jars, ledger, open_page, press_often }
 import ./rules/glaze { Glaze }
 
 with test_tabs
-
-fn press_often(tab: BrowserTab, key: Str, times: Int) {
-  for _ in 0..times {
-    tab.press(key)
-    wait(100ms)
-  }
-}
 
 test "a jar can be lifted, aimed and emptied by the keys alone" {
   set_time_limit(120s)

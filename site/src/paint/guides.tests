@@ -1,0 +1,112 @@
+import test_tabs { BrowserTab, wait }
+import ../helpers { camera_for, hint, jars, ledger, open_page, press_often }
+
+with test_tabs
+
+const aim_hint = "Move the jar until the dotted line falls into the other one."
+const tip_hint = "Now pull the jade bead sideways and up to tip the jar."
+const missing_hint = "The stream is missing the jar. Tip back, or aim again."
+
+// Takes the red jar from its place, which is 20.6 cm up and 15 left, and lets it come to rest.
+fn carried(ups: Int, rights: Int) -> BrowserTab {
+  tab = open_page()
+  press_often(tab, "up", ups)
+  press_often(tab, "right", rights)
+  wait(3s)
+  tab
+}
+
+type Dot = green | red
+
+// The colors of the guide's dots, in a strip of the room that's 3 cm high and runs right of `from`.
+fn dots_seen(tab: BrowserTab, mouth: Vector, from: Vector, width: Int) -> List<Dot> {
+  camera = camera_for(tab, aloft: mouth)
+  var seen = List<Dot>()
+  for across in 0..3 * width {
+    for up in 0..9 {
+      pixel = camera.to_screen(from + xy(F64(across), F64(up)) / 3.0)
+      color = tab.color_at(jars(), pixel.x, pixel.y)
+      dot: Dot = match (color.r, color.g, color.b, color.a) {
+        (32..=38, 133..=139, 87..=93, 200..=255) => :green
+        (161..=167, 61..=67, 28..=34, 200..=255) => :red
+        else => continue
+      }
+
+      if not seen.has(dot) { seen.push(dot) }
+    }
+  }
+
+  seen
+}
+
+fn guide_over_blue_jar(tab: BrowserTab, mouth: Vector) -> List<Dot> {
+  dots_seen(tab, mouth, xy(6.0, 23.0), 18)
+}
+
+// A held key repeats 30 times a second. This holds T for a tenth of one.
+fn hold_t(tab: BrowserTab) {
+  tab.set_frame_rate(30)
+  for pause in [33ms, 33ms, 34ms] {
+    tab.press("t")
+    wait(pause)
+  }
+}
+
+test "where a held T would overshoot, the guide is red and the hint doesn't say to tip" {
+  set_time_limit(120s)
+  tab = carried(8, 10)
+  expect hint(tab) == aim_hint
+  expect guide_over_blue_jar(tab, xy(5.0, 60.6)) == [:red]
+}
+
+test "while a heavy stream goes over the far rim, the guide ends beyond it and the hint says so" {
+  set_time_limit(120s)
+  tab = carried(8, 10)
+  var warnings = 0
+  for _ in 0..25 {
+    before = ledger(tab).spilled
+    hold_t(tab)
+    if ledger(tab).spilled - before < 100 { continue }
+    expect hint(tab) == missing_hint
+    if warnings == 0 {
+      expect dots_seen(tab, xy(5.0, 60.6), xy(24.5, 4.0), 8) == [:red]
+    }
+
+    warnings += 1
+  }
+
+  expect warnings >= 3
+}
+
+test "where the guide is green, a held T empties the jar into the other with no warning" {
+  set_time_limit(120s)
+  tab = carried(8, 6)
+  expect hint(tab) == tip_hint and guide_over_blue_jar(tab, xy(-3.0, 60.6)) == [:green]
+  for _ in 0..35 {
+    hold_t(tab)
+    expect hint(tab) != missing_hint
+  }
+
+  expect ledger(tab).red == 0 and ledger(tab).falling == 0 and ledger(tab).spilled < 30
+}
+
+test "from 120 cm the guide turns green further back, and T lands the pour at either pace" {
+  set_time_limit(120s)
+  tab = carried(20, 7)
+  expect guide_over_blue_jar(tab, xy(-1.0, 120.0)) == [:red]
+  press_often(tab, "left", 3)
+  wait(3s)
+  expect guide_over_blue_jar(tab, xy(-7.0, 120.0)) == [:green]
+
+  if each(true, false) {
+    for _ in 0..22 { hold_t(tab) }
+  } else {
+    for _ in 0..65 {
+      tab.press("t")
+      wait(333ms)
+    }
+  }
+
+  wait(3s)
+  expect ledger(tab).red == 0 and ledger(tab).spilled < 200
+}
