@@ -1,0 +1,133 @@
+import ./drop { Drop }
+import ./glaze { Glaze }
+import ./hand { Hand }
+import ./hint { hint_for }
+import ./kitchen { Kitchen }
+
+// A way to stand by the other jar: which is held, how high, and the sign of the tilt that pours.
+data Stance { glaze: Glaze, height: F64, side: F64 }
+
+// `back` is how far the middle of the mouth is from that of the other jar.
+fn Stance.mouth(self, back: F64) -> Vector { xy(@glaze.other().home_x - @side * back, @height) }
+
+fn Stance.green_places(self) -> List<F64> {
+  List.filled_by(1500, step => F64(step) / 50.0).filter(back => {
+    held = Grip { glaze: @glaze, pose: Pose { mouth: @mouth(back) } }
+    Aim(held, held.pose.clear_of(@glaze.other().home_x)).is_true()
+  })
+}
+
+data Bench { hand: Hand = Hand(), kitchen: Kitchen = Kitchen() }
+
+fn Bench.run(edit self, ticks: Int) {
+  for _ in 0..ticks { _ = @kitchen.step(@hand.step(@kitchen)) }
+}
+
+// The blue jar gets its chocolate from a pour of the red, which gives it a head of up to 5 cm.
+fn at_rest(stance: Stance, back: F64, wait: Int) -> Bench {
+  var bench = Bench {}
+  if stance.glaze == :blue {
+    bench.hand.lift_to(bench.kitchen, stance.height)
+    bench.hand.start_pouring(bench.kitchen)
+    bench.run(1700)
+  }
+
+  bench.hand.lift_to(bench.kitchen, stance.height)
+  bench.run(200)
+  bench.hand.nudge(bench.kitchen, xy(stance.mouth(back).x - stance.glaze.home_x, 0.0))
+  bench.run(600 + wait)
+  bench
+}
+
+// `missed` leaves out splashes. `unwarned` is the most of it that was ever on its way down the
+// outside of the jar with no warning in the hint.
+data Outcome { missed: Int, unwarned: Int, was_warned: Bool }
+
+// Presses T until the jar is empty, and waits after each press for the next of `gaps` in turn.
+fn Bench.tip_out(edit self, glaze: Glaze, gaps: [Int]) -> Outcome {
+  var missed = Map<Int, Int>(), unwarned = 0, was_warned = false
+  for press in 0..66 {
+    @hand.tip_by(0.03)
+    for _ in 0..if press == 65 { 240 } else { gaps[press % gaps.size] } {
+      @run(1)
+      outside = @kitchen.drops.filter(drop => {
+        drop.source == glaze
+          and drop.portion.liquid > 0
+          and drop.position.y < pose.height
+          and (drop.position.x - glaze.other().home_x).abs() > 8.7
+      })
+
+      for drop in outside { missed[drop.born] = drop.units() }
+      if hint_for(@kitchen, @hand).words.starts_with("The stream is missing") {
+        was_warned = true
+      } else if @kitchen.jar(glaze).units() > 0 {
+        unwarned = max(unwarned, outside.sum(Drop.units))
+      }
+    }
+  }
+
+  expect @kitchen.jar(glaze).contents.liquid == 0
+  Outcome { missed: missed.values().sum(), unwarned, was_warned }
+}
+
+type Height = Int where 25 <= it <= 120
+type Back = Int where 4 <= it <= 29
+
+// This sets which way the draft is blowing as the jar is tipped.
+type Wait = Int where 0 <= it <= 1000
+
+// The ticks from one press to the next. A held T has 4, and 40 is three presses a second.
+type Gap = Int where 4 <= it <= 40
+
+fn stance_of(glaze: Glaze, height: Int, is_rightward: Bool) -> Stance {
+  Stance { glaze, height: F64(height), side: if is_rightward { 1.0 } else { -1.0 } }
+}
+
+test "at every height from 40 cm, and from either side, the green places span 5 cm" {
+  (glaze, is_rightward) = (each(Glaze.all), each(true, false))
+  for height in 40..=120 {
+    places = stance_of(glaze, height, is_rightward).green_places()
+    expect places.size > 250 and (places[places.size - 1] - places[0]) * 50.0 < F64(places.size)
+  }
+}
+
+test "from either end of the green, the stream goes in whether T is held or pressed unevenly" (
+  glaze: Glaze,
+  height: Height,
+  is_rightward: Bool,
+  wait: Wait,
+  gaps: [Gap; 5],
+) {
+  set_time_limit(120s)
+  stance = stance_of(glaze, height, is_rightward)
+  places = stance.green_places()
+  for back in [places[0], places[places.size - 1]] {
+    start = at_rest(stance, back, wait)
+    expect hint_for(start.kitchen, start.hand) == :tip
+    var held = copy start, uneven = copy start
+    expect held.tip_out(glaze, [4]).missed < 30
+    expect uneven.tip_out(glaze, gaps.map(gap => Int(gap))).missed < 30
+  }
+}
+
+test "wherever a jar is tipped, the hint warns of a stream that misses, and of no other" (
+  height: Height,
+  back: Back,
+  is_rightward: Bool,
+  wait: Wait,
+  gap: Gap,
+) {
+  set_time_limit(120s)
+  stance = stance_of(:red, height, is_rightward)
+  var bench = at_rest(stance, F64(back), wait)
+  outcome = bench.tip_out(:red, [gap])
+  expect outcome.unwarned < 30
+
+  // Close to the rim, only the draft decides, and a warning may come to nothing.
+  if outcome.was_warned and outcome.missed == 0 {
+    expect [-2.5, 2.5].any(shift => {
+      var nearby = at_rest(stance, F64(back) + shift, wait)
+      nearby.tip_out(:red, [gap]).missed > 0
+    })
+  }
+}
