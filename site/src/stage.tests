@@ -194,9 +194,13 @@ test "the dotted line is green into the jar and red past it, and the scale marks
   camera = camera_for(tab, aloft: xy(x, 70.0))
   lift(tab, :red, xy(x, 70.0))
 
-  // From a lip 8 cm out, at 21 cm/s, it goes 7.4 cm in a fall of 35, and 8.4 in one of 45.
-  dots = colors_along(tab, camera, xy(x + 15.4, 35.0), xy(x + 16.4, 25.0))
-  expect dots.size > 5 and dots.all(color => (color.g > color.r) == is_true)
+  // The lip is 8 cm out. At 9 cm/s the gentle edge goes 3.2 cm in a fall of 35, and 3.6 in one of
+  // 45. The heavy one starts 2 cm higher, and at 34 cm/s goes 12.3 and 13.9.
+  for (high, low) in [(11.2, 11.6), (20.3, 21.9)] {
+    dots = colors_along(tab, camera, xy(x + high, 35.0), xy(x + low, 25.0))
+    expect dots.size > 5 and dots.all(color => (color.g > color.r) == is_true)
+  }
+
   expect colors_along(tab, camera, xy(25.5, 69.7), xy(25.5, 70.3)).size == 41
   expect colors_along(tab, camera, xy(25.5, 72.0), xy(25.5, 90.0)).is_empty()
 }

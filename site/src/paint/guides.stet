@@ -3,8 +3,9 @@
 import browser
 import ./brush { Pen, cream, ink }
 import ./gauge
-import ../rules/aim { Aim }
+import ../rules/aim { Arc }
 import ../rules/grip { bead_of }
+import ../rules/guide { Guide, guide_for }
 import ../rules/hand { Hand }
 import ../rules/hint { Hint }
 import ../rules/kitchen { Kitchen }
@@ -12,16 +13,13 @@ import ../rules/pose { Pose, steepest_tilt }
 import ../rules/space { Vector, xy }
 
 const jade = "#23885a"
+const red = "#a4401f"
 
 pub fn draw(pen: Pen, kitchen: Kitchen, hand: Hand, hint: Hint, pixel: F64) {
+  if guide_for(kitchen, hand) is some(shown) { draw_guide(pen, shown, pixel) }
   if hand.grip is some(held) and hand.bead(kitchen) is not none {
-    jar = kitchen.jar(held.glaze)
-    place = jar.pose()
-    aim = Aim(held, place)
-    is_free = not hand.is_pouring() or hand.drag is not none
-    is_landing = aim.is_true() and jar.liquid_level() > 0.3
-    if is_free and jar.units() > 0 and not is_landing { draw_aim(pen, aim, pixel) }
-    if not hand.is_pouring() { draw_track(pen, place, aim.velocity.x.sign(), pixel) }
+    place = kitchen.jar(held.glaze).pose()
+    if not hand.is_pouring() { draw_track(pen, place, held.tipping_side(), pixel) }
     draw_height(pen, place.mouth.y, pixel)
     draw_bead(pen, place, pixel)
     if hint == :tip {
@@ -32,15 +30,30 @@ pub fn draw(pen: Pen, kitchen: Kitchen, hand: Hand, hint: Hint, pixel: F64) {
   }
 }
 
-fn draw_aim(pen: Pen, aim: Aim, pixel: F64) {
-  end = if aim.is_true() { pose.height } else { 0.0 }
+fn draw_guide(pen: Pen, shown: Guide, pixel: F64) {
+  color = if shown.is_red() { red } else { jade }
+  match shown {
+    :miss(arc) => draw_arc(pen, arc, color, pixel)
+    :spread(aim) => {
+      pen.begin_path()
+      brush.add_line(pen, points_of(aim.gentle, pose.height))
+      for point in reverse points_of(aim.heavy, pose.height) { pen.line_to(point.x, point.y) }
+      brush.fill(pen, "{color}24")
+      for arc in [aim.gentle, aim.heavy] { draw_arc(pen, arc, color, pixel) }
+    }
+  }
+}
 
-  // The points crowd toward the lip, where the curve is sharpest.
-  path = List.filled_by(25, step => {
-    aim.point_at_height(aim.lip.y + (end - aim.lip.y) * (F64(step) / 24.0).powi(2))
+// An arc ends at the jar's mouth if it goes in, and otherwise on the floor.
+fn draw_arc(pen: Pen, arc: Arc, color: Str, pixel: F64) {
+  dotted(pen, points_of(arc, if arc.goes_in() { pose.height } else { 0.0 }), color, pixel)
+}
+
+// The points crowd toward the start, where the curve is sharpest.
+fn points_of(arc: Arc, end: F64) -> List<Vector> {
+  List.filled_by(49, step => {
+    arc.point_at_height(arc.start.y + (end - arc.start.y) * (F64(step) / 48.0).powi(2))
   })
-
-  dotted(pen, path, if aim.is_true() { jade } else { "#a4401f" }, pixel)
 }
 
 // The bead's path, as it tips the jar toward `side`.

@@ -19,6 +19,7 @@ fn carried(ups: Int, rights: Int) -> BrowserTab {
 type Dot = green | red
 
 // The colors of the guide's dots, in a strip of the room that's 3 cm high and runs right of `from`.
+// A red one may be mixed with the stream under it.
 fn dots_seen(tab: BrowserTab, mouth: Vector, from: Vector, width: Int) -> List<Dot> {
   camera = camera_for(tab, aloft: mouth)
   var seen = List<Dot>()
@@ -28,7 +29,7 @@ fn dots_seen(tab: BrowserTab, mouth: Vector, from: Vector, width: Int) -> List<D
       color = tab.color_at(jars(), pixel.x, pixel.y)
       dot: Dot = match (color.r, color.g, color.b, color.a) {
         (32..=38, 133..=139, 87..=93, 200..=255) => :green
-        (161..=167, 61..=67, 28..=34, 200..=255) => :red
+        (135..=167, 54..=67, 25..=34, 200..=255) => :red
         else => continue
       }
 

@@ -1,25 +1,63 @@
-// Where a moderate stream from a held jar would go.
+// Where the stream from a held jar would go, whatever the pace at which it's tipped.
 import ./drop { reach }
 import ./grip { Grip }
-import ./jar { outflow_speed }
+import ./impact { mid_wall }
 import ./pose { Pose }
-import ./space { Vector, xy }
+import ./space { Vector, side_of, xy }
 
-pub data Aim { lip: Vector, velocity: Vector, target_x: F64 }
+// The way that chocolate falls through still air, toward the jar that stands at `target_x`.
+pub data Arc { start: Vector, velocity: Vector, target_x: F64 }
+
+fn Arc.free_x(self, y: F64) -> F64 { @start.x + reach(@velocity, @start.y - y) }
+
+// How far to the right of the jar's middle it is, as it passes the rim.
+fn Arc.offset(self) -> F64 { @free_x(pose.height) - @target_x }
+
+pub fn Arc.goes_in(self) -> Bool { @offset().abs() < mid_wall }
+
+// Chocolate that has missed the mouth runs down the outside of the jar, if it gets that far.
+pub fn Arc.point_at_height(self, y: F64) -> Vector {
+  if y >= pose.height or @goes_in() { return xy(@free_x(y), y) }
+  side = side_of(@offset())
+  xy(@target_x + side * max(side * (@free_x(y) - @target_x), pose.outer_radius + 0.2), y)
+}
+
+// The thinnest stream leaves the lip at 13 cm/s. That of a held T leaves at up to 31, from a spout
+// that's 2 cm above the lip. These speeds add what the draft can do to each, as aim.tests checks.
+const gentle_speed = 9.0
+const heavy_speed = 34.0
+const heavy_rise = 2.0
+
+// There's always this many centimeters of room to aim in. From high up the mouth is too narrow for
+// that and the whole spread, so the gentle edge gives way, where there's only a dribble to lose.
+const least_room = 5.05
+
+// The two edges of the spread.
+pub data Aim { gentle: Arc, heavy: Arc }
 
 // `place` is where the jar is, which may be higher than it's held if it rests over the other.
 pub fn Aim.new(held: Grip, place: Pose) -> Aim {
-  side = held.tipping_side()
-  velocity = xy(side * outflow_speed(0.8), -8.0)
-  Aim { lip: place.lip(side), velocity, target_x: held.glaze.other().home_x }
+  (side, target_x) = (held.tipping_side(), held.glaze.other().home_x)
+  lip = Pose { mouth: place.mouth }.lip(side)
+
+  // Such a jar sinks as it's tipped, and its stream then has less time to travel.
+  gentle_throw = gentle_speed * seconds_to_rim(min(lip.y, held.pose.mouth.y))
+  heavy_throw = heavy_speed * seconds_to_rim(lip.y + heavy_rise)
+  throw = max(gentle_throw, heavy_throw - (2.0 * mid_wall - least_room))
+  Aim {
+    gentle: Arc { start: lip, velocity: xy(side * throw / seconds_to_rim(lip.y), -8.0), target_x },
+    heavy: Arc {
+      start: lip + xy(0.0, heavy_rise),
+      velocity: xy(side * heavy_speed, -8.0),
+      target_x,
+    },
+  }
 }
 
-pub fn Aim.point_at_height(self, y: F64) -> Vector { xy(@lip.x + reach(@velocity, @lip.y - y), y) }
+// A lip that's level with the rim counts as just above it, so that this is never zero.
+fn seconds_to_rim(y: F64) -> F64 { reach(xy(1.0, -8.0), max(y - pose.height, 0.01)) }
 
-// The margin leaves room for a stream that's thinner or thicker.
-pub fn Aim.is_true(self) -> Bool {
-  @lip.y > pose.height and (@point_at_height(pose.height).x - @target_x).abs() < pose.radius - 2.0
-}
+pub fn Aim.is_true(self) -> Bool { @gentle.goes_in() and @heavy.goes_in() }
 
 fn aim_from(x: F64, y: F64) -> Aim {
   place = Pose { mouth: xy(x, y) }
@@ -27,7 +65,7 @@ fn aim_from(x: F64, y: F64) -> Aim {
 }
 
 test "the higher the jar, the further back it has to be" {
-  // The lip is 8 cm from the mouth. The stream goes 4 cm on the way down from 30, and 13 from 120.
+  // The lip is 8 cm from the mouth. The stream goes 2 to 7 cm from 30, and 9 to 21 from 120.
   expect aim_from(6.0, 30.0).is_true() and not aim_from(6.0, 120.0).is_true()
   expect aim_from(-8.0, 120.0).is_true() and not aim_from(-8.0, 30.0).is_true()
 }

@@ -230,5 +230,5 @@ test "whatever came before, a jar tips toward the side that its dotted line leav
 
   hand.tip_by(0.5)
   run(edit hand, edit kitchen, 1)
-  expect kitchen.jar(held.glaze).pose().tilt * aim.velocity.x > 0.0
+  expect kitchen.jar(held.glaze).pose().tilt * aim.gentle.velocity.x > 0.0
 }

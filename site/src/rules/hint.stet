@@ -1,5 +1,5 @@
 // What to try next.
-import ./aim { Aim }
+import ./guide { guide_for }
 import ./hand { Hand }
 import ./kitchen { Kitchen }
 import ./surface { head_millimeters }
@@ -10,6 +10,7 @@ pub table Hint | words: Str {
   aim          | "Move the jar until the dotted line falls into the other one."
   tip          | "Now pull the jade bead sideways and up to tip the jar."
   keep_tipping | "Keep tipping, gently. A thin stream breaks into beads."
+  missing      | "The stream is missing the jar. Tip back, or aim again."
   raise        | "Raise the jar as it pours. The longer the fall, the more froth."
   watch        | "The cook pours back and forth, ever higher. Take a jar when you like."
   empty        | "This jar is empty, so take the other one."
@@ -22,13 +23,21 @@ pub fn hint_for(kitchen: Kitchen, hand: Hand) -> Hint {
   // These speak of the dotted line and the bead, which are only drawn while the bead hangs free.
   claim if result is :aim | :tip { hand.bead(kitchen) is not none }
 
+  // No hint says to tip while the guide is red, and a stream that's poured by hand never misses
+  // with only the guide to say so.
+  spec drawn = guide_for(kitchen, hand)
+  claim if result is :tip | :keep_tipping { not (drawn is some(guide) and guide.is_red()) }
+  claim (result == :missing) == (drawn is some(:miss(_)) and not hand.is_pouring())
+
   if not kitchen.has_chocolate() and kitchen.drops.is_empty() { return :all_spilled }
 
   if hand.is_pouring() { return :raise }
   held = hand.grip else return hint_at_rest(kitchen)
   if kitchen.jar(held.glaze).units() == 0 { return :empty }
+  shown = guide_for(kitchen, hand)
+  if shown is some(:miss(_)) { return :missing }
   if held.is_grounded() or hand.bead(kitchen) is none { return :lift }
-  if not Aim(held, kitchen.jar(held.glaze).pose()).is_true() { return :aim }
+  if shown is some(:spread(aim)) and not aim.is_true() { return :aim }
   if held.pose.tilt.abs() < 0.3 { :tip } else { :keep_tipping }
 }
 

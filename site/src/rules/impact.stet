@@ -7,7 +7,7 @@ import ./pose { Pose, depth, outer_radius, radius }
 import ./space { chance, scatter, side_of, tick, turned_clockwise, xy }
 
 // A drop that comes down on the rim goes to whichever side of this it's on.
-const mid_wall = radius + pose.wall / 2.0
+pub const mid_wall = radius + pose.wall / 2.0
 
 // Chocolate has to land at this many centimeters a second to splash.
 const splashing_speed = 190.0
