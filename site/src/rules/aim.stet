@@ -1,9 +1,13 @@
 // Where the stream from a held jar would go, whatever the pace at which it's tipped.
+import ./contents { Contents }
 import ./drop { reach }
 import ./grip { Grip }
 import ./impact { mid_wall }
+import ./jar { Jar }
 import ./pose { Pose }
 import ./space { Vector, side_of, xy }
+import ./steady { tilt_for }
+import ./surface
 
 // The way that chocolate falls through still air, toward the jar that stands at `target_x`.
 pub data Arc { start: Vector, velocity: Vector, target_x: F64 }
@@ -32,18 +36,23 @@ const heavy_rise = 2.0
 // that and the whole spread, so the gentle edge gives way, where there's only a dribble to lose.
 const least_room = 5.05
 
+// A head that slides out ahead of the liquid is as slow as a dribble, and is too much to lose. So
+// a jar with one only gets room for a step of the arrow keys.
+const least_room_for_head = 2.05
+
 // The two edges of the spread.
 pub data Aim { gentle: Arc, heavy: Arc }
 
-// `place` is where the jar is, which may be higher than it's held if it rests over the other.
-pub fn Aim.new(held: Grip, place: Pose) -> Aim {
+// The jar may be higher than it's held, if it rests over the other.
+pub fn Aim.new(held: Grip, jar: Jar) -> Aim {
   (side, target_x) = (held.tipping_side(), held.glaze.other().home_x)
-  lip = Pose { mouth: place.mouth }.lip(side)
+  lip = Pose { mouth: jar.pose().mouth }.lip(side)
 
   // Such a jar sinks as it's tipped, and its stream then has less time to travel.
   gentle_throw = gentle_speed * seconds_to_rim(min(lip.y, held.pose.mouth.y))
   heavy_throw = heavy_speed * seconds_to_rim(lip.y + heavy_rise)
-  throw = max(gentle_throw, heavy_throw - (2.0 * mid_wall - least_room))
+  room = if head_goes_first(jar.contents) { least_room_for_head } else { least_room }
+  throw = max(gentle_throw, heavy_throw - (2.0 * mid_wall - room))
   Aim {
     gentle: Arc { start: lip, velocity: xy(side * throw / seconds_to_rim(lip.y), -8.0), target_x },
     heavy: Arc {
@@ -54,6 +63,12 @@ pub fn Aim.new(held: Grip, place: Pose) -> Aim {
   }
 }
 
+// Whether the head is overhanging by more than a clump or two, as the liquid reaches the lip.
+fn head_goes_first(contents: Contents) -> Bool {
+  tilt = tilt_for(contents, 0.0)
+  surface.froth_level(contents, tilt) - surface.crown(tilt) > 1.5
+}
+
 // A lip that's level with the rim counts as just above it, so that this is never zero.
 fn seconds_to_rim(y: F64) -> F64 { reach(xy(1.0, -8.0), max(y - pose.height, 0.01)) }
 
@@ -61,7 +76,7 @@ pub fn Aim.is_true(self) -> Bool { @gentle.goes_in() and @heavy.goes_in() }
 
 fn aim_from(x: F64, y: F64) -> Aim {
   place = Pose { mouth: xy(x, y) }
-  Aim(Grip { glaze: :red, pose: place }, place)
+  Aim(Grip { glaze: :red, pose: place }, Jar(place, Contents(8000)))
 }
 
 test "the higher the jar, the further back it has to be" {

@@ -10,10 +10,10 @@ data Stance { glaze: Glaze, height: F64, side: F64 }
 // `back` is how far the middle of the mouth is from that of the other jar.
 fn Stance.mouth(self, back: F64) -> Vector { xy(@glaze.other().home_x - @side * back, @height) }
 
-fn Stance.green_places(self) -> List<F64> {
+fn Stance.green_places(self, contents: Contents) -> List<F64> {
   List.filled_by(1500, step => F64(step) / 50.0).filter(back => {
     held = Grip { glaze: @glaze, pose: Pose { mouth: @mouth(back) } }
-    Aim(held, held.pose.clear_of(@glaze.other().home_x)).is_true()
+    Aim(held, Jar(held.pose.clear_of(@glaze.other().home_x), contents)).is_true()
   })
 }
 
@@ -32,11 +32,15 @@ fn at_rest(stance: Stance, back: F64, wait: Int) -> Bench {
     bench.run(1700)
   }
 
-  bench.hand.lift_to(bench.kitchen, stance.height)
-  bench.run(200)
-  bench.hand.nudge(bench.kitchen, xy(stance.mouth(back).x - stance.glaze.home_x, 0.0))
-  bench.run(600 + wait)
+  bench.carry(stance, back, wait)
   bench
+}
+
+fn Bench.carry(edit self, stance: Stance, back: F64, wait: Int) {
+  @hand.lift_to(@kitchen, stance.height)
+  @run(200)
+  @hand.nudge(@kitchen, xy(stance.mouth(back).x - stance.glaze.home_x, 0.0))
+  @run(600 + wait)
 }
 
 // `missed` leaves out splashes. `unwarned` is the most of it that was ever on its way down the
@@ -45,19 +49,18 @@ data Outcome { missed: Int, unwarned: Int, was_warned: Bool }
 
 // Presses T until the jar is empty, and waits after each press for the next of `gaps` in turn.
 fn Bench.tip_out(edit self, glaze: Glaze, gaps: [Int]) -> Outcome {
-  var missed = Map<Int, Int>(), unwarned = 0, was_warned = false
+  var missed = Map<(Int, Bool), Int>(), unwarned = 0, was_warned = false
   for press in 0..66 {
     @hand.tip_by(0.03)
     for _ in 0..if press == 65 { 240 } else { gaps[press % gaps.size] } {
       @run(1)
       outside = @kitchen.drops.filter(drop => {
         drop.source == glaze
-          and drop.portion.liquid > 0
           and drop.position.y < pose.height
           and (drop.position.x - glaze.other().home_x).abs() > 8.7
       })
 
-      for drop in outside { missed[drop.born] = drop.units() }
+      for drop in outside { missed[(drop.born, drop.form == :clump)] = drop.units() }
       if hint_for(@kitchen, @hand).words.starts_with("The stream is missing") {
         was_warned = true
       } else if @kitchen.jar(glaze).units() > 0 {
@@ -85,8 +88,11 @@ fn stance_of(glaze: Glaze, height: Int, is_rightward: Bool) -> Stance {
 
 test "at every height from 40 cm, and from either side, the green places span 5 cm" {
   (glaze, is_rightward) = (each(Glaze.all), each(true, false))
+
+  // The second is what one pour from 120 cm leaves.
+  contents = each(Contents(8000), Contents(7150, froth: 850), Contents(500))
   for height in 40..=120 {
-    places = stance_of(glaze, height, is_rightward).green_places()
+    places = stance_of(glaze, height, is_rightward).green_places(contents)
     expect places.size > 250 and (places[places.size - 1] - places[0]) * 50.0 < F64(places.size)
   }
 }
@@ -100,7 +106,7 @@ test "from either end of the green, the stream goes in whether T is held or pres
 ) {
   set_time_limit(120s)
   stance = stance_of(glaze, height, is_rightward)
-  places = stance.green_places()
+  places = stance.green_places(Contents(8000))
   for back in [places[0], places[places.size - 1]] {
     start = at_rest(stance, back, wait)
     expect hint_for(start.kitchen, start.hand) == :tip
@@ -130,4 +136,32 @@ test "wherever a jar is tipped, the hint warns of a stream that misses, and of n
       nearby.tip_out(:red, [gap]).missed > 0
     })
   }
+}
+
+test "a thick head narrows the green, and so slides into the other jar too" {
+  set_time_limit(120s)
+  var bench = Bench {}
+  bench.hand.lift_to(bench.kitchen, 120.0)
+  for _ in 0..6 {
+    bench.hand.start_pouring(bench.kitchen)
+    bench.run(1250)
+  }
+
+  stance = stance_of(:red, each(90, 105, 120), true)
+  places = stance.green_places(bench.kitchen.red.contents)
+  expect bench.kitchen.red.contents.froth > 2000 and places.size > 100
+  bench.carry(stance, places[places.size - 1], 0)
+  expect hint_for(bench.kitchen, bench.hand) == :tip
+
+  // A clump has 12 units.
+  expect bench.tip_out(:red, [each(4, 40)]).missed < 60
+}
+
+test "a dribble goes in from the back of the green at 90 cm, and is warned of at 120" {
+  set_time_limit(120s)
+  stance = stance_of(:red, each(40, 90, 120), true)
+  places = stance.green_places(Contents(8000))
+  var bench = at_rest(stance, places[places.size - 1], 0)
+  outcome = bench.tip_out(:red, [360])
+  expect if stance.height < 120.0 { outcome.missed < 30 } else { outcome.was_warned }
 }

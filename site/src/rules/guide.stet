@@ -34,7 +34,7 @@ pub fn guide_for(kitchen: Kitchen, hand: Hand) -> Guide? {
   if is_flowing(jar) and not flow.goes_in() { return :miss(flow) }
   if miss_in_the_air(kitchen.drops, held.glaze) is some(arc) { return :miss(arc) }
   if is_flowing(jar) or hand.bead(kitchen) is none { return none }
-  :spread(Aim(held, jar.pose()))
+  :spread(Aim(held, jar))
 }
 
 fn is_flowing(jar: Jar) -> Bool { jar.contents.liquid > 0 and jar.liquid_rate() >= least_flow }

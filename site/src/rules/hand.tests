@@ -226,7 +226,7 @@ test "whatever came before, a jar tips toward the side that its dotted line leav
   ]
   person.perform(carry, edit hand, edit kitchen)
   held = hand.grip else return
-  aim = Aim(held, kitchen.jar(held.glaze).pose())
+  aim = Aim(held, kitchen.jar(held.glaze))
 
   hand.tip_by(0.5)
   run(edit hand, edit kitchen, 1)

@@ -38,7 +38,7 @@ fn mark_for(target_x: F64, side: F64, height: F64) -> F64 {
 }
 
 // The tilt that puts the liquid at `level`, or the steepest if there's too little to reach that.
-fn tilt_for(contents: Contents, level: F64) -> F64 {
+pub fn tilt_for(contents: Contents, level: F64) -> F64 {
   var low = 0.0, high = steepest_tilt
   for _ in 0..14 {
     middle = (low + high) / 2.0
