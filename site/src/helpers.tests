@@ -64,7 +64,7 @@ pub fn is_froth(tab: BrowserTab, camera: Camera, x: F64, y: F64) -> Bool {
   color.a > 200 and color.r > 140 and color.r * 55 / 100 < color.g < color.r * 90 / 100
 }
 
-fn number_in(text: Str) -> Int {
+pub fn number_in(text: Str) -> Int {
   text.replace(",", "").to_int() else panic("it isn't a number")
 }
 

@@ -1,5 +1,6 @@
 import test_tabs { BrowserTab, css, wait }
-import ./helpers { ledger, open_page }
+import ./helpers { camera_for, ledger, number_in, open_page, point_at }
+import ./rules/space { xy }
 
 with test_tabs
 
@@ -66,4 +67,25 @@ test "a pour's figures agree with the physics, and Start over clears them" {
   tab.click("Start over")
   expect tab.texts(css(".ledger dl div")) == opening_ledger
   expect tab.texts(css("#best")) == ["Best 0.0 cm"] and tab.count(css(".pours li")) == 0
+}
+
+test "a slop isn't blamed for the stream that was falling when its jar was snatched away" {
+  set_time_limit(120s)
+  tab = open_page()
+  tab.type("Height", "120")
+  tab.click("Pour")
+  wait(8s)
+
+  camera = camera_for(tab, aloft: xy(-4.0, 120.0))
+  point_at(tab, camera, xy(15.0, 10.0))
+  tab.pointer_down()
+  point_at(tab, camera, xy(60.0, 10.0))
+  wait(250ms)
+  point_at(tab, camera, xy(-60.0, 10.0))
+  wait(4s)
+
+  expect tab.texts(css(".pours .count")) == ["2", "1"]
+  [slop, stream] = tab.texts(css(".pours small")).map(text => number_in(text.cut(' ').0))
+    else panic("there should be two pours")
+  expect 0 < slop < 20 and stream > 500 and slop + stream == ledger(tab).spilled
 }
