@@ -87,5 +87,7 @@ test "a slop isn't blamed for the stream that was falling when its jar was snatc
   expect tab.texts(css(".pours .count")) == ["2", "1"]
   [slop, stream] = tab.texts(css(".pours small")).map(text => number_in(text.cut(' ').0))
     else panic("there should be two pours")
-  expect 0 < slop < 20 and stream > 500 and slop + stream == ledger(tab).spilled
+
+  // The size of the slop turns on a tick or two of timing. journal.tests has it exactly.
+  expect 0 < slop < 30 and stream > 500 and slop + stream == ledger(tab).spilled
 }

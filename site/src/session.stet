@@ -52,7 +52,7 @@ pub fn advance(elapsed: F64, stage: Vector) {
 fn step() {
   if edit @cook is some(cook) and not cook.step(edit @hand, @kitchen) { @cook = none }
   report = @kitchen.step(@hand.step(@kitchen))
-  @journal.record(@kitchen, report, @hand.grip?.glaze)
+  @journal.record(@kitchen, report)
   @tremors.step(@kitchen, report)
   sound.play(report, @kitchen)
 }

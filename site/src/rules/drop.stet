@@ -24,6 +24,9 @@ pub data Drop {
   // The jar that it was poured from. A splash has none.
   source: Glaze? = none,
 
+  // The number of the pour in which it left its jar. A splash has that of the drop that made it.
+  pour: Int? = none,
+
   // The units a second that were pouring as it left.
   flow: F64 = 0.0,
 
@@ -39,7 +42,7 @@ pub fn Drop.width(self) -> F64 { 0.44 * (@flow / (@velocity.length() + 60.0)).sq
 
 // Falls for a tick. `time` is in seconds, and sets which way the air is moving.
 pub fn Drop.fall(edit self, time: F64) {
-  claim @portion == old @portion
+  claim @portion == old @portion and @pour == old @pour
 
   gust = draft * (2.3 * time + 0.02 * @position.y).sin() + 2.0 * draft * (13.0 * time).sin()
   @velocity += xy(gust, -gravity) * tick

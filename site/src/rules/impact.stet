@@ -23,7 +23,7 @@ pub fn is_leaving(drop: Drop, jar: Jar, glaze: Glaze) -> Bool {
 
 // Turns the drop aside if it has hit a wall, and returns whether it has landed in the jar.
 pub fn meet(edit drop: Drop, jar: Jar) -> Bool {
-  claim drop.portion == old drop.portion
+  claim drop.portion == old drop.portion and drop.pour == old drop.pour
 
   place = jar.pose()
   if (drop.position - place.mouth).length() > 2.0 * pose.height { return false }
@@ -64,7 +64,7 @@ fn run_down_wall(edit drop: Drop, place: Pose, wall_x: F64) {
 // Now and then a hard landing throws one unit of the drop back up. A thick head smothers that.
 pub fn splash(drop: Drop, head_thickness: F64, now: Int) -> Drop? {
   claim if result is some(bead) {
-    bead.portion == Portion { liquid: 1 } and drop.portion.liquid > 1
+    bead.portion == Portion { liquid: 1 } and drop.portion.liquid > 1 and bead.pour == drop.pour
   }
 
   speed = drop.velocity.length()
@@ -78,5 +78,6 @@ pub fn splash(drop: Drop, head_thickness: F64, now: Int) -> Drop? {
     position: drop.position - drop.velocity * tick,
     velocity: rebound * speed,
     born: now,
+    pour: drop.pour,
   }
 }

@@ -1,17 +1,12 @@
 // A record of the latest pours, and of the best head so far.
 import ./glaze { Glaze }
-import ./kitchen { Kitchen, Report }
-import ./space { ticks_per_second }
+import ./kitchen { Kitchen, Report, spilled_by, whipped_by }
 
 const pours_kept = 4
-
-// After a pause of this many ticks, more from the same jar counts as another pour.
-const longest_pause = 3 * ticks_per_second
 
 pub data Pour {
   key number: Int,
   from: Glaze,
-  last_tick: Int,
   units: Int = 0,
 
   // The height of the lip, added up over every unit that crossed it.
@@ -23,39 +18,44 @@ pub data Pour {
 
 pub fn Pour.mean_height(self) -> F64 { @total_height / F64(max(@units, 1)) }
 
-// `pours` has the newest first.
 pub type Journal { pub readonly pours: List<Pour> = [], pub readonly most_froth: Size = 0 }
+  // The newest is first, and no pour is listed twice.
+  claim every later in 0..@pours.size {
+    every earlier in 0..later { @pours[earlier].number > @pours[later].number }
+  }
 
 pub fn Journal.new() -> Journal { Journal {} }
 
-// Only the held jar can begin a pour, so a head that slumps off the standing one doesn't.
-pub fn Journal.record(edit self, kitchen: Kitchen, report: Report, held: Glaze?) {
+pub fn Journal.record(edit self, kitchen: Kitchen, report: Report) {
   @most_froth = max(@most_froth, kitchen.head_units())
-  if held is some(glaze) and report.poured.any(drop => drop.source == glaze) {
-    @begin_if_new(glaze, kitchen.ticks)
+  for drop in report.poured {
+    if drop.pour is some(number) and drop.source is some(from) { @begin_if_new(number, from) }
   }
 
-  if @pours.is_empty() { return }
-  edit pour = @pours[0]
+  for edit pour in @pours { pour.record(kitchen, report) }
+}
+
+fn Journal.begin_if_new(edit self, number: Int, from: Glaze) {
+  if @pours.first() is some(newest) and number <= newest.number { return }
+  @pours.insert(0, Pour { number, from })
+  @pours.truncate(pours_kept)
+}
+
+fn Pour.record(edit self, kitchen: Kitchen, report: Report) {
+  // A pour gains the froth and the spills of its own landings, and of no others.
+  spec own = report.landings.filter(landing => landing.pour == old @number)
+  claim @whipped == old @whipped + whipped_by(own) and @spilled == old @spilled + spilled_by(own)
+  claim @number == old @number
+
   for drop in report.poured {
-    if drop.source != pour.from { continue }
-    pour.units += drop.units()
-    pour.total_height += F64(drop.units()) * kitchen.jar(pour.from).lip().y
-    pour.last_tick = kitchen.ticks
+    if drop.pour != @number or drop.source != @from { continue }
+    @units += drop.units()
+    @total_height += F64(drop.units()) * kitchen.jar(@from).lip().y
   }
 
   for landing in report.landings {
-    pour.whipped += landing.whipped
-    if landing.jar is none { pour.spilled += landing.portion.units() }
+    if landing.pour != @number { continue }
+    @whipped += landing.whipped
+    if landing.jar is none { @spilled += landing.portion.units() }
   }
-}
-
-fn Journal.begin_if_new(edit self, from: Glaze, now: Int) {
-  if @pours.first() is some(last) and last.from == from and now - last.last_tick <= longest_pause {
-    return
-  }
-
-  number = (@pours.first()?.number else 0) + 1
-  @pours.insert(0, Pour { number, from, last_tick: now })
-  @pours.truncate(pours_kept)
 }

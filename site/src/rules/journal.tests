@@ -1,5 +1,6 @@
 import ./hand { Hand }
 import ./person { Across, Move, Up }
+import ./space { ticks_per_second }
 
 data Bench { hand: Hand = Hand(), kitchen: Kitchen = Kitchen(), journal: Journal = Journal() }
 
@@ -9,7 +10,7 @@ fn Bench.run(edit self, seconds: Int) {
 
 fn Bench.step(edit self) -> Report {
   report = @kitchen.step(@hand.step(@kitchen))
-  @journal.record(@kitchen, report, @hand.grip?.glaze)
+  @journal.record(@kitchen, report)
   report
 }
 
@@ -56,6 +57,23 @@ test "only the latest four pours are kept" {
   expect bench.journal.pours.map(pour => pour.from.label) == ["Red", "Blue", "Red", "Blue"]
 }
 
+test "a slop is listed with its own spills, and the stream that it cut off with the rest" {
+  var bench = Bench {}
+  bench.hand.lift_to(bench.kitchen, 120.0)
+  bench.hand.start_pouring(bench.kitchen)
+  bench.run(8)
+  person.make(:grab(:blue), edit bench.hand, bench.kitchen)
+  person.make(:drag(60, 10), edit bench.hand, bench.kitchen)
+  for _ in 0..ticks_per_second / 4 { _ = bench.step() }
+  person.make(:drag(-60, 10), edit bench.hand, bench.kitchen)
+  bench.run(4)
+
+  [slop, stream] = bench.journal.pours else panic("there should be two pours")
+  expect (slop.from, slop.units, slop.spilled, slop.whipped) == (:blue, 12, 12, 0)
+  expect stream.spilled == bench.kitchen.tally().spilled - 12 > 550
+  expect stream.units == 8000 - bench.kitchen.red.units()
+}
+
 // A brisk person has a second pour under way before the first has landed.
 type Brief = Int where 0 <= it <= 60
 
@@ -88,4 +106,26 @@ test "however pours overlap, none is listed with more spills and froth than left
       expect pours.sum(pour => pour.whipped) <= whipped
     }
   }
+}
+
+test "a head that slumps off the standing jar is listed under the pour that overfilled it" {
+  set_time_limit(120s)
+  var bench = Bench {}
+  bench.hand.lift_to(bench.kitchen, 120.0)
+  for _ in 0..6 {
+    bench.hand.start_pouring(bench.kitchen)
+    bench.run(10)
+  }
+
+  // The last clump of the sixth pour is still in the air.
+  earlier = bench.kitchen.tally().spilled + bench.kitchen.tally().falling
+  var slumped = 0
+  bench.hand.start_pouring(bench.kitchen)
+  for _ in 0..14 * ticks_per_second {
+    slumped += bench.step().poured.filter(drop => drop.source == :blue).sum(drop => drop.units())
+  }
+
+  pour = bench.journal.pours[0]
+  expect pour.number == 7 and pour.from == :red
+  expect pour.spilled == bench.kitchen.tally().spilled - earlier >= slumped > 0
 }

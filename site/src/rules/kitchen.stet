@@ -7,6 +7,7 @@ import ./glaze { Glaze }
 import ./grip { Grip }
 import ./impact
 import ./jar { Jar }
+import ./numbering { Handling, Numbering }
 import ./pose { Pose }
 import ./space { tick }
 import ./stream
@@ -16,7 +17,7 @@ import ./surface
 pub const batch = 8000
 
 // A drop's arrival in a jar, or on the floor if `jar` is none. `whipped` is the new froth it made.
-pub data Landing { jar: Glaze?, x: F64, portion: Portion, speed: Size, whipped: Size = 0 }
+pub data Landing { jar: Glaze?, x: F64, portion: Portion, speed: Size, whipped: Size = 0, pour: Int? = none }
 
 // What happened in one tick.
 pub data Report { poured: List<Drop> = [], landings: List<Landing> = [] }
@@ -27,6 +28,7 @@ pub type Kitchen {
   pub readonly drops: List<Drop> = [],
   pub readonly floor: Floor = Floor(),
   pub readonly ticks: Int = 0,
+  numbering: Numbering = Numbering(),
 }
   // No unit of chocolate is ever made or lost.
   claim @red.units() + @blue.units() + stream.units(@drops) + @floor.units() == batch
@@ -99,7 +101,15 @@ pub fn Kitchen.step(edit self, grip: Grip?) -> Report {
   claim @floor.units() >= old @floor.units()
   claim @floor.units() == old @floor.units() + spilled_by(result.landings)
 
-  poured = pour(edit @red, :red, @ticks) + pour(edit @blue, :blue, @ticks)
+  // No unit moves from one pour to another, between leaving its jar and landing.
+  claim every number: Int? {
+    stream.units_from(number, @drops) + landed_from(number, result.landings)
+      == stream.units_from(number, old @drops) + stream.units_from(number, result.poured)
+  }
+
+  (red_handling, blue_handling) = (@handling(:red, grip), @handling(:blue, grip))
+  poured = pour(edit @red, :red, red_handling, edit @numbering, @ticks)
+    + pour(edit @blue, :blue, blue_handling, edit @numbering, @ticks)
   falling = stream.fall(@drops, F64(@ticks) * tick)
   (airborne, landings) = land(falling, edit @red, edit @blue, edit @floor, @ticks)
   @drops = airborne + poured
@@ -109,6 +119,10 @@ pub fn Kitchen.step(edit self, grip: Grip?) -> Report {
   @blue.drain()
   @ticks += 1
   Report { poured, landings }
+}
+
+fn Kitchen.handling(self, glaze: Glaze, grip: Grip?) -> Handling {
+  if grip?.glaze == glaze { :held } else if @is_home(glaze) { :standing } else { :going_home }
 }
 
 // A jar only loses liquid while the liquid's surface is above its lip, and only loses chocolate of
@@ -144,12 +158,16 @@ spec fn Kitchen.all_froth(self) -> Int {
   @red.contents.froth + @blue.contents.froth + stream.froth(@drops)
 }
 
-spec fn whipped_by(landings: [Landing]) -> Int { landings.sum(landing => landing.whipped) }
+pub spec fn whipped_by(landings: [Landing]) -> Int { landings.sum(landing => landing.whipped) }
 
 spec fn froth_landed(landings: [Landing]) -> Int { landings.sum(landing => landing.portion.froth) }
 
-spec fn spilled_by(landings: [Landing]) -> Int {
+pub spec fn spilled_by(landings: [Landing]) -> Int {
   landings.sum(landing => if landing.jar is none { landing.portion.units() } else { 0 })
+}
+
+spec fn landed_from(number: Int?, landings: [Landing]) -> Int {
+  landings.sum(landing => if landing.pour == number { landing.portion.units() } else { 0 })
 }
 
 spec fn is_fair(landing: Landing) -> Bool {
@@ -160,7 +178,7 @@ spec fn is_fair(landing: Landing) -> Bool {
 }
 
 // Returns what leaves the jar in this tick, as a thread of liquid and a clump of froth.
-fn pour(edit jar: Jar, glaze: Glaze, now: Int) -> List<Drop> {
+fn pour(edit jar: Jar, glaze: Glaze, handling: Handling, edit numbering: Numbering, now: Int) -> List<Drop> {
   claim jar.units() + stream.units(result) == old jar.units()
   claim jar.contents.froth + stream.froth(result) == old jar.contents.froth
   claim keeps_what_is_below_its_lip(old jar, jar)
@@ -181,11 +199,13 @@ fn pour(edit jar: Jar, glaze: Glaze, now: Int) -> List<Drop> {
   out = jar.pour()
   var drops = List<Drop>()
   if out.liquid > 0 {
-    drops.push(Drop { ..spout, portion: Portion { liquid: out.liquid } })
+    number = numbering.of_liquid(glaze, handling, now)
+    drops.push(Drop { ..spout, portion: Portion { liquid: out.liquid }, pour: number })
   }
 
   if out.froth > 0 {
-    drops.push(Drop { ..spout, portion: Portion { froth: out.froth }, form: :clump })
+    number = numbering.of_froth(glaze, handling, now)
+    drops.push(Drop { ..spout, portion: Portion { froth: out.froth }, form: :clump, pour: number })
   }
 
   drops
@@ -211,6 +231,10 @@ fn land(
     <= old red.contents.froth + old blue.contents.froth + stream.froth(drops) + whipped_by(result.1)
   claim every landing in result.1 { is_fair(landing) }
   claim has_received(old red, red, :red, result.1) and has_received(old blue, blue, :blue, result.1)
+  claim every number: Int? {
+    stream.units_from(number, result.0) + landed_from(number, result.1)
+      == stream.units_from(number, drops)
+  }
 
   var airborne = List<Drop>(), landings = List<Landing>()
   for i, falling in drops {
@@ -224,6 +248,10 @@ fn land(
     invariant stream.froth(airborne) + froth_landed(landings) == stream.froth(drops[..i])
     invariant has_received(old red, red, :red, landings)
     invariant has_received(old blue, blue, :blue, landings)
+    invariant every number: Int? {
+      stream.units_from(number, airborne) + landed_from(number, landings)
+        == stream.units_from(number, drops[..i])
+    }
 
     var drop = copy falling
     if not impact.is_leaving(drop, red, :red) and impact.meet(edit drop, red) {
@@ -259,7 +287,7 @@ fn land_in_jar(
   portion = after_splash(drop, surface.head_thickness(jar.contents.froth), edit airborne, now)
   speed = (drop.velocity - jar.velocity()).length().to_int_clamped(0, 10_000)
   whipped = jar.receive(portion, speed)
-  Landing { jar: glaze, x: drop.position.x, portion, speed, whipped }
+  Landing { jar: glaze, x: drop.position.x, portion, speed, whipped, pour: drop.pour }
 }
 
 fn land_on_floor(drop: Drop, edit floor: Floor, edit airborne: List<Drop>, now: Int) -> Landing {
@@ -273,7 +301,7 @@ fn land_on_floor(drop: Drop, edit floor: Floor, edit airborne: List<Drop>, now: 
   portion = after_splash(drop, 0.0, edit airborne, now)
   floor.spill(drop.position.x, portion.units())
   speed = drop.velocity.length().to_int_clamped(0, 10_000)
-  Landing { jar: none, x: drop.position.x, portion, speed }
+  Landing { jar: none, x: drop.position.x, portion, speed, pour: drop.pour }
 }
 
 // Returns what's left of a drop once any splash has gone back into the air.

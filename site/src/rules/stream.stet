@@ -9,10 +9,15 @@ pub spec fn units(drops: [Drop]) -> Int {
 
 pub spec fn froth(drops: [Drop]) -> Int { drops.sum(drop => drop.portion.froth) }
 
+pub spec fn units_from(pour: Int?, drops: [Drop]) -> Int {
+  drops.sum(drop => if drop.pour == pour { drop.portion.liquid + drop.portion.froth } else { 0 })
+}
+
 // Lets every drop fall for a tick. A thread that pinches off may be drawn into the bead ahead of
 // it, which gives beads of uneven sizes with gaps between them.
 pub fn fall(drops: [Drop], time: F64) -> List<Drop> {
   claim units(result) == units(drops) and froth(result) == froth(drops)
+  claim every pour: Int? { units_from(pour, result) == units_from(pour, drops) }
 
   var fallen = List<Drop>()
   for drop in drops {
@@ -31,6 +36,7 @@ pub fn fall(drops: [Drop], time: F64) -> List<Drop> {
 
 fn is_drawn_into(bead: Drop, ahead: Drop) -> Bool {
   ahead.form == :bead
+    and ahead.pour == bead.pour
     and (ahead.position - bead.position).length() < 4.5
     and chance(bead.born, purpose: 3) < 0.65
 }
