@@ -1,5 +1,5 @@
 import test_tabs { BrowserTab, css, wait }
-import ./helpers { hint, ledger, open_page }
+import ./helpers { hint, jars, ledger, open_page }
 
 with test_tabs
 
@@ -45,4 +45,22 @@ test "sound is off until it's asked for, and a pour goes on with it" {
   expect ledger(tab).blue > 1000
   tab.click("Sound")
   expect tab.attribute("Sound", "aria-pressed") == "false"
+}
+
+test "Pour runs to its end after a sideways scroll, and is listed as if there had been none" {
+  set_time_limit(120s)
+  listings = [0.0, 20.0].map(sideways => {
+    tab = open_page()
+    tab.type("Height", "90")
+    tab.click("Pour")
+    wait(5s)
+    if sideways > 0.0 { tab.scroll_by(jars(), sideways, 0.0) }
+    wait(8s)
+    expect ledger(tab).red == 0 and tab.is_disabled("Put down")
+    listing = tab.texts(css(".pours li > *"))
+    tab.close()
+    listing
+  })
+
+  expect listings[0] == ["1", "from 90 cm", "+651 froth", "3 spilled"] == listings[1]
 }
