@@ -64,3 +64,36 @@ test "Pour runs to its end after a sideways scroll, and is listed as if there ha
 
   expect listings[0] == ["1", "from 90 cm", "+651 froth", "3 spilled"] == listings[1]
 }
+
+// A trackpad also sends a scroll of nothing, as the fingers land or lift.
+const stray_scrolls = [
+  (20.0, 0.0), (-20.0, 0.0), (120.0, 119.0), (-120.0, 119.0), (3.0, -2.0), (0.0, 0.0),
+]
+
+test "only a scroll that's at least as much up or down as sideways takes over from a pour" {
+  set_time_limit(120s)
+  tab = open_page()
+  for button in ["Pour", "Show me"] {
+    for (x, y) in [(0.0, 20.0), (0.0, -20.0), (-20.0, 20.0), (19.0, -20.0)] {
+      tab.click("Start over")
+      tab.click(button)
+      wait(200ms)
+      for (stray_x, stray_y) in stray_scrolls { tab.scroll_by(jars(), stray_x, stray_y) }
+      expect tab.is_visible("Stop") and is_cook_at_work(tab) == (button == "Show me")
+      tab.scroll_by(jars(), x, y)
+      expect tab.is_visible("Pour") and not is_cook_at_work(tab)
+    }
+  }
+}
+
+test "no amount of sideways scrolling tips a jar that's held" {
+  set_time_limit(120s)
+  tab = open_page()
+  tab.type("Height", "70")
+  for _ in 0..10 {
+    for (x, y) in stray_scrolls { tab.scroll_by(jars(), x, y) }
+  }
+
+  wait(3s)
+  expect ledger(tab).red == 8000
+}
