@@ -1,4 +1,4 @@
-import test_tabs { BrowserTab, css, wait }
+import test_tabs { BrowserTab, css, open_tab, wait }
 import ./helpers { hint, jars, ledger, open_page }
 
 with test_tabs
@@ -50,7 +50,9 @@ test "sound is off until it's asked for, and a pour goes on with it" {
 test "Pour runs to its end after a sideways scroll, and is listed as if there had been none" {
   set_time_limit(120s)
   listings = [0.0, 20.0].map(sideways => {
-    tab = open_page()
+    // The figures go by the draft, and so by how soon Pour is pressed.
+    tab = open_tab("/")
+    tab.set_frame_rate(12)
     tab.type("Height", "90")
     tab.click("Pour")
     wait(5s)

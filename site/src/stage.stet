@@ -52,6 +52,9 @@ fn keep_menu_out_of_drag(event: PointerEvent) {
 fn turn_wheel(event: PointerEvent) {
   if session.hand.grip is none or event.ctrl { return }
   event.prevent_default()
+
+  // A trackpad scrolls sideways by accident. That's swallowed too, or it could leave the page.
+  if event.dy == 0.0 or event.dx.abs() > event.dy.abs() { return }
   session.tip_by(event.dy.clamp(-120.0, 120.0) * tilt_per_wheel_pixel)
 }
 
