@@ -7,7 +7,7 @@ import ./session
 
 pub view Controls() {
   live is_pouring = session.hand.is_pouring()
-  live height = session.hand.height().round().to_int_clamped()
+  live height = session.hand.shown_height()
 
   <div class="controls">
     <p role="status">{session.hint.words}</p>

@@ -96,6 +96,9 @@ pub fn Hand.tip_by(edit self, angle: F64) {
 // The height of the held jar's mouth, or else the height to which the next will be lifted.
 pub fn Hand.height(self) -> F64 { @grip?.pose.mouth.y else max(@last_height, lowest_pour) }
 
+// The same, in the whole centimeters that Height shows.
+pub fn Hand.shown_height(self) -> Int { @height().round().to_int_clamped() }
+
 // Takes the held jar to a height, or the fuller one if none is held.
 pub fn Hand.lift_to(edit self, kitchen: Kitchen, height: F64) {
   var held = @grip else Grip { glaze: kitchen.fuller_jar(), pose: kitchen.fuller_jar().home() }

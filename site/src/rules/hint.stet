@@ -29,6 +29,9 @@ pub fn hint_for(kitchen: Kitchen, hand: Hand) -> Hint {
   claim if result is :tip | :keep_tipping { not (drawn is some(guide) and guide.is_red()) }
   claim (result == :missing) == (drawn is some(:miss(_)) and not hand.is_pouring())
 
+  // These ask for more height.
+  claim if result is :raise | :again { hand.shown_height() < 120 }
+
   if not kitchen.has_chocolate() and kitchen.drops.is_empty() { return :all_spilled }
 
   if hand.is_pouring() { return :raise }
