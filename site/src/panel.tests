@@ -1,4 +1,4 @@
-import test_tabs { BrowserTab, css, wait }
+import test_tabs { BrowserTab, becomes_true, css, wait }
 import ./helpers { camera_for, ledger, number_in, open_page, point_at }
 import ./rules/space { xy }
 
@@ -90,4 +90,20 @@ test "a slop isn't blamed for the stream that was falling when its jar was snatc
 
   // The size of the slop turns on a tick or two of timing. journal.tests has it exactly.
   expect 0 < slop < 30 and stream > 500 and slop + stream == ledger(tab).spilled
+}
+
+test "a head of 9 cm fills half of the meter, and the king's mark is two thirds along" {
+  set_time_limit(120s)
+  tab = open_page()
+  (meter, mark) = (tab.bounding_box(css(".meter")), tab.bounding_box(css(".meter span:last-child")))
+  expect ((mark.x - meter.x) / meter.width).is_near(2.0 / 3.0, 0.003)
+
+  tab.type("Height", "120")
+  for _ in 0..3 {
+    tab.click("Pour")
+    wait(12s)
+  }
+
+  expect becomes_true(20s, () => tab.texts(css(".head strong")) == ["9.0 cm"])
+  expect share_of(tab, ".meter", ".froth").is_near(0.5, 0.003)
 }
