@@ -1,5 +1,7 @@
 import test_tabs { BrowserTab, becomes_true, css, wait }
 import ./helpers { camera_for, ledger, number_in, open_page, point_at }
+import ./rules/hand { Hand }
+import ./rules/kitchen { Kitchen }
 import ./rules/space { xy }
 
 with test_tabs
@@ -106,4 +108,15 @@ test "a head of 9 cm fills half of the meter, and the king's mark is two thirds 
 
   expect becomes_true(20s, () => tab.texts(css(".head strong")) == ["9.0 cm"])
   expect share_of(tab, ".meter", ".froth").is_near(0.5, 0.003)
+}
+
+test "however long Pour goes on from the top, the head doesn't fill the meter" {
+  set_time_limit(120s)
+  var hand = Hand(), kitchen = Kitchen()
+  hand.lift_to(kitchen, 120.0)
+  while kitchen.seconds() < 150.0 {
+    if not hand.is_pouring() { hand.start_pouring(kitchen) }
+    _ = kitchen.step(hand.step(kitchen))
+    expect head_millimeters(kitchen.head_units()) < meter_size
+  }
 }
