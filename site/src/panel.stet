@@ -5,8 +5,8 @@ import ./rules/surface { head_millimeters }
 import ./rules/verdict { Verdict, verdict_on }
 import ./session
 
-// The head's meter is full at this many millimeters, which is as much as a jar can hold up.
-const meter_size = 140
+// The head's meter is full at this many millimeters, which is more than a run of pours raises.
+const meter_size = 180
 
 fn centimeters(millimeters: Size) -> Text { "{millimeters / 10}.{millimeters % 10} cm" }
 

@@ -56,7 +56,7 @@ test "a pour's figures agree with the physics, and Start over clears them" {
   expect 740 < now.froth < 810 and now.spilled > 0
   thickness = (F64(now.froth) / 16.0).round() / 10.0
   expect tab.texts(css(".head p > *")) == ["{thickness.to_fixed(1)} cm", "A proper head"]
-  expect share_of(tab, ".meter", ".froth").is_near(thickness / 14.0, 0.01)
+  expect share_of(tab, ".meter", ".froth").is_near(thickness / 18.0, 0.01)
   expect share_of(tab, ".shares", ".in-blue").is_near(F64(now.blue) / 8000.0, 0.01)
   expect tab.texts(css(".pours li span")) == ["1", "from 120 cm"]
   expect tab.texts(css(".pours li small")) == ["{now.spilled} spilled"]
