@@ -21,3 +21,27 @@ fn sharpest_edge(twin: Twin, glaze: Glaze, x: F64) -> Int {
 }
 
 test "the empty blue jar has no pattern inside it" { expect sharpest_edge(Twin(), :blue, 0.0) < 30 }
+
+test "each jar is plain inside and of its own color, and a stream goes in behind its near rim" {
+  set_time_limit(120s)
+  var twin = Twin()
+  twin.pour_from(40)
+  for glaze in [Glaze.blue, :red] {
+    place = glaze.home()
+    for x in [-6.0, -3.0, 0.0, 3.0, 6.0] {
+      expect sharpest_edge(twin, glaze, x) < 30
+      color = twin.color_at(place.to_room(xy(x, -10.0)))
+      expect if glaze == :red { color.r > color.b + 40 } else { color.b > color.r + 40 }
+    }
+
+    twin.run(5s)
+    stream = twin.kitchen.drops.min_by(drop => (drop.position.y - height).abs()) else panic("none")
+    seen = List.filled_by(17, step => {
+      twin.is_chocolate(xy(stream.position.x + 0.1, height + 0.5 - 0.25 * F64(step)))
+    })
+
+    expect seen[0] and seen[16] and seen.count(is_seen => not is_seen) >= 3
+    twin.run(7s)
+    twin.pour_from(40)
+  }
+}
