@@ -39,7 +39,10 @@ pub fn hint_for(kitchen: Kitchen, hand: Hand) -> Hint {
   if not kitchen.has_chocolate() and kitchen.drops.is_empty() { return :all_spilled }
 
   can_go_higher = hand.shown_height() < highest.to_int_clamped()
-  if hand.is_pouring() { return if can_go_higher { :raise } else { :at_the_top } }
+  if hand.is_pouring() {
+    return if can_go_higher { :raise } else { :at_the_top }
+  }
+
   held = hand.grip else return hint_at_rest(kitchen, can_go_higher)
   if kitchen.jar(held.glaze).units() == 0 { return :empty }
   shown = guide_for(kitchen, hand)

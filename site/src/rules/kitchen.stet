@@ -17,7 +17,14 @@ import ./surface
 pub const batch = 8000
 
 // A drop's arrival in a jar, or on the floor if `jar` is none. `whipped` is the new froth it made.
-pub data Landing { jar: Glaze?, x: F64, portion: Portion, speed: Size, whipped: Size = 0, pour: Int? = none }
+pub data Landing {
+  jar: Glaze?,
+  x: F64,
+  portion: Portion,
+  speed: Size,
+  whipped: Size = 0,
+  pour: Int? = none,
+}
 
 // What happened in one tick.
 pub data Report { poured: List<Drop> = [], landings: List<Landing> = [] }
@@ -178,7 +185,13 @@ spec fn is_fair(landing: Landing) -> Bool {
 }
 
 // Returns what leaves the jar in this tick, as a thread of liquid and a clump of froth.
-fn pour(edit jar: Jar, glaze: Glaze, handling: Handling, edit numbering: Numbering, now: Int) -> List<Drop> {
+fn pour(
+  edit jar: Jar,
+  glaze: Glaze,
+  handling: Handling,
+  edit numbering: Numbering,
+  now: Int,
+) -> List<Drop> {
   claim jar.units() + stream.units(result) == old jar.units()
   claim jar.contents.froth + stream.froth(result) == old jar.contents.froth
   claim keeps_what_is_below_its_lip(old jar, jar)
