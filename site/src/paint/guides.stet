@@ -3,6 +3,7 @@
 import browser
 import ./brush { Pen, cream, ink }
 import ./gauge
+import ./pottery
 import ../rules/aim { Arc }
 import ../rules/grip { bead_of }
 import ../rules/guide { Guide, guide_for }
@@ -26,7 +27,8 @@ pub fn draw(pen: Pen, kitchen: Kitchen, hand: Hand, hint: Hint, pixel: F64) {
       label(pen, "Pull to tip", bead_of(place) - xy(0.0, 36.0 * pixel), pixel)
     }
   } else if hand.grip is none and hint == :lift and kitchen.is_home(kitchen.fuller_jar()) {
-    label(pen, "↑ Lift me", kitchen.fuller_jar().home().mouth + xy(0.0, 28.0 * pixel), pixel)
+    far_rim = kitchen.fuller_jar().home().mouth + xy(0.0, pottery.sag)
+    label(pen, "↑ Lift me", far_rim + xy(0.0, 28.0 * pixel), pixel)
   }
 }
 
@@ -77,7 +79,7 @@ fn draw_height(pen: Pen, y: F64, pixel: F64) {
 fn draw_bead(pen: Pen, jar: Pose, pixel: F64) {
   bead = bead_of(jar)
   size = max(1.7, 12.0 * pixel)
-  brush.line(pen, [jar.to_room(xy(0.0, -pose.height)), bead], "#8a5a2b", 0.45)
+  brush.line(pen, [jar.to_room(xy(0.0, -pose.height - pottery.sag)), bead], "#8a5a2b", 0.45)
   brush.disc(pen, bead, size, "#2f9e6b")
   brush.stroke(pen, ink, 0.22)
   brush.disc(pen, bead + xy(-0.12, 0.14) * size, 0.7 * size, "#4fbd88")

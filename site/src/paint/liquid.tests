@@ -3,7 +3,7 @@ import ../twin { Twin }
 
 with test_tabs
 
-// A jar's pattern has lines of a chocolate color too, but no patch of it that's this large.
+// A jar's outline has lines of a chocolate color too, but no patch of it that's this large.
 fn is_pool(twin: Twin, point: Vector) -> Bool {
   [xy(0.0, 0.0), xy(-0.5, 0.0), xy(0.5, 0.0), xy(0.0, -0.5), xy(0.0, 0.5)].all(
     offset => twin.is_chocolate(point + offset)

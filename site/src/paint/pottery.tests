@@ -37,7 +37,10 @@ test "each jar is plain inside and of its own color, and a stream goes in behind
     twin.run(5s)
     stream = twin.kitchen.drops.min_by(drop => (drop.position.y - height).abs()) else panic("none")
     seen = List.filled_by(17, step => {
-      twin.is_chocolate(xy(stream.position.x + 0.1, height + 0.5 - 0.25 * F64(step)))
+      fall = stream.position.y - (height + 0.5 - 0.25 * F64(step))
+      twin.is_chocolate(
+        stream.position + stream.velocity * (fall / -stream.velocity.y) + xy(0.2, 0.0)
+      )
     })
 
     expect seen[0] and seen[16] and seen.count(is_seen => not is_seen) >= 3

@@ -17,11 +17,12 @@ pub fn draw(pen: Pen, kitchen: Kitchen, tremors: Tremors, front: Glaze) {
   for glaze in Glaze.all { draw_shadow(pen, kitchen.jar(glaze)) }
   pouring.draw_puddles(pen, kitchen.floor.puddles)
 
-  // The stream goes in front of a jar's far side, and behind what's in the jar.
+  // The stream goes in front of a jar's far side, and behind its near rim and what's in the jar.
   for glaze in [front.other(), front] { pottery.draw(pen, glaze, kitchen.jar(glaze).pose()) }
   pouring.draw_stream(pen, kitchen.drops)
   froth.draw_clumps(pen, kitchen.drops, time)
   for glaze in [front.other(), front] {
+    pottery.draw_near_rim(pen, glaze, kitchen.jar(glaze).pose())
     froth.draw_head(pen, kitchen.jar(glaze), tremors.of(glaze), time)
     liquid.draw(pen, kitchen.jar(glaze), tremors.of(glaze), time)
   }
