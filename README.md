@@ -4,19 +4,10 @@ Maya cooks raised a prized foam on chocolate by pouring it from one jar into ano
 
 It's written in Stet and draws on a 2D canvas. Stet's pages are experimental, and this one has only been tried in Chromium.
 
-## Open questions
-
-The brief doesn't settle these, so each is left as it is until the owner decides.
-- **Should the dotted line follow a heavy stream?** It shows a gentle one, and a heavier one is thrown further. From 120 cm, with the line green but in the far half of the jar, holding T down spills up to 90% of the batch. The line could follow the real flow, or turn green only where any flow would land.
-- **Should "Latest pours" trace each drop to its own pour?** Whatever lands counts toward the newest. So if the standing jar is snatched away and slops while a stream is still falling, that stream's spills are listed under the slop.
-- **Should the jars be solid to each other?** One that's going home passes in front of the held one, and chocolate that's on both at that moment may go through a wall.
-- **Should froth need liquid at the very spot where a drop lands?** It needs 200 units anywhere in the jar, so a drop on the bare bottom of a tipped jar can make some.
-- **Should the best head be kept?** A reload or Start over clears it, with no way back.
-
 ## Using it
 
-- **Drag a jar** into the air, and it stays there. A dotted line shows where a gentle stream would land.
-- **Pull its jade bead,** or turn the wheel, to tip it.
+- **Drag a jar** into the air, and it stays there. A dotted guide shows the spread from a gentle stream to a heavy one, and is green when all of that goes into the other jar.
+- **Pull its jade bead,** or turn the wheel, to tip it. A scroll that's more sideways than up or down does nothing.
 - **Pour** aims and tips for you, and leaves you the height, which you can change as it pours.
 - **Show me** has the cook make five pours, starting with whatever is in the jars.
 - The arrow keys move a jar, T and R tip it and bring it back, Space pours, and Escape puts it down. With no jar in hand, ↑ takes the fuller one, and ← or → takes the one on that side.
@@ -45,22 +36,42 @@ Working out those two levels is only tested, against counting the squares under 
 
 It's also proved that more or faster never makes less, that the tick reports the froth that each landing really made, and that the froth on the jars and in the air grows in no other way.
 
-These proofs start from a landing's jar, speed and amount. Which jar a drop lands in, its speed there, and whether a unit of it splashes back up are only tested. So is adding the landings up for "Latest pours", and that chocolate in a jar only gets out by its mouth, even if it has fallen back into the jar that poured it.
+These proofs start from a landing's jar, speed and amount. Which jar a drop lands in, its speed there, and whether a unit of it splashes back up are only tested. So is the rule that chocolate in a jar only gets out by its mouth, even if it has fallen back into the jar that poured it.
+
+**A green guide is a promise.** Tip a jar that has come to rest where the guide is green, no faster than a held T, and its stream goes into the other jar, apart from splashes and a stray bead. From 40 to 120 cm the green spans 5 cm. Both are only tested, by pouring from each end of the green at many heights and paces, and both have an exception near the top, under "What was decided".
+
+Once liquid is pouring by hand, the guide goes by the real flow. While that's missing, the guide is red and shows where it will land, and the hint says so. It's proved that the hint never says to tip while the guide is red, and that it warns just when the guide shows a miss and Pour isn't running. That the guide is right about the miss is only tested.
+
+**Chocolate counts toward the pour in which it left its jar,** whenever it lands, and so do its splashes and the froth that it makes. It's proved that no unit changes from one pour to another in the air, that no pour is listed twice, and that when a tick is added to a pour, it gains the spills and the froth of its own landings and no others. Which pour a drop is given as it leaves the lip is only tested. So is adding each tick to each listed pour once, and that new froth is put down to the drop that made it.
 
 **What you see** is only tested. Page tests read pixels back to check:
 - the chocolate in a standing jar and a tipped one, and that a slosh is high at the lip that it slops over;
 - that the stream is unbroken and narrows, and that a thin one goes on as beads;
 - the bubbles that a high pour drives into the liquid;
 - that the head is as thick as it's counted, jiggles under the stream, settles, drains, slides to the lip and crosses in clumps;
-- a puddle, the close-up, the dotted line and the mark of the height.
+- a puddle, the close-up, the guide and the mark of the height;
+- that a jar is plain inside, and that a stream goes in behind its near rim.
 
 Several of these learn where to look from a twin of the page, which runs the same rules beside it. They show that the picture follows the rules, and not that the rules are right. The rest of the painting, such as the patterns, the room and the ripples on bare chocolate, was checked by eye.
 
-The proofs are about calls that return, and don't show that the page can't panic. Nothing is left to a check at run time, apart from the language's own guards. Of the hints, it's proved only that none asks for the dotted line or the bead while the jar is too low to have them. Everything else is only tested: the slosh, the stream's fall, the aim, the cook, the controls and the layout. The sound's notes are tested, but nobody has listened to it.
+The proofs are about calls that return, and don't show that the page can't panic. Nothing is left to a check at run time, apart from the language's own guards. Of the other hints, it's proved only that none asks for the dotted line or the bead while the jar is too low to have them, and that the two that ask for more height aren't given while Height shows 120 cm. Everything else is only tested: the slosh, the stream's fall, the aim, the cook, the controls and the layout. The sound's notes are tested, but nobody has listened to it.
 
 ## What was decided
 
+The owner settled these.
+- The jars may pass in front of each other.
+- Landing anywhere in a jar that has 200 units of liquid counts as landing in liquid.
+- A reload or Start over clears the best head.
+- The head's meter runs to 18 cm.
+
+Above about 85 cm, the draft spreads the slowest and the heaviest streams too widely for both the green's promise and its 5 cm.
+- For liquid the 5 cm is kept, and the promise holds from a held T down to about three presses a second. From the back of the green at 120 cm, one press a second loses up to 3% of the batch as beads that fall short, and one every three seconds loses up to 16%. The guide turns red when that's more than a few beads.
+- For a head that's thick enough to slide out ahead of the liquid, which in a full jar is about 6 cm, the promise is kept. The green then narrows, to 2 cm at the top.
+
 The brief leaves these open.
+- A stream that's going in has no guide, since a green one would promise that it's safe to tip faster. The spread comes back once the jar has stopped dripping.
+- If a jar is dragged during Pour, the guide shows a miss, but the hint stays as it is.
+- Only the held jar begins a pour. One that's let go finishes its own, and anything else that it slops is in the ledger but under no pour. A head that slumps off a standing jar counts toward the pour that's newest as it slumps.
 - Gravity is about half of the real figure, so that the stream can be watched. The motion is made to feel right, and isn't a measured model of chocolate.
 - Froth takes four times the room of its liquid, and half of it drains in 35 seconds. It can stand 4 cm above an upright rim, and any more slumps off.
 - A head reaches the lip before the liquid under it does, so it can slide out first.
@@ -72,7 +83,7 @@ The brief leaves these open.
 
 | In site/src | |
 |-|-|
-| rules/ | The simulation, with no vars or views. Start at kitchen.stet, which has the tick and the main claims. account.stet has the formulas that those claims hold it to |
+| rules/ | The simulation, with no vars or views. Start at kitchen.stet, which has the tick and the main claims. account.stet has the formulas that those claims hold it to, and guide.stet says what the dotted guide shows |
 | paint/ | The drawing, which never changes the simulation |
 | session.stet | The page's state |
 | twin.tests | The twin that the tests of the drawing run beside the page |
