@@ -32,8 +32,9 @@ const gentle_speed = 9.0
 const heavy_speed = 34.0
 const heavy_rise = 2.0
 
-// There's always this many centimeters of room to aim in. From high up the mouth is too narrow for
-// that and the whole spread, so the gentle edge gives way, where there's only a dribble to lose.
+// The green leaves this many centimeters of room to aim in. From high up the mouth is too narrow
+// for that and the whole spread, so the gentle edge gives way, where there's only a dribble to
+// lose.
 const least_room = 5.05
 
 // A head that slides out ahead of the liquid is as slow as a dribble, and is too much to lose. So
