@@ -56,6 +56,20 @@ Several of these learn where to look from a twin of the page, which runs the sam
 
 The proofs are about calls that return, and don't show that the page can't panic. Nothing is left to a check at run time, apart from the language's own guards. Of the other hints, it's proved only that none asks for the dotted line or the bead while the jar is too low to have them, and that the two that ask for more height aren't given while Height shows 120 cm. Everything else is only tested: the slosh, the stream's fall, the aim, the cook, the controls and the layout. The sound's notes are tested, but nobody has listened to it.
 
+## The feast
+
+**Call the guests** starts a feast with whatever is in the jars, and sets an empty cup between them. Only Start over allows another.
+
+**The cup** is 10 cm wide and 6 cm deep. Chocolate lands, froths, drains and overflows there as in a jar, and leaves only by rising above the rim or being served. What overflows counts toward the newest pour. With "In the cup" and "Served", the ledger's seven figures add up to 8,000.
+
+**Fill the cup** pours about 400 units a second from 30 cm, until it's pressed again or the jar is empty, and leaves Height alone. By hand, the guide is also green where its whole spread goes into the cup, with the same promise until the cup is full.
+
+**The guests** are the farmer, the weaver, the scribe, the priest and the king. Each wants 1,200 units, with a head of 1, 2, 3, 4 and 5 cm in turn. Each is served once at most, gets exactly what was in the cup, and makes a remark that goes by the figures shown and never changes.
+
+**The feast ends** when the king is served, or as soon as spilled and served together exceed 6,800 units.
+
+**The best feast** has the most guests pleased, and then the least time. It's saved in the browser, and never gets worse.
+
 ## What was decided
 
 The owner settled these.
@@ -64,7 +78,7 @@ The owner settled these.
 - A reload or Start over clears the best head.
 - The head's meter runs to 18 cm.
 
-Above about 85 cm, the draft spreads the slowest and the heaviest streams too widely for both the green's promise and its 5 cm.
+Above about 85 cm, the draft spreads the slowest and the heaviest streams too widely for both the green's promise and its 5 cm. The owner accepts these two exceptions.
 - For liquid the 5 cm is kept, and the promise holds from a held T down to about three presses a second. From the back of the green at 120 cm, one press a second loses up to 3% of the batch as beads that fall short, and one every three seconds loses up to 16%. The guide turns red when that's more than a few beads.
 - For a head that's thick enough to slide out ahead of the liquid, which in a full jar is about 6 cm, the promise is kept. The green then narrows, to 2 cm at the top.
 
