@@ -2,9 +2,9 @@
 import ./contents { Contents }
 import ./drop { reach }
 import ./grip { Grip }
-import ./impact { mid_wall }
 import ./jar { Jar }
 import ./pose { Pose }
+import ./shape { Shape }
 import ./space { Vector, side_of, xy }
 import ./steady { tilt_for }
 import ./surface
@@ -17,7 +17,7 @@ fn Arc.free_x(self, y: F64) -> F64 { @start.x + reach(@velocity, @start.y - y) }
 // How far to the right of the jar's middle it is, as it passes the rim.
 fn Arc.offset(self) -> F64 { @free_x(pose.height) - @target_x }
 
-pub fn Arc.goes_in(self) -> Bool { @offset().abs() < mid_wall }
+pub fn Arc.goes_in(self) -> Bool { @offset().abs() < Shape.jar.mid_wall() }
 
 // Chocolate that has missed the mouth runs down the outside of the jar, if it gets that far.
 pub fn Arc.point_at_height(self, y: F64) -> Vector {
@@ -53,7 +53,7 @@ pub fn Aim.new(held: Grip, jar: Jar) -> Aim {
   gentle_throw = gentle_speed * seconds_to_rim(min(lip.y, held.pose.mouth.y))
   heavy_throw = heavy_speed * seconds_to_rim(lip.y + heavy_rise)
   room = if head_goes_first(jar.contents) { least_room_for_head } else { least_room }
-  throw = max(gentle_throw, heavy_throw - (2.0 * mid_wall - room))
+  throw = max(gentle_throw, heavy_throw - (2.0 * Shape.jar.mid_wall() - room))
   Aim {
     gentle: Arc { start: lip, velocity: xy(side * throw / seconds_to_rim(lip.y), -8.0), target_x },
     heavy: Arc {

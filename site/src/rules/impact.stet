@@ -3,11 +3,8 @@ import ./contents { Portion }
 import ./drop { Drop }
 import ./glaze { Glaze }
 import ./jar { Jar }
-import ./pose { Pose, depth, outer_radius, radius }
+import ./pose { Pose }
 import ./space { chance, scatter, side_of, tick, turned_clockwise, xy }
-
-// A drop that comes down on the rim goes to whichever side of this it's on.
-pub const mid_wall = radius + pose.wall / 2.0
 
 // Chocolate has to land at this many centimeters a second to splash.
 const splashing_speed = 190.0
@@ -25,24 +22,24 @@ pub fn is_leaving(drop: Drop, jar: Jar, glaze: Glaze) -> Bool {
 pub fn meet(edit drop: Drop, jar: Jar) -> Bool {
   claim drop.portion == old drop.portion and drop.pour == old drop.pour
 
-  place = jar.pose()
-  if (drop.position - place.mouth).length() > 2.0 * pose.height { return false }
+  (place, shape) = (jar.pose(), jar.shape)
+  if (drop.position - place.mouth).length() > 2.0 * shape.height { return false }
   here = place.to_jar(drop.position)
   if here.y > 0.0 { return false }
 
   // A drop and a wall can cross in one tick, so go by the side that it came from.
   before = jar.last_pose.to_jar(drop.position - drop.velocity * tick)
-  is_inside = before.x.abs() < mid_wall and before.y > -pose.height
+  is_inside = before.x.abs() < shape.mid_wall() and before.y > -shape.height
   if is_inside {
-    if here.x.abs() > radius {
-      run_down_wall(edit drop, place, side_of(here.x) * (radius - 0.2))
+    if here.x.abs() > shape.radius {
+      run_down_wall(edit drop, place, side_of(here.x) * (shape.radius - 0.2))
     }
 
-    return here.y <= -depth or is_under_surface(drop, jar)
+    return here.y <= -shape.depth or is_under_surface(drop, jar)
   }
 
-  if here.x.abs() < outer_radius and here.y > -pose.height {
-    run_down_wall(edit drop, place, side_of(before.x) * (outer_radius + 0.2))
+  if here.x.abs() < shape.outer_radius() and here.y > -shape.height {
+    run_down_wall(edit drop, place, side_of(before.x) * (shape.outer_radius() + 0.2))
   }
 
   false

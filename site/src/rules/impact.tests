@@ -2,8 +2,10 @@ import ./contents { Contents }
 import ./drop { Form }
 import ./glaze { Glaze }
 import ./hand { Hand }
+import ./jar { empty_cup }
 import ./kitchen { Kitchen }
 import ./person { Move }
+import ./pose { depth, radius }
 import ./space { Vector }
 
 // Lets a bead go from a point, and gives it as it lands in the jar, or none if it misses.
@@ -41,6 +43,13 @@ test "a drop that's outside the mouth misses, even if it's flung at the wall" {
 test "a drop that hits the inside wall stays in, but loses its speed" {
   drop = landing(standing(640), 0.0, 22.0, sideways: 75.0) else panic("it missed")
   expect drop.position.x.is_near(7.8, 0.3) and drop.velocity.length() < 140.0
+}
+
+test "the cup catches a drop that's over its mouth, and no other" {
+  side = each(-1.0, 1.0)
+  expect landing(empty_cup(), side * 4.9, 9.0) is not none
+  expect landing(empty_cup(), side * 5.5, 9.0) is none
+  expect landing(empty_cup(), side * 9.0, 5.0, sideways: side * -400.0) is none
 }
 
 fn splashes(speed: F64, head: F64) -> Int {

@@ -1,6 +1,8 @@
-// A jar of chocolate: how it's carried, how it sloshes, and when it pours.
+// A jar of chocolate: how it's carried, how it sloshes, and when it pours. The cup is a small jar
+// that's never carried.
 import ./contents { Contents, Portion, air_per_unit, air_trapped, gentle_speed, smallest_pool }
 import ./pose { Pose }
+import ./shape { Shape }
 import ./space { Vector, side_of, tick, turned_clockwise, xy }
 import ./spring { Spring }
 import ./surface
@@ -20,6 +22,7 @@ const liquid_flow = 1100.0
 const froth_slump = 80.0
 
 pub type Jar {
+  pub readonly shape: Shape,
   pub readonly contents: Contents,
   x: Spring,
   y: Spring,
@@ -35,14 +38,20 @@ pub type Jar {
 }
   claim @liquid_due >= 0.0
 
-pub fn Jar.new(pose: Pose, contents: Contents) -> Jar {
+pub fn Jar.new(pose: Pose, contents: Contents, shape: Shape = :jar) -> Jar {
   Jar {
+    shape,
     contents,
     x: Spring { value: pose.mouth.x },
     y: Spring { value: pose.mouth.y },
     tilt: Spring { value: pose.tilt },
     last_pose: pose,
   }
+}
+
+// The cup stands on the floor, midway between the jars' places.
+pub fn empty_cup() -> Jar {
+  Jar(Pose { mouth: xy(0.0, Shape.cup.height) }, Contents(0), shape: :cup)
 }
 
 pub fn Jar.units(self) -> Int { @contents.units() }
@@ -54,18 +63,20 @@ pub fn Jar.velocity(self) -> Vector { xy(@x.speed, @y.speed) }
 // The angle between the jar's mouth and the surface. It's positive if the right lip is the lower.
 pub fn Jar.lean(self) -> F64 { @tilt.value + @slosh.value }
 
-pub fn Jar.lip(self) -> Vector { @pose().lip(side_of(@lean())) }
+pub fn Jar.lip(self) -> Vector { @pose().to_room(xy(side_of(@lean()) * @shape.radius, 0.0)) }
 
 // Straight up from the surface, in the room.
 pub fn Jar.surface_normal(self) -> Vector { turned_clockwise(xy(0.0, 1.0), -@slosh.value) }
 
 // These two are measured from the lower lip, and are negative below it.
-pub fn Jar.liquid_level(self) -> F64 { surface.liquid_level(@contents, @lean()) }
-pub fn Jar.froth_level(self) -> F64 { surface.froth_level(@contents, @lean()) }
+pub fn Jar.liquid_level(self) -> F64 { surface.liquid_level(@contents, @lean(), shape: @shape) }
+pub fn Jar.froth_level(self) -> F64 { surface.froth_level(@contents, @lean(), shape: @shape) }
+
+pub fn Jar.head_thickness(self) -> F64 { surface.head_thickness(@contents.froth, shape: @shape) }
 
 // The point of the liquid's surface that's nearest to the middle of the jar.
 pub fn Jar.surface_middle(self) -> Vector {
-  middle = @pose().to_room(xy(0.0, -pose.depth / 2.0))
+  middle = @pose().to_room(xy(0.0, -@shape.depth / 2.0))
   normal = @surface_normal()
   middle + normal * (@liquid_level() - (middle - @lip()).dot(normal))
 }
@@ -90,7 +101,7 @@ pub fn Jar.follow(edit self, goal: Pose, other_x: F64) {
 
 // The liquid climbs the side that's away from a push. A head of froth calms it.
 fn Jar.rock(edit self, push: F64) {
-  damping = 0.1 + min(0.04 * surface.head_thickness(@contents.froth), 0.4)
+  damping = 0.1 + min(0.04 * @head_thickness(), 0.4)
   @slosh.pull(-push / slosh_resistance, slosh_frequency, damping)
   if @slosh.value.abs() > steepest_slosh {
     @slosh = Spring { value: @slosh.value.sign() * steepest_slosh }

@@ -112,3 +112,23 @@ test "a head reaches the lip before the liquid under it, and slides out first" {
   // of froth too many, which go in clumps of 12.
   expect poured == Portion { froth: 96 }
 }
+
+// What stays in a cup that's given `portion`, once the rest has run over.
+fn kept_by_cup(portion: Portion) -> Jar {
+  var cup = empty_cup()
+  _ = cup.receive(portion, 0)
+  for _ in 0..7200 { _ = cup.pour() }
+  cup
+}
+
+test "the cup holds 2,400 units of liquid" {
+  for liquid in [2400, 2410, 8000] { expect kept_by_cup(Portion { liquid }).units() == 2400 }
+}
+
+test "100 units of froth make a centimeter in the cup, and it stands 4 cm above the rim" {
+  expect kept_by_cup(Portion { froth: 100 }).head_thickness() == 1.0
+
+  // The liquid is 3 cm deep, which leaves room for 7 of froth.
+  expect kept_by_cup(Portion { liquid: 1200, froth: 700 }).contents.froth == 700
+  expect kept_by_cup(Portion { liquid: 1200, froth: 820 }).contents.froth == 700
+}

@@ -11,7 +11,6 @@ import ./numbering { Handling, Numbering }
 import ./pose { Pose }
 import ./space { tick }
 import ./stream
-import ./surface
 
 // The Maya counted cacao by the pik, which is 8,000 beans.
 pub const batch = 8000
@@ -297,7 +296,7 @@ fn land_in_jar(
   claim account.of(jar.contents) == account.of(old jar.contents).after_landing(result)
   claim result.whipped == account.of(old jar.contents).new_froth(result)
 
-  portion = after_splash(drop, surface.head_thickness(jar.contents.froth), edit airborne, now)
+  portion = after_splash(drop, jar.head_thickness(), edit airborne, now)
   speed = (drop.velocity - jar.velocity()).length().to_int_clamped(0, 10_000)
   whipped = jar.receive(portion, speed)
   Landing { jar: glaze, x: drop.position.x, portion, speed, whipped, pour: drop.pour }

@@ -3,7 +3,7 @@
 // A jar's *lean* is the angle between its mouth and that surface, which is its tilt and its slosh
 // together. Each level here is measured from the lower lip, and is negative below that.
 import ./contents { Contents }
-import ./pose { depth, radius }
+import ./shape { Shape }
 
 // The units of liquid in a square centimeter of the cross section.
 const units_per_area = 40.0
@@ -14,23 +14,29 @@ const froth_swell = 4.0
 // Froth is stiff enough to stand this far above the rim of an upright jar.
 const tallest_crown = 4.0
 
-pub fn liquid_level(contents: Contents, lean: F64) -> F64 {
-  level(F64(contents.liquid) / units_per_area, depth, lean)
+pub fn liquid_level(contents: Contents, lean: F64, shape: Shape = :jar) -> F64 {
+  area = F64(contents.liquid) / units_per_area
+
+  // Only the cup is small enough to be overfilled. The excess stands above its rim until it runs
+  // off.
+  excess = max(area / (2.0 * shape.radius) - shape.depth, 0.0)
+  level(area, shape.radius, shape.depth, lean) + excess
 }
 
 // The top of the froth. Above the rim it keeps the jar's shape, as if the walls went on.
-pub fn froth_level(contents: Contents, lean: F64) -> F64 {
+pub fn froth_level(contents: Contents, lean: F64, shape: Shape = :jar) -> F64 {
   area = (F64(contents.liquid) + F64(contents.froth) * froth_swell) / units_per_area
   collar = 2.0 * crown(lean)
-  max(level(area, depth + collar, lean) + collar * lean.cos(), liquid_level(contents, lean))
+  top = level(area, shape.radius, shape.depth + collar, lean) + collar * lean.cos()
+  max(top, liquid_level(contents, lean, shape: shape))
 }
 
 // How far above the lip froth can stand without sliding off.
 pub fn crown(lean: F64) -> F64 { tallest_crown * max(lean.cos(), 0.0) }
 
 // How thick a head this much froth makes in an upright jar.
-pub fn head_thickness(froth: Size) -> F64 {
-  F64(froth) * froth_swell / units_per_area / (2.0 * radius)
+pub fn head_thickness(froth: Size, shape: Shape = :jar) -> F64 {
+  F64(froth) * froth_swell / units_per_area / (2.0 * shape.radius)
 }
 
 pub fn head_millimeters(froth: Size) -> Size {
@@ -39,7 +45,7 @@ pub fn head_millimeters(froth: Size) -> Size {
 
 // As a leaning rectangle fills, the wet part is a triangle, then a trapezoid, and at last all but
 // a triangle.
-fn level(area: F64, length: F64, lean: F64) -> F64 {
+fn level(area: F64, radius: F64, length: F64, lean: F64) -> F64 {
   share = min(area / (2.0 * radius * length), 1.0)
   bottom_rise = 2.0 * radius * lean.sin().abs()
   wall_rise = length * lean.cos().abs()
