@@ -5,6 +5,7 @@ import ../rules/jar { Jar }
 import ../rules/kitchen { Kitchen, Report }
 import ../rules/space { Vector, chance, side_of, tick, xy }
 import ../rules/spring { Spring }
+import ../rules/vessel { Vessel }
 
 pub data Tremor {
   // How hard the stream is plunging, from 0 to about 1, and how far from the jar's middle.
@@ -24,7 +25,7 @@ pub data Tremor {
   last_velocity: Vector = xy(0.0, 0.0),
 }
 
-pub data Tremors { red: Tremor = Tremor {}, blue: Tremor = Tremor {} }
+pub data Tremors { red: Tremor = Tremor {}, blue: Tremor = Tremor {}, cup: Tremor = Tremor {} }
 
 pub fn Tremors.of(self, glaze: Glaze) -> Tremor {
   if glaze == :red { @red } else { @blue }
@@ -33,12 +34,13 @@ pub fn Tremors.of(self, glaze: Glaze) -> Tremor {
 pub fn Tremors.step(edit self, kitchen: Kitchen, report: Report) {
   @red.step(:red, kitchen.red, report, kitchen.ticks)
   @blue.step(:blue, kitchen.blue, report, kitchen.ticks)
+  @cup.step(:cup, kitchen.cup, report, kitchen.ticks)
 }
 
-fn Tremor.step(edit self, glaze: Glaze, jar: Jar, report: Report, now: Int) {
+fn Tremor.step(edit self, vessel: Vessel, jar: Jar, report: Report, now: Int) {
   var momentum = 0.0, whipped = 0.0
   for landing in report.landings {
-    if landing.jar != glaze { continue }
+    if landing.jar != vessel { continue }
     momentum += F64(landing.portion.units() * landing.speed)
     whipped += F64(landing.whipped)
     @plunge_x += 0.15 * (landing.x - jar.surface_middle().x - @plunge_x)

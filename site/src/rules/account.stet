@@ -1,9 +1,9 @@
-// What a tick has to do to a jar's contents, in the words and the figures of README.md. Only claims
+// What a tick has to do to a jar or the cup, in the words and the figures of README.md. Only claims
 // read this. It shares no constant or helper with the code, so that one slip can't change both.
 import ./contents { Contents }
 import ./drop { Drop }
-import ./glaze { Glaze }
 import ./kitchen { Landing, Report }
+import ./vessel { Vessel }
 
 // `air` and `seepage` are the remainders that are carried over from frothing and from draining.
 pub spec data Account { liquid: Int, froth: Int, air: Int, seepage: Int }
@@ -13,30 +13,30 @@ pub spec fn of(jar: Contents) -> Account {
 }
 
 // A jar pours, then takes in each of its landings in turn, and then drains.
-pub spec fn Account.after_tick(self, glaze: Glaze, report: Report) -> Account {
-  @after_pouring(glaze, report.poured).after_landings(glaze, report.landings).after_draining()
+pub spec fn Account.after_tick(self, vessel: Vessel, report: Report) -> Account {
+  @after_pouring(vessel, report.poured).after_landings(vessel, report.landings).after_draining()
 }
 
-pub spec fn Account.after_pouring(self, glaze: Glaze, poured: [Drop]) -> Account {
+pub spec fn Account.after_pouring(self, vessel: Vessel, poured: [Drop]) -> Account {
   Account {
     ..self,
-    liquid: @liquid - liquid_from(glaze, poured),
-    froth: @froth - froth_from(glaze, poured),
+    liquid: @liquid - liquid_from(vessel, poured),
+    froth: @froth - froth_from(vessel, poured),
   }
 }
 
-pub spec fn liquid_from(glaze: Glaze, poured: [Drop]) -> Int {
-  poured.sum(drop => if drop.source == glaze { drop.portion.liquid } else { 0 })
+pub spec fn liquid_from(vessel: Vessel, poured: [Drop]) -> Int {
+  poured.sum(drop => if drop.source == vessel { drop.portion.liquid } else { 0 })
 }
 
-pub spec fn froth_from(glaze: Glaze, poured: [Drop]) -> Int {
-  poured.sum(drop => if drop.source == glaze { drop.portion.froth } else { 0 })
+pub spec fn froth_from(vessel: Vessel, poured: [Drop]) -> Int {
+  poured.sum(drop => if drop.source == vessel { drop.portion.froth } else { 0 })
 }
 
-pub spec fn Account.after_landings(self, glaze: Glaze, landings: [Landing]) -> Account {
+pub spec fn Account.after_landings(self, vessel: Vessel, landings: [Landing]) -> Account {
   last = landings.last() else return self
-  before = @after_landings(glaze, landings[..landings.size - 1])
-  if last.jar == glaze { before.after_landing(last) } else { before }
+  before = @after_landings(vessel, landings[..landings.size - 1])
+  if last.jar == vessel { before.after_landing(last) } else { before }
 }
 
 pub spec fn Account.after_landing(self, landing: Landing) -> Account {
@@ -64,9 +64,9 @@ pub spec fn Account.after_draining(self) -> Account {
 }
 
 // Whether each landing in this jar gives the new froth that it really made.
-pub spec fn Account.agrees_with(self, glaze: Glaze, landings: [Landing]) -> Bool {
+pub spec fn Account.agrees_with(self, vessel: Vessel, landings: [Landing]) -> Bool {
   last = landings.last() else return true
   earlier = landings[..landings.size - 1]
-  @agrees_with(glaze, earlier)
-    and (last.jar != glaze or last.whipped == @after_landings(glaze, earlier).new_froth(last))
+  @agrees_with(vessel, earlier)
+    and (last.jar != vessel or last.whipped == @after_landings(vessel, earlier).new_froth(last))
 }

@@ -55,7 +55,7 @@ fn Bench.tip_out(edit self, glaze: Glaze, gaps: [Int]) -> Outcome {
     for _ in 0..if press == 65 { 240 } else { gaps[press % gaps.size] } {
       @run(1)
       outside = @kitchen.drops.filter(drop => {
-        drop.source == glaze
+        drop.source == glaze.vessel
           and drop.position.y < pose.height
           and (drop.position.x - glaze.other().home_x).abs() > 8.7
       })

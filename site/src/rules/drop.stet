@@ -1,7 +1,7 @@
 // A piece of chocolate in the air. The stream is a chain of these, one for each tick of pouring.
 import ./contents { Portion }
-import ./glaze { Glaze }
 import ./space { Vector, gravity, scatter, tick, xy }
+import ./vessel { Vessel }
 
 // A thread is still joined to its neighbors, a bead has pinched off, and a clump is froth.
 pub type Form = thread | bead | clump
@@ -21,8 +21,8 @@ pub data Drop {
   // The tick at which it took to the air.
   born: Int,
 
-  // The jar that it was poured from. A splash has none.
-  source: Glaze? = none,
+  // The jar or the cup that it came from. A splash has none.
+  source: Vessel? = none,
 
   // The number of the pour in which it left its jar. A splash has that of the drop that made it.
   pour: Int? = none,

@@ -42,7 +42,7 @@ fn is_flowing(jar: Jar) -> Bool { jar.contents.liquid > 0 and jar.liquid_rate() 
 // What has already left the jar may be missing, since it was heavier or the draft has caught it.
 // This is the arc of the last of that.
 fn miss_in_the_air(drops: [Drop], glaze: Glaze) -> Arc? {
-  missing = drops.filter(drop => drop.source == glaze and not arc_of(drop, glaze).goes_in())
+  missing = drops.filter(drop => drop.source == glaze.vessel and not arc_of(drop, glaze).goes_in())
   if missing.sum(Drop.units) <= stray_units { return none }
   missing.last().map(drop => arc_of(drop, glaze))
 }

@@ -144,7 +144,7 @@ pub fn Hand.step(edit self, kitchen: Kitchen) -> Grip? {
   jar = kitchen.jar(glaze)
 
   // An empty jar waits for the last of its stream to land, since its way home may cross that.
-  if @is_pouring() and jar.units() == 0 and kitchen.drops.all(drop => drop.source != glaze) {
+  if @is_pouring() and jar.units() == 0 and kitchen.drops.all(drop => drop.source != glaze.vessel) {
     if @drag is none { @put_down() } else { @stop_pouring() }
   }
 

@@ -1,10 +1,10 @@
 // What happens where a falling drop meets a jar.
 import ./contents { Portion }
 import ./drop { Drop }
-import ./glaze { Glaze }
 import ./jar { Jar }
 import ./pose { Pose }
 import ./space { chance, scatter, side_of, tick, turned_clockwise, xy }
+import ./vessel { Vessel }
 
 // Chocolate has to land at this many centimeters a second to splash.
 const splashing_speed = 190.0
@@ -14,8 +14,8 @@ const lip_reach = 4.0
 
 // Whether the drop is still on its way over the lip of this jar. After that it meets the jar that
 // it came from as it would any other.
-pub fn is_leaving(drop: Drop, jar: Jar, glaze: Glaze) -> Bool {
-  drop.source == glaze and (drop.position - jar.lip()).length() < lip_reach
+pub fn is_leaving(drop: Drop, jar: Jar, vessel: Vessel) -> Bool {
+  drop.source == vessel and (drop.position - jar.lip()).length() < lip_reach
 }
 
 // Turns the drop aside if it has hit a wall, and returns whether it has landed in the jar.

@@ -29,7 +29,9 @@ pub fn Journal.new() -> Journal { Journal {} }
 pub fn Journal.record(edit self, kitchen: Kitchen, report: Report) {
   @most_froth = max(@most_froth, kitchen.head_units())
   for drop in report.poured {
-    if drop.pour is some(number) and drop.source is some(from) { @begin_if_new(number, from) }
+    if drop.pour is some(number) and drop.source?.glaze() is some(from) {
+      @begin_if_new(number, from)
+    }
   }
 
   for edit pour in @pours { pour.record(kitchen, report) }
@@ -48,7 +50,7 @@ fn Pour.record(edit self, kitchen: Kitchen, report: Report) {
   claim @number == old @number
 
   for drop in report.poured {
-    if drop.pour != @number or drop.source != @from { continue }
+    if drop.pour != @number or drop.source != @from.vessel { continue }
     @units += drop.units()
     @total_height += F64(drop.units()) * kitchen.jar(@from).lip().y
   }

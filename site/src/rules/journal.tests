@@ -97,7 +97,7 @@ test "however pours overlap, none is listed with more spills and froth than left
       report = bench.step()
       whipped += report.landings.sum(landing => landing.whipped)
       for drop in report.poured {
-        if standing.any(glaze => drop.source == glaze) { slumped += drop.portion.froth }
+        if standing.any(glaze => drop.source == glaze.vessel) { slumped += drop.portion.froth }
       }
 
       pours = bench.journal.pours

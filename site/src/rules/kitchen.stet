@@ -2,22 +2,25 @@
 import ./account
 import ./contents { Contents, Portion, gentle_speed }
 import ./drop { Drop }
+import ./feast { Feast }
 import ./floor { Floor }
 import ./glaze { Glaze }
 import ./grip { Grip }
 import ./impact
-import ./jar { Jar }
+import ./jar { Jar, empty_cup }
 import ./numbering { Handling, Numbering }
 import ./pose { Pose }
 import ./space { tick }
 import ./stream
+import ./vessel { Vessel }
 
 // The Maya counted cacao by the pik, which is 8,000 beans.
 pub const batch = 8000
 
-// A drop's arrival in a jar, or on the floor if `jar` is none. `whipped` is the new froth it made.
+// A drop's arrival in a jar or the cup, or on the floor if `jar` is none. `whipped` is the new
+// froth that it made.
 pub data Landing {
-  jar: Glaze?,
+  jar: Vessel?,
   x: F64,
   portion: Portion,
   speed: Size,
@@ -31,13 +34,18 @@ pub data Report { poured: List<Drop> = [], landings: List<Landing> = [] }
 pub type Kitchen {
   pub readonly red: Jar,
   pub readonly blue: Jar,
+  pub readonly cup: Jar = empty_cup(),
+  pub readonly feast: Feast? = none,
   pub readonly drops: List<Drop> = [],
   pub readonly floor: Floor = Floor(),
   pub readonly ticks: Int = 0,
   numbering: Numbering = Numbering(),
 }
   // No unit of chocolate is ever made or lost.
-  claim @red.units() + @blue.units() + stream.units(@drops) + @floor.units() == batch
+  claim @red.units() + @blue.units() + @cup.units() + stream.units(@drops) + @floor.units() == batch
+
+  // The cup is only set out once the guests have been called.
+  claim if @feast is none { @cup.units() == 0 }
 
 pub fn Kitchen.new() -> Kitchen {
   Kitchen { red: Jar(Glaze.red.home(), Contents(batch)), blue: Jar(Glaze.blue.home(), Contents(0)) }
@@ -46,6 +54,12 @@ pub fn Kitchen.new() -> Kitchen {
 pub fn Kitchen.jar(self, glaze: Glaze) -> read Jar {
   if glaze == :red { @red } else { @blue }
 }
+
+pub fn Kitchen.vessel(self, vessel: Vessel) -> read Jar {
+  if vessel.glaze() is some(glaze) { @jar(glaze) } else { @cup }
+}
+
+pub fn Kitchen.has_cup(self) -> Bool { @feast is not none }
 
 pub fn Kitchen.fuller_jar(self) -> Glaze {
   if @blue.units() > @red.units() { :blue } else { :red }
@@ -67,12 +81,14 @@ pub fn Kitchen.seconds(self) -> F64 { F64(@ticks) * tick }
 pub fn Kitchen.head_units(self) -> Size { @red.contents.froth + @blue.contents.froth }
 
 // Where the batch is. The first two are liquid, and `froth` is the head on both jars.
-pub data Tally { red: Int, blue: Int, froth: Int, falling: Int, spilled: Int }
+pub data Tally { red: Int, blue: Int, froth: Int, falling: Int, spilled: Int, cup: Int = 0 }
 
 pub fn Kitchen.tally(self) -> Tally {
-  claim result.red + result.blue + result.froth + result.falling + result.spilled == batch
+  claim result.red + result.blue + result.froth + result.falling + result.spilled + result.cup
+    == batch
   claim result.red == @red.contents.liquid and result.blue == @blue.contents.liquid
   claim result.falling == stream.units(@drops) and result.spilled == @floor.units()
+  claim result.cup == @cup.contents.liquid + @cup.contents.froth
 
   Tally {
     red: @red.contents.liquid,
@@ -80,22 +96,31 @@ pub fn Kitchen.tally(self) -> Tally {
     froth: @head_units(),
     falling: @drops.sum(drop => drop.portion.liquid + drop.portion.froth),
     spilled: @floor.puddles.sum(puddle => puddle.units),
+    cup: @cup.units(),
   }
+}
+
+// A batch only ever has one feast.
+pub fn Kitchen.call_guests(edit self) {
+  if @feast is none { @feast = Feast() }
 }
 
 pub fn Kitchen.step(edit self, grip: Grip?) -> Report {
   claim keeps_what_is_below_its_lip(old @red, @red)
   claim keeps_what_is_below_its_lip(old @blue, @blue)
+  claim keeps_what_is_below_its_lip(old @cup, @cup)
 
   // That holds of what leaves it too, so a leak can't hide behind what lands in the same tick.
   claim pours_by_its_level(old @red, :red, result.poured)
   claim pours_by_its_level(old @blue, :blue, result.poured)
+  claim pours_by_its_level(old @cup, :cup, result.poured)
 
-  // Each jar ends with just what the froth's formula gives, and the report says what that made.
+  // Each of them ends with just what the froth's formula gives, and the report says what that made.
   claim is_accounted_for(old @red, @red, :red, result)
   claim is_accounted_for(old @blue, @blue, :blue, result)
+  claim is_accounted_for(old @cup, @cup, :cup, result)
 
-  // All new froth, on the jars or in the air, comes from a fast landing in a jar.
+  // All new froth, wherever it is, comes from a fast landing in a jar or the cup.
   claim @all_froth() <= old @all_froth() + whipped_by(result.landings)
   claim every landing in result.landings { is_fair(landing) }
 
@@ -103,7 +128,7 @@ pub fn Kitchen.step(edit self, grip: Grip?) -> Report {
   claim stream.froth(@drops) + froth_landed(result.landings)
     == stream.froth(old @drops) + stream.froth(result.poured)
 
-  // What's spilled stays spilled, and is just what landed outside the jars.
+  // What's spilled stays spilled, and is just what landed outside the jars and the cup.
   claim @floor.units() >= old @floor.units()
   claim @floor.units() == old @floor.units() + spilled_by(result.landings)
 
@@ -116,13 +141,16 @@ pub fn Kitchen.step(edit self, grip: Grip?) -> Report {
   (red_handling, blue_handling) = (@handling(:red, grip), @handling(:blue, grip))
   poured = pour(edit @red, :red, red_handling, edit @numbering, @ticks)
     + pour(edit @blue, :blue, blue_handling, edit @numbering, @ticks)
+    + pour(edit @cup, :cup, :standing, edit @numbering, @ticks)
   falling = stream.fall(@drops, F64(@ticks) * tick)
-  (airborne, landings) = land(falling, edit @red, edit @blue, edit @floor, @ticks)
+  (airborne, landings) =
+    land(falling, edit @red, edit @blue, edit @cup, @feast is not none, edit @floor, @ticks)
   @drops = airborne + poured
   carry(edit @red, :red, grip)
   carry(edit @blue, :blue, grip)
   @red.drain()
   @blue.drain()
+  @cup.drain()
   @ticks += 1
   Report { poured, landings }
 }
@@ -140,28 +168,28 @@ spec fn keeps_what_is_below_its_lip(before: Jar, after: Jar) -> Bool {
 }
 
 // Nothing leaves from below the lip, and liquid that's a quarter of a centimeter above it does.
-spec fn pours_by_its_level(jar: Jar, glaze: Glaze, poured: [Drop]) -> Bool {
-  liquid = account.liquid_from(glaze, poured)
+spec fn pours_by_its_level(jar: Jar, vessel: Vessel, poured: [Drop]) -> Bool {
+  liquid = account.liquid_from(vessel, poured)
   (if liquid > 0 { jar.liquid_level() > 0.0 })
-    and (if account.froth_from(glaze, poured) > 0 { jar.froth_level() > 0.0 })
+    and (if account.froth_from(vessel, poured) > 0 { jar.froth_level() > 0.0 })
     and (if jar.liquid_level() >= 0.25 and jar.contents.liquid > 0 { liquid > 0 })
 }
 
-spec fn is_accounted_for(before: Jar, after: Jar, glaze: Glaze, report: Report) -> Bool {
+spec fn is_accounted_for(before: Jar, after: Jar, vessel: Vessel, report: Report) -> Bool {
   opening = account.of(before.contents)
-  account.of(after.contents) == opening.after_tick(glaze, report)
-    and opening.after_pouring(glaze, report.poured).agrees_with(glaze, report.landings)
+  account.of(after.contents) == opening.after_tick(vessel, report)
+    and opening.after_pouring(vessel, report.poured).agrees_with(vessel, report.landings)
 }
 
 // The same, for just the part of a tick in which drops land.
-spec fn has_received(before: Jar, after: Jar, glaze: Glaze, landings: [Landing]) -> Bool {
+spec fn has_received(before: Jar, after: Jar, vessel: Vessel, landings: [Landing]) -> Bool {
   opening = account.of(before.contents)
-  account.of(after.contents) == opening.after_landings(glaze, landings)
-    and opening.agrees_with(glaze, landings)
+  account.of(after.contents) == opening.after_landings(vessel, landings)
+    and opening.agrees_with(vessel, landings)
 }
 
 spec fn Kitchen.all_froth(self) -> Int {
-  @red.contents.froth + @blue.contents.froth + stream.froth(@drops)
+  @red.contents.froth + @blue.contents.froth + @cup.contents.froth + stream.froth(@drops)
 }
 
 pub spec fn whipped_by(landings: [Landing]) -> Int { landings.sum(landing => landing.whipped) }
@@ -186,7 +214,7 @@ spec fn is_fair(landing: Landing) -> Bool {
 // Returns what leaves the jar in this tick, as a thread of liquid and a clump of froth.
 fn pour(
   edit jar: Jar,
-  glaze: Glaze,
+  vessel: Vessel,
   handling: Handling,
   edit numbering: Numbering,
   now: Int,
@@ -194,9 +222,9 @@ fn pour(
   claim jar.units() + stream.units(result) == old jar.units()
   claim jar.contents.froth + stream.froth(result) == old jar.contents.froth
   claim keeps_what_is_below_its_lip(old jar, jar)
-  claim pours_by_its_level(old jar, glaze, result)
-  claim every drop in result { drop.source == glaze }
-  claim account.of(jar.contents) == account.of(old jar.contents).after_pouring(glaze, result)
+  claim pours_by_its_level(old jar, vessel, result)
+  claim every drop in result { drop.source == vessel }
+  claim account.of(jar.contents) == account.of(old jar.contents).after_pouring(vessel, result)
 
   spout = Drop {
     portion: Portion {},
@@ -204,19 +232,19 @@ fn pour(
     position: jar.spout(),
     velocity: jar.outflow_velocity(),
     born: now,
-    source: glaze,
+    source: vessel,
     flow: jar.liquid_rate(),
   }
 
   out = jar.pour()
   var drops = List<Drop>()
   if out.liquid > 0 {
-    number = numbering.of_liquid(glaze, handling, now)
+    number = numbering.of_liquid(vessel, handling, now)
     drops.push(Drop { ..spout, portion: Portion { liquid: out.liquid }, pour: number })
   }
 
   if out.froth > 0 {
-    number = numbering.of_froth(glaze, handling, now)
+    number = numbering.of_froth(vessel, handling, now)
     drops.push(Drop { ..spout, portion: Portion { froth: out.froth }, form: :clump, pour: number })
   }
 
@@ -228,21 +256,34 @@ fn land(
   drops: [Drop],
   edit red: Jar,
   edit blue: Jar,
+  edit cup: Jar,
+  has_cup: Bool,
   edit floor: Floor,
   now: Int,
 ) -> (List<Drop>, List<Landing>) {
-  claim red.units() + blue.units() + floor.units() + stream.units(result.0)
-    == old red.units() + old blue.units() + old floor.units() + stream.units(drops)
+  claim red.units() + blue.units() + cup.units() + floor.units() + stream.units(result.0)
+    == old red.units()
+      + old blue.units()
+      + old cup.units()
+      + old floor.units()
+      + stream.units(drops)
   claim red.units() >= old red.units() and blue.units() >= old blue.units()
   claim red.contents.liquid >= old red.contents.liquid
   claim blue.contents.liquid >= old blue.contents.liquid
+  claim cup.units() >= old cup.units() and cup.contents.liquid >= old cup.contents.liquid
+  claim if not has_cup { cup.units() == old cup.units() }
   claim floor.units() >= old floor.units()
   claim floor.units() == old floor.units() + spilled_by(result.1)
   claim stream.froth(result.0) + froth_landed(result.1) == stream.froth(drops)
-  claim red.contents.froth + blue.contents.froth + stream.froth(result.0)
-    <= old red.contents.froth + old blue.contents.froth + stream.froth(drops) + whipped_by(result.1)
+  claim red.contents.froth + blue.contents.froth + cup.contents.froth + stream.froth(result.0)
+    <= old red.contents.froth
+      + old blue.contents.froth
+      + old cup.contents.froth
+      + stream.froth(drops)
+      + whipped_by(result.1)
   claim every landing in result.1 { is_fair(landing) }
   claim has_received(old red, red, :red, result.1) and has_received(old blue, blue, :blue, result.1)
+  claim has_received(old cup, cup, :cup, result.1)
   claim every number: Int? {
     stream.units_from(number, result.0) + landed_from(number, result.1)
       == stream.units_from(number, drops)
@@ -250,16 +291,21 @@ fn land(
 
   var airborne = List<Drop>(), landings = List<Landing>()
   for i, falling in drops {
-    invariant red.units() + blue.units() + floor.units() + stream.units(airborne)
-      == old red.units() + old blue.units() + old floor.units() + stream.units(drops[..i])
-    invariant red.contents.froth + blue.contents.froth + stream.froth(airborne)
-      <= old (red.contents.froth + blue.contents.froth)
+    invariant red.units() + blue.units() + cup.units() + floor.units() + stream.units(airborne)
+      == old red.units()
+        + old blue.units()
+        + old cup.units()
+        + old floor.units()
+        + stream.units(drops[..i])
+    invariant red.contents.froth + blue.contents.froth + cup.contents.froth + stream.froth(airborne)
+      <= old (red.contents.froth + blue.contents.froth + cup.contents.froth)
         + stream.froth(drops[..i])
         + whipped_by(landings)
     invariant floor.units() == old floor.units() + spilled_by(landings)
     invariant stream.froth(airborne) + froth_landed(landings) == stream.froth(drops[..i])
     invariant has_received(old red, red, :red, landings)
     invariant has_received(old blue, blue, :blue, landings)
+    invariant has_received(old cup, cup, :cup, landings)
     invariant every number: Int? {
       stream.units_from(number, airborne) + landed_from(number, landings)
         == stream.units_from(number, drops[..i])
@@ -270,6 +316,8 @@ fn land(
       landings.push(land_in_jar(drop, edit red, :red, edit airborne, now))
     } else if not impact.is_leaving(drop, blue, :blue) and impact.meet(edit drop, blue) {
       landings.push(land_in_jar(drop, edit blue, :blue, edit airborne, now))
+    } else if has_cup and not impact.is_leaving(drop, cup, :cup) and impact.meet(edit drop, cup) {
+      landings.push(land_in_jar(drop, edit cup, :cup, edit airborne, now))
     } else if drop.position.y <= 0.0 {
       landings.push(land_on_floor(drop, edit floor, edit airborne, now))
     } else {
@@ -283,7 +331,7 @@ fn land(
 fn land_in_jar(
   drop: Drop,
   edit jar: Jar,
-  glaze: Glaze,
+  vessel: Vessel,
   edit airborne: List<Drop>,
   now: Int,
 ) -> Landing {
@@ -292,14 +340,14 @@ fn land_in_jar(
   claim jar.units() >= old jar.units() and jar.contents.liquid >= old jar.contents.liquid
   claim jar.contents.froth + stream.froth(airborne)
     == old jar.contents.froth + stream.froth(old airborne) + drop.portion.froth + result.whipped
-  claim is_fair(result) and result.jar == glaze and result.portion.froth == drop.portion.froth
+  claim is_fair(result) and result.jar == vessel and result.portion.froth == drop.portion.froth
   claim account.of(jar.contents) == account.of(old jar.contents).after_landing(result)
   claim result.whipped == account.of(old jar.contents).new_froth(result)
 
   portion = after_splash(drop, jar.head_thickness(), edit airborne, now)
   speed = (drop.velocity - jar.velocity()).length().to_int_clamped(0, 10_000)
   whipped = jar.receive(portion, speed)
-  Landing { jar: glaze, x: drop.position.x, portion, speed, whipped, pour: drop.pour }
+  Landing { jar: vessel, x: drop.position.x, portion, speed, whipped, pour: drop.pour }
 }
 
 fn land_on_floor(drop: Drop, edit floor: Floor, edit airborne: List<Drop>, now: Int) -> Landing {

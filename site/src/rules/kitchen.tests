@@ -131,7 +131,7 @@ test "a drop lands in the jar that it's over, at the speed of its fall" (
 ) {
   var kitchen = with_bead(xy(glaze.home_x + F64(offset), F64(height)), xy(0.0, 0.0))
   landing = first_landing(edit kitchen)
-  expect landing.jar == glaze
+  expect landing.jar == glaze.vessel
 
   // It gains 4.3 cm/s in a tick, and is only found at the end of one.
   expect F64(landing.speed).is_near((2.0 * 520.0 * (F64(height) - 7.7)).sqrt(), 4.4)
@@ -147,6 +147,36 @@ test "a drop that's over neither jar lands on the floor" {
 
   // The draft carries it 1.7 cm.
   expect landing.jar is none and landing.x.is_near(x, 2.0) and kitchen.head_units() == 0
+}
+
+test "once the guests are called, a drop between the jars lands in the cup" {
+  var kitchen = with_bead(xy(each(-4.0, 0.0, 4.0), 30.0), xy(0.0, 0.0))
+  kitchen.call_guests()
+  expect first_landing(edit kitchen).jar == :cup and kitchen.tally().cup == 200
+}
+
+test "the cup froths and drains as a jar does, and its head isn't counted with theirs" {
+  first = Drop {
+    portion: Portion { liquid: 1000 },
+    form: :bead,
+    position: xy(0.0, 10.0),
+    velocity: xy(0.0, 0.0),
+    born: 0,
+  }
+
+  var kitchen = Kitchen {
+    red: Jar(Glaze.red.home(), Contents(6000)),
+    blue: Jar(Glaze.blue.home(), Contents(0)),
+    drops: [first, Drop { ..first, position: xy(-2.0, 102.0) }],
+  }
+
+  kitchen.call_guests()
+  expect first_landing(edit kitchen).whipped == 0
+
+  // It falls 98.5 cm and lands at 320 cm/s, and 1,000 × (320 - 140) / 1,800 is 100.
+  expect 98 <= first_landing(edit kitchen).whipped <= 102 and kitchen.head_units() == 0
+  hold(edit kitchen, none, 10)
+  expect 78 <= kitchen.cup.contents.froth <= 82 and kitchen.tally().cup >= 1999
 }
 
 test "a jar that's swung up at a drop adds its own speed" {

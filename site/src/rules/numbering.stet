@@ -1,7 +1,7 @@
 // Which pour a drop belongs to. Pours are numbered from 1, and a drop is given its number as it
 // leaves its jar.
-import ./glaze { Glaze }
 import ./space { ticks_per_second }
+import ./vessel { Vessel }
 
 // After a pause of this many ticks, more from the same jar counts as another pour.
 const longest_pause = 3 * ticks_per_second
@@ -16,9 +16,10 @@ pub type Numbering { newest: Int? = none, red: Latest? = none, blue: Latest? = n
 pub fn Numbering.new() -> Numbering { Numbering {} }
 
 // Only the held jar can begin a pour. One that has been let go may still be finishing its own, and
-// anything else that it slops is part of none.
-pub fn Numbering.of_liquid(edit self, glaze: Glaze, handling: Handling, now: Int) -> Int? {
-  edit latest = if glaze == :red { @red } else { @blue }
+// anything else that it slops is part of none. What overflows the cup counts toward the newest.
+pub fn Numbering.of_liquid(edit self, vessel: Vessel, handling: Handling, now: Int) -> Int? {
+  if vessel == :cup { return @newest }
+  edit latest = if vessel == :red { @red } else { @blue }
   var number = if latest is some(own) and now - own.last_tick <= longest_pause {
     own.number
   } else {
@@ -35,8 +36,8 @@ pub fn Numbering.of_liquid(edit self, glaze: Glaze, handling: Handling, now: Int
 }
 
 // A head that slumps off a standing jar counts toward the newest pour.
-pub fn Numbering.of_froth(edit self, glaze: Glaze, handling: Handling, now: Int) -> Int? {
-  if handling == :standing { @newest } else { @of_liquid(glaze, handling, now) }
+pub fn Numbering.of_froth(edit self, vessel: Vessel, handling: Handling, now: Int) -> Int? {
+  if handling == :standing { @newest } else { @of_liquid(vessel, handling, now) }
 }
 
 test "a jar that's let go finishes its own pour, and starts no other" {
@@ -62,4 +63,12 @@ test "a standing jar's head counts toward the newest pour, however long ago that
   expect numbering.of_liquid(:red, :held, 0) == 1 and numbering.of_liquid(:blue, :held, 1) == 2
   expect numbering.of_froth(:red, :standing, 2) == 2
   expect numbering.of_froth(:red, :standing, 9000) == 2
+}
+
+test "the cup's overflow counts toward the newest pour, and doesn't keep that going" {
+  var numbering = Numbering()
+  expect numbering.of_liquid(:red, :held, 0) == 1 and numbering.of_liquid(:blue, :held, 1) == 2
+  expect numbering.of_liquid(:cup, :standing, 300) == 2
+  expect numbering.of_froth(:cup, :standing, 600) == 2
+  expect numbering.of_liquid(:blue, :held, 601) == 3
 }
