@@ -34,6 +34,8 @@ pub fn Contents.new(liquid: Size, froth: Size = 0) -> Contents { Contents { liqu
 
 pub fn Contents.units(self) -> Int { @liquid + @froth }
 
+pub fn Contents.portion(self) -> Portion { Portion { liquid: @liquid, froth: @froth } }
+
 pub fn Contents.has_pool(self) -> Bool { @liquid >= smallest_pool }
 
 // A plunge traps air in proportion to how much lands, and to how far its speed is above gentle.

@@ -1,5 +1,47 @@
 // A feast, from the moment that the guests are called.
+import ./contents { Portion }
+import ./guest { Guest, Remark }
+import ./outcome { Outcome }
+import ./space { ticks_per_second }
 
-pub type Feast { pub readonly ticks: Size = 0 }
+// Once more than this is spilled or served, there's too little left to please anyone.
+const most_gone = 6800
 
-pub fn Feast.new() -> Feast { Feast {} }
+// `cups` has what each guest was served, in their order. The two times are the kitchen's ticks.
+pub type Feast {
+  pub readonly cups: List<Portion> = [],
+  pub readonly called_at: Int,
+  pub readonly ended_at: Int? = none,
+}
+
+pub fn Feast.new(now: Int) -> Feast { Feast { called_at: now } }
+
+pub fn Feast.is_over(self) -> Bool { @ended_at is not none }
+
+pub fn Feast.served(self) -> Int { @cups.sum(cup => cup.liquid + cup.froth) }
+
+pub fn Feast.waiting(self) -> Guest? {
+  if @is_over() { none } else { Guest.all.get(@cups.size) }
+}
+
+pub fn Feast.cup_of(self, guest: Guest) -> Portion? { @cups.get(Int(guest)) }
+
+pub fn Feast.remark_of(self, guest: Guest) -> Remark? {
+  if @cup_of(guest) is some(cup) { return guest.remark_on(cup) }
+  if @is_over() { :went_without } else { none }
+}
+
+pub fn Feast.outcome(self) -> Outcome? {
+  ticks = try @ended_at - @called_at
+  Outcome {
+    pleased: Guest.all.count(guest => @remark_of(guest) == :pleased),
+    seconds: ticks / ticks_per_second,
+  }
+}
+
+pub fn Feast.serve(edit self, cup: Portion) { @cups.push(cup) }
+
+pub fn Feast.end_if_due(edit self, spilled: Int, now: Int) {
+  if @is_over() { return }
+  if @cups.size == Guest.all.size or spilled + @served() > most_gone { @ended_at = now }
+}

@@ -6,6 +6,7 @@ import ./feast { Feast }
 import ./floor { Floor }
 import ./glaze { Glaze }
 import ./grip { Grip }
+import ./guest { Guest }
 import ./impact
 import ./jar { Jar, empty_cup }
 import ./numbering { Handling, Numbering }
@@ -42,10 +43,36 @@ pub type Kitchen {
   numbering: Numbering = Numbering(),
 }
   // No unit of chocolate is ever made or lost.
-  claim @red.units() + @blue.units() + @cup.units() + stream.units(@drops) + @floor.units() == batch
+  claim @red.units()
+      + @blue.units()
+      + @cup.units()
+      + stream.units(@drops)
+      + @floor.units()
+      + @served()
+    == batch
 
   // The cup is only set out once the guests have been called.
   claim if @feast is none { @cup.units() == 0 }
+
+  // A feast is over just when all five have been served, or more than 6,800 units have gone.
+  claim if @feast is some(feast) {
+    feast.cups.size <= 5
+      and feast.is_over() == (feast.cups.size == 5 or @floor.units() + feast.served() > 6800)
+  }
+
+  // Whatever is done, nobody gets a second cup or changes their remark, and the end stays put.
+  claim every method { keeps_its_past(old @feast, @feast) }
+
+spec fn keeps_its_past(before: Feast?, after: Feast?) -> Bool {
+  was = before else return true
+  now = after else return false
+  now.called_at == was.called_at
+    and (if was.is_over() { now.ended_at == was.ended_at })
+    and every guest: Guest {
+      (was.cup_of(guest) is none or now.cup_of(guest) == was.cup_of(guest))
+        and (was.remark_of(guest) is none or now.remark_of(guest) == was.remark_of(guest))
+    }
+}
 
 pub fn Kitchen.new() -> Kitchen {
   Kitchen { red: Jar(Glaze.red.home(), Contents(batch)), blue: Jar(Glaze.blue.home(), Contents(0)) }
@@ -60,6 +87,11 @@ pub fn Kitchen.vessel(self, vessel: Vessel) -> read Jar {
 }
 
 pub fn Kitchen.has_cup(self) -> Bool { @feast is not none }
+
+// Someone is waiting for as long as a feast goes on.
+pub fn Kitchen.waiting(self) -> Guest? { (try @feast).waiting() }
+
+pub fn Kitchen.served(self) -> Int { @feast?.served() else 0 }
 
 pub fn Kitchen.fuller_jar(self) -> Glaze {
   if @blue.units() > @red.units() { :blue } else { :red }
@@ -81,28 +113,67 @@ pub fn Kitchen.seconds(self) -> F64 { F64(@ticks) * tick }
 pub fn Kitchen.head_units(self) -> Size { @red.contents.froth + @blue.contents.froth }
 
 // Where the batch is. The first two are liquid, and `froth` is the head on both jars.
-pub data Tally { red: Int, blue: Int, froth: Int, falling: Int, spilled: Int, cup: Int = 0 }
+pub data Tally {
+  red: Int,
+  blue: Int,
+  froth: Int,
+  falling: Int,
+  spilled: Int,
+  cup: Int = 0,
+  served: Int = 0,
+}
 
 pub fn Kitchen.tally(self) -> Tally {
-  claim result.red + result.blue + result.froth + result.falling + result.spilled + result.cup
+  claim result.red
+      + result.blue
+      + result.froth
+      + result.falling
+      + result.spilled
+      + result.cup
+      + result.served
     == batch
   claim result.red == @red.contents.liquid and result.blue == @blue.contents.liquid
   claim result.falling == stream.units(@drops) and result.spilled == @floor.units()
-  claim result.cup == @cup.contents.liquid + @cup.contents.froth
+  claim result.cup == @cup.contents.liquid + @cup.contents.froth and result.served == @served()
 
   Tally {
     red: @red.contents.liquid,
     blue: @blue.contents.liquid,
     froth: @head_units(),
     falling: @drops.sum(drop => drop.portion.liquid + drop.portion.froth),
-    spilled: @floor.puddles.sum(puddle => puddle.units),
+    spilled: @floor.units(),
     cup: @cup.units(),
+    served: @served(),
   }
 }
 
 // A batch only ever has one feast.
 pub fn Kitchen.call_guests(edit self) {
-  if @feast is none { @feast = Feast() }
+  if @feast is none { @feast = Feast(@ticks) }
+  if edit @feast is some(feast) { feast.end_if_due(@floor.units(), @ticks) }
+}
+
+pub fn Kitchen.can_serve(self) -> Bool { @waiting() is not none and @cup.units() > 0 }
+
+pub fn Kitchen.serve(edit self) {
+  // The guest who's waiting gets exactly what's in the cup, if there's anything.
+  claim if old @waiting() is some(guest) and old @cup.units() > 0 {
+    @feast is some(feast)
+      and feast.cup_of(guest) is some(given)
+      and given.liquid == old @cup.contents.liquid
+      and given.froth == old @cup.contents.froth
+      and feast.cups.size == Int(guest) + 1
+      and @served() == old @served() + old @cup.units()
+      and @cup.units() == 0
+  } else {
+    identical(self, old self)
+  }
+
+  if @can_serve() and edit @feast is some(feast) {
+    feast.serve(@cup.contents.portion())
+    feast.end_if_due(@floor.units(), @ticks)
+    @cup = empty_cup()
+  }
 }
 
 pub fn Kitchen.step(edit self, grip: Grip?) -> Report {
@@ -132,6 +203,9 @@ pub fn Kitchen.step(edit self, grip: Grip?) -> Report {
   claim @floor.units() >= old @floor.units()
   claim @floor.units() == old @floor.units() + spilled_by(result.landings)
 
+  // Nobody is served by time passing.
+  claim @feast?.cups == old @feast?.cups
+
   // No unit moves from one pour to another, between leaving its jar and landing.
   claim every number: Int? {
     stream.units_from(number, @drops) + landed_from(number, result.landings)
@@ -152,6 +226,7 @@ pub fn Kitchen.step(edit self, grip: Grip?) -> Report {
   @blue.drain()
   @cup.drain()
   @ticks += 1
+  if edit @feast is some(feast) { feast.end_if_due(@floor.units(), @ticks) }
   Report { poured, landings }
 }
 

@@ -209,3 +209,80 @@ test "a jar that's swung under its own stream catches it" {
 
   expect caught > 100
 }
+
+// A kitchen whose guests have just been called, with `spilled` on the floor.
+fn after_spilling(spilled: Size) -> Kitchen {
+  var floor = Floor()
+  floor.spill(-40.0, spilled)
+  var kitchen = Kitchen { ..Kitchen(), red: Jar(Glaze.red.home(), Contents(8000 - spilled)), floor }
+  hold(edit kitchen, none, 3)
+  kitchen.call_guests()
+  kitchen
+}
+
+// Takes a portion from the red jar's liquid, and lets it land at `x` in the next tick.
+fn ladle(edit kitchen: Kitchen, portion: Portion, x: F64 = 0.0) {
+  kitchen = Kitchen {
+    ..kitchen,
+    red: Jar(Glaze.red.home(), Contents(kitchen.red.units() - portion.units())),
+    drops: [Drop { portion, form: :bead, position: xy(x, 0.1), velocity: xy(0.0, -50.0), born: 0 }],
+  }
+
+  _ = kitchen.step(none)
+}
+
+fn remarks(kitchen: Kitchen) -> Text {
+  feast = kitchen.feast else panic("there should be a feast")
+  Guest.all.map(guest => feast.remark_of(guest)?.words else "-").join(", ")
+}
+
+fn result_of(kitchen: Kitchen) -> Text? { (try kitchen.feast).outcome()?.words() }
+
+test "there's no serving before the guests are called, or from an empty cup" {
+  var kitchen = Kitchen()
+  kitchen.serve()
+  expect kitchen == Kitchen()
+  kitchen.call_guests()
+  kitchen.serve()
+  expect kitchen.waiting() == :farmer and not kitchen.can_serve()
+}
+
+test "the guests come in order, and the time is the whole seconds from the call to the king" {
+  var kitchen = after_spilling(0)
+  cups = [(1100, 100), (1100, 190), (900, 300), (500, 400), (700, 500)]
+  for _ in 0..103 * ticks_per_second - 6 { _ = kitchen.step(none) }
+  for i, (liquid, froth) in cups {
+    expect kitchen.waiting() == Guest.all[i] and result_of(kitchen) is none
+    ladle(edit kitchen, Portion { liquid, froth })
+    kitchen.serve()
+    kitchen.call_guests()
+  }
+
+  // That took a tick less than 1:43.
+  hold(edit kitchen, none, 2)
+  expect remarks(kitchen) == "Pleased, Too flat, Pleased, Too little, Pleased"
+  expect result_of(kitchen) == "3 of 5 pleased, in 1:42" and kitchen.tally().served == 5790
+}
+
+test "a feast goes on with 6,800 gone, and ends with one more, whether it's spilled or served" {
+  var kitchen = after_spilling(5600)
+  ladle(edit kitchen, Portion { liquid: 1200 })
+  kitchen.serve()
+  ladle(edit kitchen, Portion { liquid: 1 })
+  expect remarks(kitchen) == "Too flat, -, -, -, -"
+
+  var served = copy kitchen
+  served.serve()
+  expect remarks(served) == "Too flat, Too little, Went without, Went without, Went without"
+
+  // The cup keeps what it has, and can't be served.
+  ladle(edit kitchen, Portion { liquid: 1 }, x: 40.0)
+  kitchen.serve()
+  expect remarks(kitchen) == "Too flat, Went without, Went without, Went without, Went without"
+  expect kitchen.tally().cup == 1 and kitchen.tally().served == 1200
+}
+
+test "guests who are called after too much has been spilled all go without" {
+  expect result_of(after_spilling(6800)) is none
+  expect result_of(after_spilling(6801)) == "0 of 5 pleased, in 0:00"
+}
