@@ -3,7 +3,7 @@ import ./glaze { Glaze }
 import ./grip { Grip, bead_of }
 import ./kitchen { Kitchen }
 import ./pose { Pose }
-import ./space { Vector, approach, xy }
+import ./space { Vector, approach, side_of, xy }
 import ./steady { SteadyPour }
 
 // The lowest that a jar is lifted for a steady pour, which is just clear of the other's rim.
@@ -75,7 +75,7 @@ pub fn Hand.drag_to(edit self, point: Vector) {
 pub fn Hand.release(edit self) {
   @drag = none
   held = @grip else return
-  if held.is_grounded() { @put_down() } else { @last_height = held.pose.mouth.y }
+  if held.is_grounded() { @put_down() } else { @last_height = @height() }
 }
 
 pub fn Hand.put_down(edit self) {
@@ -93,8 +93,12 @@ pub fn Hand.tip_by(edit self, angle: F64) {
   }
 }
 
-// The height of the held jar's mouth, or else the height to which the next will be lifted.
-pub fn Hand.height(self) -> F64 { @grip?.pose.mouth.y else max(@last_height, lowest_pour) }
+// The height of the held jar's mouth, or else the height to which the next will be lifted. Filling
+// the cup has a height of its own, and leaves this one alone.
+pub fn Hand.height(self) -> F64 {
+  if @grip is some(held) and not @is_filling() { return held.pose.mouth.y }
+  max(@last_height, lowest_pour)
+}
 
 // The same, in the whole centimeters that Height shows.
 pub fn Hand.shown_height(self) -> Int { @height().round().to_int_clamped() }
@@ -104,7 +108,7 @@ pub fn Hand.lift_to(edit self, kitchen: Kitchen, height: F64) {
   var held = @grip else Grip { glaze: kitchen.fuller_jar(), pose: kitchen.fuller_jar().home() }
   held.move_to(xy(held.pose.mouth.x, height))
   @last_height = held.pose.mouth.y
-  @grip = held
+  if not @is_filling() { @grip = held }
 }
 
 // Moves the held jar a step, which if it's sideways takes the aim away from a steady pour. If none
@@ -116,6 +120,11 @@ pub fn Hand.nudge(edit self, kitchen: Kitchen, step: Vector) {
     return
   }
 
+  if @is_filling() and step.x == 0.0 {
+    @lift_to(kitchen, @height() + step.y)
+    return
+  }
+
   if @grip is none and step.y > 0.0 { @lift_to(kitchen, pose.height) }
   if step.x != 0.0 { @steady_pour = none }
   if edit @grip is some(held) { held.move_to(held.pose.mouth + step) }
@@ -124,13 +133,27 @@ pub fn Hand.nudge(edit self, kitchen: Kitchen, step: Vector) {
 
 pub fn Hand.is_pouring(self) -> Bool { @steady_pour is not none }
 
+pub fn Hand.is_pouring_across(self) -> Bool { @steady_pour?.into == :jar }
+
+pub fn Hand.is_filling(self) -> Bool { @steady_pour?.into == :cup }
+
 // Starts a steady pour from the held jar, or from the other if that one is empty.
 pub fn Hand.start_pouring(edit self, kitchen: Kitchen) {
   if not kitchen.has_chocolate() { return }
   if @grip is some(held) and kitchen.jar(held.glaze).units() == 0 { @put_down() }
   if @drag is some(:bead(_)) { @drag = none }
-  @lift_to(kitchen, max(@height(), lowest_pour))
-  @steady_pour = @grip.map(held => SteadyPour { side: held.pouring_side() })
+  height = max(@height(), lowest_pour)
+  if @is_filling() { @stop_pouring() }
+  @lift_to(kitchen, height)
+  @steady_pour = @grip.map(held => SteadyPour { into: :jar, side: held.pouring_side() })
+}
+
+// A jar fills the cup from its own side, since on the far side the other jar would be in its way.
+pub fn Hand.start_filling(edit self, kitchen: Kitchen) {
+  if @is_filling() or not kitchen.can_fill() { return }
+  @stop_pouring()
+  @start_pouring(kitchen)
+  @steady_pour = @grip.map(held => SteadyPour { into: :cup, side: side_of(-held.glaze.home_x) })
 }
 
 pub fn Hand.stop_pouring(edit self) {
@@ -140,6 +163,7 @@ pub fn Hand.stop_pouring(edit self) {
 
 // Moves on by a tick, and returns the grip for the kitchen to follow.
 pub fn Hand.step(edit self, kitchen: Kitchen) -> Grip? {
+  if @is_filling() and kitchen.waiting() is none { @put_down() }
   glaze = (try @grip).glaze
   jar = kitchen.jar(glaze)
 

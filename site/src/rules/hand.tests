@@ -168,7 +168,7 @@ test "whatever a person does, the jars stay in the room, and can then be poured 
   moves: [(Move, Ticks); 12],
 ) {
   set_time_limit(120s)
-  play(moves)
+  for has_guests in [false, true] { play(moves, has_guests: has_guests) }
 }
 
 test "a pour is over once the jar is empty, even if a splash then falls back into it" {
@@ -179,8 +179,9 @@ test "a pour is over once the jar is empty, even if a splash then falls back int
   ])
 }
 
-fn play(moves: [(Move, Ticks)]) {
+fn play(moves: [(Move, Ticks)], has_guests: Bool = false) {
   var hand = Hand(), kitchen = Kitchen()
+  if has_guests { kitchen.call_guests() }
   for (move, ticks) in moves {
     make(move, edit hand, kitchen)
     for _ in 0..ticks {
@@ -195,7 +196,10 @@ fn play(moves: [(Move, Ticks)]) {
 
   hand.put_down()
   run(edit hand, edit kitchen, 6)
-  expect kitchen.drops.is_empty() and kitchen.is_home(:red) and kitchen.is_home(:blue)
+  expect kitchen.is_home(:red) and kitchen.is_home(:blue)
+
+  // Nothing is in the air, but for the last drips from a cup that was overfilled.
+  expect kitchen.drops.all(drop => drop.source == :cup)
 
   (glaze, spilled) = (kitchen.fuller_jar(), kitchen.tally().spilled)
   hand.start_pouring(kitchen)

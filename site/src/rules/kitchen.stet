@@ -153,6 +153,8 @@ pub fn Kitchen.call_guests(edit self) {
   if edit @feast is some(feast) { feast.end_if_due(@floor.units(), @ticks) }
 }
 
+pub fn Kitchen.can_fill(self) -> Bool { @waiting() is not none and @has_chocolate() }
+
 pub fn Kitchen.can_serve(self) -> Bool { @waiting() is not none and @cup.units() > 0 }
 
 pub fn Kitchen.serve(edit self) {

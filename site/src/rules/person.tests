@@ -21,6 +21,7 @@ pub type Move =
   | nudge(Step, Step)
   | lift(Up)
   | pour
+  | fill
   | stop
   | put_down
 
@@ -34,6 +35,7 @@ pub fn make(move: Move, edit hand: Hand, kitchen: Kitchen) {
     :nudge(x, y) => hand.nudge(kitchen, xy(2.0 * F64(x), 5.0 * F64(y)))
     :lift(height) => hand.lift_to(kitchen, F64(height))
     :pour => hand.start_pouring(kitchen)
+    :fill => hand.start_filling(kitchen)
     :stop => hand.stop_pouring()
     :put_down => hand.put_down()
   }
