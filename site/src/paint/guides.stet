@@ -37,18 +37,21 @@ fn draw_guide(pen: Pen, shown: Guide, pixel: F64) {
   match shown {
     :miss(arc) => draw_arc(pen, arc, color, pixel)
     :spread(aim) => {
+      bottom = if aim.is_true() { end_of(aim.gentle) } else { pose.height }
       pen.begin_path()
-      brush.add_line(pen, points_of(aim.gentle, pose.height))
-      for point in reverse points_of(aim.heavy, pose.height) { pen.line_to(point.x, point.y) }
+      brush.add_line(pen, points_of(aim.gentle, bottom))
+      for point in reverse points_of(aim.heavy, bottom) { pen.line_to(point.x, point.y) }
       brush.fill(pen, "{color}24")
       for arc in [aim.gentle, aim.heavy] { draw_arc(pen, arc, color, pixel) }
     }
   }
 }
 
-// An arc ends at the jar's mouth if it goes in, and otherwise on the floor.
+// An arc ends at the mouth that it goes into, or else on the floor.
+fn end_of(arc: Arc) -> F64 { arc.catcher()?.height else 0.0 }
+
 fn draw_arc(pen: Pen, arc: Arc, color: Str, pixel: F64) {
-  dotted(pen, points_of(arc, if arc.goes_in() { pose.height } else { 0.0 }), color, pixel)
+  dotted(pen, points_of(arc, end_of(arc)), color, pixel)
 }
 
 // The points crowd toward the start, where the curve is sharpest.

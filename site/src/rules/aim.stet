@@ -9,21 +9,40 @@ import ./space { Vector, side_of, xy }
 import ./steady { tilt_for }
 import ./surface
 
-// The way that chocolate falls through still air, toward the jar that stands at `target_x`.
-pub data Arc { start: Vector, velocity: Vector, target_x: F64 }
+// The way that chocolate falls through still air, toward the jar that stands at `target_x` and any
+// cup in the middle of the floor.
+pub data Arc { start: Vector, velocity: Vector, target_x: F64, has_cup: Bool }
 
 fn Arc.free_x(self, y: F64) -> F64 { @start.x + reach(@velocity, @start.y - y) }
 
-// How far to the right of the jar's middle it is, as it passes the rim.
-fn Arc.offset(self) -> F64 { @free_x(pose.height) - @target_x }
+fn Arc.middle_of(self, shape: Shape) -> F64 {
+  if shape == :jar { @target_x } else { 0.0 }
+}
 
-pub fn Arc.goes_in(self) -> Bool { @offset().abs() < Shape.jar.mid_wall() }
+// How far to the right of the jar's middle or the cup's it is, as it passes that one's rim.
+fn Arc.offset(self, shape: Shape) -> F64 { @free_x(shape.height) - @middle_of(shape) }
 
-// Chocolate that has missed the mouth runs down the outside of the jar, if it gets that far.
+// What it goes into. One that clips the jar's wall is stopped short of the cup.
+pub fn Arc.catcher(self) -> Shape? {
+  from_jar = @offset(:jar).abs()
+  if from_jar < Shape.jar.mid_wall() { return :jar }
+  if not @has_cup or from_jar < pose.outer_radius { return none }
+  if @offset(:cup).abs() < Shape.cup.mid_wall() { :cup } else { none }
+}
+
+pub fn Arc.goes_in(self) -> Bool { @catcher() is not none }
+
 pub fn Arc.point_at_height(self, y: F64) -> Vector {
-  if y >= pose.height or @goes_in() { return xy(@free_x(y), y) }
-  side = side_of(@offset())
-  xy(@target_x + side * max(side * (@free_x(y) - @target_x), pose.outer_radius + 0.2), y)
+  if @goes_in() { return xy(@free_x(y), y) }
+  x = @outside(:jar, @free_x(y), y)
+  xy(if @has_cup { @outside(:cup, x, y) } else { x }, y)
+}
+
+// Chocolate that has missed a mouth runs down the outside, if it gets that far.
+fn Arc.outside(self, shape: Shape, x: F64, y: F64) -> F64 {
+  if y >= shape.height { return x }
+  (side, middle) = (side_of(@offset(shape)), @middle_of(shape))
+  middle + side * max(side * (x - middle), shape.outer_radius() + 0.2)
 }
 
 // The thinnest stream leaves the lip at 13 cm/s. That of a held T leaves at up to 31, from a spout
@@ -45,7 +64,7 @@ const least_room_for_head = 2.05
 pub data Aim { gentle: Arc, heavy: Arc }
 
 // The jar may be higher than it's held, if it rests over the other.
-pub fn Aim.new(held: Grip, jar: Jar) -> Aim {
+pub fn Aim.new(held: Grip, jar: Jar, has_cup: Bool = false) -> Aim {
   (side, target_x) = (held.tipping_side(), held.glaze.other().home_x)
   lip = Pose { mouth: jar.pose().mouth }.lip(side)
 
@@ -55,11 +74,17 @@ pub fn Aim.new(held: Grip, jar: Jar) -> Aim {
   room = if head_goes_first(jar.contents) { least_room_for_head } else { least_room }
   throw = max(gentle_throw, heavy_throw - (2.0 * Shape.jar.mid_wall() - room))
   Aim {
-    gentle: Arc { start: lip, velocity: xy(side * throw / seconds_to_rim(lip.y), -8.0), target_x },
+    gentle: Arc {
+      start: lip,
+      velocity: xy(side * throw / seconds_to_rim(lip.y), -8.0),
+      target_x,
+      has_cup,
+    },
     heavy: Arc {
       start: lip + xy(0.0, heavy_rise),
       velocity: xy(side * heavy_speed, -8.0),
       target_x,
+      has_cup,
     },
   }
 }
@@ -73,7 +98,8 @@ fn head_goes_first(contents: Contents) -> Bool {
 // A lip that's level with the rim counts as just above it, so that this is never zero.
 fn seconds_to_rim(y: F64) -> F64 { reach(xy(1.0, -8.0), max(y - pose.height, 0.01)) }
 
-pub fn Aim.is_true(self) -> Bool { @gentle.goes_in() and @heavy.goes_in() }
+// A spread with one edge in the cup and the other in the jar would spill between them.
+pub fn Aim.is_true(self) -> Bool { @gentle.goes_in() and @gentle.catcher() == @heavy.catcher() }
 
 fn aim_from(x: F64, y: F64) -> Aim {
   place = Pose { mouth: xy(x, y) }

@@ -165,3 +165,80 @@ test "a dribble goes in from the back of the green at 90 cm, and is warned of at
   outcome = bench.tip_out(:red, [360])
   expect if stance.height < 120.0 { outcome.missed < 30 } else { outcome.was_warned }
 }
+
+// Each place along the room, at `height`, from which the guide is green and ends in the cup.
+fn green_for_cup(glaze: Glaze, height: F64, contents: Contents) -> List<F64> {
+  List.filled_by(4500, step => F64(step) / 50.0 - 45.0).filter(x => {
+    held = Grip { glaze, pose: Pose { mouth: xy(x, height) } }
+    aim = Aim(held, Jar(held.pose.clear_of(glaze.other().home_x), contents), has_cup: true)
+    aim.is_true() and aim.heavy.catcher() == :cup
+  })
+}
+
+test "at 30 cm each jar has over 2.5 cm of green for the cup, around its own place" {
+  (glaze, contents) = (each(Glaze.all), each(Contents(8000), Contents(5000, froth: 2000)))
+  places = green_for_cup(glaze, 30.0, contents)
+  expect places.size > 125 and places.has(glaze.home_x)
+}
+
+test "a spread that's partly in the cup and partly in the jar is red" {
+  place = Pose { mouth: xy(-8.0, 50.0) }
+  aim = Aim(Grip { glaze: :red, pose: place }, Jar(place, Contents(8000)), has_cup: true)
+  expect aim.gentle.catcher() == :cup and aim.heavy.catcher() == :jar and not aim.is_true()
+}
+
+// From 55 cm up, the spread is wider than the cup.
+type CupHeight = Int where 27 <= it <= 54
+
+expect every height in 55..=120 { green_for_cup(:red, F64(height), Contents(8000)).is_empty() }
+
+type Pours = Int where 0 <= it <= 3
+
+test "from either end of the cup's green, the stream goes in at any pace until the cup is full" (
+  pours: Pours,
+  height: CupHeight,
+  wait: Wait,
+  gap: Gap,
+) {
+  set_time_limit(120s)
+  var start = Bench {}
+  start.hand.lift_to(start.kitchen, 120.0)
+  for _ in 0..pours {
+    start.hand.start_pouring(start.kitchen)
+    start.run(1500)
+  }
+
+  start.kitchen.call_guests()
+  start.hand.lift_to(start.kitchen, F64(height))
+  start.run(200)
+  glaze = start.kitchen.fuller_jar()
+  places = green_for_cup(glaze, F64(height), start.kitchen.jar(glaze).contents)
+  for x in [places.first(), places.last()].filter_map(place => place) {
+    var still = copy start
+    still.hand.nudge(still.kitchen, xy(x - glaze.home_x, 0.0))
+    still.run(600 + wait)
+    for pace in [4, Int(gap), 120] {
+      var bench = copy still
+      expect bench.tip_into_cup(pace) <= 12
+    }
+  }
+}
+
+// Presses T every `gap` ticks until the cup overflows, and returns what missed, without splashes.
+fn Bench.tip_into_cup(edit self, gap: Int) -> Int {
+  began = @kitchen.ticks
+  var missed = Map<(Int, Bool), Int>()
+  while @kitchen.drops.all(drop => drop.source != :cup) {
+    if (@kitchen.ticks - began) % gap == 0 { @hand.tip_by(0.03) }
+    @run(1)
+    expect hint_for(@kitchen, @hand) != :missing and @kitchen.ticks < began + 70 * gap + 240
+    for drop in @kitchen.drops {
+      is_outside = drop.position.y < 7.0 and drop.position.x.abs() > 5.3
+      if is_outside and drop.source?.glaze() is not none {
+        missed[(drop.born, drop.form == :clump)] = drop.units()
+      }
+    }
+  }
+
+  missed.values().sum()
+}

@@ -29,24 +29,24 @@ pub fn guide_for(kitchen: Kitchen, hand: Hand) -> Guide? {
   is_aimed_by_pour = hand.is_pouring() and hand.drag is none
   if is_aimed_by_pour or jar.units() == 0 { return none }
 
-  target_x = held.glaze.other().home_x
-  flow = Arc { start: jar.spout(), velocity: jar.outflow_velocity(), target_x }
+  (target_x, has_cup) = (held.glaze.other().home_x, kitchen.has_cup())
+  flow = Arc { start: jar.spout(), velocity: jar.outflow_velocity(), target_x, has_cup }
   if is_flowing(jar) and not flow.goes_in() { return :miss(flow) }
-  if miss_in_the_air(kitchen.drops, held.glaze) is some(arc) { return :miss(arc) }
+  if miss_in_the_air(kitchen.drops, held.glaze, flow) is some(arc) { return :miss(arc) }
   if is_flowing(jar) or hand.bead(kitchen) is none { return none }
-  :spread(Aim(held, jar))
+  :spread(Aim(held, jar, has_cup: has_cup))
 }
 
 fn is_flowing(jar: Jar) -> Bool { jar.contents.liquid > 0 and jar.liquid_rate() >= least_flow }
 
 // What has already left the jar may be missing, since it was heavier or the draft has caught it.
 // This is the arc of the last of that.
-fn miss_in_the_air(drops: [Drop], glaze: Glaze) -> Arc? {
-  missing = drops.filter(drop => drop.source == glaze.vessel and not arc_of(drop, glaze).goes_in())
+fn miss_in_the_air(drops: [Drop], glaze: Glaze, flow: Arc) -> Arc? {
+  missing = drops.filter(drop => drop.source == glaze.vessel and not arc_of(drop, flow).goes_in())
   if missing.sum(Drop.units) <= stray_units { return none }
-  missing.last().map(drop => arc_of(drop, glaze))
+  missing.last().map(drop => arc_of(drop, flow))
 }
 
-fn arc_of(drop: Drop, glaze: Glaze) -> Arc {
-  Arc { start: drop.position, velocity: drop.velocity, target_x: glaze.other().home_x }
+fn arc_of(drop: Drop, flow: Arc) -> Arc {
+  Arc { ..flow, start: drop.position, velocity: drop.velocity }
 }
