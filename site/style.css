@@ -18,6 +18,7 @@ html, body { background: var(--cocoa) }
   grid-template:
     "header stage" auto
     "panel stage" minmax(0, 1fr)
+    "panel serving" auto
     "panel controls" auto / 21rem minmax(0, 1fr);
   height: 100dvh;
   background: var(--cocoa);
@@ -52,6 +53,33 @@ h1 em { display: block; color: var(--gold); font-size: 0.72em; font-weight: 400;
   transition: opacity 0.25s, visibility 0.25s;
 }
 #lens.shown { opacity: 1; visibility: visible }
+
+/* Its figures never wrap, since that would resize the stage as the cup fills. */
+.serving {
+  grid-area: serving;
+  display: flex;
+  flex-wrap: wrap;
+  align-items: center;
+  justify-content: center;
+  gap: 0.3rem 0.6rem;
+  padding: 0.4rem 1rem;
+  background: #331b11;
+}
+.serving .order { flex: 0 1 21rem; min-width: 0; font-variant-numeric: tabular-nums }
+.serving p { margin: 0; color: var(--faded); line-height: 1.25rem; white-space: nowrap }
+.serving b { color: var(--cream); font-weight: 600 }
+.serving strong { color: var(--gold); font: 600 1.15rem / 1 var(--font-heading) }
+.serving button {
+  min-width: 6.5rem;
+  height: 2.5rem;
+  border: 1px solid var(--gold);
+  background: none;
+  color: var(--gold);
+  font-weight: 600;
+}
+.serving button:hover:enabled { background: #42251a }
+.serving button:enabled[aria-pressed=true] { background: var(--gold); color: var(--cocoa) }
+.serving button:disabled { opacity: 0.35 }
 
 .controls {
   grid-area: controls;
@@ -93,6 +121,8 @@ aside h2 small { color: var(--faded); font: 0.8rem var(--font-sans) }
 .in-froth { --place: #e6bd8c }
 .in-falling { --place: #fff6e4 }
 .in-spilled { --place: #8a6650 }
+.in-cup { --place: #f0b455 }
+.in-served { --place: #4fbd88 }
 
 .head p { display: flex; justify-content: space-between; align-items: baseline; margin: 0 0 0.5rem }
 .head strong { font: 600 2.4rem / 1 var(--font-heading); white-space: nowrap }
@@ -111,8 +141,15 @@ aside h2 small { color: var(--faded); font: 0.8rem var(--font-sans) }
 .ledger dt { flex: 1; margin: 0; color: var(--faded); font-size: inherit; font-weight: 400 }
 .ledger dd { margin: 0 }
 
-.pours p { margin: 0; color: var(--faded) }
-.pours ol { display: grid; gap: 0.4rem; margin: 0; padding: 0 }
+.guests li { display: grid; grid-template-columns: 3.8em 3em 4em 1fr; gap: 0.3rem; margin: 0; white-space: nowrap }
+.guests li > :not(:first-child) { text-align: end }
+.guests li > :nth-child(2):last-child { grid-column: 2 / -1 }
+.guests li small { color: var(--faded) }
+.guests li b { color: #ec9572; font-weight: 600 }
+.guests li b.pleased { color: #6fd3a0 }
+
+:is(.guests, .pours) p { margin: 0; color: var(--faded) }
+:is(.guests, .pours) ol { display: grid; gap: 0.4rem; margin: 0; padding: 0 }
 .pours li {
   display: grid;
   grid-template-columns: 1.7em 6em auto 1fr;
@@ -143,7 +180,8 @@ aside h2 small { color: var(--faded); font: 0.8rem var(--font-sans) }
   .app {
     grid-template:
       "header" auto
-      "stage" max(20rem, 100svh - 19.5rem)
+      "stage" max(20rem, 100svh - 22.8rem)
+      "serving" auto
       "controls" auto
       "panel" auto / minmax(0, 1fr);
     height: auto;
@@ -161,7 +199,15 @@ aside h2 small { color: var(--faded); font: 0.8rem var(--font-sans) }
 }
 
 @media (max-height: 30rem) and (width > 35rem) {
-  .app { grid-template-columns: 15.5rem minmax(0, 1fr) }
+  .app {
+    grid-template:
+      "header stage" auto
+      "serving stage" auto
+      "panel stage" minmax(0, 1fr)
+      "panel controls" auto / 15.5rem minmax(0, 1fr);
+  }
+  .serving { margin-top: 0.5rem; padding-inline: 0.8rem }
+  .serving p { white-space: normal }
   .app > header { padding: 0.7rem 0.8rem 0 }
   .app > header p, .controls [role=status], .controls .height label, .controls svg, .pours small { display: none }
   h1 { font-size: 1.6rem }

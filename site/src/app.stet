@@ -3,6 +3,7 @@ import ./about { About }
 import ./controls { Controls }
 import ./keys
 import ./panel
+import ./serving { Serving }
 import ./sound { SoundButton }
 import ./stage { Stage }
 
@@ -13,9 +14,11 @@ view Page() {
       <p>"Maya cooks raised a prized foam on their chocolate by pouring it from jar to jar."</p>
     </header>
     <Stage/>
+    <Serving/>
     <Controls/>
     <aside aria-label="The figures">
       <panel.Head/>
+      <panel.Guests/>
       <panel.Ledger/>
       <panel.Pours/>
       <footer on.keydown={keys.keep_for_button(event)}><About/><SoundButton/></footer>

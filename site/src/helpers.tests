@@ -1,5 +1,5 @@
 // What the page tests share: a way to look at the room, in its own centimeters.
-import test_tabs { BrowserTab, css, open_tab, wait }
+import test_tabs { BrowserTab, becomes_true, css, open_tab, wait }
 import ./camera { Camera }
 import ./rules/glaze { Glaze }
 import ./rules/grip { bead_of }
@@ -14,6 +14,18 @@ pub fn open_page() -> BrowserTab {
   tab.set_frame_rate(12)
   wait(300ms)
   tab
+}
+
+pub fn open_feast() -> BrowserTab {
+  tab = open_page()
+  tab.click("Call the guests")
+  tab
+}
+
+// Presses F, and leaves the stream running once the cup shows `units`.
+pub fn fill_to(tab: BrowserTab, units: Int) {
+  tab.press("f")
+  expect becomes_true(15s, () => ledger(tab).cup >= units)
 }
 
 // The camera once it has settled, with a jar's mouth at `aloft` if one is lifted.
@@ -68,11 +80,21 @@ pub fn number_in(text: Str) -> Int {
   text.replace(",", "").to_int() else panic("it isn't a number")
 }
 
-// The five figures of the ledger, as the page shows them.
+// The figures of the ledger, as the page shows them.
 pub fn ledger(tab: BrowserTab) -> Tally {
-  [red, blue, froth, falling, spilled] =
-    tab.texts(css(".ledger dd")).map(number_in) else panic("the ledger should have five figures")
-  Tally { red, blue, froth, falling, spilled }
+  match tab.texts(css(".ledger dd")).map(number_in) {
+    [red, blue, froth, falling, spilled] => Tally { red, blue, froth, falling, spilled }
+    [red, blue, froth, falling, spilled, cup, served] => Tally {
+      red,
+      blue,
+      froth,
+      falling,
+      spilled,
+      cup,
+      served,
+    }
+    else => panic("the ledger should have five figures, or seven at a feast")
+  }
 }
 
 pub fn hint(tab: BrowserTab) -> Text { tab.texts(css(".controls [role=status]")).join("") }

@@ -3,7 +3,7 @@ import widgets/shortcuts { Command }
 import ./rules/space { xy }
 import ./session
 
-pub type Move = pour | up | down | left | right | tip | untip | put_down
+pub type Move = pour | up | down | left | right | tip | untip | put_down | fill | serve
 
 pub const commands: List<Command<Move>> = [
   Command { id: :pour, label: "Pour, or stop", keys: "space" },
@@ -14,6 +14,8 @@ pub const commands: List<Command<Move>> = [
   Command { id: :right, label: "Move it right, or take the jar on the right", keys: "right" },
   Command { id: :tip, label: "Tip it further", keys: "t" },
   Command { id: :untip, label: "Tip it back", keys: "r" },
+  Command { id: :fill, label: "Fill the cup, or stop", keys: "f" },
+  Command { id: :serve, label: "Serve the cup", keys: "s" },
 ]
 
 const lift_step = 5.0
@@ -24,6 +26,7 @@ var listener = shortcuts.Listener()
 
 pub fn press(event: KeyEvent) {
   move = @listener.press(event, commands) else return
+  if move is :fill | :serve and not session.kitchen.has_cup() { return }
 
   // This takes the focus off whichever button was last clicked, or Space would press it again.
   Window.focus("jars")
@@ -36,6 +39,8 @@ pub fn press(event: KeyEvent) {
     :tip => session.tip_by(tilt_step)
     :untip => session.tip_by(-tilt_step)
     :put_down => session.put_down()
+    :fill => if not event.repeat { session.toggle_filling() }
+    :serve => if not event.repeat { session.serve() }
   }
 }
 
@@ -44,6 +49,12 @@ pub fn press(event: KeyEvent) {
 // then be given its focus.
 pub fn keep_for_button(event: KeyEvent) {
   if event.key == " " { event.stop_propagation() }
+}
+
+// A held Enter presses a button over and over, which would serve a drip to each guest.
+pub fn press_button_once(event: KeyEvent) {
+  keep_for_button(event)
+  if event.repeat and event.key == "Enter" { event.prevent_default() }
 }
 
 pub fn keep_for_slider(event: KeyEvent) {

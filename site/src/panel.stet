@@ -1,4 +1,6 @@
 // The figures beside the stage.
+import ./rules/feast { Feast }
+import ./rules/guest { Guest, head_on }
 import ./rules/journal { Pour }
 import ./rules/kitchen { batch }
 import ./rules/surface { head_millimeters }
@@ -8,7 +10,7 @@ import ./session
 // The head's meter is full at this many millimeters, which is more than a run of pours raises.
 const meter_size = 180
 
-fn centimeters(millimeters: Size) -> Text { "{millimeters / 10}.{millimeters % 10} cm" }
+pub fn centimeters(millimeters: Size) -> Text { "{millimeters / 10}.{millimeters % 10} cm" }
 
 fn percent(part: Int, whole: Int) -> F64 { min(100.0 * F64(part) / F64(whole), 100.0) }
 
@@ -29,16 +31,47 @@ pub view Head() {
   </section>
 }
 
+pub view Guests() {
+  <section class="guests">
+    <h2>"The guests"</h2>
+    if session.kitchen.feast is some(feast) {
+      <ol>
+        for guest in Guest.all { <GuestLine guest={guest} feast={feast}/> }
+      </ol>
+    } else {
+      <p>"Five will come when they're called, and each wants a thicker head than the last."</p>
+    }
+  </section>
+}
+
+view GuestLine(guest: Guest, feast: Feast) {
+  <li>
+    <span>{guest.label}</span>
+    if feast.cup_of(guest) is some(cup) {
+      <span>{cup.units().with_commas()}</span>
+      <span>{centimeters(head_on(cup))}</span>
+    }
+    if feast.remark_of(guest) is some(remark) {
+      <b class.pleased={remark == :pleased}>{remark.words}</b>
+    } else {
+      <small>"wants {centimeters(guest.head_wanted)}"</small>
+    }
+  </li>
+}
+
 table Place | label: Str {
   red       | "Liquid in the red jar"
   blue      | "Liquid in the blue jar"
   froth     | "Froth on top"
   falling   | "In the air"
   spilled   | "Spilled"
+  cup       | "In the cup"
+  served    | "Served"
 }
 
 pub view Ledger() {
   live tally = session.kitchen.tally()
+  live places = Place.all.filter(place => session.kitchen.has_cup() or place is not :cup | :served)
 
   fn units_in(place: Place) -> Int {
     match place {
@@ -47,18 +80,20 @@ pub view Ledger() {
       :froth => @tally.froth
       :falling => @tally.falling
       :spilled => @tally.spilled
+      :cup => @tally.cup
+      :served => @tally.served
     }
   }
 
   <section class="ledger">
     <h2>"Where it all is" <small>"{batch.with_commas()} units"</small></h2>
     <div class="shares" aria-hidden="true">
-      for place in Place.all {
+      for place in @places {
         <div class="in-{place.name}" style.width="{percent(units_in(place), batch)}%"></div>
       }
     </div>
     <dl>
-      for place in Place.all {
+      for place in @places {
         <div class="in-{place.name}">
           <dt>{place.label}</dt>
           <dd>{units_in(place).with_commas()}</dd>

@@ -25,6 +25,7 @@ pub var camera = Camera.framing(1.0, 1.0, [Glaze.red.home().mouth])
 
 pub live hint: Hint = if @cook is none { hint_for(@kitchen, @hand) } else { :watch }
 pub live has_chocolate = @kitchen.has_chocolate()
+pub live can_toggle_filling = @hand.is_filling() or @kitchen.can_fill()
 
 // The pointer that's dragging, and where it is on the stage. It's kept in pixels because the
 // camera moves under it.
@@ -98,9 +99,20 @@ pub fn put_down() { take_over(() => @hand.put_down()) }
 
 pub fn toggle_pouring() {
   take_over(() => {
-    if @hand.is_pouring() { @hand.stop_pouring() } else { @hand.start_pouring(@kitchen) }
+    if @hand.is_pouring_across() { @hand.stop_pouring() } else { @hand.start_pouring(@kitchen) }
   })
 }
+
+pub fn call_guests() { @kitchen.call_guests() }
+
+pub fn toggle_filling() {
+  if not @can_toggle_filling { return }
+  take_over(() => {
+    if @hand.is_filling() { @hand.put_down() } else { @hand.start_filling(@kitchen) }
+  })
+}
+
+pub fn serve() { @kitchen.serve() }
 
 pub fn toggle_cook() {
   @hand.put_down()

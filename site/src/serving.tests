@@ -1,0 +1,102 @@
+import test_tabs { BrowserTab, css, open_tab, wait }
+import ./helpers { camera_for, fill_to, hint, is_chocolate, ledger, open_feast, open_page }
+
+with test_tabs
+
+fn order(tab: BrowserTab) -> List<Text> { tab.texts(css(".order p")) }
+
+fn guests(tab: BrowserTab) -> List<Text> { tab.texts(css(".guests li")) }
+
+test "until the guests are called there's no cup, F and S do nothing, and Pour is as it was" {
+  set_time_limit(120s)
+  tab = open_tab("/")
+  tab.set_frame_rate(12)
+  tab.type("Height", "90")
+  tab.click("Pour")
+  wait(5s)
+  for key in ["f", "s"] { tab.press(key) }
+  wait(8s)
+  expect tab.texts(css(".pours li > *")) == ["1", "from 90 cm", "+651 froth", "3 spilled"]
+  expect tab.count(css(".ledger dd")) == 5 and order(tab).is_empty()
+
+  tab.click("Show me")
+  for key in ["f", "s"] { tab.press(key) }
+  expect tab.attribute("Show me", "aria-pressed") == "true" and tab.is_focused("Show me")
+}
+
+test "F fills the cup and leaves Height alone, and the farmer finds it too flat" {
+  set_time_limit(120s)
+  tab = open_feast()
+  expect order(tab)
+    == ["The farmer wants 1,200 units, head 1.0 cm", "The cup has 0 units, head 0.0 cm"]
+  expect tab.texts(css(".ledger dl div"))[5..] == ["In the cup 0", "Served 0"]
+  expect tab.is_disabled("Serve")
+
+  tab.type("Height", "90")
+  fill_to(tab, 1200)
+  expect tab.attribute("Fill the cup", "aria-pressed") == "true" and tab.is_visible("Pour")
+  tab.press("f")
+  wait(3s)
+  expect ledger(tab).spilled < 30 and tab.is_visible("90 cm") and tab.value("Height") == "90"
+  expect tab.is_disabled("Put down") and is_chocolate(tab, camera_for(tab), -15.0, 4.0)
+
+  // About 1,130 units land in liquid at 168 cm/s, and 1,130 × 28 / 1,800 is 18, less what drains.
+  units = ledger(tab).cup
+  expect order(tab)[1] == "The cup has {units.with_commas()} units, head 0.1 cm"
+  tab.click("Serve")
+  expect guests(tab)[..2] == ["Farmer {units.with_commas()} 0.1 cm Too flat", "Weaver wants 2.0 cm"]
+  expect ledger(tab).served == units and ledger(tab).cup == 0
+  expect order(tab)[0] == "The weaver wants 1,200 units, head 2.0 cm"
+}
+
+test "holding S, or Enter on Serve, serves once, and the next cup catches the stream" {
+  set_time_limit(120s)
+  key = each("s", "enter")
+  tab = open_feast()
+  fill_to(tab, 600)
+  tab.focus("Serve")
+  tab.key_down(key)
+  for _ in 0..20 {
+    wait(100ms)
+    tab.key_repeat(key)
+    now = ledger(tab)
+    expect now.red + now.blue + now.froth + now.falling + now.spilled + now.cup + now.served == 8000
+  }
+
+  expect tab.texts(css(".guests li b")) == ["Too little"]
+  expect ledger(tab).cup > 700 and ledger(tab).spilled < 30
+}
+
+test "holding F counts once, and F takes over from the cook" {
+  tab = open_feast()
+  tab.click("Show me")
+  wait(500ms)
+  tab.key_down("f")
+  tab.key_repeat("f")
+  expect tab.attribute("Fill the cup", "aria-pressed") == "true"
+  expect tab.attribute("Show me", "aria-pressed") == "false"
+}
+
+test "a cup that's left to overflow is the only one, and Start over allows another feast" {
+  set_time_limit(120s)
+  tab = open_feast()
+  tab.press("f")
+  wait(28s)
+  now = ledger(tab)
+  expect now.red == 0 and 2300 < now.cup < 2600 and now.cup + now.spilled + now.falling == 8000
+  expect tab.texts(css(".pours small")) == ["{now.spilled.with_commas()} spilled"]
+  expect tab.texts(css(".pours .count")) == ["1"] and tab.is_disabled("Put down")
+
+  wait(500ms)
+  tab.click("Serve")
+  expect guests(tab)[1..]
+    == ["Weaver", "Scribe", "Priest", "King"].map(name => "{name} Went without")
+  expect order(tab)[0] == "0 of 5 pleased, in 0:28"
+  expect tab.is_disabled("Serve") and tab.is_disabled("Fill the cup")
+  expect not tab.is_visible("Call the guests")
+
+  tab.click("Start over")
+  expect tab.count(css(".ledger dd")) == 5 and guests(tab).is_empty()
+  tab.click("Call the guests")
+  expect tab.is_enabled("Fill the cup")
+}
