@@ -108,6 +108,7 @@ h1 em { display: block; color: var(--gold); font-size: 0.72em; font-weight: 400;
 aside footer { display: flex; gap: 0.25rem; margin: auto -0.6rem 0 }
 aside section h2 {
   display: flex;
+  flex-wrap: wrap;
   justify-content: space-between;
   align-items: baseline;
   margin: 0 0 0.5rem;

@@ -33,7 +33,10 @@ pub view Head() {
 
 pub view Guests() {
   <section class="guests">
-    <h2>"The guests"</h2>
+    <h2>
+      "The guests"
+      if session.best_feast is some(best) { <small id="best-feast">"Best {best.words()}"</small> }
+    </h2>
     if session.kitchen.feast is some(feast) {
       <ol>
         for guest in Guest.all { <GuestLine guest={guest} feast={feast}/> }

@@ -100,3 +100,73 @@ test "a cup that's left to overflow is the only one, and Start over allows anoth
   tab.click("Call the guests")
   expect tab.is_enabled("Fill the cup")
 }
+
+fn best(tab: BrowserTab) -> List<Text> { tab.texts(css("#best-feast")) }
+
+// Gives each guest a sip, which ends the feast 3.5 seconds after `delay`.
+fn hurry_through(tab: BrowserTab, delay: Duration) {
+  tab.click("Start over")
+  tab.click("Call the guests")
+  wait(delay)
+  tab.press("f")
+  wait(2s)
+  for _ in 0..5 {
+    wait(300ms)
+    tab.press("s")
+  }
+}
+
+test "the best feast is the quickest of equals, and outlasts an unfinished one and a reload" {
+  set_time_limit(120s)
+  tab = open_page()
+  expect best(tab).is_empty()
+  for (delay, time, best_time) in [(1s, 4, 4), (2s, 5, 4), (0s, 3, 3)] {
+    hurry_through(tab, delay)
+    expect order(tab)[0] == "0 of 5 pleased, in 0:0{time}"
+    expect best(tab) == ["Best 0 of 5 pleased, in 0:0{best_time}"]
+  }
+
+  // The last of the stream stays in the cup, and the jar goes home.
+  wait(2s)
+  expect ledger(tab).cup > 0 and tab.is_disabled("Serve") and tab.is_disabled("Put down")
+  expect tab.is_disabled("Fill the cup")
+
+  tab.click("Start over")
+  tab.click("Call the guests")
+  tab.click("Start over")
+  tab.reload()
+  expect best(tab) == ["Best 0 of 5 pleased, in 0:03"]
+  expect ledger(tab).red == 8000 and order(tab).is_empty()
+}
+
+test "a better feast from another tab isn't replaced by a worse one here" {
+  set_time_limit(120s)
+  tab = open_page()
+  tab.store(:local, "best feast", `{"feast": {"pleased": 4, "seconds": 179}}`)
+  hurry_through(tab, 0s)
+  tab.reload()
+  expect best(tab) == ["Best 4 of 5 pleased, in 2:59"]
+}
+
+test "a saved feast that makes no sense is ignored, and a full store doesn't stop the page" {
+  set_time_limit(120s)
+  tab = open_page()
+  tab.store(:local, "best feast", `{"feast": {"pleased": 9, "seconds": -1}}`)
+  tab.reload()
+  expect best(tab).is_empty()
+  tab.set_storage_full(each(false, true))
+  hurry_through(tab, 0s)
+  expect best(tab) == ["Best 0 of 5 pleased, in 0:03"]
+}
+
+test "a feast that's ended by a spill counts too" {
+  set_time_limit(120s)
+  tab = open_feast()
+  for _ in 0..4 { tab.press("up") }
+  for _ in 0..14 { tab.press("left") }
+  wait(2s)
+  for _ in 0..65 { tab.press("t") }
+  wait(3s)
+  expect tab.texts(css(".guests li b")) == List.filled(5, "Went without")
+  expect best(tab) == ["Best {order(tab)[0]}"]
+}

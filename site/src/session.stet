@@ -1,4 +1,5 @@
 // The page's state, and all the ways in which it changes.
+import storage
 import ./camera { Camera }
 import ./paint/tremor { Tremors }
 import ./rules/cook { Cook }
@@ -7,6 +8,7 @@ import ./rules/hand { Hand, Target }
 import ./rules/hint { Hint, hint_for }
 import ./rules/journal { Journal }
 import ./rules/kitchen { Kitchen }
+import ./rules/outcome { Best }
 import ./rules/space { Vector, tick }
 import ./sound
 
@@ -27,6 +29,9 @@ pub live hint: Hint = if @cook is none { hint_for(@kitchen, @hand) } else { :wat
 pub live has_chocolate = @kitchen.has_chocolate()
 pub live can_toggle_filling = @hand.is_filling() or @kitchen.can_fill()
 
+live best = storage.slot("best feast", Best())
+pub live best_feast = @best.value.feast
+
 // The pointer that's dragging, and where it is on the stage. It's kept in pixels because the
 // camera moves under it.
 data Pointer { id: Int, pixel: Vector }
@@ -43,7 +48,7 @@ pub fn advance(elapsed: F64, stage: Vector) {
   @spare_seconds += seconds
   while @spare_seconds >= tick {
     @spare_seconds -= tick
-    step()
+    saving_result(() => step())
   }
 
   mouths = Glaze.all.map(glaze => @kitchen.jar(glaze).pose().mouth)
@@ -56,6 +61,15 @@ fn step() {
   @journal.record(@kitchen, report)
   @tremors.step(@kitchen, report)
   sound.play(report, @kitchen)
+}
+
+// Makes a change that may end the feast, and if it does, offers the result as the best.
+fn saving_result(change: fn()) {
+  was_over = @kitchen.outcome() is not none
+  change()
+  if not was_over and @kitchen.outcome() is some(outcome) {
+    @best.change(it => it.consider(outcome))
+  }
 }
 
 pub fn target_at(pixel: Vector) -> Target? {
@@ -103,7 +117,7 @@ pub fn toggle_pouring() {
   })
 }
 
-pub fn call_guests() { @kitchen.call_guests() }
+pub fn call_guests() { saving_result(() => @kitchen.call_guests()) }
 
 pub fn toggle_filling() {
   if not @can_toggle_filling { return }
@@ -112,7 +126,7 @@ pub fn toggle_filling() {
   })
 }
 
-pub fn serve() { @kitchen.serve() }
+pub fn serve() { saving_result(() => @kitchen.serve()) }
 
 pub fn toggle_cook() {
   @hand.put_down()

@@ -10,6 +10,7 @@ import ./guest { Guest }
 import ./impact
 import ./jar { Jar, empty_cup }
 import ./numbering { Handling, Numbering }
+import ./outcome { Outcome }
 import ./pose { Pose }
 import ./space { tick }
 import ./stream
@@ -90,6 +91,8 @@ pub fn Kitchen.has_cup(self) -> Bool { @feast is not none }
 
 // Someone is waiting for as long as a feast goes on.
 pub fn Kitchen.waiting(self) -> Guest? { (try @feast).waiting() }
+
+pub fn Kitchen.outcome(self) -> Outcome? { (try @feast).outcome() }
 
 pub fn Kitchen.served(self) -> Int { @feast?.served() else 0 }
 

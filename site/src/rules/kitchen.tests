@@ -236,7 +236,7 @@ fn remarks(kitchen: Kitchen) -> Text {
   Guest.all.map(guest => feast.remark_of(guest)?.words else "-").join(", ")
 }
 
-fn result_of(kitchen: Kitchen) -> Text? { (try kitchen.feast).outcome()?.words() }
+fn result_of(kitchen: Kitchen) -> Text? { kitchen.outcome()?.words() }
 
 test "there's no serving before the guests are called, or from an empty cup" {
   var kitchen = Kitchen()
