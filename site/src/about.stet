@@ -26,6 +26,12 @@ pub view About() {
         "Drag a jar into the air, and it stays there. Tip it by its jade bead, or with the wheel. "
         "Or press Pour, which aims and tips for you, and leaves you to choose the height."
       </p>
+      <h3>"To serve"</h3>
+      <p>
+        "Call the guests, and five come in turn. Each wants 1,200 units, under a thicker head than "
+        "the last. Raise the froth from jar to jar, fill the cup, and serve it before it drains. "
+        "Waste too much, and someone goes without."
+      </p>
       <shortcuts.Sheet commands={keys.commands}/>
       <button class="primary" on.click={@is_open = false}>"Back to the jars"</button>
     </dialog.Dialog>

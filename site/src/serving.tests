@@ -94,6 +94,7 @@ test "a cup that's left to overflow is the only one, and Start over allows anoth
   expect order(tab)[0] == "0 of 5 pleased, in 0:28"
   expect tab.is_disabled("Serve") and tab.is_disabled("Fill the cup")
   expect not tab.is_visible("Call the guests")
+  expect hint(tab) == "The feast is over. Start over to call the guests again."
 
   tab.click("Start over")
   expect tab.count(css(".ledger dd")) == 5 and guests(tab).is_empty()

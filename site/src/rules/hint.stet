@@ -1,8 +1,9 @@
 // What to try next.
 import ./grip { highest }
-import ./guide { guide_for }
+import ./guest { Guest, units_wanted }
+import ./guide { Guide, guide_for }
 import ./hand { Hand }
-import ./kitchen { Kitchen }
+import ./kitchen { Kitchen, batch }
 import ./surface { head_millimeters }
 import ./verdict { verdict_on }
 
@@ -18,13 +19,23 @@ pub table Hint | words: Str {
   empty        | "This jar is empty, so take the other one."
   again        | "Pour it back from higher still, before the head drains."
   again_at_top | "Pour it back, before the head drains."
-  done         | "That's a head to serve to a king. Drink it while it stands!"
+  done         | "That's a head to serve to a king. Call the guests while it stands!"
   all_spilled  | "It's all on the floor. Start over with a fresh batch."
+  froth        | "This guest wants more froth. Press Pour, with Height at 120 cm."
+  froth_or_aim | "Press Pour, or move the jar until the dotted line falls into the other one."
+  fill         | "That should be froth enough. Press Fill the cup, before it drains."
+  fill_or_aim  | "Press Fill the cup, or hold the jar low and aim the dotted line into the cup."
+  filling      | "Press Fill the cup again when the cup has 1,200 units."
+  filled       | "That's enough. Press Fill the cup again to stop, and then Serve."
+  serve        | "That's just what this guest wants. Press Serve, while it stands!"
+  too_flat     | "The cup has enough, but its head is short. Add froth, or Serve it as it is."
+  last_cup     | "The jars are empty. Serve what's in the cup."
+  feast_over   | "The feast is over. Start over to call the guests again."
 }
 
 pub fn hint_for(kitchen: Kitchen, hand: Hand) -> Hint {
   // These speak of the dotted line and the bead, which are only drawn while the bead hangs free.
-  claim if result is :aim | :tip { hand.bead(kitchen) is not none }
+  claim if result is :aim | :tip | :froth_or_aim | :fill_or_aim { hand.bead(kitchen) is not none }
 
   // No hint says to tip while the guide is red, and a stream that's poured by hand never misses
   // with only the guide to say so.
@@ -36,17 +47,30 @@ pub fn hint_for(kitchen: Kitchen, hand: Hand) -> Hint {
   claim if result is :raise | :again { hand.shown_height() < 120 }
   claim if result is :at_the_top | :again_at_top { hand.shown_height() >= 120 }
 
-  if not kitchen.has_chocolate() and kitchen.drops.is_empty() { return :all_spilled }
+  // Nothing that's served or in the cup is said to be on the floor.
+  claim if result == :all_spilled { kitchen.floor.units() == 8000 }
+
+  // A cup that the hint calls right does please.
+  claim if result == :serve {
+    kitchen.waiting() is some(guest) and guest.remark_on(kitchen.cup.contents.portion()) == :pleased
+  }
+
+  if kitchen.floor.units() == batch { return :all_spilled }
+  if hand.is_filling() {
+    return if kitchen.cup.units() < units_wanted { :filling } else { :filled }
+  }
 
   can_go_higher = hand.shown_height() < highest.to_int_clamped()
   if hand.is_pouring() {
     return if can_go_higher { :raise } else { :at_the_top }
   }
 
-  held = hand.grip else return hint_at_rest(kitchen, can_go_higher)
-  if kitchen.jar(held.glaze).units() == 0 { return :empty }
   shown = guide_for(kitchen, hand)
   if shown is some(:miss(_)) { return :missing }
+  if hint_at_feast(kitchen, hand, shown) is some(advice) { return advice }
+
+  held = hand.grip else return hint_at_rest(kitchen, can_go_higher)
+  if kitchen.jar(held.glaze).units() == 0 { return :empty }
   if held.is_grounded() or hand.bead(kitchen) is none { return :lift }
   if shown is some(:spread(aim)) and not aim.is_true() { return :aim }
   if held.pose.tilt.abs() < 0.3 { :tip } else { :keep_tipping }
@@ -58,4 +82,28 @@ fn hint_at_rest(kitchen: Kitchen, can_go_higher: Bool) -> Hint {
     :royal => :done
     else => if can_go_higher { :again } else { :again_at_top }
   }
+}
+
+// This is none where the usual hints for pouring by hand will do.
+fn hint_at_feast(kitchen: Kitchen, hand: Hand, shown: Guide?) -> Hint? {
+  guest = (try kitchen.feast).waiting() else return :feast_over
+  remark = guest.remark_on(kitchen.cup.contents.portion())
+  if remark == :pleased { return :serve }
+  if not kitchen.has_chocolate() { return :last_cup }
+  if remark == :too_flat { return :too_flat }
+
+  is_ready = has_froth_for(guest, kitchen)
+  if hand.grip is none {
+    return if is_ready { :fill } else { :froth }
+  }
+
+  if not (try shown).is_red() { return none }
+  if is_ready { :fill_or_aim } else { :froth_or_aim }
+}
+
+// A rule of thumb, which hint.tests tries: a cup gets its head from jars that are 5% froth for each
+// centimeter, with 4% to spare for what drains meanwhile.
+fn has_froth_for(guest: Guest, kitchen: Kitchen) -> Bool {
+  percent = guest.head_wanted / 2 + 4
+  100 * kitchen.head_units() >= percent * (kitchen.red.units() + kitchen.blue.units())
 }

@@ -1,3 +1,4 @@
+import ./host { Host }
 import ./space { xy }
 
 test "a jar that's resting over the other is aimed from where it really is" {
@@ -45,4 +46,68 @@ test "a jerk that overshoots is warned of, until the jar is tipped back" {
   expect hint_after(edit hand, edit kitchen, 70) == :missing
   hand.tip_by(-1.9)
   expect hint_after(edit hand, edit kitchen, 240) == :tip and kitchen.tally().spilled > 100
+}
+
+// How many ticks a newcomer takes to read a hint. Stopping the stream is a matter of reflex.
+type Reading = Int where 60 <= it <= 300
+type Reflex = Int where 0 <= it <= 50
+
+test "a newcomer who does only what the hints say pleases all five, unless they're slow" (
+  reading: Reading,
+  reflex: Reflex,
+) {
+  set_time_limit(120s)
+  var host = Host()
+  while host.kitchen.seconds() < 300.0 {
+    advice = hint_for(host.kitchen, host.hand)
+    if advice is :froth | :fill | :serve | :too_flat { host.run(reading) }
+    match advice {
+      :froth => {
+        host.lift_to(120.0)
+        host.pour_across()
+      }
+      :fill => host.start_filling()
+      :filling => host.run(1)
+      :filled => {
+        host.run(reflex)
+        host.hand.put_down()
+      }
+      :serve | :too_flat => host.kitchen.serve()
+      else => break
+    }
+  }
+
+  expect hint_for(host.kitchen, host.hand) == :feast_over
+
+  // After four cups of 1,500, the rest barely froths enough for the king, so he allows no dawdling.
+  pleased = host.kitchen.outcome()?.pleased
+  expect pleased == 5 or (pleased == 4 and reading > 240)
+}
+
+test "at a feast, a jar that's held off the mark is sent to the other jar, or with a head to the cup" {
+  var host = Host()
+  for expected in [Hint.froth_or_aim, :fill_or_aim] {
+    host.lift_to(120.0)
+    host.run(360)
+    expect hint_for(host.kitchen, host.hand) == expected
+    host.pour_across()
+  }
+}
+
+test "a flat cup is called flat, and the last one isn't said to be on the floor" {
+  var host = Host()
+  host.fill_to(1200)
+  host.hand.put_down()
+  expect hint_for(host.kitchen, host.hand) == :too_flat
+  host.fill_to(8000)
+  expect hint_after(edit host.hand, edit host.kitchen, 3600) == :last_cup
+  host.kitchen.serve()
+  expect hint_after(edit host.hand, edit host.kitchen, 120) == :feast_over
+}
+
+test "before a feast, a head that's fit for a king says to call the guests" {
+  var host = Host {}
+  host.lift_to(120.0)
+  for _ in 0..4 { host.pour_across() }
+  expect hint_for(host.kitchen, host.hand).words.ends_with("Call the guests while it stands!")
 }
