@@ -16,6 +16,7 @@ pub view Stage() {
   live description = match session.hand.grip {
     some(held) =>
       "The {held.glaze.name} jar is in the air, above the {held.glaze.other().name} one."
+    none if session.kitchen.has_cup() => "A cup stands on the floor, between a red jar and a blue."
     none => "A red jar and a blue jar stand on the floor."
   }
 

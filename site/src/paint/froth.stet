@@ -4,7 +4,7 @@ import ./brush { Pen }
 import ./tremor { Tremor }
 import ../rules/drop { Drop }
 import ../rules/jar { Jar }
-import ../rules/pose { depth, radius }
+import ../rules/shape { Shape }
 import ../rules/space { Vector, chance, scatter, xy }
 import ../rules/surface
 
@@ -25,6 +25,7 @@ pub fn draw_head(pen: Pen, jar: Jar, tremor: Tremor, time: F64) {
   puffs = head_puffs(jar, thickness, tremor, time)
 
   // The walls hold the head in, but above the rim it's free to bulge.
+  (radius, depth) = (jar.shape.radius, jar.shape.depth)
   pen.save()
   brush.enter_jar(pen, jar.pose())
   pen.begin_path()
@@ -53,7 +54,7 @@ fn head_puffs(jar: Jar, thickness: F64, tremor: Tremor, time: F64) -> List<Puff>
   var puffs = List<Puff>()
   for column in first_column..first_column + 31 {
     along = F64(column) * spacing + tremor.slide
-    top = top_of_head(along, thickness, tremor, time)
+    top = top_of_head(along, jar.shape.radius, thickness, tremor, time)
     for row in 0..(top / spacing + 1.5).to_int_clamped(1, 26) {
       seed = column.floor_mod(512) * 32 + row
       x = along + 0.5 * spacing * F64(row % 2) + 0.3 * scatter(seed)
@@ -62,7 +63,7 @@ fn head_puffs(jar: Jar, thickness: F64, tremor: Tremor, time: F64) -> List<Puff>
       center = base + right * (x + sway_at(height, thickness, tremor)) + up * y
 
       // A puff shrinks back into the head as it leaves the jar, and so never pops out of sight.
-      room = (room_around(place.to_jar(center), bulge) + 0.7).clamp(0.0, 1.0)
+      room = (room_around(place.to_jar(center), jar.shape, bulge) + 0.7).clamp(0.0, 1.0)
       if room == 0.0 { continue }
       full_size = size * ((if row == 0 { 0.82 } else { 0.95 }) + 0.2 * chance(seed, purpose: 2))
       tucked = center + (base - center).normalize_or_zero() * (0.9 * (1.0 - room))
@@ -74,7 +75,7 @@ fn head_puffs(jar: Jar, thickness: F64, tremor: Tremor, time: F64) -> List<Puff>
 }
 
 // The top is domed, with as much above the counted level as below, and dips under the stream.
-fn top_of_head(x: F64, thickness: F64, tremor: Tremor, time: F64) -> F64 {
+fn top_of_head(x: F64, radius: F64, thickness: F64, tremor: Tremor, time: F64) -> F64 {
   across = (x / radius).clamp(-1.0, 1.0)
   dome = min(0.25 * thickness, 2.8) * (1.0 / 3.0 - across * across)
   stretch = tremor.stretch.value.clamp(-0.3, 0.3) * min(thickness, 6.0) * (1.0 - across * across)
@@ -87,7 +88,8 @@ fn sway_at(height: F64, thickness: F64, tremor: Tremor) -> F64 {
 }
 
 // About how far a point is inside the jar, or inside the dome that rises `bulge` over its mouth.
-fn room_around(point: Vector, bulge: F64) -> F64 {
+fn room_around(point: Vector, shape: Shape, bulge: F64) -> F64 {
+  (radius, depth) = (shape.radius, shape.depth)
   if point.y <= 0.0 {
     return min(radius + 0.5 - point.x.abs(), depth + 0.5 + point.y)
   }

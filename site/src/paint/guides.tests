@@ -111,3 +111,28 @@ test "from 120 cm the guide turns green further back, and T lands the pour at ei
   wait(3s)
   expect ledger(tab).red == 0 and ledger(tab).spilled < 200
 }
+
+test "two steps up, the guide is green and ends in the cup, and T fills it with no warning" {
+  set_time_limit(120s)
+  tab = carried(2, 0)
+  mouth = xy(-15.0, 30.6)
+  expect dots_seen(tab, mouth, xy(-5.0, 8.5), 10) == [:red]
+  tab.click("Call the guests")
+  wait(200ms)
+  expect hint(tab) == tip_hint and dots_seen(tab, mouth, xy(-5.0, 8.5), 10) == [:green]
+  expect dots_seen(tab, mouth, xy(-5.0, 2.0), 10).is_empty()
+
+  while ledger(tab).cup < 600 {
+    tab.press("t")
+    wait(333ms)
+    expect hint(tab) != missing_hint
+  }
+
+  for _ in 0..45 {
+    tab.press("r")
+    wait(33ms)
+    expect hint(tab) != missing_hint
+  }
+
+  expect ledger(tab).falling == 0 and ledger(tab).spilled < 30
+}

@@ -19,7 +19,7 @@ pub fn draw(pen: Pen, jar: Jar, tremor: Tremor, time: F64) {
   pen.save()
   brush.enter_jar(pen, jar.pose())
   pen.begin_path()
-  pottery.add_hollow(pen)
+  pottery.add_hollow(pen, jar.shape)
   pen.clip()
   brush.leave_jar(pen, jar.pose())
 

@@ -5,6 +5,7 @@ import math { pi, tau }
 import ./brush { Pen, cream, ink }
 import ../rules/glaze { Glaze }
 import ../rules/pose { Pose, depth, height, outer_radius, radius, wall }
+import ../rules/shape { Shape }
 import ../rules/space { Vector, xy }
 
 // A ring around a jar is drawn this far above its level at the back, and as far below in front.
@@ -64,9 +65,9 @@ pub fn draw_near_rim(pen: Pen, glaze: Glaze, pose: Pose) {
   pen.restore()
 }
 
-// Adds the inside of a jar to the path, in the jar's own coordinates.
-pub fn add_hollow(pen: Pen) {
-  pen.round_rect(-radius, -depth, 2.0 * radius, depth, [0.9, 0.9, 0.0, 0.0])
+// Adds the inside of a jar or the cup to the path, in its own coordinates.
+pub fn add_hollow(pen: Pen, shape: Shape) {
+  pen.round_rect(-shape.radius, -shape.depth, 2.0 * shape.radius, shape.depth, [0.9, 0.9, 0.0, 0.0])
 }
 
 fn draw_inside(pen: Pen, glaze: Glaze) {

@@ -1,10 +1,12 @@
 // Everything that moves, painted from back to front.
+import browser
 import ./brush { Pen }
+import ./cup
 import ./froth
 import ./liquid
 import ./pottery
 import ./pouring
-import ./tremor { Tremors }
+import ./tremor { Tremor, Tremors }
 import ../rules/glaze { Glaze }
 import ../rules/jar { Jar }
 import ../rules/kitchen { Kitchen }
@@ -18,14 +20,32 @@ pub fn draw(pen: Pen, kitchen: Kitchen, tremors: Tremors, front: Glaze) {
   pouring.draw_puddles(pen, kitchen.floor.puddles)
 
   // The stream goes in front of a jar's far side, and behind its near rim and what's in the jar.
+  if kitchen.has_cup() { cup.draw(pen) }
   for glaze in [front.other(), front] { pottery.draw(pen, glaze, kitchen.jar(glaze).pose()) }
   pouring.draw_stream(pen, kitchen.drops)
   froth.draw_clumps(pen, kitchen.drops, time)
+  if kitchen.has_cup() { draw_front_of_cup(pen, kitchen, tremors.cup) }
   for glaze in [front.other(), front] {
     pottery.draw_near_rim(pen, glaze, kitchen.jar(glaze).pose())
     froth.draw_head(pen, kitchen.jar(glaze), tremors.of(glaze), time)
     liquid.draw(pen, kitchen.jar(glaze), tremors.of(glaze), time)
   }
+}
+
+// A jar that's carried past the cup goes in front of it.
+fn draw_front_of_cup(pen: Pen, kitchen: Kitchen, tremor: Tremor) {
+  pen.save()
+  for glaze in Glaze.all {
+    pen.begin_path()
+    pen.rect(-20, -20, 40, 60)
+    brush.add_line(pen, kitchen.jar(glaze).pose().corners())
+    pen.clip(:evenodd)
+  }
+
+  cup.draw_near_rim(pen)
+  froth.draw_head(pen, kitchen.cup, tremor, kitchen.seconds())
+  liquid.draw(pen, kitchen.cup, tremor, kitchen.seconds())
+  pen.restore()
 }
 
 // A shadow spreads and fades as its jar rises.
