@@ -6,6 +6,7 @@ import ./paint/brush
 import ./paint/guides
 import ./paint/room
 import ./paint/scene
+import ./rules/feast { Feast }
 import ./rules/space { xy }
 import ./session
 
@@ -80,11 +81,12 @@ fn paint(pen: brush.Pen) {
 
 fn paint_room(canvas: HTMLCanvasElement) {
   pen = canvas.get_context("2d") else return
-  var painted: Camera? = none
+  var painted: (Camera, Feast?)? = none
   loop {
     _ = await Window.next_frame()
-    if painted == session.camera { continue }
-    painted = session.camera
-    room.draw(pen, session.camera)
+    wanted = (session.camera, session.kitchen.feast)
+    if painted == wanted { continue }
+    painted = wanted
+    room.draw(pen, session.camera, session.kitchen.feast)
   }
 }

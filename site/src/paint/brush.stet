@@ -85,6 +85,16 @@ pub fn oval(pen: Pen, center: Vector, radii: Vector, color: Str) {
   fill(pen, color)
 }
 
+// `outline` is a path as SVG writes it.
+pub fn shape(pen: Pen, outline: Str, color: Str, line_color: Str, line_width: F64 = 0.17) {
+  path = Path2D(outline)
+  pen.fill_style = color
+  pen.fill(path)
+  pen.stroke_style = line_color
+  pen.line_width = line_width
+  pen.stroke(path)
+}
+
 pub fn line(pen: Pen, points: [Vector], color: Str, width: F64) {
   pen.begin_path()
   add_line(pen, points)

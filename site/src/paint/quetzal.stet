@@ -1,5 +1,4 @@
 // A quetzal in flight, as it's painted on the wall. It faces left, with its body at the origin.
-import browser
 import ./brush { Pen }
 import ../rules/space { xy }
 
@@ -31,12 +30,4 @@ fn draw_wing(pen: Pen, angle: F64, color: Str) {
   }
 }
 
-// `outline` is a path as SVG writes it.
-fn shape(pen: Pen, outline: Str, color: Str) {
-  path = Path2D(outline)
-  pen.fill_style = color
-  pen.fill(path)
-  pen.stroke_style = line_color
-  pen.line_width = 0.17
-  pen.stroke(path)
-}
+fn shape(pen: Pen, outline: Str, color: Str) { brush.shape(pen, outline, color, line_color) }

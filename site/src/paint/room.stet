@@ -1,11 +1,13 @@
-// The wall and the floor, which only need painting when the camera moves.
+// The wall and the floor, which only need painting when the camera moves or the guests change.
 import browser
 import math { tau }
 import ./brush { Pen, cream }
 import ./cacao
 import ./gauge
+import ./guests
 import ./quetzal
 import ../camera { Camera, floor_depth }
+import ../rules/feast { Feast }
 import ../rules/space { Vector, chance, scatter, xy }
 
 const plaster = "#f3dfb4"
@@ -15,11 +17,11 @@ const skirting = 4.0
 const dado_top = 12.0
 const sky_band = 132.0
 
-pub fn draw(pen: Pen, camera: Camera) {
+pub fn draw(pen: Pen, camera: Camera, feast: Feast?) {
   brush.begin(pen, camera)
   corner = camera.corner()
   brush.band(pen, corner.x, 0.0, corner.y, plaster)
-  draw_mural(pen, corner)
+  draw_mural(pen, corner, feast)
   draw_dado(pen, corner.x)
   draw_floor(pen, corner.x)
   gauge.draw(pen)
@@ -32,7 +34,7 @@ pub fn draw_plain(pen: Pen, reach: F64) {
   brush.band(pen, reach, -reach, skirting, "#cfa064")
 }
 
-fn draw_mural(pen: Pen, corner: Vector) {
+fn draw_mural(pen: Pen, corner: Vector, feast: Feast?) {
   draw_sun(pen, xy(5.0, 103.0))
   for i, x in [-35.0, 68.0, -112.0, 150.0] {
     if x.abs() - 36.0 > corner.x { continue }
@@ -42,11 +44,13 @@ fn draw_mural(pen: Pen, corner: Vector) {
     })
   }
 
-  brush.placed(pen, xy(9.0, 48.0), 0.0, () => quetzal.draw(pen))
+  // The quetzal flies up to make room for the guests.
+  brush.placed(pen, xy(9.0, if feast is none { 48.0 } else { 73.0 }), 0.0, () => quetzal.draw(pen))
   if corner.y > sky_band { draw_sky_band(pen, corner) }
 
   // The paint has faded, which keeps it behind the jars.
   brush.band(pen, corner.x, 0.0, corner.y, "{plaster}55")
+  if feast is some(called) { guests.draw(pen, called) }
   pen.begin_path()
   for fleck in 0..700 {
     place = xy(150.0 * scatter(fleck), 170.0 * chance(fleck, purpose: 1))
