@@ -18,7 +18,13 @@ pub fn Feast.new(now: Int) -> Feast { Feast { called_at: now } }
 
 pub fn Feast.is_over(self) -> Bool { @ended_at is not none }
 
-pub fn Feast.served(self) -> Int { @cups.sum(cup => cup.liquid + cup.froth) }
+pub spec fn Feast.served(self) -> Int { @cups.sum(cup => cup.liquid + cup.froth) }
+
+pub fn Feast.count_served(self) -> Int {
+  claim result == @served()
+
+  @cups.sum(cup => cup.liquid + cup.froth)
+}
 
 pub fn Feast.waiting(self) -> Guest? {
   if @is_over() { none } else { Guest.all.get(@cups.size) }
@@ -43,5 +49,5 @@ pub fn Feast.serve(edit self, cup: Portion) { @cups.push(cup) }
 
 pub fn Feast.end_if_due(edit self, spilled: Int, now: Int) {
   if @is_over() { return }
-  if @cups.size == Guest.all.size or spilled + @served() > most_gone { @ended_at = now }
+  if @cups.size == Guest.all.size or spilled + @count_served() > most_gone { @ended_at = now }
 }

@@ -11,7 +11,13 @@ pub type Floor { pub readonly puddles: List<Puddle> = [] }
 
 pub fn Floor.new() -> Floor { Floor {} }
 
-pub fn Floor.units(self) -> Int { @puddles.sum(puddle => puddle.units) }
+pub spec fn Floor.units(self) -> Int { @puddles.sum(puddle => puddle.units) }
+
+pub fn Floor.count_units(self) -> Int {
+  claim result == @units()
+
+  @puddles.sum(puddle => puddle.units)
+}
 
 // A spill joins the puddle that it lands in, or else starts another.
 pub fn Floor.spill(edit self, x: F64, units: Size) {

@@ -55,7 +55,7 @@ pub fn hint_for(kitchen: Kitchen, hand: Hand) -> Hint {
     kitchen.waiting() is some(guest) and guest.remark_on(kitchen.cup.contents.portion()) == :pleased
   }
 
-  if kitchen.floor.units() == batch { return :all_spilled }
+  if kitchen.floor.count_units() == batch { return :all_spilled }
   if hand.is_filling() {
     return if kitchen.cup.units() < units_wanted { :filling } else { :filled }
   }

@@ -94,7 +94,7 @@ pub fn Kitchen.waiting(self) -> Guest? { (try @feast).waiting() }
 
 pub fn Kitchen.outcome(self) -> Outcome? { (try @feast).outcome() }
 
-pub fn Kitchen.served(self) -> Int { @feast?.served() else 0 }
+pub spec fn Kitchen.served(self) -> Int { @feast?.served() else 0 }
 
 pub fn Kitchen.fuller_jar(self) -> Glaze {
   if @blue.units() > @red.units() { :blue } else { :red }
@@ -144,16 +144,16 @@ pub fn Kitchen.tally(self) -> Tally {
     blue: @blue.contents.liquid,
     froth: @head_units(),
     falling: @drops.sum(drop => drop.portion.liquid + drop.portion.froth),
-    spilled: @floor.units(),
+    spilled: @floor.count_units(),
     cup: @cup.units(),
-    served: @served(),
+    served: @feast?.count_served() else 0,
   }
 }
 
 // A batch only ever has one feast.
 pub fn Kitchen.call_guests(edit self) {
   if @feast is none { @feast = Feast(@ticks) }
-  if edit @feast is some(feast) { feast.end_if_due(@floor.units(), @ticks) }
+  if edit @feast is some(feast) { feast.end_if_due(@floor.count_units(), @ticks) }
 }
 
 pub fn Kitchen.can_fill(self) -> Bool { @waiting() is not none and @has_chocolate() }
@@ -176,7 +176,7 @@ pub fn Kitchen.serve(edit self) {
 
   if @can_serve() and edit @feast is some(feast) {
     feast.serve(@cup.contents.portion())
-    feast.end_if_due(@floor.units(), @ticks)
+    feast.end_if_due(@floor.count_units(), @ticks)
     @cup = empty_cup()
   }
 }
@@ -221,6 +221,9 @@ pub fn Kitchen.step(edit self, grip: Grip?) -> Report {
   poured = pour(edit @red, :red, red_handling, edit @numbering, @ticks)
     + pour(edit @blue, :blue, blue_handling, edit @numbering, @ticks)
     + pour(edit @cup, :cup, :standing, edit @numbering, @ticks)
+  prove account.of(@red.contents) == account.of(old @red.contents).after_pouring(:red, poured)
+  prove account.of(@blue.contents) == account.of(old @blue.contents).after_pouring(:blue, poured)
+  prove account.of(@cup.contents) == account.of(old @cup.contents).after_pouring(:cup, poured)
   falling = stream.fall(@drops, F64(@ticks) * tick)
   (airborne, landings) =
     land(falling, edit @red, edit @blue, edit @cup, @feast is not none, edit @floor, @ticks)
@@ -231,7 +234,7 @@ pub fn Kitchen.step(edit self, grip: Grip?) -> Report {
   @blue.drain()
   @cup.drain()
   @ticks += 1
-  if edit @feast is some(feast) { feast.end_if_due(@floor.units(), @ticks) }
+  if edit @feast is some(feast) { feast.end_if_due(@floor.count_units(), @ticks) }
   Report { poured, landings }
 }
 
@@ -304,6 +307,10 @@ fn pour(
   claim keeps_what_is_below_its_lip(old jar, jar)
   claim pours_by_its_level(old jar, vessel, result)
   claim every drop in result { drop.source == vessel }
+  claim every other: Vessel {
+    other == vessel or account.liquid_from(other, result) == account.froth_from(other, result) == 0
+  }
+
   claim account.of(jar.contents) == account.of(old jar.contents).after_pouring(vessel, result)
 
   spout = Drop {
