@@ -1,6 +1,6 @@
 # Chocolate from a Height
 
-Maya cooks raised a prized foam on chocolate by pouring it from one jar into another. This page lets you try it. Lift a jar, tip it over the one on the floor, and pour back and forth from ever higher until the froth stands above the rim.
+Maya cooks raised a prized foam on chocolate by pouring it from one jar into another. This page lets you try it. Lift a jar, tip it over the one on the floor, and pour back and forth from ever higher until the froth stands above the rim. Then call five guests, and serve each a cup before it drains.
 
 It's written in Stet and draws on a 2D canvas. Stet's pages are experimental, and this one has only been tried in Chromium.
 
@@ -10,9 +10,10 @@ It's written in Stet and draws on a 2D canvas. Stet's pages are experimental, an
 - **Pull its jade bead,** or turn the wheel, to tip it. A scroll that's more sideways than up or down does nothing.
 - **Pour** aims and tips for you, and leaves you the height, which you can change as it pours.
 - **Show me** has the cook make five pours, starting with whatever is in the jars.
+- **Call the guests** sets out a cup. **Fill the cup** (F) pours into it until you press it again, and **Serve** (S) hands it over.
 - The arrow keys move a jar, T and R tip it and bring it back, Space pours, and Escape puts it down. With no jar in hand, ↑ takes the fuller one, and ← or → takes the one on that side.
 
-Nothing is saved, so a reload starts a fresh batch. With Node 22.15 or later:
+Only the best feast is saved, so a reload starts a fresh batch. With Node 22.15 or later:
 
     stet run --watch    # serves it at http://127.0.0.1:8080
     stet test           # the page's tests need Chromium
@@ -21,7 +22,7 @@ Nothing is saved, so a reload starts a fresh batch. With Node 22.15 or later:
 
 ## Its rules
 
-**Chocolate is counted in whole units.** It's proved that the two jars, their froth, what's in the air and what's spilled always add up to 8,000, and that the five figures that are worked out for the ledger are those amounts. It's also proved that in a tick the spills grow by just what lands outside the jars, and never shrink. That the page shows each figure beside the right label is only tested.
+**Chocolate is counted in whole units.** It's proved that the two jars, their froth, the cup, and what's in the air, spilled and served always add up to 8,000, and that the seven figures that are worked out for the ledger are those amounts. It's also proved that in a tick the spills grow by just what lands outside the jars and the cup, and never shrink. That the page shows each figure beside the right label is only tested.
 
 **It pours only when its surface is above the lip.** It's proved that in any tick:
 - no liquid leaves a jar unless the liquid's level is above the lower lip, and no froth unless the top of the froth is, whatever lands in the jar meanwhile;
@@ -34,13 +35,13 @@ Working out those two levels is only tested, against counting the squares under 
 - it makes none at 140 cm/s or less, or in a jar that has under 200 units of liquid as it lands;
 - a 6,000th of the froth drains back into the liquid, with the remainder carried over, and with a head of under 100 units draining as fast as one of 100.
 
-It's also proved that more or faster never makes less, that the tick reports the froth that each landing really made, and that the froth on the jars and in the air grows in no other way.
+It's also proved that more or faster never makes less, that the tick reports the froth that each landing really made, and that the froth on the jars, in the cup and in the air grows in no other way.
 
 These proofs start from a landing's jar, speed and amount. Which jar a drop lands in, its speed there, and whether a unit of it splashes back up are only tested. So is the rule that chocolate in a jar only gets out by its mouth, even if it has fallen back into the jar that poured it.
 
 **A green guide is a promise.** Tip a jar that has come to rest where the guide is green, no faster than a held T, and its stream goes into the other jar, apart from splashes and a stray bead. From 40 to 120 cm the green spans 5 cm. Both are only tested, by pouring from each end of the green at many heights and paces, and both have an exception near the top, under "What was decided".
 
-Once liquid is pouring by hand, the guide goes by the real flow. While that's missing, the guide is red and shows where it will land, and the hint says so. It's proved that the hint never says to tip while the guide is red, and that it warns just when the guide shows a miss and Pour isn't running. That the guide is right about the miss is only tested.
+Once liquid is pouring by hand, the guide goes by the real flow. While that's missing, the guide is red and shows where it will land, and the hint says so. It's proved that the hint never says to tip while the guide is red, and that it warns just when the guide shows a miss and neither Pour nor Fill the cup is running. That the guide is right about the miss is only tested.
 
 **Chocolate counts toward the pour in which it left its jar,** whenever it lands, and so do its splashes and the froth that it makes. It's proved that no unit changes from one pour to another in the air, that no pour is listed twice, and that when a tick is added to a pour, it gains the spills and the froth of its own landings and no others. Which pour a drop is given as it leaves the lip is only tested. So is adding each tick to each listed pour once, and that new froth is put down to the drop that made it.
 
@@ -50,25 +51,31 @@ Once liquid is pouring by hand, the guide goes by the real flow. While that's mi
 - the bubbles that a high pour drives into the liquid;
 - that the head is as thick as it's counted, jiggles under the stream, settles, drains, slides to the lip and crosses in clumps;
 - a puddle, the close-up, the guide and the mark of the height;
+- the cup, its liquid and its head, which guest is lit, and that each remark has its own face;
 - that a jar is plain inside, and that a stream goes in behind its near rim.
 
 Several of these learn where to look from a twin of the page, which runs the same rules beside it. They show that the picture follows the rules, and not that the rules are right. The rest of the painting, such as the patterns, the room and the ripples on bare chocolate, was checked by eye.
 
-The proofs are about calls that return, and don't show that the page can't panic. Nothing is left to a check at run time, apart from the language's own guards. Of the other hints, it's proved only that none asks for the dotted line or the bead while the jar is too low to have them, and that the two that ask for more height aren't given while Height shows 120 cm. Everything else is only tested: the slosh, the stream's fall, the aim, the cook, the controls and the layout. The sound's notes are tested, but nobody has listened to it.
+The proofs are about calls that return, and don't show that the page can't panic. Nothing is left to a check at run time, apart from the language's own guards. Of the other hints for pouring, it's proved only that none asks for the dotted line or the bead while the jar is too low to have them, and that the two that ask for more height aren't given while Height shows 120 cm. Everything else is only tested: the slosh, the stream's fall, the aim, the cook, the controls and the layout. The sound's notes are tested, but nobody has listened to it.
 
 ## The feast
 
 **Call the guests** starts a feast with whatever is in the jars, and sets an empty cup between them. Only Start over allows another.
 
-**The cup** is 10 cm wide and 6 cm deep. Chocolate lands, froths, drains and overflows there as in a jar, and leaves only by rising above the rim or being served. What overflows counts toward the newest pour. With "In the cup" and "Served", the ledger's seven figures add up to 8,000.
+**The cup** is 10 cm wide and 6 cm deep, and chocolate lands, froths, drains and overflows there as in a jar. What's proved above about a jar's lip and its froth is proved of the cup too, so in a tick it loses only what has risen above its rim. Its sizes are only tested, and so is that its overflow counts toward the newest pour.
 
-**Fill the cup** pours about 400 units a second from 30 cm, until it's pressed again or the jar is empty, and leaves Height alone. By hand, the guide is also green where its whole spread goes into the cup, with the same promise until the cup is full.
+**Fill the cup** pours about 400 units a second from 30 cm, until it's pressed again or the jar is empty, and leaves Height alone. By hand, the guide is also green where its whole spread goes into the cup, with the same promise until the cup is full. That green is 3 cm wide at 30 cm, and gone by 55. All of this is only tested.
 
-**The guests** are the farmer, the weaver, the scribe, the priest and the king. Each wants 1,200 units, with a head of 1, 2, 3, 4 and 5 cm in turn. Each is served once at most, gets exactly what was in the cup, and makes a remark that goes by the figures shown and never changes.
+**The guests** are the farmer, the weaver, the scribe, the priest and the king. Each wants 1,200 units, with a head of 1, 2, 3, 4 and 5 cm in turn. It's proved that:
+- serving gives whoever is waiting exactly the cup's liquid and froth, and leaves the cup empty, and that it does nothing if the cup is empty or nobody is waiting;
+- "Served" is the sum of those cups, and nothing short of Start over changes a guest's cup or remark once it's given;
+- a guest's remark on a cup is "Too little" under 1,200 units, else "Too flat" if the head is short to the nearest millimeter, and else "Pleased".
 
-**The feast ends** when the king is served, or as soon as spilled and served together exceed 6,800 units.
+**The feast ends** just when all five have been served, or spilled and served together exceed 6,800 units, which is proved. That the rest "Went without", the result's count and time, and that filling stops are only tested.
 
-**The best feast** has the most guests pleased, and then the least time. It's saved in the browser, and never gets worse.
+**The best feast** has the most guests pleased, and then the least time. It's proved that offering a result leaves the better of it and the old best. That each finished feast is offered, and that the best is saved, are only tested.
+
+**The hints** are proved to say that it's all on the floor only when all 8,000 units are, and to call a cup just right only if it would please. That following them pleases all five is only tested, with up to two seconds to read each. Their guess that the jars have froth enough is a rule of thumb, for an empty cup.
 
 ## What was decided
 
@@ -93,14 +100,23 @@ The brief leaves these open.
 - Only one jar is held at a time, and the other goes back to its place. After Pour, the empty jar waits for the last of its stream to land.
 - The wheel and T tip a jar that's upright, or within 6° of it, toward the other one.
 
+The ticket for the feast leaves these open.
+- The cup's green "from each side" is the red jar's from the left and the blue one's from the right. On the far side a jar rests on the other at 44 cm, so Fill the cup carries it back to its own side.
+- The 400 units a second include any froth.
+- Height keeps its own figure while the cup fills, and changing it then only sets the next pour's. Pour and Fill the cup take over from each other, and tipping or a step sideways takes over from either.
+- Spills from before the call count toward the 6,800. If they're already past it, the feast ends at once, as 0 of 5 in 0:00.
+- Half a millimeter rounds up, so 95 units of froth show as 1.0 cm.
+- A carried jar passes in front of the cup. The cup overflows on its right, and the guide stays green for it when it's full.
+- Calling the guests and serving don't stop Pour or the cook. The cup can still be poured into by hand after the feast.
+
 ## The code
 
 | In site/src | |
 |-|-|
-| rules/ | The simulation, with no vars or views. Start at kitchen.stet, which has the tick and the main claims. account.stet has the formulas that those claims hold it to, and guide.stet says what the dotted guide shows |
+| rules/ | The simulation, with no vars or views. Start at kitchen.stet, which has the tick and the main claims. account.stet has the formulas that those claims hold it to, guide.stet says what the dotted guide shows, and feast.stet keeps the guests' cups |
 | paint/ | The drawing, which never changes the simulation |
 | session.stet | The page's state |
 | twin.tests | The twin that the tests of the drawing run beside the page |
 | app.stet and the rest | The views, the camera, the keys and the sound |
 
-Of Stet's parts it uses the look, icons, the dialog and shortcuts. It leaves extra/gestures, which pans and zooms a whole picture, since a drag here takes hold of one jar. It leaves extra/data_table, since the ledger and the four latest pours are short lists with nothing to sort or filter.
+Of Stet's parts it uses the look, icons, the dialog, shortcuts and storage. It leaves extra/gestures, which pans and zooms a whole picture, since a drag here takes hold of one jar. It leaves extra/data_table, since the ledger, the five guests and the four latest pours are short lists with nothing to sort or filter.
