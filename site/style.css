@@ -65,7 +65,7 @@ h1 em { display: block; color: var(--gold); font-size: 0.72em; font-weight: 400;
   padding: 0.4rem 1rem;
   background: #331b11;
 }
-.serving .order { flex: 0 1 21rem; min-width: 0; font-variant-numeric: tabular-nums }
+.serving .order { flex: 0 1 21rem; min-width: 0; font-size: min(1em, 4.2vw); font-variant-numeric: tabular-nums }
 .serving p { margin: 0; color: var(--faded); line-height: 1.25rem; white-space: nowrap }
 .serving b { color: var(--cream); font-weight: 600 }
 .serving strong { color: var(--gold); font: 600 1.15rem / 1 var(--font-heading) }
@@ -181,12 +181,14 @@ aside h2 small { color: var(--faded); font: 0.8rem var(--font-sans) }
   .app {
     grid-template:
       "header" auto
-      "stage" max(20rem, 100svh - 22.8rem)
+      "stage" max(var(--least-stage, 20rem), 100svh - 22.8rem)
       "serving" auto
       "controls" auto
       "panel" auto / minmax(0, 1fr);
     height: auto;
   }
+  /* At a feast, the stage gives way on a short screen, so that all the buttons stay in view. */
+  .app:has(.order) { --least-stage: clamp(10rem, 100svh - 19rem, 20rem) }
   .app > header { padding: 0.7rem 1rem }
   .app > header p { display: none }
   h1 { font-size: 1.55rem }
@@ -208,7 +210,11 @@ aside h2 small { color: var(--faded); font: 0.8rem var(--font-sans) }
       "panel controls" auto / 15.5rem minmax(0, 1fr);
   }
   .serving { margin-top: 0.5rem; padding-inline: 0.8rem }
-  .serving p { white-space: normal }
+  .serving p span { display: block }
+  .app:has(.order) h1, .app:has(.order) h1 em { display: inline; font-size: 1.1rem }
+  .serving button { min-width: 5rem; padding-inline: 0.7rem }
+  .app:has(.order) .controls [role=status] { display: flex; font-size: 0.9rem }
+  .guests li { font-size: 0.8rem }
   .app > header { padding: 0.7rem 0.8rem 0 }
   .app > header p, .controls [role=status], .controls .height label, .controls svg, .pours small { display: none }
   h1 { font-size: 1.6rem }

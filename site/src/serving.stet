@@ -50,5 +50,5 @@ view Order(feast: Feast) {
 }
 
 view Amount(units: Int, head: Size) {
-  <b>{units.with_noun("unit", "units")}</b> ", head " <b>{centimeters(head)}</b>
+  <span><b>{units.with_noun("unit", "units")}</b> ", head " <b>{centimeters(head)}</b></span>
 }

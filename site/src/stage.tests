@@ -35,6 +35,26 @@ test "the page fits a phone either way up, with Pour on the first screen" {
   expect is_chocolate(tab, camera_for(tab), -15.0, 10.0)
 }
 
+test "at a feast, a phone shows the guest's wish, the cup, the stage and the buttons together" {
+  set_time_limit(120s)
+  (width, height) = each((320, 568), (375, 553), (390, 760), (568, 320), (667, 375), (780, 360))
+  tab = open_phone(width: width, height: height)
+  call = tab.bounding_box("Call the guests")
+  expect call.y + call.height <= F64(height)
+  tab.tap("Call the guests")
+  wait(200ms)
+
+  buttons: List<Text> = ["Fill the cup", "Serve", "Pour", "Height", "Show me", "Start over"]
+  for part in buttons + [jars(), css("#wish"), css("#cup"), css(".controls [role=status]")] {
+    box = tab.bounding_box(part)
+    expect box.x >= 0.0 and box.x + box.width <= F64(width) and box.width >= 40.0
+    expect box.y >= 0.0 and box.y + box.height <= F64(height)
+  }
+
+  expect tab.bounding_box(jars()).height >= 0.44 * F64(height)
+  for part in ["html", "#wish", "#cup"] { expect not tab.overflows_horizontally(css(part)) }
+}
+
 test "Start over is on the screen of a small phone that's on its side" {
   button = open_phone(width: 667, height: 375).bounding_box("Start over")
   expect button.x + button.width <= 667.0
@@ -49,7 +69,9 @@ test "at any size of window, every control keeps its name and fits across it" {
     for height in [320, 375, 480, 481, 600, 1000] {
       tab.resize(width, height)
       expect tab.name_of(css("#height")) == "Height"
-      for control in ["Pour", "Height", "Show me", "Put down", "Start over", "About", "Sound"] {
+      for control in [
+        "Pour", "Height", "Show me", "Put down", "Start over", "About", "Sound", "Call the guests",
+      ] {
         box = tab.bounding_box(control)
         expect box.x >= 0.0 and box.x + box.width <= F64(width) and box.width >= 40.0
       }
