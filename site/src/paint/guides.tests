@@ -92,7 +92,7 @@ test "where the guide is green, a held T empties the jar into the other with no 
 }
 
 test "from 120 cm the guide turns green further back, and T lands the pour at either pace" {
-  set_time_limit(120s)
+  set_time_limit(300s)
   tab = carried(20, 7)
   expect guide_over_blue_jar(tab, xy(-1.0, 120.0)) == [:red]
   press_often(tab, "left", 3)

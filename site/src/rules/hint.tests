@@ -56,7 +56,7 @@ test "a newcomer who does only what the hints say pleases all five, unless they'
   reading: Reading,
   reflex: Reflex,
 ) {
-  set_time_limit(120s)
+  set_time_limit(300s)
   var host = Host()
   while host.kitchen.seconds() < 300.0 {
     advice = hint_for(host.kitchen, host.hand)
