@@ -11,6 +11,7 @@ It's written in Stet and draws on a 2D canvas. Stet's pages are experimental, an
 - **Pour** aims and tips for you, and leaves you the height, which you can change as it pours.
 - **Show me** has the cook make five pours, starting with whatever is in the jars.
 - **Call the guests** sets out a cup. **Fill the cup** (F) pours into it until you press it again, and **Serve** (S) hands it over.
+- **Choose who drinks next** by clicking or tapping a guest's picture or their name in the list, or with the keys 1 to 5.
 - The arrow keys move a jar, T and R tip it and bring it back, Space pours, and Escape puts it down. With no jar in hand, ↑ takes the fuller one, and ← or → takes the one on that side.
 
 Only the best feast is saved, so a reload starts a fresh batch. With Node 22.15 or later:
@@ -71,7 +72,9 @@ The proofs are about calls that return, and don't show that the page can't panic
 - "Served" is the sum of those cups, and nothing short of Start over changes a guest's cup or remark once it's given;
 - a guest's remark on a cup is "Too little" under 1,200 units, else "Too flat" if the head is short to the nearest millimeter, and else "Pleased".
 
-**The feast ends** just when all five have been served, or spilled and served together exceed 6,800 units, which is proved. That the rest "Went without", the result's count and time, and that filling stops are only tested.
+**The turn** goes to the first guest in that order who has no cup, at the call and after each Serve. Choosing another makes them the one who's waiting, at any time, and disturbs nothing else. A jar or its bead in front of a picture takes the press.
+
+**The feast ends** just when all five have been served, in any order, or spilled and served together exceed 6,800 units, which is proved. That the rest "Went without", the result's count and time, and that filling stops are only tested.
 
 **The best feast** has the most guests pleased, and then the least time. It's proved that offering a result leaves the better of it and the old best. That each finished feast is offered, and that the best is saved, are only tested.
 
@@ -100,7 +103,7 @@ The brief leaves these open.
 - Only one jar is held at a time, and the other goes back to its place. After Pour, the empty jar waits for the last of its stream to land.
 - The wheel and T tip a jar that's upright, or within 6° of it, toward the other one.
 
-The ticket for the feast leaves these open.
+The owner accepts these, which the ticket for the feast left open.
 - The cup's green "from each side" is the red jar's from the left and the blue one's from the right. On the far side a jar rests on the other at 44 cm, so Fill the cup carries it back to its own side.
 - The 400 units a second include any froth.
 - Height keeps its own figure while the cup fills, and changing it then only sets the next pour's. Pour and Fill the cup take over from each other, and tipping or a step sideways takes over from either.
@@ -108,6 +111,12 @@ The ticket for the feast leaves these open.
 - Half a millimeter rounds up, so 95 units of froth show as 1.0 cm.
 - A carried jar passes in front of the cup. The cup overflows on its right, and the guide stays green for it when it's full.
 - Calling the guests and serving don't stop Pour or the cook. The cup can still be poured into by hand after the feast.
+
+The ticket for choosing a guest leaves these open.
+- Choosing a guest who already has a cup does nothing, since nobody gets a second. Nor does choosing once the feast is over.
+- A second finger can choose a guest while the first drags a jar.
+- The list marks whoever is waiting too, since a phone may have scrolled away from the wall.
+- How to choose is said in the feast's bar, so the hints keep their words.
 
 ## The code
 
