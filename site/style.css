@@ -69,6 +69,7 @@ h1 em { display: block; color: var(--gold); font-size: 0.72em; font-weight: 400;
 .serving p { margin: 0; color: var(--faded); line-height: 1.25rem; white-space: nowrap }
 .serving b { color: var(--cream); font-weight: 600 }
 .serving strong { color: var(--gold); font: 600 1.15rem / 1 var(--font-heading) }
+.serving .actions { display: flex; gap: 0.6rem }
 .serving button {
   min-width: 6.5rem;
   height: 2.5rem;

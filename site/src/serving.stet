@@ -10,21 +10,23 @@ pub view Serving() {
   <section class="serving" aria-label="The feast">
     if session.kitchen.feast is some(feast) {
       <Order feast={feast}/>
-      <button
-        aria-pressed={session.hand.is_filling()}
-        disabled={not session.can_toggle_filling}
-        on.click={session.toggle_filling()}
-        on.keydown={keys.press_button_once(event)}
-      >
-        "Fill the cup"
-      </button>
-      <button
-        disabled={not session.kitchen.can_serve()}
-        on.click={session.serve()}
-        on.keydown={keys.press_button_once(event)}
-      >
-        "Serve"
-      </button>
+      <div class="actions">
+        <button
+          aria-pressed={session.hand.is_filling()}
+          disabled={not session.can_toggle_filling}
+          on.click={session.toggle_filling()}
+          on.keydown={keys.press_button_once(event)}
+        >
+          "Fill the cup"
+        </button>
+        <button
+          disabled={not session.kitchen.can_serve()}
+          on.click={session.serve()}
+          on.keydown={keys.press_button_once(event)}
+        >
+          "Serve"
+        </button>
+      </div>
     } else {
       <button on.click={session.call_guests()} on.keydown={keys.keep_for_button(event)}>
         <Icon name={icons.users}/>

@@ -1,5 +1,5 @@
 import test_tabs { BrowserTab, TestColor, css, open_blank_tab, wait }
-import ./helpers { camera_for, is_chocolate, jars, ledger, lift, open_page, point_at }
+import ./helpers { camera_for, is_chocolate, jars, ledger, lift, open_feast, open_page, point_at }
 import ./rules/grip { bead_of }
 import ./rules/pose { Pose }
 import ./rules/space { Vector }
@@ -75,6 +75,19 @@ test "at any size of window, every control keeps its name and fits across it" {
         box = tab.bounding_box(control)
         expect box.x >= 0.0 and box.x + box.width <= F64(width) and box.width >= 40.0
       }
+    }
+  }
+}
+
+test "at any size of window, Serve is beside Fill the cup" {
+  set_time_limit(120s)
+  tab = open_feast()
+  for width in [320, 360, 480, 560, 561, 600, 700, 850, 900, 960, 961, 1280] {
+    for height in [375, 481, 800, 1000] {
+      tab.resize(width, height)
+      (fill, serve) = (tab.bounding_box("Fill the cup"), tab.bounding_box("Serve"))
+      expect serve.y == fill.y and 0.0 < serve.x - (fill.x + fill.width) < 20.0
+      expect fill.x >= 0.0 and serve.x + serve.width <= F64(width)
     }
   }
 }
