@@ -7,30 +7,41 @@ import ./space { ticks_per_second }
 // Once more than this is spilled or served, there's too little left to please anyone.
 const most_gone = 6800
 
-// `cups` has what each guest was served, in their order. The two times are the kitchen's ticks.
+// `cups` has a place for each guest, in their order. `chosen` is whoever has been picked for the
+// next cup. The two times are the kitchen's ticks.
 pub type Feast {
-  pub readonly cups: List<Portion> = [],
+  pub readonly cups: [Portion?; 5] = [none; 5],
+  chosen: Guest? = none,
   pub readonly called_at: Int,
   pub readonly ended_at: Int? = none,
 }
+  claim if @chosen is some(guest) { @cups[Int(guest)] is none }
 
 pub fn Feast.new(now: Int) -> Feast { Feast { called_at: now } }
 
 pub fn Feast.is_over(self) -> Bool { @ended_at is not none }
 
-pub spec fn Feast.served(self) -> Int { @cups.sum(cup => cup.liquid + cup.froth) }
+pub spec fn Feast.served(self) -> Int { @cups.sum(cup => cup?.units() else 0) }
 
 pub fn Feast.count_served(self) -> Int {
   claim result == @served()
 
-  @cups.sum(cup => cup.liquid + cup.froth)
+  @cups.sum(cup => cup?.units() else 0)
 }
 
 pub fn Feast.waiting(self) -> Guest? {
-  if @is_over() { none } else { Guest.all.get(@cups.size) }
+  if @is_over() { return none }
+  if @chosen is some(guest) { return guest }
+  Guest.all.first_where(guest => @cup_of(guest) is none)
 }
 
-pub fn Feast.cup_of(self, guest: Guest) -> Portion? { @cups.get(Int(guest)) }
+pub fn Feast.can_choose(self, guest: Guest) -> Bool { not @is_over() and @cup_of(guest) is none }
+
+pub fn Feast.choose(edit self, guest: Guest) {
+  if @can_choose(guest) { @chosen = guest }
+}
+
+pub fn Feast.cup_of(self, guest: Guest) -> Portion? { @cups[Int(guest)] }
 
 pub fn Feast.remark_of(self, guest: Guest) -> Remark? {
   if @cup_of(guest) is some(cup) { return guest.remark_on(cup) }
@@ -45,9 +56,13 @@ pub fn Feast.outcome(self) -> Outcome? {
   }
 }
 
-pub fn Feast.serve(edit self, cup: Portion) { @cups.push(cup) }
+pub fn Feast.serve(edit self, cup: Portion) {
+  guest = @waiting() else return
+  @cups[Int(guest)] = cup
+  @chosen = none
+}
 
 pub fn Feast.end_if_due(edit self, spilled: Int, now: Int) {
   if @is_over() { return }
-  if @cups.size == Guest.all.size or spilled + @count_served() > most_gone { @ended_at = now }
+  if @cups.all(cup => cup is not none) or spilled + @count_served() > most_gone { @ended_at = now }
 }

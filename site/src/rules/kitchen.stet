@@ -57,12 +57,15 @@ pub type Kitchen {
 
   // A feast is over just when all five have been served, or more than 6,800 units have gone.
   claim if @feast is some(feast) {
-    feast.cups.size <= 5
-      and feast.is_over() == (feast.cups.size == 5 or @floor.units() + feast.served() > 6800)
+    feast.is_over() == (has_served_all(feast) or @floor.units() + feast.served() > 6800)
   }
 
   // Whatever is done, nobody gets a second cup or changes their remark, and the end stays put.
   claim every method { keeps_its_past(old @feast, @feast) }
+
+spec fn has_served_all(feast: Feast) -> Bool {
+  every guest: Guest { feast.cup_of(guest) is not none }
+}
 
 spec fn keeps_its_past(before: Feast?, after: Feast?) -> Bool {
   was = before else return true
@@ -156,6 +159,10 @@ pub fn Kitchen.call_guests(edit self) {
   if edit @feast is some(feast) { feast.end_if_due(@floor.count_units(), @ticks) }
 }
 
+pub fn Kitchen.choose(edit self, guest: Guest) {
+  if edit @feast is some(feast) { feast.choose(guest) }
+}
+
 pub fn Kitchen.can_fill(self) -> Bool { @waiting() is not none and @has_chocolate() }
 
 pub fn Kitchen.can_serve(self) -> Bool { @waiting() is not none and @cup.units() > 0 }
@@ -167,7 +174,9 @@ pub fn Kitchen.serve(edit self) {
       and feast.cup_of(guest) is some(given)
       and given.liquid == old @cup.contents.liquid
       and given.froth == old @cup.contents.froth
-      and feast.cups.size == Int(guest) + 1
+      and (every other: Guest {
+        other == guest or feast.cup_of(other) == old @feast?.cup_of(other)
+      })
       and @served() == old @served() + old @cup.units()
       and @cup.units() == 0
   } else {

@@ -286,3 +286,68 @@ test "guests who are called after too much has been spilled all go without" {
   expect result_of(after_spilling(6800)) is none
   expect result_of(after_spilling(6801)) == "0 of 5 pleased, in 0:00"
 }
+
+test "a chosen guest is judged by their own wish, and then it's the first without a cup" {
+  var kitchen = after_spilling(0)
+  kitchen.choose(:king)
+  ladle(edit kitchen, Portion { liquid: 1000, froth: 250 })
+  kitchen.choose(:scribe)
+  kitchen.serve()
+  expect remarks(kitchen) == "-, -, Too flat, -, -"
+
+  for guest in [Guest.farmer, :weaver, :priest] {
+    expect kitchen.waiting() == guest
+    ladle(edit kitchen, Portion { liquid: 1000, froth: 250 })
+    kitchen.serve()
+  }
+
+  expect remarks(kitchen) == "Pleased, Pleased, Too flat, Too flat, -"
+  expect kitchen.waiting() == :king
+}
+
+test "there's no choosing before the call, and Serve with an empty cup keeps the choice" {
+  var kitchen = Kitchen()
+  kitchen.choose(:king)
+  kitchen.call_guests()
+  expect kitchen.waiting() == :farmer
+  kitchen.choose(:priest)
+  kitchen.serve()
+  expect kitchen.waiting() == :priest
+}
+
+type Deed = choose(Guest) | serve_cup | spill
+
+test "the turns and the remarks agree with a plain queue" (deeds: [Deed; 16]) {
+  var kitchen = after_spilling(0)
+  var queue: List<Guest> = [:farmer, :weaver, :scribe, :priest, :king], turn = queue.first()
+  var said: List<Text> = List.filled(5, "-"), gone = 0
+  for deed in deeds {
+    match deed {
+      :choose(guest) => {
+        kitchen.choose(guest)
+        if queue.has(guest) { turn = guest }
+      }
+      :serve_cup => if turn is some(guest) {
+        ladle(edit kitchen, Portion { liquid: 880, froth: 320 })
+        kitchen.serve()
+        gone += 1200
+        said[Int(guest)] = if guest is :priest | :king { "Too flat" } else { "Pleased" }
+        queue.retain(other => other != guest)
+        turn = queue.first()
+      }
+      :spill => if turn is not none {
+        ladle(edit kitchen, Portion { liquid: 700 }, x: 40.0)
+        gone += 700
+      }
+    }
+
+    if gone > 6800 {
+      for guest in queue { said[Int(guest)] = "Went without" }
+      queue.clear()
+      turn = none
+    }
+
+    expect kitchen.waiting() == turn and remarks(kitchen) == said.join(", ")
+    expect (result_of(kitchen) is none) == (turn is not none)
+  }
+}

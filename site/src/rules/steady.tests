@@ -1,5 +1,5 @@
 import ./glaze { Glaze }
-import ./guest { Guest }
+import ./guest { Guest, head_on }
 import ./host { Host }
 import ./person
 
@@ -121,4 +121,27 @@ test "1, 1, 2, 3 and 5 pours from 120 cm please all five, and one each doesn't p
   expect remarks_after([1, 1, 2, 3, 5], stop_at, pause).all(words => words == "Pleased")
   hurried = remarks_after([1, 1, 1, 1, 1], stop_at, pause)
   expect hurried[..3].all(words => words == "Pleased") and hurried[4] == "Too flat"
+}
+
+test "with the king first and the farmer last, 2, 1, 1, 1 and 1 pours please all five" {
+  set_time_limit(120s)
+  chooses = each(true, false)
+  var host = Host()
+  host.lift_to(120.0)
+  for guest in reverse Guest.all {
+    expect host.kitchen.outcome() is none
+    if chooses { host.kitchen.choose(guest) }
+    for _ in 0..if guest == :king { 2 } else { 1 } { host.pour_across() }
+    host.fill_to(1200)
+    host.hand.put_down()
+    host.run(120)
+    host.kitchen.serve()
+  }
+
+  feast = host.kitchen.feast else panic("there should be a feast")
+  heads = Guest.all.filter_map(guest => feast.cup_of(guest).map(head_on))
+  in_order_served = if chooses { heads.reversed() } else { heads }
+  for i, about in [59, 51, 47, 42, 34] { expect about - 1 <= in_order_served[i] <= about + 1 }
+  expect feast.remark_of(:king) == if chooses { :pleased } else { :too_flat }
+  expect feast.outcome()?.pleased == if chooses { 5 } else { 4 }
 }
