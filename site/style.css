@@ -146,6 +146,11 @@ aside h2 small { color: var(--faded); font: 0.8rem var(--font-sans) }
 .guests li { display: grid; grid-template-columns: 3.8em 3em 4em 1fr; gap: 0.3rem; margin: 0; white-space: nowrap }
 .guests li > :not(:first-child) { text-align: end }
 .guests li > :nth-child(2):last-child { grid-column: 2 / -1 }
+.guests li button { color: inherit; text-align: start }
+.guests li button:enabled { text-decoration: underline dotted var(--faded); text-underline-offset: 0.25em }
+.guests li button:is(:hover:enabled, [aria-pressed=true]) { color: var(--gold) }
+.guests li button[aria-pressed=true] { font-weight: 600; text-decoration: none }
+.guests li button:disabled { opacity: 1 }
 .guests li small { color: var(--faded) }
 .guests li b { color: #ec9572; font-weight: 600 }
 .guests li b.pleased { color: #6fd3a0 }

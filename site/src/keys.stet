@@ -1,9 +1,21 @@
 // The keyboard. A key that's held repeats, and the jar glides between the steps.
 import widgets/shortcuts { Command }
+import ./rules/guest { Guest }
 import ./rules/space { xy }
 import ./session
 
-pub type Move = pour | up | down | left | right | tip | untip | put_down | fill | serve
+pub type Move =
+  | pour
+  | up
+  | down
+  | left
+  | right
+  | tip
+  | untip
+  | put_down
+  | fill
+  | serve
+  | choose(Guest)
 
 pub const commands: List<Command<Move>> = [
   Command { id: :pour, label: "Pour, or stop", keys: "space" },
@@ -16,6 +28,11 @@ pub const commands: List<Command<Move>> = [
   Command { id: :untip, label: "Tip it back", keys: "r" },
   Command { id: :fill, label: "Fill the cup, or stop", keys: "f" },
   Command { id: :serve, label: "Serve the cup", keys: "s" },
+  Command { id: :choose(:farmer), label: "Choose the farmer", keys: "1" },
+  Command { id: :choose(:weaver), label: "Choose the weaver", keys: "2" },
+  Command { id: :choose(:scribe), label: "Choose the scribe", keys: "3" },
+  Command { id: :choose(:priest), label: "Choose the priest", keys: "4" },
+  Command { id: :choose(:king), label: "Choose the king", keys: "5" },
 ]
 
 const lift_step = 5.0
@@ -26,7 +43,7 @@ var listener = shortcuts.Listener()
 
 pub fn press(event: KeyEvent) {
   move = @listener.press(event, commands) else return
-  if move is :fill | :serve and not session.kitchen.has_cup() { return }
+  if move is :fill | :serve | :choose(_) and not session.kitchen.has_cup() { return }
 
   // This takes the focus off whichever button was last clicked, or Space would press it again.
   Window.focus("jars")
@@ -41,6 +58,7 @@ pub fn press(event: KeyEvent) {
     :put_down => session.put_down()
     :fill => if not event.repeat { session.toggle_filling() }
     :serve => if not event.repeat { session.serve() }
+    :choose(guest) => if not event.repeat { session.choose(guest) }
   }
 }
 

@@ -1,4 +1,5 @@
 // The figures beside the stage.
+import ./keys
 import ./rules/feast { Feast }
 import ./rules/guest { Guest, head_on }
 import ./rules/journal { Pour }
@@ -49,7 +50,15 @@ pub view Guests() {
 
 view GuestLine(guest: Guest, feast: Feast) {
   <li>
-    <span>{guest.label}</span>
+    <button
+      class="plain"
+      aria-pressed={feast.waiting() == guest}
+      disabled={not feast.can_choose(guest)}
+      on.click={session.choose(guest)}
+      on.keydown={keys.keep_for_button(event)}
+    >
+      {guest.label}
+    </button>
     if feast.cup_of(guest) is some(cup) {
       <span>{cup.units().with_commas()}</span>
       <span>{centimeters(head_on(cup))}</span>

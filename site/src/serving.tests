@@ -1,4 +1,4 @@
-import test_tabs { BrowserTab, css, open_tab, wait }
+import test_tabs { BrowserTab, becomes_true, css, open_tab, wait }
 import ./helpers { camera_for, fill_to, hint, is_chocolate, ledger, open_feast, open_page }
 
 with test_tabs
@@ -7,7 +7,7 @@ fn order(tab: BrowserTab) -> List<Text> { tab.texts(css(".order p")) }
 
 fn guests(tab: BrowserTab) -> List<Text> { tab.texts(css(".guests li")) }
 
-test "until the guests are called there's no cup, F and S do nothing, and Pour is as it was" {
+test "until the guests are called there's no cup, their keys do nothing, and Pour is as it was" {
   set_time_limit(120s)
   tab = open_tab("/")
   tab.set_frame_rate(12)
@@ -20,7 +20,7 @@ test "until the guests are called there's no cup, F and S do nothing, and Pour i
   expect tab.count(css(".ledger dd")) == 5 and order(tab).is_empty()
 
   tab.click("Show me")
-  for key in ["f", "s"] { tab.press(key) }
+  for key in ["f", "s", "1", "2", "3", "4", "5"] { tab.press(key) }
   expect tab.attribute("Show me", "aria-pressed") == "true" and tab.is_focused("Show me")
 }
 
@@ -170,4 +170,148 @@ test "a feast that's ended by a spill counts too" {
   wait(3s)
   expect tab.texts(css(".guests li b")) == List.filled(5, "Went without")
   expect best(tab) == ["Best {order(tab)[0]}"]
+}
+
+// Who the bar says is waiting, which has to be who's marked in the list.
+fn waiting(tab: BrowserTab) -> Text {
+  marked = tab.texts(css(".guests [aria-pressed=true]")).join(" and ")
+  expect order(tab)[0].starts_with("The {marked.lower_ascii()} wants")
+  marked
+}
+
+fn fill_a_cup(tab: BrowserTab) {
+  fill_to(tab, 1200)
+  tab.press("f")
+  wait(1s)
+}
+
+test "the keys 1 to 5 and the names in the list choose a guest, once they've been called" {
+  set_time_limit(120s)
+  tab = open_page()
+  tab.press("5")
+  tab.click("Call the guests")
+  expect waiting(tab) == "Farmer"
+  before = ledger(tab)
+  for (key, name) in [
+    ("5", "king"), ("2", "weaver"), ("4", "priest"), ("3", "scribe"), ("1", "farmer"),
+  ] {
+    tab.press(key)
+    expect order(tab)[0] == "The {name} wants 1,200 units, head {key}.0 cm"
+  }
+
+  for name in ["Scribe", "King", "Weaver", "Farmer"] {
+    tab.click(name)
+    expect waiting(tab) == name
+  }
+
+  tab.press_in("Priest", "space")
+  wait(1s)
+  expect waiting(tab) == "Priest" and ledger(tab) == before and tab.is_disabled("Put down")
+}
+
+test "the king can have the head that Show me raised, and keeps his place in the list" {
+  set_time_limit(300s)
+  tab = open_page()
+  tab.click("Show me")
+  expect becomes_true(70s, () => tab.attribute("Show me", "aria-pressed") == "false")
+  tab.click("Call the guests")
+  tab.press("5")
+  fill_a_cup(tab)
+  tab.click("Serve")
+  [name, _, head, remark] = tab.texts(css(".guests li:last-child > *")) else panic("he has no cup")
+  expect name == "King"
+    and remark == "Pleased"
+    and (head.replace(" cm", "").to_float() else 0.0) > 8.0
+  expect waiting(tab) == "Farmer"
+}
+
+test "the hint goes by whoever is chosen, and only the last choice is served" {
+  set_time_limit(120s)
+  tab = open_feast()
+  tab.type("Height", "120")
+  tab.click("Pour")
+  expect becomes_true(15s, () => tab.is_visible("Pour"))
+  fill_a_cup(tab)
+  expect order(tab)[1].ends_with("head 2.3 cm")
+  expect hint(tab) == "That's just what this guest wants. Press Serve, while it stands!"
+  tab.press("4")
+  expect hint(tab) == "The cup has enough, but its head is short. Add froth, or Serve it as it is."
+  tab.press("1")
+  tab.click("Serve")
+  expect guests(tab)[0].ends_with("Pleased") and guests(tab)[3] == "Priest wants 4.0 cm"
+}
+
+test "a change of mind leaves the cup filling, and then the rest come in their usual order" {
+  set_time_limit(120s)
+  tab = open_feast()
+  tab.press("2")
+  fill_to(tab, 600)
+  tab.press("3")
+  while ledger(tab).cup < 1200 {
+    before = ledger(tab).cup
+    wait(250ms)
+    expect ledger(tab).cup > before + 80 and tab.attribute("Fill the cup", "aria-pressed") == "true"
+  }
+
+  tab.press("f")
+  wait(1s)
+  tab.click("Serve")
+  expect guests(tab)[2].ends_with("Too flat") and tab.count(css(".guests li b")) == 1
+
+  // The scribe has had his, and can't be chosen again.
+  tab.press("3")
+  expect tab.is_disabled("Scribe")
+  for (name, place) in [("Farmer", 0), ("Weaver", 1), ("Priest", 3)] {
+    expect waiting(tab) == name
+    fill_a_cup(tab)
+    tab.click("Serve")
+    expect guests(tab)[place].ends_with("Too flat")
+  }
+
+  expect waiting(tab) == "King"
+}
+
+test "choosing leaves the cook and Pour at their work" {
+  set_time_limit(120s)
+  button = each("Show me", "Pour")
+  tab = open_feast()
+  tab.click(button)
+  wait(1s)
+  tab.press("5")
+  tab.click("Priest")
+  wait(500ms)
+  expect waiting(tab) == "Priest" and tab.is_visible("Stop")
+  expect tab.attribute("Show me", "aria-pressed") == "{button == "Show me"}"
+}
+
+test "a feast that ends with the farmer counts as the best" {
+  set_time_limit(120s)
+  tab = open_feast()
+  tab.press("f")
+  wait(2s)
+  for key in ["5", "4", "3", "2", "1"] {
+    expect best(tab).is_empty()
+    wait(300ms)
+    tab.press(key)
+    tab.press("s")
+  }
+
+  expect order(tab)[0] == "0 of 5 pleased, in 0:03" and best(tab) == ["Best {order(tab)[0]}"]
+}
+
+test "if the priest gets all there is, the other four go without, and a new feast forgets him" {
+  set_time_limit(120s)
+  tab = open_feast()
+  tab.press("4")
+  tab.press("f")
+  wait(28s)
+  tab.click("Serve")
+  expect tab.texts(css(".guests li b"))
+    == ["Went without", "Went without", "Went without", "Too flat", "Went without"]
+  tab.press("5")
+  expect order(tab)[0] == "0 of 5 pleased, in 0:28" and tab.count(css(".guests :enabled")) == 0
+
+  tab.click("Start over")
+  tab.click("Call the guests")
+  expect waiting(tab) == "Farmer"
 }

@@ -4,6 +4,7 @@ import ./camera { Camera }
 import ./paint/tremor { Tremors }
 import ./rules/cook { Cook }
 import ./rules/glaze { Glaze }
+import ./rules/guest { Guest }
 import ./rules/hand { Hand, Target }
 import ./rules/hint { Hint, hint_for }
 import ./rules/journal { Journal }
@@ -118,6 +119,8 @@ pub fn toggle_pouring() {
 }
 
 pub fn call_guests() { saving_result(() => @kitchen.call_guests()) }
+
+pub fn choose(guest: Guest) { @kitchen.choose(guest) }
 
 pub fn toggle_filling() {
   if not @can_toggle_filling { return }
