@@ -38,6 +38,7 @@ h1 em { display: block; color: var(--gold); font-size: 0.72em; font-weight: 400;
 .stage { grid-area: stage; position: relative; overflow: hidden; background: #f0d9aa }
 .stage canvas { position: absolute; inset: 0; width: 100%; height: 100% }
 #jars { outline: none; touch-action: none; user-select: none; -webkit-tap-highlight-color: transparent }
+#jars.choose { cursor: pointer }
 #jars.grab { cursor: grab }
 #jars.grabbing { cursor: grabbing }
 

@@ -1,6 +1,7 @@
 // The page's state, and all the ways in which it changes.
 import storage
 import ./camera { Camera }
+import ./paint/guests
 import ./paint/tremor { Tremors }
 import ./rules/cook { Cook }
 import ./rules/glaze { Glaze }
@@ -77,8 +78,15 @@ pub fn target_at(pixel: Vector) -> Target? {
   @hand.target_at(@kitchen, @camera.to_room(pixel), bead_slack / @camera.scale)
 }
 
-// Only one pointer drags at a time, and any others are ignored.
+// The guest that a press would choose. A jar or its bead in front of a picture comes first.
+pub fn guest_at(pixel: Vector) -> Guest? {
+  guest = try guests.guest_at(@camera.to_room(pixel))
+  if (try @kitchen.feast).can_choose(guest) and target_at(pixel) is none { guest } else { none }
+}
+
+// Only one pointer drags at a time, and any others can only choose a guest.
 pub fn press(id: Int, pixel: Vector) {
+  if guest_at(pixel) is some(guest) { choose(guest) }
   if @pointer is some(other) and other.id != id { return }
   if @hand.press(@kitchen, @camera.to_room(pixel), bead_slack / @camera.scale) {
     @pointer = Pointer { id, pixel }

@@ -14,6 +14,7 @@ const tilt_per_wheel_pixel = 0.0006
 
 pub view Stage() {
   var is_over_target = false
+  var is_over_guest = false
   live description = match session.hand.grip {
     some(held) =>
       "The {held.glaze.name} jar is in the air, above the {held.glaze.other().name} one."
@@ -28,6 +29,7 @@ pub view Stage() {
       role="img"
       tabindex="-1"
       aria-label={@description}
+      class.choose={@is_over_guest}
       class.grab={@is_over_target}
       class.grabbing={session.hand.drag is not none}
       on.mount={await animate(element)}
@@ -35,6 +37,7 @@ pub view Stage() {
       on.pointermove={
         session.move(event.id, xy(event.x, event.y))
         @is_over_target = session.target_at(xy(event.x, event.y)) is not none
+        @is_over_guest = session.guest_at(xy(event.x, event.y)) is not none
       }
       on.pointerup={session.release(event.id)}
       on.pointercancel={session.release(event.id)}

@@ -140,6 +140,54 @@ test "a second finger doesn't steal the drag, or end it" {
   expect is_chocolate(tab, far, -15.0, 60.0)
 }
 
+test "a tap on a picture chooses that guest, unless a jar or its bead is in front of it" {
+  set_time_limit(120s)
+  tab = open_phone()
+  tab.tap("Call the guests")
+  wait(200ms)
+  near = camera_for(tab)
+  touch(tab, near, xy(20.0, 44.0))
+  tab.finger_up()
+  wait(1s)
+  expect tab.has_text(css("#wish"), "The king") and tab.is_disabled("Put down")
+  expect is_chocolate(tab, near, -15.0, 4.0)
+
+  // The jar covers the farmer's face, and is then lifted until only its bead does.
+  var camera = near, hold = xy(-15.0, 10.6)
+  for mouth in [xy(-20.0, 54.0), xy(-20.0, 70.0)] {
+    touch(tab, camera, hold)
+    (camera, hold) = (camera_for(tab, aloft: mouth), mouth - xy(0.0, 10.0))
+    slide(tab, camera, hold)
+    wait(4s)
+    tab.finger_up()
+    expect tab.is_visible("{mouth.y.to_fixed(0)} cm")
+
+    touch(tab, camera, xy(-20.0, 44.0))
+    expect tab.count(css("#jars.grabbing")) == 1 and tab.has_text(css("#wish"), "The king")
+    tab.finger_up()
+  }
+}
+
+test "a second finger chooses a guest while the first drags a jar, but not through the jar" {
+  set_time_limit(120s)
+  tab = open_phone()
+  tab.tap("Call the guests")
+  wait(200ms)
+  far = camera_for(tab, aloft: xy(-20.0, 54.0))
+  touch(tab, camera_for(tab), xy(-15.0, 10.6))
+  slide(tab, far, xy(-20.0, 44.0))
+  wait(4s)
+  for x in [10.0, -20.0] {
+    touch(tab, far, xy(x, 38.0), finger: 2)
+    tab.finger_up(finger: 2)
+    expect tab.has_text(css("#wish"), "The priest")
+  }
+
+  slide(tab, camera_for(tab, aloft: xy(-20.0, 70.0)), xy(-20.0, 60.0))
+  wait(4s)
+  expect tab.is_visible("70 cm")
+}
+
 test "an interrupted touch leaves the jar where it is, and the next touch works" {
   tab = open_phone()
   far = camera_for(tab, aloft: xy(-15.0, 70.0))

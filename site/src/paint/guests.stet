@@ -14,7 +14,20 @@ const gold = "#e6a83c"
 const teal = "#5aa3a2"
 const unfilled = "#0000"
 
-pub fn place_of(guest: Guest) -> Vector { xy(10.0 * F64(Int(guest) - 2), 44.0) }
+// The panels are this far apart, and each reaches this far above and below its face.
+const spacing = 10.0
+const panel_top = 11.5
+const panel_bottom = -12.0
+
+pub fn place_of(guest: Guest) -> Vector { xy(spacing * F64(Int(guest) - 2), 44.0) }
+
+// Whose picture is at a point of the wall. The crack between two belongs to the nearer.
+pub fn guest_at(point: Vector) -> Guest? {
+  Guest.all.first_where(guest => {
+    from_face = point - place_of(guest)
+    from_face.x.abs() <= spacing / 2.0 and panel_bottom <= from_face.y <= panel_top
+  })
+}
 
 pub fn draw(pen: Pen, feast: Feast) {
   for guest in Guest.all {
@@ -32,7 +45,7 @@ pub fn draw(pen: Pen, feast: Feast) {
 // The panel of whoever is waiting is lit.
 fn draw_panel(pen: Pen, is_waiting: Bool, caption: Str) {
   pen.begin_path()
-  pen.round_rect(-4.8, -12, 9.6, 23.5, 1)
+  pen.round_rect(-4.8, panel_bottom, 9.6, panel_top - panel_bottom, 1)
   brush.fill(pen, if is_waiting { "#f5c142" } else { "#ecd3a0" })
   brush.add_line(pen, [xy(-4.8, -8.6), xy(4.8, -8.6)])
   brush.stroke(pen, "#a4401f", if is_waiting { 0.6 } else { 0.25 })

@@ -1,5 +1,5 @@
 import test_tabs { BrowserTab, TestColor, css, wait }
-import ../helpers { camera_for, fill_to, open_feast }
+import ../helpers { camera_for, fill_to, ledger, open_feast, open_page, point_at }
 
 with test_tabs
 
@@ -61,5 +61,59 @@ test "whoever is waiting is lit, and each remark has a face of its own" {
     face = face_of(tab, guest)
     expect faces.all(other => are_unlike(face, other))
     faces.push(face)
+  }
+}
+
+fn click_wall(tab: BrowserTab, x: F64, y: F64) {
+  point_at(tab, camera_for(tab), xy(x, y))
+  tab.pointer_down()
+  tab.pointer_up()
+  wait(200ms)
+}
+
+test "only the chosen guest is lit, whether by a key, a name or a picture" {
+  set_time_limit(120s)
+  tab = open_page()
+  click_wall(tab, 20.0, 44.0)
+  tab.click("Call the guests")
+  wait(1s)
+  expect lit_guests(tab) == [:farmer]
+  before = ledger(tab)
+
+  tab.press("5")
+  wait(200ms)
+  expect lit_guests(tab) == [:king]
+  tab.click("Scribe")
+  wait(200ms)
+  expect lit_guests(tab) == [:scribe]
+  click_wall(tab, -10.0, 44.0)
+  expect lit_guests(tab) == [:weaver] and ledger(tab) == before
+  expect tab.texts(css("#wish")) == ["The weaver wants 1,200 units, head 2.0 cm"]
+}
+
+test "a picture takes a click right to its corners, and the wall around them takes none" {
+  set_time_limit(120s)
+  tab = open_feast()
+  wait(1s)
+  for (x, y, guest) in [
+    (24.5, 55.0, Guest.king), (14.5, 32.5, :priest), (-24.5, 32.5, :farmer), (-4.5, 55.0, :scribe),
+    (25.5, 44.0, :scribe), (-25.5, 44.0, :scribe), (10.0, 56.0, :scribe), (10.0, 31.5, :scribe),
+  ] {
+    click_wall(tab, x, y)
+    expect lit_guests(tab) == [guest]
+  }
+}
+
+test "clicking a picture leaves the cook, Pour and Fill the cup at their work" {
+  set_time_limit(120s)
+  button = each("Show me", "Pour", "Fill the cup")
+  tab = open_feast()
+  tab.click(button)
+  click_wall(tab, 20.0, 44.0)
+  expect tab.has_text(css("#wish"), "The king")
+  expect if button == "Pour" {
+    tab.is_visible("Stop")
+  } else {
+    tab.attribute(button, "aria-pressed") == "true"
   }
 }
