@@ -55,7 +55,7 @@ h1 em { display: block; color: var(--gold); font-size: 0.72em; font-weight: 400;
 }
 #lens.shown { opacity: 1; visibility: visible }
 
-/* Its figures never wrap, since that would resize the stage as the cup fills. */
+/* Its figures never wrap, and its note keeps its room when the feast ends, since either would resize the stage. */
 .serving {
   grid-area: serving;
   display: flex;
@@ -68,6 +68,8 @@ h1 em { display: block; color: var(--gold); font-size: 0.72em; font-weight: 400;
 }
 .serving .order { flex: 0 1 21rem; min-width: 0; font-size: min(1em, 4.2vw); font-variant-numeric: tabular-nums }
 .serving p { margin: 0; color: var(--faded); line-height: 1.25rem; white-space: nowrap }
+.serving small { display: block; color: var(--gold); font-size: 0.75rem; line-height: 1rem }
+.serving small.spent { visibility: hidden }
 .serving b { color: var(--cream); font-weight: 600 }
 .serving strong { color: var(--gold); font: 600 1.15rem / 1 var(--font-heading) }
 .serving .actions { display: flex; gap: 0.6rem }
@@ -194,7 +196,8 @@ aside h2 small { color: var(--faded); font: 0.8rem var(--font-sans) }
       "panel" auto / minmax(0, 1fr);
     height: auto;
   }
-  /* At a feast, the stage gives way on a short screen, so that all the buttons stay in view. */
+  /* At a feast, the heading gives way, and on a short screen the stage, so that all the buttons stay in view. */
+  .app:has(.order) > header { padding-block: 0.2rem }
   .app:has(.order) { --least-stage: clamp(10rem, 100svh - 19rem, 20rem) }
   .app > header { padding: 0.7rem 1rem }
   .app > header p { display: none }
@@ -217,6 +220,8 @@ aside h2 small { color: var(--faded); font: 0.8rem var(--font-sans) }
       "panel controls" auto / 15.5rem minmax(0, 1fr);
   }
   .serving { margin-top: 0.5rem; padding-inline: 0.8rem }
+  .serving:has(.order) { margin-top: 0.2rem }
+  .app:has(.order) > header { padding-top: 0.2rem }
   .serving p span { display: block }
   .app:has(.order) h1, .app:has(.order) h1 em { display: inline; font-size: 1.1rem }
   .serving button { min-width: 5rem; padding-inline: 0.7rem }

@@ -32,6 +32,10 @@ pub view About() {
         "the last. Raise the froth from jar to jar, fill the cup, and serve it before it drains. "
         "Waste too much, and someone goes without."
       </p>
+      <p>
+        "To choose who drinks next, click or tap a guest's picture or their name in the list, or "
+        "press 1 to 5. The best head comes out first, so you may want to begin with the king."
+      </p>
       <shortcuts.Sheet commands={keys.commands}/>
       <button class="primary" on.click={@is_open = false}>"Back to the jars"</button>
     </dialog.Dialog>

@@ -48,6 +48,9 @@ view Order(feast: Feast) {
       }
     </p>
     <p id="cup">"The cup has " <Amount units={@cup.units()} head={head_on(@cup)}/></p>
+    <small id="how-to-choose" class.spent={feast.is_over()}>
+      "To choose a guest, tap one or press 1–5."
+    </small>
   </div>
 }
 

@@ -315,3 +315,21 @@ test "if the priest gets all there is, the other four go without, and a new feas
   tab.click("Call the guests")
   expect waiting(tab) == "Farmer"
 }
+
+test "About says how to choose, and so does the bar until the feast ends, with no jump of the stage" {
+  set_time_limit(120s)
+  note = "To choose a guest, tap one or press 1–5."
+  tab = open_page()
+  tab.click("About")
+  for words in ["click or tap a guest's picture or their name", "Choose the king"] {
+    expect tab.has_text(css("dialog"), words)
+  }
+
+  tab.click("Back to the jars")
+  expect not tab.is_visible(note)
+  tab.click("Call the guests")
+  expect tab.is_visible(note)
+  stage = tab.bounding_box(css(".stage"))
+  hurry_through(tab, 0s)
+  expect not tab.is_visible(note) and tab.bounding_box(css(".stage")) == stage
+}

@@ -45,7 +45,8 @@ test "at a feast, a phone shows the guest's wish, the cup, the stage and the but
   wait(200ms)
 
   buttons: List<Text> = ["Fill the cup", "Serve", "Pour", "Height", "Show me", "Start over"]
-  for part in buttons + [jars(), css("#wish"), css("#cup"), css(".controls [role=status]")] {
+  words = [css("#wish"), css("#cup"), css("#how-to-choose"), css(".controls [role=status]")]
+  for part in buttons + [jars()] + words {
     box = tab.bounding_box(part)
     expect box.x >= 0.0 and box.x + box.width <= F64(width) and box.width >= 40.0
     expect box.y >= 0.0 and box.y + box.height <= F64(height)
