@@ -211,6 +211,11 @@ aside h2 small { color: var(--faded); font: 0.8rem var(--font-sans) }
   .app > aside { padding: 0.5rem 1rem 1rem; overflow: visible }
 }
 
+/* Beside the panel, a narrow window leaves little room for the feast's two buttons. */
+@media (max-width: 38rem) and (orientation: landscape) {
+  .serving button { min-width: 5rem; padding-inline: 0.7rem }
+}
+
 @media (max-height: 30rem) and (width > 35rem) {
   .app {
     grid-template:

@@ -1,5 +1,5 @@
 import test_tabs { BrowserTab, TestColor, css, open_blank_tab, wait }
-import ./helpers { camera_for, is_chocolate, jars, ledger, lift, open_feast, open_page, point_at }
+import ./helpers { camera_for, is_chocolate, jars, ledger, lift, open_page, point_at }
 import ./rules/grip { bead_of }
 import ./rules/pose { Pose }
 import ./rules/space { Vector }
@@ -82,7 +82,10 @@ test "at any size of window, every control keeps its name and fits across it" {
 
 test "at any size of window, Serve is beside Fill the cup" {
   set_time_limit(120s)
-  tab = open_feast()
+
+  // A touch screen has larger buttons.
+  tab = if each(false, true) { open_phone() } else { open_page() }
+  tab.click("Call the guests")
   for width in [320, 360, 480, 560, 561, 600, 700, 850, 900, 960, 961, 1280] {
     for height in [375, 481, 800, 1000] {
       tab.resize(width, height)
