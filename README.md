@@ -68,17 +68,23 @@ The proofs are about calls that return, and don't show that the page can't panic
 **Fill the cup** pours about 400 units a second from 30 cm, until it's pressed again or the jar is empty, and leaves Height alone. By hand, the guide is also green where its whole spread goes into the cup, with the same promise until the cup is full. That green is 3 cm wide at 30 cm, and gone by 55. All of this is only tested.
 
 **The guests** are the farmer, the weaver, the scribe, the priest and the king. Each wants 1,200 units, with a head of 1, 2, 3, 4 and 5 cm in turn. It's proved that:
-- serving gives whoever is waiting exactly the cup's liquid and froth, and leaves the cup empty, and that it does nothing if the cup is empty or nobody is waiting;
+- serving gives whoever is waiting exactly the cup's liquid and froth, judged by their own wish, gives nobody else anything and leaves the cup empty, and that it does nothing if the cup is empty or nobody is waiting;
 - "Served" is the sum of those cups, and nothing short of Start over changes a guest's cup or remark once it's given;
 - a guest's remark on a cup is "Too little" under 1,200 units, else "Too flat" if the head is short to the nearest millimeter, and else "Pleased".
 
-**The turn** goes to the first guest in that order who has no cup, at the call and after each Serve. Choosing another makes them the one who's waiting, at any time, and disturbs nothing else. A jar or its bead in front of a picture takes the press.
+**The turn** can be given to any guest who has no cup. It's proved that:
+- at the call and after each Serve, it's the turn of the first guest in the usual order who has no cup, and time passing never hands it on, so with no choosing they come from the farmer to the king;
+- during a feast, choosing a guest who has no cup makes them the one who's waiting, and any other choice does nothing;
+- choosing moves no jar and no chocolate, and changes nobody's cup;
+- someone is waiting for as long as the feast goes on, and it's never a guest who has had a cup.
+
+Which guest a key, a name or a picture chooses is only tested, and so is that a jar or its bead in front of a picture takes the press. So is that the wall, the list and the bar show the guest who's waiting, and that Pour, Fill the cup and the cook carry on.
 
 **The feast ends** just when all five have been served, in any order, or spilled and served together exceed 6,800 units, which is proved. That the rest "Went without", the result's count and time, and that filling stops are only tested.
 
 **The best feast** has the most guests pleased, and then the least time. It's proved that offering a result leaves the better of it and the old best. That each finished feast is offered, and that the best is saved, are only tested.
 
-**The hints** are proved to say that it's all on the floor only when all 8,000 units are, and to call a cup just right only if it would please. That following them pleases all five is only tested, with up to two seconds to read each. Their guess that the jars have froth enough is a rule of thumb, for an empty cup.
+**The hints** are proved to say that it's all on the floor only when all 8,000 units are, and to call a cup just right only if it would please whoever is waiting. That following them pleases all five is only tested, in the usual order and with up to two seconds to read each. Their guess that the jars have froth enough is a rule of thumb, for an empty cup.
 
 ## What was decided
 
@@ -122,7 +128,7 @@ The ticket for choosing a guest leaves these open.
 
 | In site/src | |
 |-|-|
-| rules/ | The simulation, with no vars or views. Start at kitchen.stet, which has the tick and the main claims. account.stet has the formulas that those claims hold it to, guide.stet says what the dotted guide shows, and feast.stet keeps the guests' cups |
+| rules/ | The simulation, with no vars or views. Start at kitchen.stet, which has the tick and the main claims. account.stet has the formulas that those claims hold it to, guide.stet says what the dotted guide shows, and feast.stet keeps the guests' cups and whose turn it is |
 | paint/ | The drawing, which never changes the simulation |
 | session.stet | The page's state |
 | twin.tests | The twin that the tests of the drawing run beside the page |

@@ -60,11 +60,28 @@ pub type Kitchen {
     feast.is_over() == (has_served_all(feast) or @floor.units() + feast.served() > 6800)
   }
 
+  // While it goes on, someone is always waiting, and it's never a guest who has had a cup.
+  claim if @feast is some(feast) {
+    if feast.waiting() is some(guest) {
+      not feast.is_over() and feast.cup_of(guest) is none
+    } else {
+      feast.is_over()
+    }
+  }
+
   // Whatever is done, nobody gets a second cup or changes their remark, and the end stays put.
   claim every method { keeps_its_past(old @feast, @feast) }
 
 spec fn has_served_all(feast: Feast) -> Bool {
   every guest: Guest { feast.cup_of(guest) is not none }
+}
+
+// Nobody who's still without a cup comes before the guest who's waiting.
+spec fn is_usual_turn(feast: Feast) -> Bool {
+  guest = feast.waiting() else return true
+  every other: Guest {
+    if Int(other) < Int(guest) { feast.cup_of(other) is not none }
+  }
 }
 
 spec fn keeps_its_past(before: Feast?, after: Feast?) -> Bool {
@@ -155,11 +172,27 @@ pub fn Kitchen.tally(self) -> Tally {
 
 // A batch only ever has one feast.
 pub fn Kitchen.call_guests(edit self) {
+  claim if old @feast is none {
+    @feast is some(feast) and (feast.is_over() or feast.waiting() == :farmer)
+  } else {
+    identical(self, old self)
+  }
+
   if @feast is none { @feast = Feast(@ticks) }
   if edit @feast is some(feast) { feast.end_if_due(@floor.count_units(), @ticks) }
 }
 
 pub fn Kitchen.choose(edit self, guest: Guest) {
+  claim if old @feast is some(was) and not was.is_over() and was.cup_of(guest) is none {
+    @waiting() == guest
+  } else {
+    identical(self, old self)
+  }
+
+  // Nothing changes but whose turn it is.
+  claim identical(self, Kitchen { ..old self, feast: @feast })
+  claim @feast?.cups == old @feast?.cups and @feast?.ended_at == old @feast?.ended_at
+
   if edit @feast is some(feast) { feast.choose(guest) }
 }
 
@@ -181,6 +214,13 @@ pub fn Kitchen.serve(edit self) {
       and @cup.units() == 0
   } else {
     identical(self, old self)
+  }
+
+  // It's judged by that guest's wish, and a choice only lasts for the one cup.
+  claim if old @waiting() is some(guest) and old @cup.units() > 0 {
+    @feast is some(feast)
+      and feast.remark_of(guest) == guest.remark_on(old @cup.contents.portion())
+      and is_usual_turn(feast)
   }
 
   if @can_serve() and edit @feast is some(feast) {
@@ -217,8 +257,9 @@ pub fn Kitchen.step(edit self, grip: Grip?) -> Report {
   claim @floor.units() >= old @floor.units()
   claim @floor.units() == old @floor.units() + spilled_by(result.landings)
 
-  // Nobody is served by time passing.
+  // Nobody is served by time passing, and the turn stays where it is unless the feast ends.
   claim @feast?.cups == old @feast?.cups
+  claim @waiting() is none or @waiting() == old @waiting()
 
   // No unit moves from one pour to another, between leaving its jar and landing.
   claim every number: Int? {
