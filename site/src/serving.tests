@@ -284,6 +284,26 @@ test "choosing leaves the cook and Pour at their work" {
   expect tab.attribute("Show me", "aria-pressed") == "{button == "Show me"}"
 }
 
+test "a feast from the king to the farmer pleases all five" {
+  set_time_limit(300s)
+  tab = open_feast()
+  tab.type("Height", "120")
+  for (name, pours) in [("King", 2), ("Priest", 1), ("Scribe", 1), ("Weaver", 1), ("Farmer", 1)] {
+    expect best(tab).is_empty()
+    tab.click(name)
+    for _ in 0..pours {
+      tab.click("Pour")
+      expect becomes_true(15s, () => tab.is_visible("Pour"))
+    }
+
+    fill_a_cup(tab)
+    tab.click("Serve")
+  }
+
+  expect order(tab)[0].starts_with("5 of 5 pleased, in 1:")
+    and best(tab) == ["Best {order(tab)[0]}"]
+}
+
 test "a feast that ends with the farmer counts as the best" {
   set_time_limit(120s)
   tab = open_feast()
