@@ -23,7 +23,12 @@ Only the best feast is saved, so a reload starts a fresh batch. With Node 22.15 
 
 ## Its rules
 
-**Chocolate is counted in whole units.** It's proved that the two jars, their froth, the cup, and what's in the air, spilled and served always add up to 8,000, and that the seven figures that are worked out for the ledger are those amounts. It's also proved that in a tick the spills grow by just what lands outside the jars and the cup, and never shrink. That the page shows each figure beside the right label is only tested.
+Time moves in *ticks*, 120 to the second. The proofs are about the rules behind the page, and don't show that it can't panic. That each control calls on the right rule, and that the page shows the right figure, guest and hint, is only tested. So is anything else that isn't called proved here, such as the slosh, the stream's fall, the aim, the cook and the layout.
+
+**Chocolate is counted in whole units.** It's proved that:
+- the two jars, their froth, the cup, and what's in the air, spilled and served always add up to 8,000;
+- the ledger's seven figures are those amounts;
+- in any tick, the spills grow by just what lands outside the jars and the cup.
 
 **It pours only when its surface is above the lip.** It's proved that in any tick:
 - no liquid leaves a jar unless the liquid's level is above the lower lip, and no froth unless the top of the froth is, whatever lands in the jar meanwhile;
@@ -31,20 +36,23 @@ Only the best feast is saved, so a reload starts a fresh batch. With Node 22.15 
 
 Working out those two levels is only tested, against counting the squares under them. So is how fast a jar pours, and that froth does slide off when it should.
 
-**New froth depends on the speed and the amount that land in liquid.** It's proved that after any tick each jar holds exactly the liquid and the froth that come of pouring, then taking in each landing in turn, and then draining, where:
-- a landing makes `units × (speed − 140) / 1,800` of froth, with the speed in whole cm/s, the remainder carried over, and never more froth than what landed;
+**New froth depends on the speed and the amount that land in liquid.** In each tick a jar pours, takes in whatever lands in it, and drains. It's proved that it ends with exactly the liquid and the froth that these rules give:
+- liquid that lands makes `units × (speed − 140) / 1,800` of froth, with the speed in whole cm/s, and never more froth than what landed;
 - it makes none at 140 cm/s or less, or in a jar that has under 200 units of liquid as it lands;
-- a 6,000th of the froth drains back into the liquid, with the remainder carried over, and with a head of under 100 units draining as fast as one of 100.
+- a 6,000th of the froth drains back into the liquid, and a head of under 100 units drains as fast as one of 100;
+- any fraction of a unit is carried over to the next time.
 
-It's also proved that more or faster never makes less, that the tick reports the froth that each landing really made, and that the froth on the jars, in the cup and in the air grows in no other way.
+It's also proved that landing more or faster never makes less froth, and that a tick makes froth in no other way.
 
-These proofs start from a landing's jar, speed and amount. Which jar a drop lands in, its speed there, and whether a unit of it splashes back up are only tested. So is the rule that chocolate in a jar only gets out by its mouth, even if it has fallen back into the jar that poured it.
+Which jar a drop lands in, its speed there, and whether a unit of it splashes back up are only tested. So is the rule that chocolate in a jar only gets out by its mouth, even if it has fallen back into the jar that poured it.
 
 **A green guide is a promise.** Tip a jar that has come to rest where the guide is green, no faster than a held T, and its stream goes into the other jar, apart from splashes and a stray bead. From 40 to 120 cm the green spans 5 cm. Both are only tested, by pouring from each end of the green at many heights and paces, and both have an exception near the top, under "What was decided".
 
-Once liquid is pouring by hand, the guide goes by the real flow. While that's missing, the guide is red and shows where it will land, and the hint says so. It's proved that the hint never says to tip while the guide is red, and that it warns just when the guide shows a miss and neither Pour nor Fill the cup is running. That the guide is right about the miss is only tested.
+Once liquid is pouring by hand, the guide goes by the real flow. While that's missing, the guide is red and shows where it will land, and the hint says so. It's proved that the hint never says to tip while the guide is red, and that it warns of a miss just when the guide shows one, except during Pour or Fill the cup. That the guide is right about the miss is only tested.
 
-**Chocolate counts toward the pour in which it left its jar,** whenever it lands, and so do its splashes and the froth that it makes. It's proved that no unit changes from one pour to another in the air, that no pour is listed twice, and that when a tick is added to a pour, it gains the spills and the froth of its own landings and no others. Which pour a drop is given as it leaves the lip is only tested. So is adding each tick to each listed pour once, and that new froth is put down to the drop that made it.
+It's also proved that no hint speaks of the dotted line or the bead while the jar is too low to have them, or says to go higher while Height shows 120 cm.
+
+**Chocolate counts toward the pour in which it left its jar,** whenever it lands, and so do its splashes and the froth that it makes. It's proved that no drop changes from one pour to another in the air, that no pour is listed twice, and that a pour is only credited with the spills and the froth of its own drops. Which pour a drop is given as it leaves the lip is only tested. So is that each landing is counted just once, and that new froth is put down to the drop that made it.
 
 **What you see** is only tested. Page tests read pixels back to check:
 - the chocolate in a standing jar and a tipped one, and that a slosh is high at the lip that it slops over;
@@ -57,13 +65,13 @@ Once liquid is pouring by hand, the guide goes by the real flow. While that's mi
 
 Several of these learn where to look from a twin of the page, which runs the same rules beside it. They show that the picture follows the rules, and not that the rules are right. The rest of the painting, such as the patterns, the room and the ripples on bare chocolate, was checked by eye.
 
-The proofs are about calls that return, and don't show that the page can't panic. Nothing is left to a check at run time, apart from the language's own guards. Of the other hints for pouring, it's proved only that none asks for the dotted line or the bead while the jar is too low to have them, and that the two that ask for more height aren't given while Height shows 120 cm. Everything else is only tested: the slosh, the stream's fall, the aim, the cook, the controls and the layout. The sound's notes are tested, but nobody has listened to it.
+The sound's notes are tested, but nobody has listened to it.
 
 ## The feast
 
 **Call the guests** starts a feast with whatever is in the jars, and sets an empty cup between them. Only Start over allows another.
 
-**The cup** is 10 cm wide and 6 cm deep, and chocolate lands, froths, drains and overflows there as in a jar. What's proved above about a jar's lip and its froth is proved of the cup too, so in a tick it loses only what has risen above its rim. Its sizes are only tested, and so is that its overflow counts toward the newest pour.
+**The cup** is 10 cm wide and 6 cm deep, and chocolate lands, froths, drains and overflows there as in a jar. What's proved above about a jar's lip and its froth is proved of the cup too, so until it's served it loses nothing unless its liquid or its froth is above the rim. How much then runs off is only tested. So are its sizes, and that its overflow counts toward the newest pour.
 
 **Fill the cup** pours about 400 units a second from 30 cm, until it's pressed again or the jar is empty, and leaves Height alone. By hand, the guide is also green where its whole spread goes into the cup, with the same promise until the cup is full. That green is 3 cm wide at 30 cm, and gone by 55. All of this is only tested.
 
@@ -78,13 +86,15 @@ The proofs are about calls that return, and don't show that the page can't panic
 - choosing moves no jar and no chocolate, and changes nobody's cup;
 - someone is waiting for as long as the feast goes on, and it's never a guest who has had a cup.
 
-Which guest a key, a name or a picture chooses is only tested, and so is that a jar or its bead in front of a picture takes the press. So is that the wall, the list and the bar show the guest who's waiting, and that Pour, Fill the cup and the cook carry on.
+Which guest a key, a name or a picture chooses is only tested, and so is that a jar or its bead in front of a picture takes the press. So is that Pour, Fill the cup and the cook carry on through a choice.
 
-**The feast ends** just when all five have been served, in any order, or spilled and served together exceed 6,800 units, which is proved. That the rest "Went without", the result's count and time, and that filling stops are only tested.
+**The feast ends** when all five have been served, in any order, or when more than 6,800 units have been spilled or served in all. It's proved that it ends then, and only then. The result's count and time are only tested. So is that filling stops, and that any guest without a cup "Went without".
 
-**The best feast** has the most guests pleased, and then the least time. It's proved that offering a result leaves the better of it and the old best. That each finished feast is offered, and that the best is saved, are only tested.
+**The best feast** has the most guests pleased, and then the least time. It's proved that when a result is compared with the best so far, the better one is kept. That every finished feast is compared, and that the best is saved, are only tested.
 
-**The hints** are proved to say that it's all on the floor only when all 8,000 units are, and to call a cup just right only if it would please whoever is waiting. That following them pleases all five is only tested, in the usual order and with up to two seconds to read each. Their guess that the jars have froth enough is a rule of thumb, for an empty cup.
+**The hints** are proved to say that it's all on the floor only when all 8,000 units are, and to call a cup "just what this guest wants" only if it would please them at that moment. "That's enough", while the cup fills, goes by its units and not its head.
+
+Nothing is proved of "This guest wants more froth" or "That should be froth enough". They guess from the froth on both jars, ignore the head on a part-filled cup, and can be wrong either way. That following the hints pleases all five is only tested: in the usual order, with up to two seconds to read each hint, and 0.4 seconds to stop each fill.
 
 ## What was decided
 
