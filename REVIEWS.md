@@ -28,3 +28,26 @@ README.md called this hint a rule of thumb, but here the page's own figures cont
 - **"That should be froth enough" counts the froth on both jars, but only one fills the cup.** Call the guests, let Pour run once from 120 cm, press Pour again, and press Put down after five seconds. The hint says to fill the cup. That cup has 0.6 cm, and the farmer says "Too flat".
 - **Following the hints needs a quick stop.** With two seconds to read each hint, and half a second to stop each fill, only four guests are pleased in the usual order. This was seen on the rules alone.
 - **A phone on its side (844 × 390) shows no hints until the guests are called,** so there only the red guide warns of a miss.
+
+## 2027-01-09, a second look, at the pouring
+
+This one left choosing a guest alone. The program hasn't changed, so all that's above still stands.
+
+**Tried on the page, in Chromium:** a jar that's left tipped, dragging during Pour, Show me twice running, a cup that's left to overflow, the best feast in two tabs and after a reload, resizing in the middle of a pour, the keys after a click on plain text, a double click on Call the guests, and About and the panel on small screens.
+
+**Tried on the rules alone:** Stop, Put down, Fill the cup and a jump of Height at every half second of a pour, with and without a head, and 800 random runs of those buttons, none of which spilled 1% of the batch. In 300 runs of wild dragging and tipping, checked against separate formulas, no liquid left from below a lip, landings made the right froth, and no drop stuck in the air.
+
+### Bug
+
+**A jar that's left tipped lists each late drip as a new pour, until the real one is pushed off the list.**
+- *Input:* On a fresh page, press ← once, ↑ six times and → seven times, and let the jar settle. Press T 26 times, about ten a second, and then touch nothing for 65 seconds.
+- *Right:* "Latest pours" has one line, "1 from 60 cm +38 froth clean". The jar was tipped once and never moved again, and README.md says that no pour is listed twice.
+- *Seen:* That line is alone for 20 seconds. Pours 2, 3 and 4 have appeared by 40 seconds, each "from 60 cm +0 froth clean", and each a drip of one unit. By 65 seconds the list is 5, 4, 3 and 2, and the pour that moved 900 units is gone.
+
+On the rules alone, all 18 tries gave three to five such pours within four minutes, at six tilts, with and without a head. The ledger stays right.
+
+### For the owner to decide
+
+README.md names both of these gaps.
+- **Doing what Pour's hint says, by dragging, can spill most of the batch.** Press ←, and then Pour. The hint says "Raise the jar as it pours". After three seconds, drag the jar straight up to the top, and keep hold of it. Pour stops aiming, and 6,266 units go on the floor, while the hint says "Watch the head rise". Only the red guide warns of it, and the stream nearly hides that. From 40 cm it spilled 1,853, and from 60 cm only 16. Raising it by Height is safe. Should Pour keep its aim under a drag, or the hint warn of the miss?
+- **The hints go in a circle over a flat cup.** Call the guests, and fill a cup at once. The hint says "Add froth, or Serve it as it is", and not how. Let Pour run, and it says the same. Press Fill the cup, and before anything has landed it says "That's enough. Press Fill the cup again to stop, and then Serve", with the head at 0.0 cm. Stop, and it says "Add froth" again. Should "That's enough" wait for the head?
