@@ -24,6 +24,8 @@ pub type Hand {
   // The height at which a jar was last left, to which the next is lifted.
   last_height: F64 = 60.0,
 }
+  // The bead takes over from a steady pour, so the two never tip the jar at once.
+  claim @steady_pour is none or @drag is not some(:bead(_))
 
 pub fn Hand.new() -> Hand { Hand {} }
 
@@ -48,6 +50,13 @@ pub fn Hand.target_at(self, kitchen: Kitchen, point: Vector, slack: F64) -> Targ
 
 // Takes hold of whatever is at `point`, and returns false if nothing is.
 pub fn Hand.press(edit self, kitchen: Kitchen, point: Vector, slack: F64) -> Bool {
+  // Taking hold of the jar that's pouring steadily leaves it and its pour as they are.
+  claim if old @is_pouring()
+    and old @grip is some(held)
+    and old @target_at(kitchen, point, slack) == :jar(held.glaze) {
+    identical(self, Hand { ..old self, drag: @drag })
+  }
+
   target = @target_at(kitchen, point, slack) else return false
   glaze = match target {
     :jar(glaze) => glaze
@@ -63,6 +72,17 @@ pub fn Hand.press(edit self, kitchen: Kitchen, point: Vector, slack: F64) -> Boo
 }
 
 pub fn Hand.drag_to(edit self, point: Vector) {
+  // No drag ends a steady pour, or moves its jar sideways or tips it.
+  claim identical(@steady_pour, old @steady_pour)
+  claim if @is_pouring() and old @grip is some(was) {
+    @grip is some(held)
+      and held.glaze == was.glaze
+      and identical((held.pose.mouth.x, held.pose.tilt), (was.pose.mouth.x, was.pose.tilt))
+  }
+
+  // While the cup fills, it doesn't change the height either.
+  claim if @is_filling() { identical(self, Hand { ..old self, drag: @drag }) }
+
   drag = @drag else return
   if edit @grip is some(held) {
     match drag {
@@ -183,6 +203,17 @@ pub fn Hand.step(edit self, kitchen: Kitchen) -> Grip? {
   }
 
   if @drag is none { @grip.map(held => paced(held, jar.pose())) } else { @grip }
+}
+
+// A steady pour carries its jar in just the same way whether or not that's being dragged.
+pub proof fn steers_alike_under_a_drag(hand: Hand, kitchen: Kitchen) {
+  require hand.is_pouring(), hand.grip is some(held) and kitchen.jar(held.glaze).units() > 0
+  claim identical(next_grip(hand, kitchen), next_grip(Hand { ..hand, drag: none }, kitchen))
+}
+
+spec fn next_grip(hand: Hand, kitchen: Kitchen) -> Grip? {
+  var trial = hand
+  trial.step(kitchen)
 }
 
 // A jar that's sent somewhere goes at an arm's pace, by heading for a point a little way ahead.

@@ -1,7 +1,7 @@
 import ./glaze { Glaze }
 import ./guest { Guest, head_on }
 import ./host { Host }
-import ./person
+import ./person { Across, Ticks, Up }
 
 test "the cup fills at about 400 units a second from 30 cm, whatever the head" {
   var host = Host()
@@ -59,6 +59,51 @@ test "Height and a touch on the jar don't move it while it fills the cup" {
   host.run(240)
   expect host.hand.is_filling() and host.kitchen.red.lip().y.is_near(30.0, 0.1)
   expect host.hand.shown_height() == 95 and host.kitchen.tally().spilled == 0
+}
+
+type Brief = Int where 0 <= it <= 80
+data Tug { x: Across, y: Up, ticks: Brief, lets_go: Bool }
+
+test "any drag does to Pour just what Height would, and does nothing to Fill the cup" (
+  into: Shape,
+  is_held_first: Bool,
+  delay: Ticks,
+  tugs: [Tug; 6],
+) {
+  set_time_limit(120s)
+  var host = Host()
+  host.lift_to(60.0)
+  host.run(120)
+  var plain = copy host
+  var below_mouth = if is_held_first { grab_red(edit host) } else { 0.0 }
+  start(edit host, into, delay)
+  start(edit plain, into, delay)
+  for tug in tugs {
+    if host.hand.drag is none { below_mouth = grab_red(edit host) }
+    person.make(:drag(tug.x, tug.y), edit host.hand, host.kitchen)
+    if into == :jar { plain.lift_to((F64(tug.y) + below_mouth).clamp(30.0, 120.0)) }
+    host.run(tug.ticks)
+    plain.run(tug.ticks)
+    if tug.lets_go { host.hand.release() }
+    expect host.kitchen.red.pose() == plain.kitchen.red.pose()
+    expect host.hand.is_pouring() and host.hand.shown_height() == plain.hand.shown_height()
+  }
+
+  while host.hand.is_pouring() and host.kitchen.cup.units() < 1200 { host.run(1) }
+  expect host.kitchen.tally().spilled < if into == :jar { 100 } else { 50 }
+}
+
+// Returns how far below the mouth the press is.
+fn grab_red(edit host: Host) -> F64 {
+  place = host.kitchen.red.pose()
+  point = place.to_room(xy(0.0, -10.0))
+  expect host.hand.press(host.kitchen, point, 0.0)
+  place.mouth.y - point.y
+}
+
+fn start(edit host: Host, into: Shape, ticks: Int) {
+  if into == :jar { host.hand.start_pouring(host.kitchen) } else { host.start_filling() }
+  host.run(ticks)
 }
 
 test "Pour and Fill the cup take over from each other, without a trail of spills" {
