@@ -8,7 +8,7 @@ It's written in Stet and draws on a 2D canvas. Stet's pages are experimental, an
 
 - **Drag a jar** into the air, and it stays there. A dotted guide shows the spread from a gentle stream to a heavy one, and is green when all of that goes into the other jar.
 - **Pull its jade bead,** or turn the wheel, to tip it. A scroll that's more sideways than up or down does nothing.
-- **Pour** aims and tips for you, and leaves you the height, which you can change as it pours.
+- **Pour** aims and tips for you, and leaves you the height, which you can change as it pours, by Height or by dragging the jar.
 - **Show me** has the cook make five pours, starting with whatever is in the jars.
 - **Call the guests** sets out a cup. **Fill the cup** (F) pours into it until you press it again, and **Serve** (S) hands it over.
 - **Choose who drinks next** by clicking or tapping a guest's picture or their name in the list, or with the keys 1 to 5.
@@ -48,9 +48,16 @@ Which jar a drop lands in, its speed there, and whether a unit of it splashes ba
 
 **A green guide is a promise.** Tip a jar that has come to rest where the guide is green, no faster than a held T, and its stream goes into the other jar, apart from splashes and a stray bead. From 40 to 120 cm the green spans 5 cm. Both are only tested, by pouring from each end of the green at many heights and paces, and both have an exception near the top, under "What was decided".
 
-Once liquid is pouring by hand, the guide goes by the real flow. While that's missing, the guide is red and shows where it will land, and the hint says so. It's proved that the hint never says to tip while the guide is red, and that it warns of a miss just when the guide shows one, except during Pour or Fill the cup. That the guide is right about the miss is only tested.
+Once liquid is pouring by hand, the guide goes by the real flow. While that's missing, the guide is red and shows where it will land, and the hint says so. It's proved that the hint never says to tip while the guide is red, and that it warns of a miss just when the guide shows one. That the guide is right about the miss is only tested.
 
 It's also proved that no hint speaks of the dotted line or the bead while the jar is too low to have them, or says to go higher while Height shows 120 cm.
+
+**No drag takes the aim from Pour or Fill the cup.** Dragging Pour's jar sets only its height, from 30 to 120 cm, and dragging the jar that fills the cup does nothing. It's proved that while either runs:
+- pressing on its jar changes nothing but the pointer's hold;
+- moving the pointer doesn't end it, tip the jar or move it sideways, and while the cup fills it doesn't change the height either;
+- until the jar is empty, a tick steers it just as it would with no drag.
+
+The height that a drag sets is only tested, against Height. So is that letting go leaves the pour running, and that the bead, the wheel, the keys and Stop take over.
 
 **Chocolate counts toward the pour in which it left its jar,** whenever it lands, and so do its splashes and the froth that it makes. It's proved that no drop changes from one pour to another in the air, that no pour is listed twice, and that a pour is only credited with the spills and the froth of its own drops. Which pour a drop is given as it leaves the lip is only tested. So is that each landing is counted just once, and that new froth is put down to the drop that made it.
 
@@ -110,7 +117,6 @@ Above about 85 cm, the draft spreads the slowest and the heaviest streams too wi
 
 The brief leaves these open.
 - A stream that's going in has no guide, since a green one would promise that it's safe to tip faster. The spread comes back once the jar has stopped dripping.
-- If a jar is dragged during Pour, the guide shows a miss, but the hint stays as it is.
 - Only the held jar begins a pour. One that's let go finishes its own, and anything else that it slops is in the ledger but under no pour. A head that slumps off a standing jar counts toward the pour that's newest as it slumps.
 - Gravity is about half of the real figure, so that the stream can be watched. The motion is made to feel right, and isn't a measured model of chocolate.
 - Froth takes four times the room of its liquid, and half of it drains in 35 seconds. It can stand 4 cm above an upright rim, and any more slumps off.
@@ -133,6 +139,10 @@ The ticket for choosing a guest leaves these open.
 - A second finger can choose a guest while the first drags a jar.
 - The list marks whoever is waiting too, since a phone may have scrolled away from the wall.
 - How to choose is said in the feast's bar, so the hints keep their words.
+
+The ticket for five faults leaves these open.
+- A drag during Pour sets Height at once, to where the jar will come to rest under the pointer, and the jar follows at its usual pace.
+- If Pour or Fill the cup is stopped under a drag, the drag goes on from where the jar is, however far to the side the pointer has wandered.
 
 ## The code
 

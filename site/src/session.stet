@@ -20,6 +20,9 @@ const longest_frame = 0.1
 // A press this many pixels from the middle of the bead still takes hold of it.
 const bead_slack = 26.0
 
+// The view and a dragged jar follow each other, and have settled after this many turns each.
+const settling_rounds = 20
+
 pub var kitchen = Kitchen()
 pub var hand = Hand()
 pub var cook: Cook? = none
@@ -46,7 +49,7 @@ var spare_seconds = 0.0
 // Runs the ticks of one frame, on a stage of the given size in pixels.
 pub fn advance(elapsed: F64, stage: Vector) {
   seconds = elapsed.clamp(0.0, longest_frame)
-  if @pointer is some(pointer) { @hand.drag_to(@camera.to_room(pointer.pixel)) }
+  if @pointer is some(pointer) { drag_to(pointer.pixel) }
   @spare_seconds += seconds
   while @spare_seconds >= tick {
     @spare_seconds -= tick
@@ -101,9 +104,23 @@ pub fn move(id: Int, pixel: Vector) {
 pub fn release(id: Int) {
   last = @pointer else return
   if last.id != id { return }
-  @hand.drag_to(@camera.to_room(last.pixel))
+  drag_to(last.pixel)
   @hand.release()
   @pointer = none
+}
+
+fn drag_to(pixel: Vector) {
+  if not @hand.is_pouring_across() {
+    @hand.drag_to(@camera.to_room(pixel))
+    return
+  }
+
+  // Pour's jar moves at an arm's pace, and the view lags behind that. So this looks ahead to where
+  // the two will settle, or a quick drag to the top would be let go before it got there.
+  for _ in 0..settling_rounds {
+    held = @hand.grip else return
+    @hand.drag_to(Camera.framing(@camera.width, @camera.height, [held.pose.mouth]).to_room(pixel))
+  }
 }
 
 // Whatever the person does with a jar, the cook steps aside.

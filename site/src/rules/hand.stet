@@ -1,6 +1,6 @@
 // What the person is doing with the jars.
 import ./glaze { Glaze }
-import ./grip { Grip, bead_of }
+import ./grip { Grip, bead_of, highest }
 import ./kitchen { Kitchen }
 import ./pose { Pose }
 import ./space { Vector, approach, side_of, xy }
@@ -52,8 +52,8 @@ pub fn Hand.target_at(self, kitchen: Kitchen, point: Vector, slack: F64) -> Targ
 pub fn Hand.press(edit self, kitchen: Kitchen, point: Vector, slack: F64) -> Bool {
   // Taking hold of the jar that's pouring steadily leaves it and its pour as they are.
   claim if old @is_pouring()
-    and old @grip is some(held)
-    and old @target_at(kitchen, point, slack) == :jar(held.glaze) {
+      and old @grip is some(held)
+      and old @target_at(kitchen, point, slack) == :jar(held.glaze) {
     identical(self, Hand { ..old self, drag: @drag })
   }
 
@@ -66,7 +66,10 @@ pub fn Hand.press(edit self, kitchen: Kitchen, point: Vector, slack: F64) -> Boo
   place = kitchen.jar(glaze).pose()
   is_held = @grip?.glaze == glaze
   if target is :bead or not is_held { @steady_pour = none }
-  @grip = Grip { glaze, pose: Pose { ..place, tilt: if is_held { place.tilt } else { 0.0 } } }
+  if not @is_pouring() {
+    @grip = Grip { glaze, pose: Pose { ..place, tilt: if is_held { place.tilt } else { 0.0 } } }
+  }
+
   @drag = if target is :bead { :bead(bead_of(place) - point) } else { :jar(place.mouth - point) }
   true
 }
@@ -85,7 +88,15 @@ pub fn Hand.drag_to(edit self, point: Vector) {
 
   drag = @drag else return
   if edit @grip is some(held) {
+    // Where a steady pour keeps the jar from following, the pointer's hold slips instead. So the
+    // jar doesn't jump to the pointer when the pour is stopped.
     match drag {
+      :jar(_) if @steady_pour?.into == :cup => @drag = :jar(held.pose.mouth - point)
+      :jar(offset) if @steady_pour?.into == :jar => {
+        held.pose.mouth.y = (point.y + offset.y).clamp(lowest_pour, highest)
+        @last_height = held.pose.mouth.y
+        @drag = :jar(xy(held.pose.mouth.x - point.x, offset.y))
+      }
       :jar(offset) => held.move_to(point + offset)
       :bead(offset) => held.swing_bead_to(point + offset)
     }
@@ -192,17 +203,17 @@ pub fn Hand.step(edit self, kitchen: Kitchen) -> Grip? {
     if @drag is none { @put_down() } else { @stop_pouring() }
   }
 
-  // Unless it's dragged, a jar doesn't leave the floor or pour until the other is back in its
+  if @drag is not none and not @is_pouring() { return @grip }
+
+  // A jar that's sent somewhere doesn't leave the floor or pour until the other is back in its
   // place.
-  if @drag is none and not kitchen.is_home(glaze.other()) {
+  if not kitchen.is_home(glaze.other()) {
     return if kitchen.is_home(glaze) { none } else { @grip.map(held => paced(held, jar.pose())) }
   }
 
-  if edit @steady_pour is some(pour) and edit @grip is some(held) {
-    pour.steer(edit held, jar, @drag is none)
-  }
+  if edit @steady_pour is some(pour) and edit @grip is some(held) { pour.steer(edit held, jar) }
 
-  if @drag is none { @grip.map(held => paced(held, jar.pose())) } else { @grip }
+  @grip.map(held => paced(held, jar.pose()))
 }
 
 // A steady pour carries its jar in just the same way whether or not that's being dragged.

@@ -37,11 +37,11 @@ pub fn hint_for(kitchen: Kitchen, hand: Hand) -> Hint {
   // These speak of the dotted line and the bead, which are only drawn while the bead hangs free.
   claim if result is :aim | :tip | :froth_or_aim | :fill_or_aim { hand.bead(kitchen) is not none }
 
-  // No hint says to tip while the guide is red, and a stream that's poured by hand never misses
-  // with only the guide to say so.
+  // No hint says to tip while the guide is red, and a stream never misses with only the guide to
+  // say so.
   spec drawn = guide_for(kitchen, hand)
   claim if result is :tip | :keep_tipping { not (drawn is some(guide) and guide.is_red()) }
-  claim (result == :missing) == (drawn is some(:miss(_)) and not hand.is_pouring())
+  claim (result == :missing) == (drawn is some(:miss(_)))
 
   // The first two ask for more height, and the others are for when there's none left.
   claim if result is :raise | :again { hand.shown_height() < 120 }

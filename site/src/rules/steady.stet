@@ -25,15 +25,15 @@ const tipping_speed = 0.9
 // `side` is the sign of the tilt. `seconds` only starts to count once the jar has reached its mark.
 pub data SteadyPour { into: Shape, side: F64, seconds: F64 = 0.0 }
 
-// Adjusts the grip for one tick. If `may_aim` is false, the person has taken over the aiming.
-pub fn SteadyPour.steer(edit self, edit grip: Grip, jar: Jar, may_aim: Bool) {
+// Adjusts the grip for one tick.
+pub fn SteadyPour.steer(edit self, edit grip: Grip, jar: Jar) {
   mouth = jar.pose().mouth
   mark = @mark(grip, mouth.y)
-  if may_aim { grip.move_to(mark) }
+  grip.move_to(mark)
 
   is_at_height = if @into == :cup { mouth.y < mark.y + 1.5 } else { mouth.y > mark.y - 15.0 }
   has_arrived = (mouth.x - mark.x).abs() < 1.5 and is_at_height
-  if @seconds > 0.0 or has_arrived or not may_aim { @seconds += tick }
+  if @seconds > 0.0 or has_arrived { @seconds += tick }
 
   tilt = if @seconds > 0.0 { @side * @tilt_wanted(jar.contents) } else { 0.0 }
   grip.tip_to(approach(grip.pose.tilt, tilt, tipping_speed * tick))

@@ -1,7 +1,7 @@
 import ./glaze { Glaze }
 import ./guest { Guest, head_on }
 import ./host { Host }
-import ./person { Across, Ticks, Up }
+import ./person { Across, Move, Ticks, Up }
 
 test "the cup fills at about 400 units a second from 30 cm, whatever the head" {
   var host = Host()
@@ -74,8 +74,10 @@ test "any drag does to Pour just what Height would, and does nothing to Fill the
   var host = Host()
   host.lift_to(60.0)
   host.run(120)
+  var below_mouth = grab_red(edit host)
+  if not is_held_first { host.hand.release() }
   var plain = copy host
-  var below_mouth = if is_held_first { grab_red(edit host) } else { 0.0 }
+  plain.hand.release()
   start(edit host, into, delay)
   start(edit plain, into, delay)
   for tug in tugs {
@@ -91,6 +93,30 @@ test "any drag does to Pour just what Height would, and does nothing to Fill the
 
   while host.hand.is_pouring() and host.kitchen.cup.units() < 1200 { host.run(1) }
   expect host.kitchen.tally().spilled < if into == :jar { 100 } else { 50 }
+}
+
+test "the bead, the wheel, a step sideways and Stop take over under a drag, and the jar stays put" {
+  into = each(Shape.jar, :cup)
+  var host = Host()
+  start(edit host, into, 360)
+  _ = grab_red(edit host)
+  wandered = host.kitchen.red.pose().to_room(xy(0.0, -10.0)) + xy(-20.0, 15.0)
+
+  // The page says where the pointer is in every frame.
+  for _ in 0..120 {
+    host.hand.drag_to(wandered)
+    host.run(1)
+  }
+
+  mouth = host.kitchen.red.pose().mouth
+  person.make(each(Move.grab_bead, :tip(-1), :nudge(1, 0), :stop), edit host.hand, host.kitchen)
+  expect not host.hand.is_pouring()
+  if host.hand.drag is some(:bead(_)) { return }
+  for step in [xy(0.0, 0.0), xy(-3.0, 4.0)] {
+    host.hand.drag_to(wandered + step)
+    host.run(120)
+    expect (host.kitchen.red.pose().mouth - (mouth + step)).length() < 0.1
+  }
 }
 
 // Returns how far below the mouth the press is.
