@@ -67,6 +67,41 @@ test "holding S, or Enter on Serve, serves once, and the next cup catches the st
   expect ledger(tab).cup > 700 and ledger(tab).spilled < 30
 }
 
+fn press_serve(tab: BrowserTab, how: Str) {
+  match how {
+    "click" => tab.click("Serve")
+    "tap" => tab.tap("Serve")
+    "enter" => tab.press_in("Serve", "enter")
+    else => tab.press(how)
+  }
+}
+
+test "two quick presses of Serve serve only the farmer, and the cup goes on filling" {
+  set_time_limit(300s)
+  (first, second) =
+    each(("click", "click"), ("s", "s"), ("click", "s"), ("tap", "tap"), ("enter", "enter"))
+  tab = open_feast()
+  fill_to(tab, 1200)
+  press_serve(tab, first)
+  wait(120ms)
+  press_serve(tab, second)
+  expect tab.texts(css(".guests li b")) == ["Too flat"] and waiting(tab) == "Weaver"
+  before = ledger(tab).cup
+  wait(500ms)
+  expect before > 0 and ledger(tab).cup > before + 150
+}
+
+test "a press of S that does nothing doesn't put off the next" {
+  set_time_limit(120s)
+  tab = open_feast()
+  fill_to(tab, 1200)
+  for name in ["Weaver", "Weaver", "Scribe"] {
+    tab.press("s")
+    expect waiting(tab) == name
+    wait(700ms)
+  }
+}
+
 test "holding F counts once, and F takes over from the cook" {
   tab = open_feast()
   tab.click("Show me")
