@@ -154,7 +154,7 @@ pub fn toggle_filling() {
   })
 }
 
-pub fn serve() { saving_result(() => @kitchen.serve()) }
+pub fn serve() { saving_result(() => @kitchen.serve(Clock.monotonic())) }
 
 pub fn toggle_cook() {
   @hand.put_down()

@@ -8,14 +8,26 @@ import ./space { ticks_per_second }
 const most_gone = 6800
 
 // `cups` has a place for each guest, in their order. `chosen` is whoever has been picked for the
-// next cup. The two times are the kitchen's ticks.
+// next cup. The call and the end are timed in the kitchen's ticks. `served_at` is by the person's
+// clock, since ticks only come a frame at a time, and fall behind on a slow device.
 pub type Feast {
   pub readonly cups: [Portion?; 5] = [none; 5],
+  pub readonly served_at: [MonotonicTime?; 5] = [none; 5],
   chosen: Guest? = none,
   pub readonly called_at: Int,
   pub readonly ended_at: Int? = none,
 }
   claim if @chosen is some(guest) { @cups[Int(guest)] is none }
+
+  // Every cup has its time, and no two are less than a second apart.
+  claim every i in 0..5 { (@cups[i] is none) == (@served_at[i] is none) }
+  claim every i in 0..5 {
+    every j in 0..i {
+      if @served_at[i] is some(one) and @served_at[j] is some(other) {
+        one - other >= 1s or other - one >= 1s
+      }
+    }
+  }
 
 pub fn Feast.new(now: Int) -> Feast { Feast { called_at: now } }
 
@@ -56,9 +68,10 @@ pub fn Feast.outcome(self) -> Outcome? {
   }
 }
 
-pub fn Feast.serve(edit self, cup: Portion) {
+pub fn Feast.serve(edit self, cup: Portion, now: MonotonicTime) {
   guest = @waiting() else return
   @cups[Int(guest)] = cup
+  @served_at[Int(guest)] = now
   @chosen = none
 }
 

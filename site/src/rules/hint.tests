@@ -72,7 +72,7 @@ test "a newcomer who does only what the hints say pleases all five, unless they'
         host.run(reflex)
         host.hand.put_down()
       }
-      :serve | :too_flat => host.kitchen.serve()
+      :serve | :too_flat => host.serve()
       else => break
     }
   }
@@ -101,7 +101,7 @@ test "a flat cup is called flat, and the last one isn't said to be on the floor"
   expect hint_for(host.kitchen, host.hand) == :too_flat
   host.fill_to(8000)
   expect hint_after(edit host.hand, edit host.kitchen, 3600) == :last_cup
-  host.kitchen.serve()
+  host.serve()
   expect hint_after(edit host.hand, edit host.kitchen, 120) == :feast_over
 }
 

@@ -2,6 +2,7 @@
 import ./hand { Hand }
 import ./journal { Journal }
 import ./kitchen { Kitchen }
+import ./space { ticks_per_second }
 
 pub data Host { hand: Hand = Hand(), kitchen: Kitchen = Kitchen(), journal: Journal = Journal() }
 
@@ -21,6 +22,11 @@ pub fn Host.run(edit self, ticks: Int) {
 pub fn Host.lift_to(edit self, height: F64) { @hand.lift_to(@kitchen, height) }
 
 pub fn Host.start_filling(edit self) { @hand.start_filling(@kitchen) }
+
+// The host's clock keeps time with the kitchen's.
+pub fn Host.serve(edit self) {
+  @kitchen.serve(MonotonicTime.distant_past() + 1s * @kitchen.ticks / ticks_per_second)
+}
 
 pub fn Host.pour_across(edit self) {
   @hand.start_pouring(@kitchen)

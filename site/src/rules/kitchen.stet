@@ -84,6 +84,12 @@ spec fn is_usual_turn(feast: Feast) -> Bool {
   }
 }
 
+spec fn has_waited_a_second(feast: Feast, now: MonotonicTime) -> Bool {
+  every time in feast.served_at {
+    if time is some(served) { now - served >= 1s }
+  }
+}
+
 spec fn keeps_its_past(before: Feast?, after: Feast?) -> Bool {
   was = before else return true
   now = after else return false
@@ -91,6 +97,7 @@ spec fn keeps_its_past(before: Feast?, after: Feast?) -> Bool {
     and (if was.is_over() { now.ended_at == was.ended_at })
     and every guest: Guest {
       (was.cup_of(guest) is none or now.cup_of(guest) == was.cup_of(guest))
+        and (was.cup_of(guest) is none or now.served_at[Int(guest)] == was.served_at[Int(guest)])
         and (was.remark_of(guest) is none or now.remark_of(guest) == was.remark_of(guest))
     }
 }
@@ -200,10 +207,14 @@ pub fn Kitchen.can_fill(self) -> Bool { @waiting() is not none and @has_chocolat
 
 pub fn Kitchen.can_serve(self) -> Bool { @waiting() is not none and @cup.units() > 0 }
 
-pub fn Kitchen.serve(edit self) {
-  // The guest who's waiting gets exactly what's in the cup, if there's anything.
-  claim if old @waiting() is some(guest) and old @cup.units() > 0 {
+pub fn Kitchen.serve(edit self, now: MonotonicTime) {
+  spec is_due = old @cup.units() > 0 and old @feast is some(was) and has_waited_a_second(was, now)
+
+  // The guest who's waiting gets exactly what's in the cup, if there's anything. A press that comes
+  // too soon changes nothing, and so doesn't put off the next.
+  claim if old @waiting() is some(guest) and is_due {
     @feast is some(feast)
+      and feast.served_at[Int(guest)] == now
       and feast.cup_of(guest) is some(given)
       and given.liquid == old @cup.contents.liquid
       and given.froth == old @cup.contents.froth
@@ -217,14 +228,14 @@ pub fn Kitchen.serve(edit self) {
   }
 
   // It's judged by that guest's wish, and a choice only lasts for the one cup.
-  claim if old @waiting() is some(guest) and old @cup.units() > 0 {
+  claim if old @waiting() is some(guest) and is_due {
     @feast is some(feast)
       and feast.remark_of(guest) == guest.remark_on(old @cup.contents.portion())
       and is_usual_turn(feast)
   }
 
   if @can_serve() and edit @feast is some(feast) {
-    feast.serve(@cup.contents.portion())
+    feast.serve(@cup.contents.portion(), now)
     feast.end_if_due(@floor.count_units(), @ticks)
     @cup = empty_cup()
   }

@@ -231,6 +231,11 @@ fn ladle(edit kitchen: Kitchen, portion: Portion, x: F64 = 0.0) {
   _ = kitchen.step(none)
 }
 
+// By this clock each tick takes a second, so a cup that's just been ladled is never too soon.
+fn serve_later(edit kitchen: Kitchen) {
+  kitchen.serve(MonotonicTime.distant_past() + 1s * kitchen.ticks)
+}
+
 fn remarks(kitchen: Kitchen) -> Text {
   feast = kitchen.feast else panic("there should be a feast")
   Guest.all.map(guest => feast.remark_of(guest)?.words else "-").join(", ")
@@ -240,10 +245,10 @@ fn result_of(kitchen: Kitchen) -> Text? { kitchen.outcome()?.words() }
 
 test "there's no serving before the guests are called, or from an empty cup" {
   var kitchen = Kitchen()
-  kitchen.serve()
+  serve_later(edit kitchen)
   expect kitchen == Kitchen()
   kitchen.call_guests()
-  kitchen.serve()
+  serve_later(edit kitchen)
   expect kitchen.waiting() == :farmer and not kitchen.can_serve()
 }
 
@@ -254,7 +259,7 @@ test "the guests come in order, and the time is the whole seconds from the call 
   for i, (liquid, froth) in cups {
     expect kitchen.waiting() == Guest.all[i] and result_of(kitchen) is none
     ladle(edit kitchen, Portion { liquid, froth })
-    kitchen.serve()
+    serve_later(edit kitchen)
     kitchen.call_guests()
   }
 
@@ -267,17 +272,17 @@ test "the guests come in order, and the time is the whole seconds from the call 
 test "a feast goes on with 6,800 gone, and ends with one more, whether it's spilled or served" {
   var kitchen = after_spilling(5600)
   ladle(edit kitchen, Portion { liquid: 1200 })
-  kitchen.serve()
+  serve_later(edit kitchen)
   ladle(edit kitchen, Portion { liquid: 1 })
   expect remarks(kitchen) == "Too flat, -, -, -, -"
 
   var served = copy kitchen
-  served.serve()
+  serve_later(edit served)
   expect remarks(served) == "Too flat, Too little, Went without, Went without, Went without"
 
   // The cup keeps what it has, and can't be served.
   ladle(edit kitchen, Portion { liquid: 1 }, x: 40.0)
-  kitchen.serve()
+  serve_later(edit kitchen)
   expect remarks(kitchen) == "Too flat, Went without, Went without, Went without, Went without"
   expect kitchen.tally().cup == 1 and kitchen.tally().served == 1200
 }
@@ -292,13 +297,13 @@ test "a chosen guest is judged by their own wish, and then it's the first withou
   kitchen.choose(:king)
   ladle(edit kitchen, Portion { liquid: 1000, froth: 250 })
   kitchen.choose(:scribe)
-  kitchen.serve()
+  serve_later(edit kitchen)
   expect remarks(kitchen) == "-, -, Too flat, -, -"
 
   for guest in [Guest.farmer, :weaver, :priest] {
     expect kitchen.waiting() == guest
     ladle(edit kitchen, Portion { liquid: 1000, froth: 250 })
-    kitchen.serve()
+    serve_later(edit kitchen)
   }
 
   expect remarks(kitchen) == "Pleased, Pleased, Too flat, Too flat, -"
@@ -311,7 +316,7 @@ test "there's no choosing before the call, and Serve with an empty cup keeps the
   kitchen.call_guests()
   expect kitchen.waiting() == :farmer
   kitchen.choose(:priest)
-  kitchen.serve()
+  serve_later(edit kitchen)
   expect kitchen.waiting() == :priest
 }
 
@@ -329,7 +334,7 @@ test "the turns and the remarks agree with a plain queue" (deeds: [Deed; 16]) {
       }
       :serve_cup => if turn is some(guest) {
         ladle(edit kitchen, Portion { liquid: 880, froth: 320 })
-        kitchen.serve()
+        serve_later(edit kitchen)
         gone += 1200
         said[Int(guest)] = if guest is :priest | :king { "Too flat" } else { "Pleased" }
         queue.retain(other => other != guest)

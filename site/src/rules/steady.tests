@@ -155,7 +155,7 @@ test "filling needs a feast, and stops when that ends" {
   host.kitchen.call_guests()
   for _ in 0..3 {
     host.fill_to(2300)
-    host.kitchen.serve()
+    host.serve()
   }
 
   host.run(240)
@@ -178,7 +178,7 @@ fn remarks_after(pours: [Int], stop_at: Int, pause: Int) -> List<Text> {
     host.hand.put_down()
     host.run(60)
     expect 1250 <= host.kitchen.cup.units() <= 1400
-    host.kitchen.serve()
+    host.serve()
     host.run(pause)
   }
 
@@ -206,7 +206,7 @@ test "with the king first and the farmer last, 2, 1, 1, 1 and 1 pours please all
     host.fill_to(1200)
     host.hand.put_down()
     host.run(120)
-    host.kitchen.serve()
+    host.serve()
   }
 
   feast = host.kitchen.feast else panic("there should be a feast")
