@@ -10,7 +10,7 @@ It's written in Stet and draws on a 2D canvas. Stet's pages are experimental, an
 - **Pull its jade bead,** or turn the wheel, to tip it. A scroll that's more sideways than up or down does nothing.
 - **Pour** aims and tips for you, and leaves you the height, which you can change as it pours, by Height or by dragging the jar.
 - **Show me** has the cook make five pours, starting with whatever is in the jars.
-- **Call the guests** sets out a cup. **Fill the cup** (F) pours into it until you press it again, and **Serve** (S) hands it over.
+- **Call the guests** sets out a cup. **Fill the cup** (F) pours into it until you press it again, and **Serve** (S) hands it over. For a second after that, Serve does nothing.
 - **Choose who drinks next** by clicking or tapping a guest's picture or their name in the list, or with the keys 1 to 5.
 - The arrow keys move a jar, T and R tip it and bring it back, Space pours, and Escape puts it down. With no jar in hand, ↑ takes the fuller one, and ← or → takes the one on that side.
 
@@ -84,8 +84,11 @@ The sound's notes are tested, but nobody has listened to it.
 
 **The guests** are the farmer, the weaver, the scribe, the priest and the king. Each wants 1,200 units, with a head of 1, 2, 3, 4 and 5 cm in turn. It's proved that:
 - serving gives whoever is waiting exactly the cup's liquid and froth, judged by their own wish, gives nobody else anything and leaves the cup empty, and that it does nothing if the cup is empty or nobody is waiting;
+- no two cups are served less than a second apart, and a press that comes too soon changes nothing, so it doesn't put off the next;
 - "Served" is the sum of those cups, and nothing short of Start over changes a guest's cup or remark once it's given;
 - a guest's remark on a cup is "Too little" under 1,200 units, else "Too flat" if the head is short to the nearest millimeter, and else "Pleased".
+
+That the page gives Serve the right time is only tested, and so is that filling carries on.
 
 **The turn** can be given to any guest who has no cup. It's proved that:
 - at the call and after each Serve, it's the turn of the first guest in the usual order who has no cup, and time passing never hands it on, so with no choosing they come from the farmer to the king;
@@ -143,6 +146,7 @@ The ticket for choosing a guest leaves these open.
 The ticket for five faults leaves these open.
 - A drag during Pour sets Height at once, to where the jar will come to rest under the pointer, and the jar follows at its usual pace.
 - If Pour or Fill the cup is stopped under a drag, the drag goes on from where the jar is, however far to the side the pointer has wandered.
+- The second after a cup goes by the clock and not by ticks, so a slow device doesn't stretch it. Serve isn't grayed out for it.
 
 ## The code
 

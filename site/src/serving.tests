@@ -102,6 +102,19 @@ test "a press of S that does nothing doesn't put off the next" {
   }
 }
 
+test "the second after a cup is one by the clock, however slowly the frames come" {
+  set_time_limit(120s)
+  tab = open_feast()
+  fill_to(tab, 100)
+  tab.set_frame_rate(each(4, 12))
+  tab.press("s")
+  for (time, name) in [(990ms, "Weaver"), (10ms, "Scribe")] {
+    wait(time)
+    tab.press("s")
+    expect waiting(tab) == name
+  }
+}
+
 test "holding F counts once, and F takes over from the cook" {
   tab = open_feast()
   tab.click("Show me")
@@ -139,15 +152,15 @@ test "a cup that's left to overflow is the only one, and Start over allows anoth
 
 fn best(tab: BrowserTab) -> List<Text> { tab.texts(css("#best-feast")) }
 
-// Gives each guest a sip, which ends the feast 3.5 seconds after `delay`.
+// Gives each guest a sip, which ends the feast 6.5 seconds after `delay`.
 fn hurry_through(tab: BrowserTab, delay: Duration) {
   tab.click("Start over")
   tab.click("Call the guests")
   wait(delay)
   tab.press("f")
-  wait(2s)
+  wait(1500ms)
   for _ in 0..5 {
-    wait(300ms)
+    wait(1s)
     tab.press("s")
   }
 }
@@ -156,7 +169,7 @@ test "the best feast is the quickest of equals, and outlasts an unfinished one a
   set_time_limit(120s)
   tab = open_page()
   expect best(tab).is_empty()
-  for (delay, time, best_time) in [(1s, 4, 4), (2s, 5, 4), (0s, 3, 3)] {
+  for (delay, time, best_time) in [(1s, 7, 7), (2s, 8, 7), (0s, 6, 6)] {
     hurry_through(tab, delay)
     expect order(tab)[0] == "0 of 5 pleased, in 0:0{time}"
     expect best(tab) == ["Best 0 of 5 pleased, in 0:0{best_time}"]
@@ -171,7 +184,7 @@ test "the best feast is the quickest of equals, and outlasts an unfinished one a
   tab.click("Call the guests")
   tab.click("Start over")
   tab.reload()
-  expect best(tab) == ["Best 0 of 5 pleased, in 0:03"]
+  expect best(tab) == ["Best 0 of 5 pleased, in 0:06"]
   expect ledger(tab).red == 8000 and order(tab).is_empty()
 }
 
@@ -192,7 +205,7 @@ test "a saved feast that makes no sense is ignored, and a full store doesn't sto
   expect best(tab).is_empty()
   tab.set_storage_full(each(false, true))
   hurry_through(tab, 0s)
-  expect best(tab) == ["Best 0 of 5 pleased, in 0:03"]
+  expect best(tab) == ["Best 0 of 5 pleased, in 0:06"]
 }
 
 test "a feast that's ended by a spill counts too" {
@@ -343,15 +356,15 @@ test "a feast that ends with the farmer counts as the best" {
   set_time_limit(120s)
   tab = open_feast()
   tab.press("f")
-  wait(2s)
+  wait(1500ms)
   for key in ["5", "4", "3", "2", "1"] {
     expect best(tab).is_empty()
-    wait(300ms)
+    wait(1s)
     tab.press(key)
     tab.press("s")
   }
 
-  expect order(tab)[0] == "0 of 5 pleased, in 0:03" and best(tab) == ["Best {order(tab)[0]}"]
+  expect order(tab)[0] == "0 of 5 pleased, in 0:06" and best(tab) == ["Best {order(tab)[0]}"]
 }
 
 test "if the priest gets all there is, the other four go without, and a new feast forgets him" {

@@ -7,6 +7,9 @@ import ./space { ticks_per_second }
 // Once more than this is spilled or served, there's too little left to please anyone.
 const most_gone = 6800
 
+// Without this, a double click would give the next guest the few drops that had fallen since.
+const pause_after_serving = 1s
+
 // `cups` has a place for each guest, in their order. `chosen` is whoever has been picked for the
 // next cup. The call and the end are timed in the kitchen's ticks. `served_at` is by the person's
 // clock, since ticks only come a frame at a time, and fall behind on a slow device.
@@ -68,7 +71,13 @@ pub fn Feast.outcome(self) -> Outcome? {
   }
 }
 
+pub fn Feast.has_just_served(self, now: MonotonicTime) -> Bool {
+  @served_at.any(time => time is some(served) and now - served < pause_after_serving)
+}
+
 pub fn Feast.serve(edit self, cup: Portion, now: MonotonicTime) {
+  proved require not @has_just_served(now)
+
   guest = @waiting() else return
   @cups[Int(guest)] = cup
   @served_at[Int(guest)] = now

@@ -234,7 +234,7 @@ pub fn Kitchen.serve(edit self, now: MonotonicTime) {
       and is_usual_turn(feast)
   }
 
-  if @can_serve() and edit @feast is some(feast) {
+  if @can_serve() and edit @feast is some(feast) and not feast.has_just_served(now) {
     feast.serve(@cup.contents.portion(), now)
     feast.end_if_due(@floor.count_units(), @ticks)
     @cup = empty_cup()
