@@ -273,6 +273,42 @@ test "the king can have the head that Show me raised, and keeps his place in the
   expect waiting(tab) == "Farmer"
 }
 
+const fill_hint = "That should be froth enough. Press Fill the cup, before it drains."
+
+test "after Show me the hint says to fill the king's cup, and again when that's part full" {
+  set_time_limit(300s)
+  tab = open_page()
+  tab.click("Show me")
+  expect becomes_true(70s, () => tab.attribute("Show me", "aria-pressed") == "false")
+  tab.click("Call the guests")
+  tab.press("5")
+  expect hint(tab) == fill_hint
+
+  fill_to(tab, 900)
+  tab.press("f")
+  wait(3s)
+  head = tab.texts(css("#cup b"))[1].replace(" cm", "").to_float() else panic("it has no head")
+  expect head > 5.0 and hint(tab) == fill_hint
+}
+
+test "for the king, the hint asks for more froth after one pour from the top, and not after three" {
+  set_time_limit(300s)
+  tab = open_feast()
+  tab.press("5")
+  tab.type("Height", "120")
+  for pours in 1..=3 {
+    tab.click("Pour")
+    expect becomes_true(15s, () => tab.is_visible("Pour"))
+    if pours == 1 { expect hint(tab).starts_with("This guest wants more froth.") }
+  }
+
+  wait(5s)
+  expect hint(tab) == fill_hint
+  fill_a_cup(tab)
+  tab.click("Serve")
+  expect guests(tab)[4].ends_with("Pleased")
+}
+
 test "the hint goes by whoever is chosen, and only the last choice is served" {
   set_time_limit(120s)
   tab = open_feast()
