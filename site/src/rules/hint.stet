@@ -55,6 +55,13 @@ pub fn hint_for(kitchen: Kitchen, hand: Hand) -> Hint {
     kitchen.waiting() is some(guest) and guest.remark_on(kitchen.cup.contents.portion()) == :pleased
   }
 
+  // These are all the hints that send the person after more froth. None is given while the cup's
+  // head, as it's shown, meets the wish of the guest who's waiting.
+  claim if result is :froth | :froth_or_aim | :too_flat | :raise | :again | :again_at_top
+      and kitchen.waiting() is some(guest) {
+    kitchen.cup.contents.froth < 95 + 100 * Int(guest)
+  }
+
   if kitchen.floor.count_units() == batch { return :all_spilled }
   if hand.is_filling() {
     return if kitchen.cup.units() < units_wanted { :filling } else { :filled }
