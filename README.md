@@ -104,7 +104,15 @@ Which guest a key, a name or a picture chooses is only tested, and so is that a 
 
 **The hints** are proved to say that it's all on the floor only when all 8,000 units are, and to call a cup "just what this guest wants" only if it would please them at that moment. "That's enough", while the cup fills, goes by its units and not its head.
 
-Nothing is proved of "This guest wants more froth" or "That should be froth enough". They guess from the froth on both jars, ignore the head on a part-filled cup, and can be wrong either way. That following the hints pleases all five is only tested: in the usual order, with up to two seconds to read each hint, and 0.4 seconds to stop each fill.
+It's also proved that no hint asks for more froth while the cup's head, to the nearest millimeter, meets the waiting guest's wish. That covers "wants more froth", "Add froth", and the hints to aim at the other jar, to raise the jar and to pour it back.
+
+While the head is short, the hint guesses from the jar that Fill the cup would use, which is the held one unless it's empty, or else the fuller. **It says "That should be froth enough" when that jar is at least 9% froth, and 4% more for each centimeter that the cup's head lacks.** Froth comes out first, so a jar with over 5,000 units counts as 5,000. For the king and an empty cup that's 29%, or 1,450 units of froth in a full jar. The guess can be wrong:
+- It goes by the cup's head and not its units, so it's too hopeful about a cup that's nearly full, which has little room for more.
+- It's too hopeful if you wait while the froth drains, and about a jar with too little to fill the cup.
+- It has some to spare, so it can ask for one pour more than is needed.
+- It ignores the other jar, even if that has all the froth.
+
+The guess is only tested. So is that following the hints pleases all five: in the usual order, with up to two seconds to read each hint, and 0.4 seconds to stop each fill.
 
 ## What was decided
 
@@ -147,6 +155,7 @@ The ticket for five faults leaves these open.
 - A drag during Pour sets Height at once, to where the jar will come to rest under the pointer, and the jar follows at its usual pace.
 - If Pour or Fill the cup is stopped under a drag, the drag goes on from where the jar is, however far to the side the pointer has wandered.
 - The second after a cup goes by the clock and not by ticks, so a slow device doesn't stretch it. Serve isn't grayed out for it.
+- Pour's "The longer the fall, the more froth" counts as asking for more. Once the cup's head is enough, the hint during Pour says to fill the cup or to serve it instead.
 
 ## The code
 

@@ -168,10 +168,15 @@ pub fn Hand.is_pouring_across(self) -> Bool { @steady_pour?.into == :jar }
 
 pub fn Hand.is_filling(self) -> Bool { @steady_pour?.into == :cup }
 
-// Starts a steady pour from the held jar, or from the other if that one is empty.
+// The jar that Pour or Fill the cup would use: the held one unless it's empty, or else the fuller.
+pub fn Hand.jar_to_pour(self, kitchen: Kitchen) -> Glaze {
+  if @grip is some(held) and kitchen.jar(held.glaze).units() > 0 { return held.glaze }
+  kitchen.fuller_jar()
+}
+
 pub fn Hand.start_pouring(edit self, kitchen: Kitchen) {
   if not kitchen.has_chocolate() { return }
-  if @grip is some(held) and kitchen.jar(held.glaze).units() == 0 { @put_down() }
+  if @grip is some(held) and held.glaze != @jar_to_pour(kitchen) { @put_down() }
   if @drag is some(:bead(_)) { @drag = none }
   height = max(@height(), lowest_pour)
   if @is_filling() { @stop_pouring() }
@@ -181,6 +186,9 @@ pub fn Hand.start_pouring(edit self, kitchen: Kitchen) {
 
 // A jar fills the cup from its own side, since on the far side the other jar would be in its way.
 pub fn Hand.start_filling(edit self, kitchen: Kitchen) {
+  // The hints go by this jar.
+  claim if kitchen.can_fill() and not old @is_filling() { @grip?.glaze == old @jar_to_pour(kitchen) }
+
   if @is_filling() or not kitchen.can_fill() { return }
   @stop_pouring()
   @start_pouring(kitchen)

@@ -1,6 +1,7 @@
 // What to try next.
+import ./contents { Contents }
 import ./grip { highest }
-import ./guest { Guest, units_wanted }
+import ./guest { Guest, head_on, units_wanted }
 import ./guide { Guide, guide_for }
 import ./hand { Hand }
 import ./kitchen { Kitchen, batch }
@@ -69,7 +70,9 @@ pub fn hint_for(kitchen: Kitchen, hand: Hand) -> Hint {
 
   can_go_higher = hand.shown_height() < highest.to_int_clamped()
   if hand.is_pouring() {
-    return if can_go_higher { :raise } else { :at_the_top }
+    if not can_go_higher { return :at_the_top }
+    guest = kitchen.waiting() else return :raise
+    if head_lacking(guest, kitchen) > 0 { return :raise }
   }
 
   shown = guide_for(kitchen, hand)
@@ -99,8 +102,9 @@ fn hint_at_feast(kitchen: Kitchen, hand: Hand, shown: Guide?) -> Hint? {
   if not kitchen.has_chocolate() { return :last_cup }
   if remark == :too_flat { return :too_flat }
 
-  is_ready = has_froth_for(guest, kitchen)
-  if hand.grip is none {
+  is_ready =
+    has_froth_for(head_lacking(guest, kitchen), kitchen.jar(hand.jar_to_pour(kitchen)).contents)
+  if hand.grip is none or hand.is_pouring() {
     return if is_ready { :fill } else { :froth }
   }
 
@@ -108,9 +112,13 @@ fn hint_at_feast(kitchen: Kitchen, hand: Hand, shown: Guide?) -> Hint? {
   if is_ready { :fill_or_aim } else { :froth_or_aim }
 }
 
-// A rule of thumb, which hint.tests tries: a cup gets its head from jars that are 5% froth for each
-// centimeter, with 4% to spare for what drains meanwhile.
-fn has_froth_for(guest: Guest, kitchen: Kitchen) -> Bool {
-  percent = guest.head_wanted / 2 + 4
-  100 * kitchen.head_units() >= percent * (kitchen.red.units() + kitchen.blue.units())
+// The millimeters by which the cup's head falls short of the guest's wish.
+fn head_lacking(guest: Guest, kitchen: Kitchen) -> Int {
+  guest.head_wanted - head_on(kitchen.cup.contents.portion())
+}
+
+// A rule of thumb, which hint.tests tries: a jar adds a centimeter to the cup's head for each 4% of
+// it that's froth, after the first 9%. Froth comes out first, so only the top 5,000 units count.
+fn has_froth_for(millimeters: Int, jar: Contents) -> Bool {
+  millimeters <= 0 or 1000 * jar.froth >= (90 + 4 * millimeters) * min(jar.units(), 5000)
 }

@@ -94,6 +94,52 @@ test "at a feast, a jar that's held off the mark is sent to the other jar, or wi
   }
 }
 
+test "a jar has froth enough at 9% and 4% for each centimeter, of no more than 5,000 units" {
+  (millimeters, units, least) =
+    each((10, 2000, 260), (50, 2000, 580), (25, 5000, 950), (10, 8000, 650), (50, 8000, 1450))
+  expect has_froth_for(millimeters, Contents(units - least, froth: least))
+  expect not has_froth_for(millimeters, Contents(units - least + 1, froth: least - 1))
+}
+
+test "the hint goes by the jar that would fill the cup, and not by the froth on the other" {
+  var host = Host()
+  host.lift_to(120.0)
+  host.pour_across()
+
+  // The head slides across first, and leaves the fuller jar nearly bare.
+  host.hand.start_pouring(host.kitchen)
+  host.run(600)
+  host.hand.put_down()
+  expect hint_after(edit host.hand, edit host.kitchen, 360) == :froth
+  expect host.kitchen.fuller_jar() == :blue
+
+  host.hand.nudge(host.kitchen, xy(-2.0, 0.0))
+  host.lift_to(120.0)
+  expect hint_after(edit host.hand, edit host.kitchen, 240) == :fill_or_aim
+  host.fill_to(1200)
+  host.hand.put_down()
+  expect hint_for(host.kitchen, host.hand) == :serve
+}
+
+test "the head that's already on the cup counts, and once that's enough Pour asks for no more" {
+  var host = Host()
+  host.lift_to(120.0)
+  host.pour_across()
+  host.fill_to(700)
+  host.hand.put_down()
+  host.run(240)
+  for (guest, expected) in [(Guest.priest, Hint.froth), (:weaver, :fill), (:farmer, :fill)] {
+    host.kitchen.choose(guest)
+    expect hint_for(host.kitchen, host.hand) == expected
+  }
+
+  host.lift_to(60.0)
+  host.hand.start_pouring(host.kitchen)
+  expect hint_for(host.kitchen, host.hand) == :fill
+  host.kitchen.choose(:weaver)
+  expect hint_for(host.kitchen, host.hand) == :raise
+}
+
 test "a flat cup is called flat, and the last one isn't said to be on the floor" {
   var host = Host()
   host.fill_to(1200)
