@@ -1,5 +1,5 @@
 import test_tabs { BrowserTab, TestColor, css, open_blank_tab, wait }
-import ./helpers { camera_for, is_chocolate, jars, ledger, lift, open_page, point_at }
+import ./helpers { camera_for, fill_to, is_chocolate, jars, ledger, lift, open_page, point_at }
 import ./rules/grip { bead_of }
 import ./rules/pose { Pose }
 import ./rules/space { Vector }
@@ -94,6 +94,31 @@ test "at any size of window, Serve is beside Fill the cup" {
       expect fill.x >= 0.0 and serve.x + serve.width <= F64(width)
     }
   }
+}
+
+// The weaver's wish is the longest, and the cup's line is at its longest past 1,000 units.
+fn open_long_order(has_touch: Bool) -> BrowserTab {
+  tab = if has_touch { open_phone() } else { open_page() }
+  tab.click("Call the guests")
+  tab.press("2")
+  fill_to(tab, 1000)
+  tab.press("f")
+  expect tab.texts(css("#wish")) == ["The weaver wants 1,200 units, head 2.0 cm"]
+  tab
+}
+
+fn shows_whole_bar(tab: BrowserTab, width: Int, height: Int) -> Bool {
+  tab.resize(width, height)
+  boxes = tab.bounding_boxes(css(".order p, .order p span, .serving button"))
+  boxes.all(box => box.x >= 0.0 and box.x + box.width <= F64(width))
+    and boxes.all(box => box.y >= 0.0 and box.y + box.height <= F64(height))
+    and not tab.overflows_horizontally(css("html, .serving, .order p, .serving button"))
+}
+
+test "a small window shows the whole of the guest's wish, the cup's line and both buttons" {
+  set_time_limit(120s)
+  tab = open_long_order(each(false, true))
+  for width in [561, 600, 660] { expect shows_whole_bar(tab, width, 500) }
 }
 
 test "a finger lifts a jar, and tips it by the bead" {
