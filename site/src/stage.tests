@@ -121,6 +121,23 @@ test "a small window shows the whole of the guest's wish, the cup's line and bot
   for width in [561, 600, 660] { expect shows_whole_bar(tab, width, 500) }
 }
 
+test "at any width from 320 pixels up, the feast's bar is whole and the page doesn't scroll sideways" {
+  set_time_limit(300s)
+  tab = open_long_order(each(false, true))
+  tab.set_frame_rate(1)
+
+  // A line is tightest just past a width at which style.css changes the layout.
+  var widths: List<Int> = [561, 609, 705, 961, 1280, 1920], cut_off = List<(Int, Int)>()
+  for width in 320..=1000 by 20 { widths.push(width) }
+  for width in widths {
+    for height in [375, 480, 481, 600, 1000] {
+      if not shows_whole_bar(tab, width, height) { cut_off.push((width, height)) }
+    }
+  }
+
+  expect cut_off == []
+}
+
 test "a finger lifts a jar, and tips it by the bead" {
   set_time_limit(120s)
   tab = open_phone()
