@@ -156,6 +156,7 @@ The ticket for five faults leaves these open.
 - If Pour or Fill the cup is stopped under a drag, the drag goes on from where the jar is, however far to the side the pointer has wandered.
 - The second after a cup goes by the clock and not by ticks, so a slow device doesn't stretch it. Serve isn't grayed out for it.
 - Pour's "The longer the fall, the more froth" counts as asking for more. Once the cup's head is enough, the hint during Pour says to fill the cup or to serve it instead.
+- Where the feast's bar is narrow beside the panel, each of its lines breaks before its figures, so that the words keep their size. A small window then scrolls down a little further for the last controls.
 
 ## The code
 

@@ -211,7 +211,12 @@ aside h2 small { color: var(--faded); font: 0.8rem var(--font-sans) }
   .app > aside { padding: 0.5rem 1rem 1rem; overflow: visible }
 }
 
-/* Beside the panel, a narrow window leaves little room for the feast's two buttons. */
+/* Beside the panel, a narrow window leaves little room for the feast's figures and its two buttons. */
+@media (35rem < width <= 44rem) and (height > 30rem) and (orientation: landscape) {
+  .serving p { min-height: 2.5rem; white-space: normal }
+  .serving p span { display: block; white-space: nowrap }
+}
+
 @media (max-width: 38rem) and (orientation: landscape) {
   .serving button { min-width: 5rem; padding-inline: 0.7rem }
 }

@@ -138,6 +138,21 @@ test "at any width from 320 pixels up, the feast's bar is whole and the page doe
   expect cut_off == []
 }
 
+test "in a small window, the bar keeps its height as the cup fills and when the feast ends" {
+  set_time_limit(120s)
+  tab = open_phone(width: 561, height: 500)
+  tab.click("Call the guests")
+  height = tab.bounding_box(css(".serving")).height
+  fill_to(tab, 1000)
+  for _ in 0..5 {
+    tab.press("s")
+    wait(1s)
+    expect tab.bounding_box(css(".serving")).height == height
+  }
+
+  expect tab.has_text(css("#wish"), "0 of 5 pleased") and shows_whole_bar(tab, 561, 500)
+}
+
 test "a finger lifts a jar, and tips it by the bead" {
   set_time_limit(120s)
   tab = open_phone()
