@@ -1,5 +1,5 @@
 import test_tabs { BrowserTab, becomes_true, css, wait }
-import ./helpers { camera_for, ledger, number_in, open_page, point_at }
+import ./helpers { camera_for, ledger, number_in, open_page, point_at, press_often }
 import ./rules/hand { Hand }
 import ./rules/kitchen { Kitchen }
 import ./rules/space { xy }
@@ -92,6 +92,22 @@ test "a slop isn't blamed for the stream that was falling when its jar was snatc
 
   // The size of the slop turns on a tick or two of timing. journal.tests has it exactly.
   expect 0 < slop < 30 and stream > 500 and slop + stream == ledger(tab).spilled
+}
+
+test "a jar that's left tipped is listed once, and again when it's tipped anew" {
+  set_time_limit(300s)
+  tab = open_page()
+  for (key, times) in [("left", 1), ("up", 6), ("right", 7)] { press_often(tab, key, times) }
+  wait(3s)
+  press_often(tab, "t", 26)
+  wait(65s)
+  expect tab.texts(css(".pours li span")) == ["1", "from 60 cm"]
+
+  press_often(tab, "r", 26)
+  wait(5s)
+  press_often(tab, "t", 30)
+  wait(1s)
+  expect tab.texts(css(".pours li span")) == ["2", "from 60 cm", "1", "from 60 cm"]
 }
 
 test "a head of 9 cm fills half of the meter, and the king's mark is two thirds along" {
