@@ -1,6 +1,6 @@
 import ./hand { Hand }
 import ./person { Across, Move, Up }
-import ./space { ticks_per_second }
+import ./space { ticks_per_second, xy }
 
 data Bench { hand: Hand = Hand(), kitchen: Kitchen = Kitchen(), journal: Journal = Journal() }
 
@@ -48,6 +48,49 @@ test "a short pause doesn't end a pour, but a long one does" {
   bench.pour(90.0, 12)
   expect bench.journal.pours.map(pour => pour.mean_height().round()) == [90.0, 50.0]
   expect bench.journal.pours.sum(pour => pour.units) == 8000
+}
+
+// A small move, and then seconds of rest that may be long enough for the stream to turn to drips.
+type Fidget = rest | touch | tip_more | tip_less | step_aside | step_up
+type Rest = Int where 1 <= it <= 25
+type Presses = Int where 26 <= it <= 50
+
+test "a held jar begins a new pour just when it has paused for 3 seconds, and been moved or tipped" (
+  has_head: Bool,
+  presses: Presses,
+  fidgets: [(Fidget, Rest); 5],
+) {
+  set_time_limit(120s)
+  var bench = Bench {}
+  if has_head { bench.pour(120.0, 13) }
+  bench.hand.lift_to(bench.kitchen, 60.0)
+  bench.run(2)
+  glaze = bench.kitchen.fuller_jar()
+  var number = bench.journal.pours.size, last_drop: Int? = none, has_moved = true
+  for _ in 0..presses { bench.hand.tip_by(0.03) }
+  for (fidget, seconds) in fidgets {
+    match fidget {
+      :rest => {}
+      :touch => {
+        person.make(:grab(glaze), edit bench.hand, bench.kitchen)
+        bench.hand.release()
+      }
+      :tip_more => bench.hand.tip_by(0.001)
+      :tip_less => bench.hand.tip_by(-0.001)
+      :step_aside => bench.hand.nudge(bench.kitchen, xy(0.1, 0.0))
+      :step_up => bench.hand.nudge(bench.kitchen, xy(0.0, 0.1))
+    }
+
+    if fidget is not :rest | :touch { has_moved = true }
+    for _ in 0..seconds * ticks_per_second {
+      for drop in bench.step().poured.filter(drop => drop.source == glaze.vessel) {
+        has_paused = last_drop.map(then => bench.kitchen.ticks - then > 360) else true
+        if has_paused and has_moved { number += 1 }
+        expect drop.pour == number
+        (last_drop, has_moved) = (bench.kitchen.ticks, false)
+      }
+    }
+  }
 }
 
 test "only the latest four pours are kept" {
