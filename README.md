@@ -61,6 +61,8 @@ The height that a drag sets is only tested, against Height. So is that letting g
 
 **Chocolate counts toward the pour in which it left its jar,** whenever it lands, and so do its splashes and the froth that it makes. It's proved that no drop changes from one pour to another in the air, that no pour is listed twice, and that a pour is only credited with the spills and the froth of its own drops. Which pour a drop is given as it leaves the lip is only tested. So is that each landing is counted just once, and that new froth is put down to the drop that made it.
 
+**A jar that nobody moves or tips stays on the same pour,** however long it pauses. The held jar begins a new pour if it has paused for over three seconds and been moved or tipped meanwhile, or if the other has poured since. This is only tested.
+
 **What you see** is only tested. Page tests read pixels back to check:
 - the chocolate in a standing jar and a tipped one, and that a slosh is high at the lip that it slops over;
 - that the stream is unbroken and narrows, and that a thin one goes on as beads;
@@ -157,6 +159,7 @@ The ticket for five faults leaves these open.
 - The second after a cup goes by the clock and not by ticks, so a slow device doesn't stretch it. Serve isn't grayed out for it.
 - Pour's "The longer the fall, the more froth" counts as asking for more. Once the cup's head is enough, the hint during Pour says to fill the cup or to serve it instead.
 - Where the feast's bar is narrow beside the panel, each of its lines breaks before its figures, so that the words keep their size. A small window then scrolls down a little further for the last controls.
+- Pressing on a jar, or holding it still, isn't moving it. Tipping it back is, so a late drip that happens to leave just then begins a pour.
 
 ## The code
 

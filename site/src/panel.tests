@@ -110,6 +110,20 @@ test "a jar that's left tipped is listed once, and again when it's tipped anew" 
   expect tab.texts(css(".pours li span")) == ["2", "from 60 cm", "1", "from 60 cm"]
 }
 
+test "a tipped jar that's held under a still pointer stays on its pour too" {
+  set_time_limit(300s)
+  tab = open_page()
+  point_at(tab, camera_for(tab), xy(-15.0, 10.6))
+  tab.pointer_down()
+  point_at(tab, camera_for(tab, aloft: xy(-3.0, 60.0)), xy(-3.0, 50.0))
+  wait(1s)
+  press_often(tab, "t", 26)
+  wait(25s)
+  before = ledger(tab).red
+  wait(25s)
+  expect ledger(tab).red < before and tab.texts(css(".pours .count")) == ["1"]
+}
+
 test "a head of 9 cm fills half of the meter, and the king's mark is two thirds along" {
   set_time_limit(120s)
   tab = open_page()

@@ -20,6 +20,14 @@ pub fn Grip.move_to(edit self, mouth: Vector) {
 
 pub fn Grip.tip_to(edit self, tilt: F64) { @pose.tilt = tilt.clamp(-steepest_tilt, steepest_tilt) }
 
+// Whether the two differ by less than a pixel of the pointer or the wheel can make them. A grip
+// that's under a still pointer is worked out afresh in each frame, and so isn't exactly the same.
+pub fn Grip.is_near(self, other: Grip) -> Bool {
+  @glaze == other.glaze
+    and (@pose.mouth - other.pose.mouth).length() < 0.01
+    and @pose.tilt.is_near(other.pose.tilt, 0.0002)
+}
+
 // Whether the jar is low enough that letting go puts it down.
 pub fn Grip.is_grounded(self) -> Bool { @pose.mouth.y < pose.height + 4.0 }
 

@@ -278,6 +278,7 @@ pub fn Kitchen.step(edit self, grip: Grip?) -> Report {
       == stream.units_from(number, old @drops) + stream.units_from(number, result.poured)
   }
 
+  @numbering.watch(grip, @ticks)
   (red_handling, blue_handling) = (@handling(:red, grip), @handling(:blue, grip))
   poured = pour(edit @red, :red, red_handling, edit @numbering, @ticks)
     + pour(edit @blue, :blue, blue_handling, edit @numbering, @ticks)

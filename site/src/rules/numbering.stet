@@ -1,9 +1,12 @@
 // Which pour a drop belongs to. Pours are numbered from 1, and a drop is given its number as it
 // leaves its jar.
+import ./glaze { Glaze }
+import ./grip { Grip }
 import ./space { ticks_per_second }
 import ./vessel { Vessel }
 
-// After a pause of this many ticks, more from the same jar counts as another pour.
+// After a pause of this many ticks, more from the same jar counts as another pour, unless it has
+// been held still all that time.
 const longest_pause = 3 * ticks_per_second
 
 pub type Handling = held | going_home | standing
@@ -11,16 +14,32 @@ pub type Handling = held | going_home | standing
 // A jar's latest pour, and the last tick at which it ran.
 data Latest { number: Int, last_tick: Int }
 
-pub type Numbering { newest: Int? = none, red: Latest? = none, blue: Latest? = none }
+pub type Numbering {
+  newest: Int? = none,
+  red: Latest? = none,
+  blue: Latest? = none,
+
+  // The last tick at which a jar was taken, moved, tipped or let go, and how that left it.
+  moved_at: Int = 0,
+  grip: Grip? = none,
+}
 
 pub fn Numbering.new() -> Numbering { Numbering {} }
+
+pub fn Numbering.watch(edit self, grip: Grip?, now: Int) {
+  if @grip is some(before) and grip is some(held) and held.is_near(before) { return }
+  @moved_at = now
+  @grip = grip
+}
 
 // Only the held jar can begin a pour. One that has been let go may still be finishing its own, and
 // anything else that it slops is part of none. What overflows the cup counts toward the newest.
 pub fn Numbering.of_liquid(edit self, vessel: Vessel, handling: Handling, now: Int) -> Int? {
   if vessel == :cup { return @newest }
   edit latest = if vessel == :red { @red } else { @blue }
-  var number = if latest is some(own) and now - own.last_tick <= longest_pause {
+  var number = if latest is some(own)
+      and (now - own.last_tick <= longest_pause
+        or (handling == :held and @moved_at <= own.last_tick)) {
     own.number
   } else {
     none
@@ -70,5 +89,6 @@ test "the cup's overflow counts toward the newest pour, and doesn't keep that go
   expect numbering.of_liquid(:red, :held, 0) == 1 and numbering.of_liquid(:blue, :held, 1) == 2
   expect numbering.of_liquid(:cup, :standing, 300) == 2
   expect numbering.of_froth(:cup, :standing, 600) == 2
+  numbering.watch(Grip { glaze: :blue, pose: Glaze.blue.home() }, 601)
   expect numbering.of_liquid(:blue, :held, 601) == 3
 }
