@@ -55,9 +55,10 @@ It's also proved that no hint speaks of the dotted line or the bead while the ja
 **No drag takes the aim from Pour or Fill the cup.** Dragging Pour's jar sets only its height, from 30 to 120 cm, and dragging the jar that fills the cup does nothing. It's proved that while either runs:
 - pressing on its jar changes nothing but the pointer's hold;
 - moving the pointer doesn't end it, tip the jar or move it sideways, and while the cup fills it doesn't change the height either;
+- letting go at 30 cm or more leaves it running;
 - until the jar is empty, a tick steers it just as it would with no drag.
 
-The height that a drag sets is only tested, against Height. So is that letting go leaves the pour running, and that the bead, the wheel, the keys and Stop take over.
+The height that a drag sets is only tested, against Height. So is that the bead, the wheel, the keys and Stop take over.
 
 **Chocolate counts toward the pour in which it left its jar,** whenever it lands, and so do its splashes and the froth that it makes. It's proved that no drop changes from one pour to another in the air, that no pour is listed twice, and that a pour is only credited with the spills and the froth of its own drops. Which pour a drop is given as it leaves the lip is only tested. So is that each landing is counted just once, and that new froth is put down to the drop that made it.
 

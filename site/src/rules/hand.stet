@@ -104,6 +104,11 @@ pub fn Hand.drag_to(edit self, point: Vector) {
 }
 
 pub fn Hand.release(edit self) {
+  // Letting go leaves a steady pour running, at any height to which a drag can take it.
+  claim if old @grip is some(held) and held.pose.mouth.y >= 30.0 {
+    identical((@grip, @steady_pour), old (@grip, @steady_pour))
+  }
+
   @drag = none
   held = @grip else return
   if held.is_grounded() { @put_down() } else { @last_height = @height() }
@@ -187,7 +192,9 @@ pub fn Hand.start_pouring(edit self, kitchen: Kitchen) {
 // A jar fills the cup from its own side, since on the far side the other jar would be in its way.
 pub fn Hand.start_filling(edit self, kitchen: Kitchen) {
   // The hints go by this jar.
-  claim if kitchen.can_fill() and not old @is_filling() { @grip?.glaze == old @jar_to_pour(kitchen) }
+  claim if kitchen.can_fill() and not old @is_filling() {
+    @grip?.glaze == old @jar_to_pour(kitchen)
+  }
 
   if @is_filling() or not kitchen.can_fill() { return }
   @stop_pouring()
@@ -227,12 +234,14 @@ pub fn Hand.step(edit self, kitchen: Kitchen) -> Grip? {
 // A steady pour carries its jar in just the same way whether or not that's being dragged.
 pub proof fn steers_alike_under_a_drag(hand: Hand, kitchen: Kitchen) {
   require hand.is_pouring(), hand.grip is some(held) and kitchen.jar(held.glaze).units() > 0
-  claim identical(next_grip(hand, kitchen), next_grip(Hand { ..hand, drag: none }, kitchen))
+  claim identical(after_tick(hand, kitchen), after_tick(Hand { ..hand, drag: none }, kitchen))
 }
 
-spec fn next_grip(hand: Hand, kitchen: Kitchen) -> Grip? {
+// The grip that the kitchen is given, and all of the hand but its drag.
+spec fn after_tick(hand: Hand, kitchen: Kitchen) -> (Grip?, Hand) {
   var trial = hand
-  trial.step(kitchen)
+  given = trial.step(kitchen)
+  (given, Hand { ..trial, drag: none })
 }
 
 // A jar that's sent somewhere goes at an arm's pace, by heading for a point a little way ahead.
