@@ -117,6 +117,15 @@ While the head is short, the hint guesses from the jar that Fill the cup would u
 
 The guess is only tested. So is that following the hints pleases all five: in the usual order, with up to two seconds to read each hint, and 0.4 seconds to stop each fill.
 
+## Limits
+
+The owner accepts these.
+- **A very thick head can slump off a full cup, and leave it short.** After seven pours from 120 cm, a cup that's just what the king wants can be under 1,200 units a second later. Nothing warns of it, though the hint then says to fill the cup again.
+- **Froth that's split between the jars isn't added up,** since only one fills the cup. The hint goes by that one, and doesn't say to take the other if it has the head.
+- **Following the hints needs a quick stop.** With two seconds to read each hint and half a second to stop each fill, only four guests are pleased in the usual order. Slower still, too little is left to froth for the king, and the hint keeps asking for more.
+- **A phone on its side shows no hints until the guests are called,** so there only the red guide warns of a miss.
+- **The hints go in a circle over a flat cup.** They say "Add froth", then "That's enough" as soon as Fill the cup is pressed, and "Add froth" again when it's stopped.
+
 ## What was decided
 
 The owner settled these.

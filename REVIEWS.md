@@ -1,5 +1,7 @@
 # Reviews
 
+Nothing below is still open. The ticket "Keep Pour's aim under a drag, and mend four more faults" mended the three bugs, the drag and the double click, and README.md gives the other five questions under "Limits".
+
 ## 2027-01-09, after "Let me choose who drinks next"
 
 **Tried on the page, in Chromium:** choosing by key, name and picture, the number pad, keys while About is open or Height has the focus, double presses, a drag that ends off the stage, and 45 sizes of window with and without touch. In about 1,000 random presses and drags, the ledger always came to 8,000, each cup went to the guest who was shown as waiting, and nothing panicked.
