@@ -58,7 +58,7 @@ pub fn hint_for(kitchen: Kitchen, hand: Hand) -> Hint {
 
   // These are all the hints that send the person after more froth. None is given while the cup's
   // head, as it's shown, meets the wish of the guest who's waiting.
-  claim if result is :froth | :froth_or_aim | :too_flat | :raise | :again | :again_at_top
+  claim if result is :froth | :froth_or_aim | :aim | :too_flat | :raise | :again | :again_at_top
       and kitchen.waiting() is some(guest) {
     kitchen.cup.contents.froth < 95 + 100 * Int(guest)
   }
