@@ -41,7 +41,9 @@ test "whoever is waiting is lit, and each remark has a face of its own" {
   wait(11s)
   for units in [1200, 100, 1200] {
     fill_to(tab, units)
-    for key in ["f", "s"] { tab.press(key) }
+    tab.press("f")
+    wait(1s)
+    tab.press("s")
   }
 
   wait(3s)
