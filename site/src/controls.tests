@@ -35,6 +35,18 @@ test "Start over in the middle of a pour leaves nothing in the air" {
   expect ledger(tab).red == 8000 and tab.is_visible("Pour")
 }
 
+test "Start over puts Height back to 60 cm" {
+  set_time_limit(120s)
+  tab = open_page()
+  tab.type("Height", "120")
+  wait(2s)
+  tab.click("Start over")
+  expect tab.is_visible("60 cm") and tab.value("Height") == "60"
+  tab.click("Pour")
+  wait(13s)
+  expect tab.texts(css(".pours li span")) == ["1", "from 60 cm"]
+}
+
 test "sound is off until it's asked for, and a pour goes on with it" {
   tab = open_page()
   expect tab.attribute("Sound", "aria-pressed") == "false"

@@ -150,6 +150,32 @@ test "a cup that's left to overflow is the only one, and Start over allows anoth
   expect tab.is_enabled("Fill the cup")
 }
 
+test "after the feast the cup can be filled by hand, but it can't be served" {
+  set_time_limit(120s)
+  tab = open_feast()
+  tab.press("f")
+  wait(1500ms)
+  for _ in 0..5 {
+    wait(1100ms)
+    tab.press("s")
+  }
+
+  (lines, result) = (guests(tab), order(tab)[0])
+  expect result.starts_with("0 of 5 pleased")
+  wait(3s)
+  for _ in 0..2 { tab.press("up") }
+  wait(2s)
+  while ledger(tab).cup < 600 {
+    tab.press("t")
+    wait(333ms)
+  }
+
+  tab.press("escape")
+  wait(3s)
+  expect ledger(tab).cup > 600 and ledger(tab).spilled == 0 and tab.is_disabled("Serve")
+  expect guests(tab) == lines and order(tab)[0] == result
+}
+
 fn best(tab: BrowserTab) -> List<Text> { tab.texts(css("#best-feast")) }
 
 // Gives each guest a sip, which ends the feast 6.5 seconds after `delay`.
