@@ -1,7 +1,6 @@
 import test_tabs { BrowserTab, becomes_true, css, wait }
 import ./helpers { camera_for, ledger, number_in, open_page, point_at, press_often }
-import ./rules/hand { Hand }
-import ./rules/kitchen { Kitchen }
+import ./rules/bench { Bench }
 import ./rules/space { xy }
 
 with test_tabs
@@ -142,11 +141,11 @@ test "a head of 9 cm fills half of the meter, and the king's mark is two thirds 
 
 test "however long Pour goes on from the top, the head doesn't fill the meter" {
   set_time_limit(120s)
-  var hand = Hand(), kitchen = Kitchen()
-  hand.lift_to(kitchen, 120.0)
-  while kitchen.seconds() < 150.0 {
-    if not hand.is_pouring() { hand.start_pouring(kitchen) }
-    _ = kitchen.step(hand.step(kitchen))
-    expect head_millimeters(kitchen.head_units()) < meter_size
+  var bench = Bench()
+  bench.lift_to(120.0)
+  while bench.kitchen.seconds() < 150.0 {
+    if not bench.hand.is_pouring() { bench.start_pouring() }
+    _ = bench.step()
+    expect head_millimeters(bench.kitchen.head_units()) < meter_size
   }
 }

@@ -1,8 +1,6 @@
+import ./bench { Bench }
 import ./drop { Drop }
 import ./glaze { Glaze }
-import ./hand { Hand }
-import ./hint { hint_for }
-import ./kitchen { Kitchen }
 
 // A way to stand by the other jar: which is held, how high, and the sign of the tilt that pours.
 data Stance { glaze: Glaze, height: F64, side: F64 }
@@ -17,19 +15,13 @@ fn Stance.green_places(self, contents: Contents) -> List<F64> {
   })
 }
 
-data Bench { hand: Hand = Hand(), kitchen: Kitchen = Kitchen() }
-
-fn Bench.run(edit self, ticks: Int) {
-  for _ in 0..ticks { _ = @kitchen.step(@hand.step(@kitchen)) }
-}
-
 // The blue jar gets its chocolate from a pour of the red, which gives it a head of up to 5 cm.
 fn at_rest(stance: Stance, back: F64, wait: Int) -> Bench {
-  var bench = Bench {}
+  var bench = Bench()
   if stance.glaze == :blue {
-    bench.hand.lift_to(bench.kitchen, stance.height)
-    bench.hand.start_pouring(bench.kitchen)
-    bench.run(1700)
+    bench.lift_to(stance.height)
+    bench.start_pouring()
+    bench.run_ticks(1700)
   }
 
   bench.carry(stance, back, wait)
@@ -37,23 +29,23 @@ fn at_rest(stance: Stance, back: F64, wait: Int) -> Bench {
 }
 
 fn Bench.carry(edit self, stance: Stance, back: F64, wait: Int) {
-  @hand.lift_to(@kitchen, stance.height)
-  @run(200)
-  @hand.nudge(@kitchen, xy(stance.mouth(back).x - stance.glaze.home_x, 0.0))
-  @run(600 + wait)
+  @lift_to(stance.height)
+  @run_ticks(200)
+  @nudge(stance.mouth(back).x - stance.glaze.home_x, 0.0)
+  @run_ticks(600 + wait)
 }
 
-// `missed` leaves out splashes. `unwarned` is the most of it that was ever on its way down the
+// `units` leaves out splashes. `unwarned` is the most of it that was ever on its way down the
 // outside of the jar with no warning in the hint.
-data Outcome { missed: Int, unwarned: Int, was_warned: Bool }
+data Misses { units: Int, unwarned: Int, was_warned: Bool }
 
 // Presses T until the jar is empty, and waits after each press for the next of `gaps` in turn.
-fn Bench.tip_out(edit self, glaze: Glaze, gaps: [Int]) -> Outcome {
+fn Bench.tip_out(edit self, glaze: Glaze, gaps: [Int]) -> Misses {
   var missed = Map<(Int, Bool), Int>(), unwarned = 0, was_warned = false
   for press in 0..66 {
     @hand.tip_by(0.03)
     for _ in 0..if press == 65 { 240 } else { gaps[press % gaps.size] } {
-      @run(1)
+      @run_ticks(1)
       outside = @kitchen.drops.filter(drop => {
         drop.source == glaze.vessel
           and drop.position.y < pose.height
@@ -61,7 +53,7 @@ fn Bench.tip_out(edit self, glaze: Glaze, gaps: [Int]) -> Outcome {
       })
 
       for drop in outside { missed[(drop.born, drop.form == :clump)] = drop.units() }
-      if hint_for(@kitchen, @hand).words.starts_with("The stream is missing") {
+      if @hint().words.starts_with("The stream is missing") {
         was_warned = true
       } else if @kitchen.jar(glaze).units() > 0 {
         unwarned = max(unwarned, outside.sum(Drop.units))
@@ -70,7 +62,7 @@ fn Bench.tip_out(edit self, glaze: Glaze, gaps: [Int]) -> Outcome {
   }
 
   expect @kitchen.jar(glaze).contents.liquid == 0
-  Outcome { missed: missed.values().sum(), unwarned, was_warned }
+  Misses { units: missed.values().sum(), unwarned, was_warned }
 }
 
 type Height = Int where 25 <= it <= 120
@@ -109,10 +101,10 @@ test "from either end of the green, the stream goes in whether T is held or pres
   places = stance.green_places(Contents(8000))
   for back in [places[0], places[places.size - 1]] {
     start = at_rest(stance, back, wait)
-    expect hint_for(start.kitchen, start.hand) == :tip
+    expect start.hint() == :tip
     var held = copy start, uneven = copy start
-    expect held.tip_out(glaze, [4]).missed < 30
-    expect uneven.tip_out(glaze, gaps.map(gap => Int(gap))).missed < 30
+    expect held.tip_out(glaze, [4]).units < 30
+    expect uneven.tip_out(glaze, gaps.map(gap => Int(gap))).units < 30
   }
 }
 
@@ -126,35 +118,35 @@ test "wherever a jar is tipped, the hint warns of a stream that misses, and of n
   set_time_limit(120s)
   stance = stance_of(:red, height, is_rightward)
   var bench = at_rest(stance, F64(back), wait)
-  outcome = bench.tip_out(:red, [gap])
-  expect outcome.unwarned < 30
+  misses = bench.tip_out(:red, [gap])
+  expect misses.unwarned < 30
 
   // Close to the rim, only the draft decides, and a warning may come to nothing.
-  if outcome.was_warned and outcome.missed == 0 {
+  if misses.was_warned and misses.units == 0 {
     expect [-2.5, 2.5].any(shift => {
       var nearby = at_rest(stance, F64(back) + shift, wait)
-      nearby.tip_out(:red, [gap]).missed > 0
+      nearby.tip_out(:red, [gap]).units > 0
     })
   }
 }
 
 test "a thick head narrows the green, and so slides into the other jar too" {
   set_time_limit(120s)
-  var bench = Bench {}
-  bench.hand.lift_to(bench.kitchen, 120.0)
+  var bench = Bench()
+  bench.lift_to(120.0)
   for _ in 0..6 {
-    bench.hand.start_pouring(bench.kitchen)
-    bench.run(1250)
+    bench.start_pouring()
+    bench.run_ticks(1250)
   }
 
   stance = stance_of(:red, each(90, 105, 120), true)
   places = stance.green_places(bench.kitchen.red.contents)
   expect bench.kitchen.red.contents.froth > 2000 and places.size > 100
   bench.carry(stance, places[places.size - 1], 0)
-  expect hint_for(bench.kitchen, bench.hand) == :tip
+  expect bench.hint() == :tip
 
   // A clump has 12 units.
-  expect bench.tip_out(:red, [each(4, 40)]).missed < 60
+  expect bench.tip_out(:red, [each(4, 40)]).units < 60
 }
 
 test "a dribble goes in from the back of the green at 90 cm, and is warned of at 120" {
@@ -162,8 +154,8 @@ test "a dribble goes in from the back of the green at 90 cm, and is warned of at
   stance = stance_of(:red, each(40, 90, 120), true)
   places = stance.green_places(Contents(8000))
   var bench = at_rest(stance, places[places.size - 1], 0)
-  outcome = bench.tip_out(:red, [360])
-  expect if stance.height < 120.0 { outcome.missed < 30 } else { outcome.was_warned }
+  misses = bench.tip_out(:red, [360])
+  expect if stance.height < 120.0 { misses.units < 30 } else { misses.was_warned }
 }
 
 // Each place along the room, at `height`, from which the guide is green and ends in the cup.
@@ -201,22 +193,22 @@ test "from either end of the cup's green, the stream goes in at any pace until t
   gap: Gap,
 ) {
   set_time_limit(120s)
-  var start = Bench {}
-  start.hand.lift_to(start.kitchen, 120.0)
+  var start = Bench()
+  start.lift_to(120.0)
   for _ in 0..pours {
-    start.hand.start_pouring(start.kitchen)
-    start.run(1500)
+    start.start_pouring()
+    start.run_ticks(1500)
   }
 
   start.kitchen.call_guests()
-  start.hand.lift_to(start.kitchen, F64(height))
-  start.run(200)
+  start.lift_to(F64(height))
+  start.run_ticks(200)
   glaze = start.kitchen.fuller_jar()
   places = green_for_cup(glaze, F64(height), start.kitchen.jar(glaze).contents)
   for x in [places.first(), places.last()].filter_map(place => place) {
     var still = copy start
-    still.hand.nudge(still.kitchen, xy(x - glaze.home_x, 0.0))
-    still.run(600 + wait)
+    still.nudge(x - glaze.home_x, 0.0)
+    still.run_ticks(600 + wait)
     for pace in [4, Int(gap), 120] {
       var bench = copy still
       expect bench.tip_into_cup(pace) <= 12
@@ -230,8 +222,8 @@ fn Bench.tip_into_cup(edit self, gap: Int) -> Int {
   var missed = Map<(Int, Bool), Int>()
   while @kitchen.drops.all(drop => drop.source != :cup) {
     if (@kitchen.ticks - began) % gap == 0 { @hand.tip_by(0.03) }
-    @run(1)
-    expect hint_for(@kitchen, @hand) != :missing and @kitchen.ticks < began + 70 * gap + 240
+    @run_ticks(1)
+    expect @hint() != :missing and @kitchen.ticks < began + 70 * gap + 240
     for drop in @kitchen.drops {
       is_outside = drop.position.y < 7.0 and drop.position.x.abs() > 5.3
       if is_outside and drop.source?.glaze() is not none {

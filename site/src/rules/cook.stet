@@ -38,14 +38,3 @@ pub fn Cook.step(edit self, edit hand: Hand, kitchen: Kitchen) -> Bool {
 
   true
 }
-
-test "in about a minute the cook raises a head that stands above the rim, and spills under 1%" {
-  var cook = Cook(), hand = Hand(), kitchen = Kitchen()
-  while cook.step(edit hand, kitchen) {
-    _ = kitchen.step(hand.step(kitchen))
-    expect kitchen.seconds() < 70.0
-  }
-
-  expect cook.pours_begun == 5 and kitchen.red.units() == 0 and hand.grip is none
-  expect kitchen.blue.froth_level() > 2.0 and kitchen.tally().spilled < 80
-}

@@ -1,17 +1,15 @@
 import ./aim { Aim }
-import ./person { Across, Move, Ticks, Up, make }
+import ./bench { Bench }
+import ./person { Across, Move, Ticks, Up }
 
-fn lifted(edit kitchen: Kitchen, to: Vector) -> Hand {
-  var hand = Hand()
-  expect hand.press(kitchen, xy(-15.0, 10.0), 3.0)
-  hand.drag_to(to)
-  hand.release()
-  run(edit hand, edit kitchen, 2)
-  hand
-}
-
-fn run(edit hand: Hand, edit kitchen: Kitchen, seconds: Int) {
-  for _ in 0..seconds * 120 { _ = kitchen.step(hand.step(kitchen)) }
+// The red jar has been dragged by its middle to `to`, and let go.
+fn lifted(to: Vector) -> Bench {
+  var bench = Bench()
+  expect bench.press(xy(-15.0, 10.0))
+  bench.hand.drag_to(to)
+  bench.hand.release()
+  bench.run_seconds(2)
+  bench
 }
 
 test "a press on the wall takes hold of nothing" {
@@ -22,145 +20,137 @@ test "a press on the wall takes hold of nothing" {
 }
 
 test "a jar is carried by the point that was pressed, and stays where it's let go" {
-  var kitchen = Kitchen()
-  _ = lifted(edit kitchen, xy(-5.0, 60.0))
-  expect (kitchen.red.pose().mouth - xy(-5.0, 70.6)).length() < 0.01
+  bench = lifted(xy(-5.0, 60.0))
+  expect (bench.kitchen.red.pose().mouth - xy(-5.0, 70.6)).length() < 0.01
 }
 
 test "a jar can't be carried out of reach" {
-  var kitchen = Kitchen()
-  expect lifted(edit kitchen, xy(-900.0, 900.0)).grip?.pose.mouth == xy(-45.0, 120.0)
+  expect lifted(xy(-900.0, 900.0)).hand.grip?.pose.mouth == xy(-45.0, 120.0)
 }
 
 test "a jar that's let go near the floor is put down" {
-  var kitchen = Kitchen()
-  expect lifted(edit kitchen, xy(-25.0, 12.0)).grip is none
+  expect lifted(xy(-25.0, 12.0)).hand.grip is none
 }
 
 test "taking the other jar lets go of the first" {
-  var kitchen = Kitchen()
-  var hand = lifted(edit kitchen, xy(-15.0, 60.0))
-  expect hand.press(kitchen, xy(15.0, 10.0), 3.0)
-  expect hand.grip?.glaze == :blue
+  var bench = lifted(xy(-15.0, 60.0))
+  expect bench.press(xy(15.0, 10.0))
+  expect bench.hand.grip?.glaze == :blue
 }
 
 test "the slack around the bead doesn't take a press away from the jar" {
-  var kitchen = Kitchen()
-  hand = lifted(edit kitchen, xy(-15.0, 60.0))
+  bench = lifted(xy(-15.0, 60.0))
 
   // The jar's foot is 50 cm up, and the bead is at 44.5.
-  expect hand.target_at(kitchen, xy(-15.0, 52.0), 14.0) == :jar(:red)
-  expect hand.target_at(kitchen, xy(-25.0, 42.0), 14.0) == :bead
+  expect bench.hand.target_at(bench.kitchen, xy(-15.0, 52.0), 14.0) == :jar(:red)
+  expect bench.hand.target_at(bench.kitchen, xy(-25.0, 42.0), 14.0) == :bead
 }
 
 test "the wheel tips toward the other jar from either side, and comes back only to upright" {
   (x, side) = each((-15.0, 1.0), (35.0, -1.0))
-  var kitchen = Kitchen()
-  var hand = lifted(edit kitchen, xy(x, 60.0))
-  hand.tip_by(0.25)
-  expect hand.grip?.pose.tilt == side * 0.25
-  hand.tip_by(-1.0)
-  expect hand.grip?.pose.tilt == 0.0
+  var bench = lifted(xy(x, 60.0))
+  bench.hand.tip_by(0.25)
+  expect bench.hand.grip?.pose.tilt == side * 0.25
+  bench.hand.tip_by(-1.0)
+  expect bench.hand.grip?.pose.tilt == 0.0
 }
 
 test "a jar that has poured before, and is taken hold of twice, still tips toward the other" {
-  var hand = Hand(), kitchen = Kitchen()
+  var bench = Bench()
   for _ in 0..2 {
-    hand.start_pouring(kitchen)
-    run(edit hand, edit kitchen, 13)
+    bench.start_pouring()
+    bench.run_seconds(13)
   }
 
   // The red jar last poured to the right, and is now carried to the right of the blue one.
-  hand.lift_to(kitchen, 70.0)
-  run(edit hand, edit kitchen, 2)
-  expect hand.press(kitchen, xy(-15.0, 60.0), 3.0)
-  hand.drag_to(xy(33.0, 60.0))
-  hand.release()
-  run(edit hand, edit kitchen, 3)
+  bench.lift_to(70.0)
+  bench.run_seconds(2)
+  expect bench.press(xy(-15.0, 60.0))
+  bench.hand.drag_to(xy(33.0, 60.0))
+  bench.hand.release()
+  bench.run_seconds(3)
   for _ in 0..10 {
-    hand.tip_by(0.2)
-    run(edit hand, edit kitchen, 1)
+    bench.hand.tip_by(0.2)
+    bench.run_seconds(1)
   }
 
-  expect kitchen.tally().spilled < 80 and kitchen.red.units() == 0
+  expect bench.kitchen.tally().spilled < 80 and bench.kitchen.red.units() == 0
 }
 
 test "a steady pour goes there and back from any height, and loses under 1% to splashes" {
-  var hand = Hand(), kitchen = Kitchen()
-  hand.lift_to(kitchen, each(30.0, 45.0, 80.0, 120.0))
+  var bench = Bench()
+  bench.lift_to(each(30.0, 45.0, 80.0, 120.0))
   for glaze in [Glaze.red, Glaze.blue, Glaze.red, Glaze.blue] {
-    hand.start_pouring(kitchen)
+    bench.start_pouring()
     for _ in 0..13 * 120 {
-      _ = kitchen.step(hand.step(kitchen))
+      _ = bench.step()
 
       // A splash has no source, so this is the stream itself, which never gets past the rim.
-      for drop in kitchen.drops {
+      for drop in bench.kitchen.drops {
         if drop.source is none or drop.position.y > pose.height { continue }
         expect (drop.position.x - glaze.other().home_x).abs() < pose.outer_radius
       }
     }
 
-    expect kitchen.jar(glaze).units() == 0
-    expect hand.grip is none and not hand.is_pouring()
+    expect bench.kitchen.jar(glaze).units() == 0
+    expect bench.hand.grip is none and not bench.hand.is_pouring()
   }
 
-  expect kitchen.tally().spilled < 8000 / 100
+  expect bench.kitchen.tally().spilled < 8000 / 100
 }
 
 test "a steady pour can be made from the far side" {
-  var kitchen = Kitchen()
-  var hand = lifted(edit kitchen, xy(40.0, 60.0))
-  hand.start_pouring(kitchen)
-  run(edit hand, edit kitchen, 14)
-  expect kitchen.blue.units() > 7980 and kitchen.is_home(:red)
+  var bench = lifted(xy(40.0, 60.0))
+  bench.start_pouring()
+  bench.run_seconds(14)
+  expect bench.kitchen.blue.units() > 7980 and bench.kitchen.is_home(:red)
 }
 
 test "a steady pour keeps its aim while the jar is raised and lowered" {
-  var hand = Hand(), kitchen = Kitchen()
-  hand.start_pouring(kitchen)
+  var bench = Bench()
+  bench.start_pouring()
   for height in [40.0, 120.0, 40.0] {
-    run(edit hand, edit kitchen, 2)
-    hand.lift_to(kitchen, height)
+    bench.run_seconds(2)
+    bench.lift_to(height)
   }
 
-  run(edit hand, edit kitchen, 8)
-  expect kitchen.blue.units() > 7950
+  bench.run_seconds(8)
+  expect bench.kitchen.blue.units() > 7950
 }
 
 test "stopping a pour rights the jar, and keeps it in the air with the rest" {
-  var hand = Hand(), kitchen = Kitchen()
-  hand.start_pouring(kitchen)
-  run(edit hand, edit kitchen, 5)
-  hand.stop_pouring()
-  run(edit hand, edit kitchen, 2)
-  left = kitchen.red.units()
-  run(edit hand, edit kitchen, 2)
-  expect 2000 < left < 7000 and kitchen.red.units() == left
-  expect kitchen.red.pose().mouth.y.is_near(60.0, 0.1) and kitchen.tally().spilled < 10
+  var bench = Bench()
+  bench.start_pouring()
+  bench.run_seconds(5)
+  bench.hand.stop_pouring()
+  bench.run_seconds(2)
+  left = bench.kitchen.red.units()
+  bench.run_seconds(2)
+  expect 2000 < left < 7000 and bench.kitchen.red.units() == left
+  expect bench.kitchen.red.pose().mouth.y.is_near(60.0, 0.1) and bench.kitchen.tally().spilled < 10
 }
 
 test "pouring from an empty jar puts it down, and takes the full one" {
-  var hand = Hand(), kitchen = Kitchen()
-  expect hand.press(kitchen, xy(15.0, 10.0), 3.0)
-  hand.drag_to(xy(-15.0, 60.0))
-  hand.release()
-  run(edit hand, edit kitchen, 2)
-  hand.start_pouring(kitchen)
-  run(edit hand, edit kitchen, 14)
-  expect kitchen.blue.units() > 7980
+  var bench = Bench()
+  expect bench.press(xy(15.0, 10.0))
+  bench.hand.drag_to(xy(-15.0, 60.0))
+  bench.hand.release()
+  bench.run_seconds(2)
+  bench.start_pouring()
+  bench.run_seconds(14)
+  expect bench.kitchen.blue.units() > 7980
 }
 
 test "a jar that's let go in the air stays there while the other is still on its way home" {
-  var kitchen = Kitchen()
-  var hand = lifted(edit kitchen, xy(-45.0, 110.0))
-  expect hand.press(kitchen, xy(15.0, 10.0), 3.0)
-  hand.drag_to(xy(30.0, 60.0))
-  for _ in 0..60 { _ = kitchen.step(hand.step(kitchen)) }
-  hand.release()
-  expect not kitchen.is_home(:red)
+  var bench = lifted(xy(-45.0, 110.0))
+  expect bench.press(xy(15.0, 10.0))
+  bench.hand.drag_to(xy(30.0, 60.0))
+  bench.run_ticks(60)
+  bench.hand.release()
+  expect not bench.kitchen.is_home(:red)
   for _ in 0..120 {
-    _ = kitchen.step(hand.step(kitchen))
-    expect kitchen.blue.pose().mouth.y > 69.0
+    _ = bench.step()
+    expect bench.kitchen.blue.pose().mouth.y > 69.0
   }
 }
 
@@ -180,38 +170,37 @@ test "a pour is over once the jar is empty, even if a splash then falls back int
 }
 
 fn play(moves: [(Move, Ticks)], has_guests: Bool = false) {
-  var hand = Hand(), kitchen = Kitchen()
-  if has_guests { kitchen.call_guests() }
+  var bench = if has_guests { Bench.at_feast() } else { Bench() }
   for (move, ticks) in moves {
-    make(move, edit hand, kitchen)
+    bench.make(move)
     for _ in 0..ticks {
-      _ = kitchen.step(hand.step(kitchen))
+      _ = bench.step()
       for glaze in Glaze.all {
-        place = kitchen.jar(glaze).pose()
+        place = bench.kitchen.jar(glaze).pose()
         expect place.mouth.x.abs() < 46.0 and place.mouth.y < 121.0 and place.tilt.abs() < 2.0
         expect place.corners().all(corner => corner.y > -0.001)
       }
     }
   }
 
-  hand.put_down()
-  run(edit hand, edit kitchen, 6)
-  expect kitchen.is_home(:red) and kitchen.is_home(:blue)
+  bench.hand.put_down()
+  bench.run_seconds(6)
+  expect bench.kitchen.is_home(:red) and bench.kitchen.is_home(:blue)
 
   // Nothing is in the air, but for the last drips from a cup that was overfilled.
-  expect kitchen.drops.all(drop => drop.source == :cup)
+  expect bench.kitchen.drops.all(drop => drop.source == :cup)
 
-  (glaze, spilled) = (kitchen.fuller_jar(), kitchen.tally().spilled)
-  hand.start_pouring(kitchen)
-  deadline = kitchen.seconds() + 14.0
-  while hand.is_pouring() {
-    _ = kitchen.step(hand.step(kitchen))
-    expect kitchen.seconds() < deadline
+  (glaze, spilled) = (bench.kitchen.fuller_jar(), bench.kitchen.tally().spilled)
+  bench.start_pouring()
+  deadline = bench.kitchen.seconds() + 14.0
+  while bench.hand.is_pouring() {
+    _ = bench.step()
+    expect bench.kitchen.seconds() < deadline
   }
 
-  expect kitchen.jar(glaze).units() == 0 and hand.grip is none
-  run(edit hand, edit kitchen, 3)
-  expect kitchen.tally().spilled - spilled < 80
+  expect bench.kitchen.jar(glaze).units() == 0 and bench.hand.grip is none
+  bench.run_seconds(3)
+  expect bench.kitchen.tally().spilled - spilled < 80
 }
 
 test "whatever came before, a jar tips toward the side that its dotted line leaves from" (
@@ -220,19 +209,19 @@ test "whatever came before, a jar tips toward the side that its dotted line leav
   x: Across,
   y: Up,
 ) {
-  var hand = Hand(), kitchen = Kitchen()
-  person.perform(moves, edit hand, edit kitchen)
+  var bench = Bench()
+  bench.perform(moves)
   carry: List<(Move, Ticks)> = [
     (:stop, 200),
     (:grab(glaze), 0),
     (:drag(x, y), 200),
     (:release, 200),
   ]
-  person.perform(carry, edit hand, edit kitchen)
-  held = hand.grip else return
-  aim = Aim(held, kitchen.jar(held.glaze))
+  bench.perform(carry)
+  held = bench.hand.grip else return
+  aim = Aim(held, bench.kitchen.jar(held.glaze))
 
-  hand.tip_by(0.5)
-  run(edit hand, edit kitchen, 1)
-  expect kitchen.jar(held.glaze).pose().tilt * aim.gentle.velocity.x > 0.0
+  bench.hand.tip_by(0.5)
+  bench.run_seconds(1)
+  expect bench.kitchen.jar(held.glaze).pose().tilt * aim.gentle.velocity.x > 0.0
 }

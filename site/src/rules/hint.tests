@@ -1,51 +1,50 @@
-import ./host { Host }
+import ./bench { Bench }
 import ./space { xy }
 
 test "a jar that's resting over the other is aimed from where it really is" {
-  var hand = Hand(), kitchen = Kitchen()
-  expect hand.press(kitchen, xy(-15.0, 20.6), 3.0)
+  var bench = Bench()
+  expect bench.press(xy(-15.0, 20.6))
 
   // It rests at 44 cm, and sinks to 25 as it tips. From there its stream reaches 6.7 or more.
-  hand.drag_to(xy(-2.3, 25.0))
-  for _ in 0..240 { _ = kitchen.step(hand.step(kitchen)) }
-  expect hint_for(kitchen, hand) == :tip
+  bench.hand.drag_to(xy(-2.3, 25.0))
+  bench.run_ticks(240)
+  expect bench.hint() == :tip
 }
 
 // Holds the red jar 60 cm up, where a gentle stream goes in and a heavy one doesn't.
-fn near_the_far_rim() -> (Hand, Kitchen) {
-  var hand = Hand(), kitchen = Kitchen()
-  hand.lift_to(kitchen, 60.0)
-  hand.nudge(kitchen, xy(20.0, 0.0))
-  _ = hint_after(edit hand, edit kitchen, 400)
-  (hand, kitchen)
-}
-
-fn hint_after(edit hand: Hand, edit kitchen: Kitchen, ticks: Int) -> Hint {
-  for _ in 0..ticks { _ = kitchen.step(hand.step(kitchen)) }
-  hint_for(kitchen, hand)
+fn near_the_far_rim() -> Bench {
+  var bench = Bench()
+  bench.lift_to(60.0)
+  bench.nudge(20.0, 0.0)
+  bench.run_ticks(400)
+  bench
 }
 
 test "a gentle stream that goes in from a red place gets no warning, and no green either" {
-  var (hand, kitchen) = near_the_far_rim()
+  var bench = near_the_far_rim()
   for _ in 0..28 {
-    hand.tip_by(0.03)
-    _ = hint_after(edit hand, edit kitchen, 40)
+    bench.hand.tip_by(0.03)
+    bench.run_ticks(40)
   }
 
-  expect hint_for(kitchen, hand) == :keep_tipping and guide_for(kitchen, hand) is none
+  expect bench.hint() == :keep_tipping and guide_for(bench.kitchen, bench.hand) is none
 
   // Once it has stopped dripping, the spread is back.
-  expect hint_after(edit hand, edit kitchen, 2400) == :aim and kitchen.tally().spilled == 0
+  bench.run_ticks(2400)
+  expect bench.hint() == :aim and bench.kitchen.tally().spilled == 0
 }
 
 test "a jerk that overshoots is warned of, until the jar is tipped back" {
-  var (hand, kitchen) = near_the_far_rim()
-  hand.nudge(kitchen, xy(-3.0, 0.0))
-  expect hint_after(edit hand, edit kitchen, 400) == :tip
-  hand.tip_by(1.9)
-  expect hint_after(edit hand, edit kitchen, 70) == :missing
-  hand.tip_by(-1.9)
-  expect hint_after(edit hand, edit kitchen, 240) == :tip and kitchen.tally().spilled > 100
+  var bench = near_the_far_rim()
+  bench.nudge(-3.0, 0.0)
+  bench.run_ticks(400)
+  expect bench.hint() == :tip
+  bench.hand.tip_by(1.9)
+  bench.run_ticks(70)
+  expect bench.hint() == :missing
+  bench.hand.tip_by(-1.9)
+  bench.run_ticks(240)
+  expect bench.hint() == :tip and bench.kitchen.tally().spilled > 100
 }
 
 // How many ticks a newcomer takes to read a hint. Stopping the stream is a matter of reflex.
@@ -57,40 +56,40 @@ test "a newcomer who does only what the hints say pleases all five, unless they'
   reflex: Reflex,
 ) {
   set_time_limit(300s)
-  var host = Host()
-  while host.kitchen.seconds() < 300.0 {
-    advice = hint_for(host.kitchen, host.hand)
-    if advice is :froth | :fill | :serve | :too_flat { host.run(reading) }
+  var bench = Bench.at_feast()
+  while bench.kitchen.seconds() < 300.0 {
+    advice = bench.hint()
+    if advice is :froth | :fill | :serve | :too_flat { bench.run_ticks(reading) }
     match advice {
       :froth => {
-        host.lift_to(120.0)
-        host.pour_across()
+        bench.lift_to(120.0)
+        bench.pour_across()
       }
-      :fill => host.start_filling()
-      :filling => host.run(1)
+      :fill => bench.start_filling()
+      :filling => bench.run_ticks(1)
       :filled => {
-        host.run(reflex)
-        host.hand.put_down()
+        bench.run_ticks(reflex)
+        bench.hand.put_down()
       }
-      :serve | :too_flat => host.serve()
+      :serve | :too_flat => bench.serve()
       else => break
     }
   }
 
-  expect hint_for(host.kitchen, host.hand) == :feast_over
+  expect bench.hint() == :feast_over
 
   // After four cups of 1,500, the rest barely froths enough for the king, so he allows no dawdling.
-  pleased = host.kitchen.outcome()?.pleased
+  pleased = bench.kitchen.outcome()?.pleased
   expect pleased == 5 or (pleased == 4 and reading > 240)
 }
 
 test "at a feast, a jar that's held off the mark is sent to the other jar, or with a head to the cup" {
-  var host = Host()
+  var bench = Bench.at_feast()
   for expected in [Hint.froth_or_aim, :fill_or_aim] {
-    host.lift_to(120.0)
-    host.run(360)
-    expect hint_for(host.kitchen, host.hand) == expected
-    host.pour_across()
+    bench.lift_to(120.0)
+    bench.run_ticks(360)
+    expect bench.hint() == expected
+    bench.pour_across()
   }
 }
 
@@ -102,58 +101,62 @@ test "a jar has froth enough at 9% and 4% for each centimeter, of no more than 5
 }
 
 test "the hint goes by the jar that would fill the cup, and not by the froth on the other" {
-  var host = Host()
-  host.lift_to(120.0)
-  host.pour_across()
+  var bench = Bench.at_feast()
+  bench.lift_to(120.0)
+  bench.pour_across()
 
   // The head slides across first, and leaves the fuller jar nearly bare.
-  host.hand.start_pouring(host.kitchen)
-  host.run(600)
-  host.hand.put_down()
-  expect hint_after(edit host.hand, edit host.kitchen, 360) == :froth
-  expect host.kitchen.fuller_jar() == :blue
+  bench.start_pouring()
+  bench.run_ticks(600)
+  bench.hand.put_down()
+  bench.run_ticks(360)
+  expect bench.hint() == :froth
+  expect bench.kitchen.fuller_jar() == :blue
 
-  host.hand.nudge(host.kitchen, xy(-2.0, 0.0))
-  host.lift_to(120.0)
-  expect hint_after(edit host.hand, edit host.kitchen, 240) == :fill_or_aim
-  host.fill_to(1200)
-  host.hand.put_down()
-  expect hint_for(host.kitchen, host.hand) == :serve
+  bench.nudge(-2.0, 0.0)
+  bench.lift_to(120.0)
+  bench.run_ticks(240)
+  expect bench.hint() == :fill_or_aim
+  bench.fill_to(1200)
+  bench.hand.put_down()
+  expect bench.hint() == :serve
 }
 
 test "the head that's already on the cup counts, and once that's enough Pour asks for no more" {
-  var host = Host()
-  host.lift_to(120.0)
-  host.pour_across()
-  host.fill_to(700)
-  host.hand.put_down()
-  host.run(240)
+  var bench = Bench.at_feast()
+  bench.lift_to(120.0)
+  bench.pour_across()
+  bench.fill_to(700)
+  bench.hand.put_down()
+  bench.run_ticks(240)
   for (guest, expected) in [(Guest.priest, Hint.froth), (:weaver, :fill), (:farmer, :fill)] {
-    host.kitchen.choose(guest)
-    expect hint_for(host.kitchen, host.hand) == expected
+    bench.kitchen.choose(guest)
+    expect bench.hint() == expected
   }
 
-  host.lift_to(60.0)
-  host.hand.start_pouring(host.kitchen)
-  expect hint_for(host.kitchen, host.hand) == :fill
-  host.kitchen.choose(:weaver)
-  expect hint_for(host.kitchen, host.hand) == :raise
+  bench.lift_to(60.0)
+  bench.start_pouring()
+  expect bench.hint() == :fill
+  bench.kitchen.choose(:weaver)
+  expect bench.hint() == :raise
 }
 
 test "a flat cup is called flat, and the last one isn't said to be on the floor" {
-  var host = Host()
-  host.fill_to(1200)
-  host.hand.put_down()
-  expect hint_for(host.kitchen, host.hand) == :too_flat
-  host.fill_to(8000)
-  expect hint_after(edit host.hand, edit host.kitchen, 3600) == :last_cup
-  host.serve()
-  expect hint_after(edit host.hand, edit host.kitchen, 120) == :feast_over
+  var bench = Bench.at_feast()
+  bench.fill_to(1200)
+  bench.hand.put_down()
+  expect bench.hint() == :too_flat
+  bench.fill_to(8000)
+  bench.run_ticks(3600)
+  expect bench.hint() == :last_cup
+  bench.serve()
+  bench.run_ticks(120)
+  expect bench.hint() == :feast_over
 }
 
 test "before a feast, a head that's fit for a king says to call the guests" {
-  var host = Host {}
-  host.lift_to(120.0)
-  for _ in 0..4 { host.pour_across() }
-  expect hint_for(host.kitchen, host.hand).words.ends_with("Call the guests while it stands!")
+  var bench = Bench()
+  bench.lift_to(120.0)
+  for _ in 0..4 { bench.pour_across() }
+  expect bench.hint().words.ends_with("Call the guests while it stands!")
 }

@@ -1,7 +1,7 @@
+import ./bench { Bench }
 import ./contents { Contents }
 import ./drop { Form }
 import ./glaze { Glaze }
-import ./hand { Hand }
 import ./jar { empty_cup }
 import ./kitchen { Kitchen }
 import ./person { Move }
@@ -103,29 +103,29 @@ type Brief = Int where 0 <= it <= 50
 
 test "chocolate that's well inside a jar only gets out by its mouth" (moves: [(Move, Brief); 10]) {
   set_time_limit(120s)
-  var hand = Hand(), kitchen = Kitchen()
-  person.perform([(:lift(110), 200), (:pour, 200), (:grab(:red), 200)], edit hand, edit kitchen)
+  var bench = Bench()
+  bench.perform([(:lift(110), 200), (:pour, 200), (:grab(:red), 200)])
 
   var inside = List<(Glaze, Drop)>()
   for (move, ticks) in moves {
-    person.make(move, edit hand, kitchen)
+    bench.make(move)
     for _ in 0..ticks {
       // A tick moves the drops first, and the jars after them.
-      jars = copy kitchen
-      _ = kitchen.step(hand.step(kitchen))
+      jars = copy bench.kitchen
+      _ = bench.step()
 
       // While the jars pass in front of each other, a drop that's on both can only stay in one.
       if are_passing(jars) { inside.clear() }
       for (glaze, earlier) in inside {
-        drop = kitchen.drops.first_where(drop => is_same(drop, earlier)) else continue
+        drop = bench.kitchen.drops.first_where(drop => is_same(drop, earlier)) else continue
         jar = jars.jar(glaze)
         expect depth_in(jar, drop.position) is not none or jar.pose().to_jar(drop.position).y > -5.0
       }
 
       inside.clear()
-      for drop in kitchen.drops {
+      for drop in bench.kitchen.drops {
         // Two splashes of the same tick can't be told apart.
-        if kitchen.drops.count(other => is_same(other, drop)) > 1 { continue }
+        if bench.kitchen.drops.count(other => is_same(other, drop)) > 1 { continue }
         for glaze in Glaze.all {
           if depth_in(jars.jar(glaze), drop.position) is some(deep) and deep > 5.0 {
             inside.push((glaze, drop))

@@ -1,28 +1,17 @@
-import ./hand { Hand }
+import ./bench { Bench }
 import ./person { Across, Move, Up }
-import ./space { ticks_per_second, xy }
+import ./space { ticks_per_second }
 
-data Bench { hand: Hand = Hand(), kitchen: Kitchen = Kitchen(), journal: Journal = Journal() }
-
-fn Bench.run(edit self, seconds: Int) {
-  for _ in 0..seconds * ticks_per_second { _ = @step() }
-}
-
-fn Bench.step(edit self) -> Report {
-  report = @kitchen.step(@hand.step(@kitchen))
-  @journal.record(@kitchen, report)
-  report
-}
-
+// Lets the jar settle at `height`, presses Pour, and waits for `seconds`.
 fn Bench.pour(edit self, height: F64, seconds: Int) {
-  @hand.lift_to(@kitchen, height)
-  @run(2)
-  @hand.start_pouring(@kitchen)
-  @run(seconds)
+  @lift_to(height)
+  @run_seconds(2)
+  @start_pouring()
+  @run_seconds(seconds)
 }
 
 test "a pour is recorded with its height, its froth and its spills" {
-  var bench = Bench {}
+  var bench = Bench()
   bench.pour(120.0, 13)
   [pour] = bench.journal.pours else panic("there should be one pour")
   expect (pour.number, pour.from, pour.units) == (1, :red, 8000)
@@ -35,16 +24,16 @@ test "a pour is recorded with its height, its froth and its spills" {
 }
 
 test "a short pause doesn't end a pour, but a long one does" {
-  var bench = Bench {}
+  var bench = Bench()
   bench.pour(50.0, 3)
   bench.hand.stop_pouring()
-  bench.run(1)
-  bench.hand.start_pouring(bench.kitchen)
-  bench.run(2)
+  bench.run_seconds(1)
+  bench.start_pouring()
+  bench.run_seconds(2)
   expect bench.journal.pours.size == 1
 
   bench.hand.stop_pouring()
-  bench.run(4)
+  bench.run_seconds(4)
   bench.pour(90.0, 12)
   expect bench.journal.pours.map(pour => pour.mean_height().round()) == [90.0, 50.0]
   expect bench.journal.pours.sum(pour => pour.units) == 8000
@@ -61,10 +50,10 @@ test "a held jar begins a new pour just when it has paused for 3 seconds, and be
   fidgets: [(Fidget, Rest); 5],
 ) {
   set_time_limit(120s)
-  var bench = Bench {}
+  var bench = Bench()
   if has_head { bench.pour(120.0, 13) }
-  bench.hand.lift_to(bench.kitchen, 60.0)
-  bench.run(2)
+  bench.lift_to(60.0)
+  bench.run_seconds(2)
   glaze = bench.kitchen.fuller_jar()
   var number = bench.journal.pours.size, last_drop: Int? = none, has_moved = true
   for _ in 0..presses { bench.hand.tip_by(0.03) }
@@ -72,13 +61,13 @@ test "a held jar begins a new pour just when it has paused for 3 seconds, and be
     match fidget {
       :rest => {}
       :touch => {
-        person.make(:grab(glaze), edit bench.hand, bench.kitchen)
+        bench.make(:grab(glaze))
         bench.hand.release()
       }
       :tip_more => bench.hand.tip_by(0.001)
       :tip_less => bench.hand.tip_by(-0.001)
-      :step_aside => bench.hand.nudge(bench.kitchen, xy(0.1, 0.0))
-      :step_up => bench.hand.nudge(bench.kitchen, xy(0.0, 0.1))
+      :step_aside => bench.nudge(0.1, 0.0)
+      :step_up => bench.nudge(0.0, 0.1)
     }
 
     if fidget is not :rest | :touch { has_moved = true }
@@ -94,22 +83,22 @@ test "a held jar begins a new pour just when it has paused for 3 seconds, and be
 }
 
 test "only the latest four pours are kept" {
-  var bench = Bench {}
+  var bench = Bench()
   for _ in 0..5 { bench.pour(50.0, 12) }
   expect bench.journal.pours.map(pour => pour.number) == [5, 4, 3, 2]
   expect bench.journal.pours.map(pour => pour.from.label) == ["Red", "Blue", "Red", "Blue"]
 }
 
 test "a slop is listed with its own spills, and the stream that it cut off with the rest" {
-  var bench = Bench {}
-  bench.hand.lift_to(bench.kitchen, 120.0)
-  bench.hand.start_pouring(bench.kitchen)
-  bench.run(8)
-  person.make(:grab(:blue), edit bench.hand, bench.kitchen)
-  person.make(:drag(60, 10), edit bench.hand, bench.kitchen)
-  for _ in 0..ticks_per_second / 4 { _ = bench.step() }
-  person.make(:drag(-60, 10), edit bench.hand, bench.kitchen)
-  bench.run(4)
+  var bench = Bench()
+  bench.lift_to(120.0)
+  bench.start_pouring()
+  bench.run_seconds(8)
+  bench.make(:grab(:blue))
+  bench.make(:drag(60, 10))
+  bench.run_ticks(ticks_per_second / 4)
+  bench.make(:drag(-60, 10))
+  bench.run_seconds(4)
 
   [slop, stream] = bench.journal.pours else panic("there should be two pours")
   expect (slop.from, slop.units, slop.spilled, slop.whipped) == (:blue, 12, 12, 0)
@@ -125,7 +114,7 @@ test "however pours overlap, none is listed with more spills and froth than left
   moves: [(Move, Brief); 8],
 ) {
   set_time_limit(120s)
-  var bench = Bench {}
+  var bench = Bench()
   bench.pour(120.0, 6)
   var steps: List<(Move, Brief)> = [(:grab(:blue), 0)]
   for (x, y, ticks) in shakes { steps.push((:drag(x, y), ticks)) }
@@ -134,7 +123,7 @@ test "however pours overlap, none is listed with more spills and froth than left
 
   var slumped = 0, whipped = bench.journal.pours[0].whipped
   for (move, ticks) in steps {
-    person.make(move, edit bench.hand, bench.kitchen)
+    bench.make(move)
     for _ in 0..ticks {
       standing = Glaze.all.filter(glaze => bench.kitchen.is_home(glaze))
       report = bench.step()
@@ -153,17 +142,17 @@ test "however pours overlap, none is listed with more spills and froth than left
 
 test "a head that slumps off the standing jar is listed under the pour that overfilled it" {
   set_time_limit(120s)
-  var bench = Bench {}
-  bench.hand.lift_to(bench.kitchen, 120.0)
+  var bench = Bench()
+  bench.lift_to(120.0)
   for _ in 0..6 {
-    bench.hand.start_pouring(bench.kitchen)
-    bench.run(10)
+    bench.start_pouring()
+    bench.run_seconds(10)
   }
 
   // The last clump of the sixth pour is still in the air.
   earlier = bench.kitchen.tally().spilled + bench.kitchen.tally().falling
   var slumped = 0
-  bench.hand.start_pouring(bench.kitchen)
+  bench.start_pouring()
   for _ in 0..14 * ticks_per_second {
     slumped += bench.step().poured.filter(drop => drop.source == :blue).sum(drop => drop.units())
   }

@@ -1,3 +1,4 @@
+// These give the kitchen its grips directly, with no hand, and so don't use the bench.
 import ./drop { reach }
 import ./space { Vector, ticks_per_second, xy }
 
@@ -6,17 +7,17 @@ fn pour_across(edit kitchen: Kitchen, glaze: Glaze, height: F64, wide_by: F64 = 
   target = glaze.other().home_x
   side = target.sign()
   x = target - side * (pose.radius + reach(xy(21.0, -8.0), height - 15.0) + wide_by)
-  hold(edit kitchen, Grip { glaze, pose: Pose { mouth: xy(x, height) } }, 2)
+  hold(edit kitchen, Grip { glaze, pose: Pose { mouth: xy(x, height) } }, seconds: 2)
   for step in 0..8 * ticks_per_second {
     tilt = side * min(F64(step) * tick * 0.3, pose.steepest_tilt)
     _ = kitchen.step(Grip { glaze, pose: Pose { mouth: xy(x, height), tilt } })
   }
 
-  hold(edit kitchen, none, 3)
+  hold(edit kitchen, none, seconds: 3)
 }
 
-fn hold(edit kitchen: Kitchen, grip: Grip?, seconds: Int) {
-  for _ in 0..seconds * ticks_per_second { _ = kitchen.step(grip) }
+fn hold(edit kitchen: Kitchen, grip: Grip?, seconds: Int = 0, ticks: Int = 0) {
+  for _ in 0..seconds * ticks_per_second + ticks { _ = kitchen.step(grip) }
 }
 
 fn after_pour(height: F64) -> Kitchen {
@@ -27,7 +28,7 @@ fn after_pour(height: F64) -> Kitchen {
 
 test "left alone, nothing stirs" {
   var kitchen = Kitchen()
-  hold(edit kitchen, none, 2)
+  hold(edit kitchen, none, seconds: 2)
   expect kitchen.red.contents.liquid == 8000
   expect (kitchen.red.pose().mouth - Glaze.red.home().mouth).length() < 1e-9
 }
@@ -67,13 +68,13 @@ test "the head slides across with the next pour" {
 
 test "a jar that's put down in the middle of a pour goes home without spilling" {
   var kitchen = Kitchen()
-  hold(edit kitchen, Grip { glaze: :red, pose: Pose { mouth: xy(0.0, 40.0) } }, 2)
+  hold(edit kitchen, Grip { glaze: :red, pose: Pose { mouth: xy(0.0, 40.0) } }, seconds: 2)
   for step in 0..400 {
     pose = Pose { mouth: xy(0.0, 40.0), tilt: F64(step) * 0.0025 }
     _ = kitchen.step(Grip { glaze: :red, pose })
   }
 
-  hold(edit kitchen, none, 4)
+  hold(edit kitchen, none, seconds: 4)
   expect kitchen.blue.units() > 1000 and kitchen.tally().spilled == 0
   expect (kitchen.red.pose().mouth - Glaze.red.home().mouth).length() < 0.01
 }
@@ -87,12 +88,10 @@ test "however the jars are thrown about, all that's in the air comes down" (jerk
   var kitchen = Kitchen()
   for jerk in jerks {
     pose = Pose { mouth: xy(F64(jerk.x), F64(jerk.y)), tilt: F64(jerk.tilt).to_radians() }
-    for _ in 0..40 {
-      _ = kitchen.step(jerk.glaze.map(glaze => Grip { glaze, pose }))
-    }
+    hold(edit kitchen, jerk.glaze.map(glaze => Grip { glaze, pose }), ticks: 40)
   }
 
-  hold(edit kitchen, none, 5)
+  hold(edit kitchen, none, seconds: 5)
   expect kitchen.drops.is_empty()
   expect kitchen.red.units() + kitchen.blue.units() + kitchen.tally().spilled == 8000
   for glaze in Glaze.all {
@@ -175,7 +174,7 @@ test "the cup froths and drains as a jar does, and its head isn't counted with t
 
   // It falls 98.5 cm and lands at 320 cm/s, and 1,000 × (320 - 140) / 1,800 is 100.
   expect 98 <= first_landing(edit kitchen).whipped <= 102 and kitchen.head_units() == 0
-  hold(edit kitchen, none, 10)
+  hold(edit kitchen, none, seconds: 10)
   expect 78 <= kitchen.cup.contents.froth <= 82 and kitchen.tally().cup >= 1999
 }
 
@@ -192,7 +191,11 @@ test "a jar that's swung up at a drop adds its own speed" {
 
 test "a jar that's swung under its own stream catches it" {
   var kitchen = Kitchen()
-  hold(edit kitchen, Grip { glaze: :red, pose: Pose { mouth: xy(-40.0, 120.0), tilt: 0.6 } }, 3)
+  hold(
+    edit kitchen,
+    Grip { glaze: :red, pose: Pose { mouth: xy(-40.0, 120.0), tilt: 0.6 } },
+    seconds: 3,
+  )
   for step in 0..240 {
     pose = Pose { mouth: xy(-40.0, 120.0), tilt: 0.6 + F64(step) * 0.002 }
     _ = kitchen.step(Grip { glaze: :red, pose })
@@ -215,7 +218,7 @@ fn after_spilling(spilled: Size) -> Kitchen {
   var floor = Floor()
   floor.spill(-40.0, spilled)
   var kitchen = Kitchen { ..Kitchen(), red: Jar(Glaze.red.home(), Contents(8000 - spilled)), floor }
-  hold(edit kitchen, none, 3)
+  hold(edit kitchen, none, seconds: 3)
   kitchen.call_guests()
   kitchen
 }
@@ -255,7 +258,7 @@ test "there's no serving before the guests are called, or from an empty cup" {
 test "the guests come in order, and the time is the whole seconds from the call to the king" {
   var kitchen = after_spilling(0)
   cups = [(1100, 100), (1100, 190), (900, 300), (500, 400), (700, 500)]
-  for _ in 0..103 * ticks_per_second - 6 { _ = kitchen.step(none) }
+  hold(edit kitchen, none, ticks: 103 * ticks_per_second - 6)
   for i, (liquid, froth) in cups {
     expect kitchen.waiting() == Guest.all[i] and result_of(kitchen) is none
     ladle(edit kitchen, Portion { liquid, froth })
@@ -264,7 +267,7 @@ test "the guests come in order, and the time is the whole seconds from the call 
   }
 
   // That took a tick less than 1:43.
-  hold(edit kitchen, none, 2)
+  hold(edit kitchen, none, seconds: 2)
   expect remarks(kitchen) == "Pleased, Too flat, Pleased, Too little, Pleased"
   expect result_of(kitchen) == "3 of 5 pleased, in 1:42" and kitchen.tally().served == 5790
 }

@@ -1,14 +1,14 @@
-import ./hand { Hand }
+import ./bench { Bench }
 
 // The plinks in each second of a steady pour.
 fn heard_in_a_pour() -> List<List<Plink>> {
-  var hand = Hand(), kitchen = Kitchen(), seconds = List<List<Plink>>()
-  hand.start_pouring(kitchen)
+  var bench = Bench(), seconds = List<List<Plink>>()
+  bench.start_pouring()
   for _ in 0..13 {
     var plinks = List<Plink>()
     for _ in 0..120 {
-      landings = kitchen.step(hand.step(kitchen)).landings
-      plinks.extend(landings.filter_map(landing => plink_of(landing, kitchen)))
+      landings = bench.step().landings
+      plinks.extend(landings.filter_map(landing => plink_of(landing, bench.kitchen)))
     }
 
     seconds.push(plinks)
