@@ -1,5 +1,5 @@
 // What the page tests share: a way to look at the room, in its own centimeters.
-import test_tabs { BrowserTab, becomes_true, css, open_tab, wait }
+import test_tabs { BrowserTab, TestColor, becomes_true, css, open_blank_tab, open_tab, wait }
 import ./camera { Camera }
 import ./rules/glaze { Glaze }
 import ./rules/grip { bead_of }
@@ -11,6 +11,16 @@ pub fn jars() -> Text { css("#jars") }
 
 pub fn open_page() -> BrowserTab {
   tab = open_tab("/")
+  tab.set_frame_rate(12)
+  wait(300ms)
+  tab
+}
+
+pub fn open_phone(width: Int = 390, height: Int = 760) -> BrowserTab {
+  tab = open_blank_tab()
+  tab.add_touch_screen()
+  tab.resize(width, height)
+  tab.visit("/")
   tab.set_frame_rate(12)
   wait(300ms)
   tab
@@ -39,6 +49,18 @@ pub fn is_chocolate(tab: BrowserTab, camera: Camera, x: F64, y: F64) -> Bool {
   pixel = camera.to_screen(xy(x, y))
   color = tab.color_at(jars(), pixel.x, pixel.y)
   color.a > 200 and 35 < color.r < 125 and color.b < color.g < color.r * 6 / 10 and color.b < 40
+}
+
+// The colors that are painted along a line of the room, at each 40th of its length.
+pub fn colors_along(tab: BrowserTab, camera: Camera, from: Vector, to: Vector) -> List<TestColor> {
+  var colors = List<TestColor>()
+  for step in 0..=40 {
+    pixel = camera.to_screen(from.mix(to, F64(step) / 40.0))
+    color = tab.color_at(jars(), pixel.x, pixel.y)
+    if color.a > 128 { colors.push(color) }
+  }
+
+  colors
 }
 
 pub fn point_at(tab: BrowserTab, camera: Camera, point: Vector) {

@@ -1,11 +1,29 @@
 import test_tabs { BrowserTab, wait }
-import ../helpers { camera_for, hint, jars, ledger, open_page, press_often }
+import ../helpers { camera_for, colors_along, hint, jars, ledger, lift, open_page, press_often }
 
 with test_tabs
 
 const aim_hint = "Move the jar until the dotted line falls into the other one."
 const tip_hint = "Now pull the jade bead sideways and up to tip the jar."
 const missing_hint = "The stream is missing the jar. Tip back, or aim again."
+
+test "the dotted line is green into the jar and red past it, and the scale marks the height" {
+  set_time_limit(120s)
+  (x, is_true) = each((-3.0, true), (-30.0, false))
+  tab = open_page()
+  camera = camera_for(tab, aloft: xy(x, 70.0))
+  lift(tab, :red, xy(x, 70.0))
+
+  // The lip is 8 cm out. At 9 cm/s the gentle edge goes 3.2 cm in a fall of 35, and 3.6 in one of
+  // 45. The heavy one starts 2 cm higher, and at 34 cm/s goes 12.3 and 13.9.
+  for (high, low) in [(11.2, 11.6), (20.3, 21.9)] {
+    dots = colors_along(tab, camera, xy(x + high, 35.0), xy(x + low, 25.0))
+    expect dots.size > 5 and dots.all(color => (color.g > color.r) == is_true)
+  }
+
+  expect colors_along(tab, camera, xy(25.5, 69.7), xy(25.5, 70.3)).size == 41
+  expect colors_along(tab, camera, xy(25.5, 72.0), xy(25.5, 90.0)).is_empty()
+}
 
 // Takes the red jar from its place, which is 20.6 cm up and 15 left, and lets it come to rest.
 fn carried(ups: Int, rights: Int) -> BrowserTab {

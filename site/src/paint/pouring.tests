@@ -1,8 +1,24 @@
-import test_tabs
+import test_tabs { wait }
+import ../helpers { camera_for, colors_along, open_page }
 import ../rules/drop { Form }
 import ../twin { Twin }
 
 with test_tabs
+
+test "the stream is drawn from the lip down to the jar, and narrows on the way" {
+  set_time_limit(120s)
+  tab = open_page()
+  tab.type("Height", "100")
+  tab.click("Pour")
+  wait(6s)
+
+  // The lip is at 4.4 cm. The stream leaves at 22 cm/s, and so has gone 4 by 90 and 10 by 35.
+  camera = camera_for(tab, aloft: xy(-3.6, 100.0))
+  high = colors_along(tab, camera, xy(4.5, 90.0), xy(12.5, 90.0))
+  low = colors_along(tab, camera, xy(10.5, 35.0), xy(18.5, 35.0))
+  expect high.size > low.size > 0
+  expect (high + low).all(color => color.r > color.g > color.b)
+}
 
 // The drops of one form that are between the two jars, where there's nothing else on the canvas.
 fn in_the_open(twin: Twin, form: Form) -> List<Drop> {
