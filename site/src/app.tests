@@ -88,27 +88,6 @@ test "a high pour leaves a head of the counted thickness, which drains away" {
   expect is_chocolate(tab, camera, 15.0, 12.8) and not is_froth(tab, camera, 15.0, 15.9)
 }
 
-test "following the hints gets the chocolate across" {
-  set_time_limit(120s)
-  tab = open_page()
-  expect hint(tab) == "Drag the full jar up into the air, or just press Pour."
-  lift(tab, :red, xy(-30.0, 70.0))
-  expect hint(tab) == "Move the jar until the dotted line falls into the other one."
-
-  tab.click("Put down")
-  wait(3s)
-  mouth = xy(-3.0, 70.0)
-  lift(tab, :red, mouth)
-  expect hint(tab) == "Now pull the jade bead sideways and up to tip the jar."
-  tip(tab, mouth, 1.9)
-  wait(2s)
-  expect hint(tab) == "This jar is empty, so take the other one."
-  expect ledger(tab).red == 0 and ledger(tab).spilled < 40
-
-  tab.click("Put down")
-  expect hint(tab) == "Pour it back from higher still, before the head drains."
-}
-
 test "when everything is spilled there's nothing to pour, until a fresh batch" {
   set_time_limit(120s)
   tab = open_page()

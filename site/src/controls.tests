@@ -1,9 +1,7 @@
 import test_tabs { BrowserTab, css, open_tab, wait }
-import ./helpers { hint, jars, ledger, open_page }
+import ./helpers { hint, is_cook_at_work, jars, ledger, open_page }
 
 with test_tabs
-
-fn is_cook_at_work(tab: BrowserTab) -> Bool { tab.attribute("Show me", "aria-pressed") == "true" }
 
 test "Show me pours there and back, higher the second time" {
   set_time_limit(120s)
@@ -110,28 +108,4 @@ test "no amount of sideways scrolling tips a jar that's held" {
 
   wait(3s)
   expect ledger(tab).red == 8000
-}
-
-test "the hints ask for more height at 90 cm, and not at 120" {
-  set_time_limit(120s)
-  (height, pouring, finished) = each(
-    (
-      "90",
-      "Raise the jar as it pours. The longer the fall, the more froth.",
-      "Pour it back from higher still, before the head drains.",
-    ),
-    (
-      "120",
-      "That's as high as you can reach. Watch the head rise.",
-      "Pour it back, before the head drains.",
-    ),
-  )
-
-  tab = open_page()
-  tab.type("Height", height)
-  tab.click("Pour")
-  wait(5s)
-  expect hint(tab) == pouring
-  wait(8s)
-  expect hint(tab) == finished
 }

@@ -1,5 +1,6 @@
-// What the page tests share: a way to look at the room, in its own centimeters.
-import test_tabs { BrowserTab, TestColor, becomes_true, css, open_blank_tab, open_tab, wait }
+// What the page tests share: ways to open the page, to read it, and to look at the room in its own
+// centimeters. feast_helpers.tests has those for a feast.
+import test_tabs { BrowserTab, TestColor, css, open_blank_tab, open_tab, wait }
 import ./camera { Camera }
 import ./rules/glaze { Glaze }
 import ./rules/grip { bead_of }
@@ -24,18 +25,6 @@ pub fn open_phone(width: Int = 390, height: Int = 760) -> BrowserTab {
   tab.set_frame_rate(12)
   wait(300ms)
   tab
-}
-
-pub fn open_feast() -> BrowserTab {
-  tab = open_page()
-  tab.click("Call the guests")
-  tab
-}
-
-// Presses F, and leaves the stream running once the cup shows `units`.
-pub fn fill_to(tab: BrowserTab, units: Int) {
-  tab.press("f")
-  expect becomes_true(15s, () => ledger(tab).cup >= units)
 }
 
 // The camera once it has settled, with a jar's mouth at `aloft` if one is lifted.
@@ -120,6 +109,12 @@ pub fn ledger(tab: BrowserTab) -> Tally {
 }
 
 pub fn hint(tab: BrowserTab) -> Text { tab.texts(css(".controls [role=status]")).join("") }
+
+pub fn is_cook_at_work(tab: BrowserTab) -> Bool {
+  pressed = tab.attribute("Show me", "aria-pressed")
+  expect pressed == "true" or pressed == "false"
+  pressed == "true"
+}
 
 pub fn press_often(tab: BrowserTab, key: Str, times: Int) {
   for _ in 0..times {

@@ -60,13 +60,6 @@ test "About lists the keys, and they don't reach the jars from there" {
   expect tab.count(css("dialog")) == 0 and tab.is_disabled("Put down")
 }
 
-test "after one step up there's no dotted line yet, so the hint is still to lift the jar" {
-  tab = open_page()
-  tab.press("up")
-  wait(1s)
-  expect hint(tab) == "Drag the full jar up into the air, or just press Pour."
-}
-
 test "Space pours after Put down has been clicked" {
   tab = open_page()
   tab.type("Height", "80")

@@ -1,6 +1,7 @@
 // How the page fits windows and phones of every size.
 import test_tabs { BrowserTab, css, wait }
-import ./helpers { camera_for, fill_to, is_chocolate, jars, open_page, open_phone }
+import ./feast_helpers { fill_to }
+import ./helpers { camera_for, is_chocolate, jars, open_page, open_phone }
 
 with test_tabs
 

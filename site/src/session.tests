@@ -1,5 +1,6 @@
 import test_tabs { BrowserTab, becomes_true, css, wait }
-import ./helpers { camera_for, fill_to, hint, jars, ledger, open_feast, open_page, point_at }
+import ./feast_helpers { fill_a_cup, fill_to, open_feast }
+import ./helpers { camera_for, hint, jars, ledger, open_page, point_at }
 import ./rules/space { xy }
 
 with test_tabs
@@ -71,9 +72,8 @@ test "calling the guests leaves Pour at its work" {
 test "serving leaves Pour at its work" {
   set_time_limit(120s)
   tab = open_feast()
-  fill_to(tab, 600)
-  tab.press("f")
-  wait(2s)
+  fill_a_cup(tab, units: 600)
+  wait(1s)
   tab.click("Pour")
   wait(3s)
   tab.press("s")

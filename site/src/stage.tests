@@ -1,5 +1,5 @@
 import test_tabs { wait }
-import ./helpers { camera_for, is_chocolate, ledger, lift, open_page, point_at }
+import ./helpers { camera_for, is_chocolate, is_cook_at_work, ledger, lift, open_page, point_at }
 
 with test_tabs
 
@@ -20,7 +20,7 @@ test "taking a jar from the cook makes it yours" {
   tab = open_page()
   tab.click("Show me")
   lift(tab, :blue, xy(30.0, 50.0))
-  expect tab.attribute("Show me", "aria-pressed") == "false"
+  expect not is_cook_at_work(tab)
   expect tab.is_visible("50 cm") and ledger(tab).red == 8000
 }
 

@@ -1,5 +1,6 @@
 import test_tabs { wait }
-import ../helpers { camera_for, fill_to, is_chocolate, is_froth, jars, open_feast }
+import ../feast_helpers { fill_a_cup, open_feast }
+import ../helpers { camera_for, is_chocolate, is_froth, jars }
 import ../twin { Twin }
 
 with test_tabs
@@ -26,9 +27,8 @@ test "the cup's liquid and its head are painted as deep as they're counted" {
   tab.type("Height", "120")
   tab.click("Pour")
   wait(11s)
-  fill_to(tab, 1200)
-  tab.press("f")
-  wait(3s)
+  fill_a_cup(tab)
+  wait(2s)
 
   // About 1,150 units of liquid come up to 3.9 cm above the floor, and 210 of froth to 6.
   camera = camera_for(tab)

@@ -1,5 +1,6 @@
 import test_tabs { BrowserTab, TestColor, css, wait }
-import ../helpers { camera_for, fill_to, ledger, open_feast, open_page, point_at }
+import ../feast_helpers { fill_a_cup, open_feast }
+import ../helpers { camera_for, ledger, open_page, point_at }
 
 with test_tabs
 
@@ -40,9 +41,7 @@ test "whoever is waiting is lit, and each remark has a face of its own" {
   tab.click("Pour")
   wait(11s)
   for units in [1200, 100, 1200] {
-    fill_to(tab, units)
-    tab.press("f")
-    wait(1s)
+    fill_a_cup(tab, units: units)
     tab.press("s")
   }
 
