@@ -1,4 +1,4 @@
-import test_tabs { css, wait }
+import test_tabs { wait }
 import ./helpers { camera_for, hint, is_chocolate, is_froth, jars, ledger, lift, open_page, tip }
 import ./rules/space { xy }
 
@@ -100,24 +100,4 @@ test "when everything is spilled there's nothing to pour, until a fresh batch" {
 
   tab.click("Start over")
   expect ledger(tab).red == 8000 and tab.is_enabled("Pour")
-}
-
-test "a high pour brings up a close-up of the jar that it's falling into" {
-  set_time_limit(120s)
-  tab = open_page()
-  lens = css("#lens.shown")
-  expect tab.count(lens) == 0
-  tab.type("Height", "120")
-  tab.click("Pour")
-  wait(7s)
-  expect tab.count(lens) == 1
-
-  // The lens is 33 cm across. The blue jar's wall is 8.5 left of its middle, and its pool is below.
-  size = tab.bounding_box(lens).width
-  wall = tab.color_at(lens, size * (0.5 - 8.4 / 33.0), size / 2.0)
-  pool = tab.color_at(lens, size * 0.4, size * (0.5 + 11.0 / 33.0))
-  expect wall.b > wall.r + 30 and pool.r > pool.b + 30 and pool.g < 110
-
-  wait(7s)
-  expect tab.count(lens) == 0
 }

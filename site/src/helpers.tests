@@ -52,6 +52,16 @@ pub fn colors_along(tab: BrowserTab, camera: Camera, from: Vector, to: Vector) -
   colors
 }
 
+pub fn shown_lens() -> Text { css("#lens.shown") }
+
+// `point` is measured from the floor under the middle of the jar that the close-up shows. The lens
+// is 33 cm across, and its middle is 13.5 above that.
+pub fn color_in_lens(tab: BrowserTab, point: Vector) -> TestColor {
+  share = xy(point.x, 13.5 - point.y) / 33.0 + xy(0.5, 0.5)
+  pixel = share * tab.bounding_box(shown_lens()).width
+  tab.color_at(shown_lens(), pixel.x, pixel.y)
+}
+
 pub fn point_at(tab: BrowserTab, camera: Camera, point: Vector) {
   pixel = camera.to_screen(point)
   tab.point_at(jars(), pixel.x, pixel.y)

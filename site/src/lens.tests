@@ -1,16 +1,29 @@
-import test_tabs { BrowserTab, css, wait }
-import ./helpers { camera_for, lift, open_page, point_at }
+import test_tabs { BrowserTab, wait }
+import ./helpers { camera_for, color_in_lens, lift, open_page, point_at, shown_lens }
 import ./rules/glaze { Glaze }
 import ./rules/space { xy }
 
 with test_tabs
 
-fn shown_lens() -> Text { css("#lens.shown") }
+const jar_wall = xy(-8.4, 13.5)
 
-// The lens is 33 cm across, and a jar's wall is 8.5 left of its middle. The room's is pale plaster.
-fn has_jar_in_lens(tab: BrowserTab) -> Bool {
-  size = tab.bounding_box(shown_lens()).width
-  tab.color_at(shown_lens(), size * (0.5 - 8.4 / 33.0), size / 2.0).g < 190
+// Where there's no jar, the room's wall is pale plaster.
+fn has_jar_in_lens(tab: BrowserTab) -> Bool { color_in_lens(tab, jar_wall).g < 190 }
+
+test "a high pour brings up a close-up of the jar that it's falling into" {
+  set_time_limit(120s)
+  tab = open_page()
+  expect tab.count(shown_lens()) == 0
+  tab.type("Height", "120")
+  tab.click("Pour")
+  wait(7s)
+  expect tab.count(shown_lens()) == 1
+
+  (wall, pool) = (color_in_lens(tab, jar_wall), color_in_lens(tab, xy(-3.3, 2.5)))
+  expect wall.b > wall.r + 30 and pool.r > pool.b + 30 and pool.g < 110
+
+  wait(7s)
+  expect tab.count(shown_lens()) == 0
 }
 
 test "the close-up stays on the blue jar when the red one is put down early in a pour" {

@@ -1,4 +1,4 @@
-import test_tabs { TestColor, css }
+import test_tabs { TestColor }
 import ../helpers
 import ../rules/contents { Contents }
 import ../rules/glaze { Glaze }
@@ -91,12 +91,9 @@ test "the close-up shows the same trembling head as the stage" with test_tabs {
   expect share_in_place(twin, :blue, Tremor {}, point => in_lens(twin, point)) < 0.3
 }
 
-// The lens is 33 cm across, and its middle is 13.5 above the blue jar's place.
+// The color of a point of the room, while the close-up shows the blue jar.
 fn in_lens(twin: Twin, point: Vector) -> TestColor {
-  lens = css("#lens.shown")
-  pixel =
-    (xy(point.x - 15.0, 13.5 - point.y) / 33.0 + xy(0.5, 0.5)) * twin.tab.bounding_box(lens).width
-  twin.tab.color_at(lens, pixel.x, pixel.y)
+  helpers.color_in_lens(twin.tab, point - xy(Glaze.blue.home_x, 0.0))
 }
 
 test "with the next pour the head slides to the lip, and crosses in clumps" with test_tabs {
