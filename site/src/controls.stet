@@ -6,7 +6,7 @@ import ./rules/hand { lowest_pour }
 import ./session
 
 pub view Controls() {
-  live is_pouring = session.hand.is_pouring_across()
+  live is_pouring = session.hand.is_pouring()
   live height = session.hand.shown_height()
 
   <div class="controls">

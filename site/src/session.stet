@@ -110,7 +110,7 @@ pub fn release(id: Int) {
 }
 
 fn drag_to(pixel: Vector) {
-  if not @hand.is_pouring_across() {
+  if not @hand.is_pouring() {
     @hand.drag_to(@camera.to_room(pixel))
     return
   }
@@ -139,7 +139,7 @@ pub fn put_down() { take_over(() => @hand.put_down()) }
 
 pub fn toggle_pouring() {
   take_over(() => {
-    if @hand.is_pouring_across() { @hand.stop_pouring() } else { @hand.start_pouring(@kitchen) }
+    if @hand.is_pouring() { @hand.stop_pouring() } else { @hand.start_pouring(@kitchen) }
   })
 }
 

@@ -20,7 +20,7 @@ pub fn draw(pen: Pen, kitchen: Kitchen, hand: Hand, hint: Hint, pixel: F64) {
   if guide_for(kitchen, hand) is some(shown) { draw_guide(pen, shown, pixel) }
   if hand.grip is some(held) and hand.bead(kitchen) is not none {
     place = kitchen.jar(held.glaze).pose()
-    if not hand.is_pouring() { draw_track(pen, place, held.tipping_side(), pixel) }
+    if not hand.is_steered() { draw_track(pen, place, held.tipping_side(), pixel) }
     draw_height(pen, place.mouth.y, pixel)
     draw_bead(pen, place, pixel)
     if hint == :tip {

@@ -26,7 +26,7 @@ pub fn Guide.is_red(self) -> Bool {
 pub fn guide_for(kitchen: Kitchen, hand: Hand) -> Guide? {
   held = try hand.grip
   jar = kitchen.jar(held.glaze)
-  if hand.is_pouring() or jar.units() == 0 { return none }
+  if hand.is_steered() or jar.units() == 0 { return none }
 
   (target_x, has_cup) = (held.glaze.other().home_x, kitchen.has_cup())
   flow = Arc { start: jar.spout(), velocity: jar.outflow_velocity(), target_x, has_cup }

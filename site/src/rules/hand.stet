@@ -1,9 +1,17 @@
-// What the person is doing with the jars.
+// What the person is doing with the jars. What an input does depends on the hand's mode:
+//
+//                      By hand        Under Pour               Under Fill the cup
+//   Drag the jar       moves it       sets only its height     does nothing
+//   Height, ↑ and ↓    lift it        lift it                  set the next pour's height
+//   ← and →            move it        take over, and move it   take over, and move it
+//   Bead, wheel, T, R  tip it         take over, and tip it    take over, and tip it
+//   The other jar      is taken       is taken, by hand        is taken, by hand
 import ./glaze { Glaze }
 import ./grip { Grip, bead_of, highest }
+import ./jar { Jar }
 import ./kitchen { Kitchen }
 import ./pose { Pose }
-import ./space { Vector, approach, side_of, xy }
+import ./space { Vector, approach, xy }
 import ./steady { SteadyPour }
 
 // The lowest that a jar is lifted for a steady pour, which is just clear of the other's rim.
@@ -15,19 +23,29 @@ pub type Drag = jar(Vector) | bead(Vector)
 // What a press would take hold of.
 pub type Target = jar(Glaze) | bead
 
+// Who aims and tips the held jar: the person, Pour or Fill the cup.
+pub type Mode = by_hand | pouring(SteadyPour) | filling(SteadyPour)
+
 // A jar stays in the air when the pointer lets go of it, so there can be a grip with no drag.
 pub type Hand {
   pub readonly grip: Grip? = none,
   pub readonly drag: Drag? = none,
-  steady_pour: SteadyPour? = none,
+  pub readonly mode: Mode = :by_hand,
 
   // The height at which a jar was last left, to which the next is lifted.
   last_height: F64 = 60.0,
 }
   // The bead takes over from a steady pour, so the two never tip the jar at once.
-  claim @steady_pour is none or @drag is not some(:bead(_))
+  claim @mode is :by_hand or @drag is not some(:bead(_))
 
 pub fn Hand.new() -> Hand { Hand {} }
+
+pub fn Hand.is_pouring(self) -> Bool { @mode is :pouring(_) }
+
+pub fn Hand.is_filling(self) -> Bool { @mode is :filling(_) }
+
+// Whether either Pour or Fill the cup has the jar.
+pub fn Hand.is_steered(self) -> Bool { @mode is not :by_hand }
 
 // Where the bead is, if the held jar is high enough for it to hang free.
 pub fn Hand.bead(self, kitchen: Kitchen) -> Vector? {
@@ -51,33 +69,45 @@ pub fn Hand.target_at(self, kitchen: Kitchen, point: Vector, slack: F64) -> Targ
 // Takes hold of whatever is at `point`, and returns false if nothing is.
 pub fn Hand.press(edit self, kitchen: Kitchen, point: Vector, slack: F64) -> Bool {
   // Taking hold of the jar that's pouring steadily leaves it and its pour as they are.
-  claim if old @is_pouring()
+  claim if old @is_steered()
       and old @grip is some(held)
       and old @target_at(kitchen, point, slack) == :jar(held.glaze) {
     identical(self, Hand { ..old self, drag: @drag })
   }
 
-  target = @target_at(kitchen, point, slack) else return false
-  glaze = match target {
-    :jar(glaze) => glaze
-    :bead => @grip?.glaze else return false
+  match @target_at(kitchen, point, slack) {
+    some(:jar(glaze)) => @take_jar(glaze, kitchen.jar(glaze).pose(), point)
+    some(:bead) => {
+      glaze = @grip?.glaze else return false
+      place = kitchen.jar(glaze).pose()
+      @hold_by_hand(glaze, place)
+      @drag = :bead(bead_of(place) - point)
+    }
+    none => return false
   }
 
-  place = kitchen.jar(glaze).pose()
-  is_held = @grip?.glaze == glaze
-  if target is :bead or not is_held { @steady_pour = none }
-  if not @is_pouring() {
-    @grip = Grip { glaze, pose: Pose { ..place, tilt: if is_held { place.tilt } else { 0.0 } } }
-  }
-
-  @drag = if target is :bead { :bead(bead_of(place) - point) } else { :jar(place.mouth - point) }
   true
+}
+
+fn Hand.take_jar(edit self, glaze: Glaze, place: Pose, point: Vector) {
+  match @mode {
+    _ if @grip?.glaze != glaze => @hold_by_hand(glaze, Pose { ..place, tilt: 0.0 })
+    :by_hand => @hold_by_hand(glaze, place)
+    :pouring(_) | :filling(_) => {}
+  }
+
+  @drag = :jar(place.mouth - point)
+}
+
+fn Hand.hold_by_hand(edit self, glaze: Glaze, place: Pose) {
+  @mode = :by_hand
+  @grip = Grip { glaze, pose: place }
 }
 
 pub fn Hand.drag_to(edit self, point: Vector) {
   // No drag ends a steady pour, or moves its jar sideways or tips it.
-  claim identical(@steady_pour, old @steady_pour)
-  claim if @is_pouring() and old @grip is some(was) {
+  claim identical(@mode, old @mode)
+  claim if @is_steered() and old @grip is some(was) {
     @grip is some(held)
       and held.glaze == was.glaze
       and identical((held.pose.mouth.x, held.pose.tilt), (was.pose.mouth.x, was.pose.tilt))
@@ -91,14 +121,16 @@ pub fn Hand.drag_to(edit self, point: Vector) {
     // Where a steady pour keeps the jar from following, the pointer's hold slips instead. So the
     // jar doesn't jump to the pointer when the pour is stopped.
     match drag {
-      :jar(_) if @steady_pour?.into == :cup => @drag = :jar(held.pose.mouth - point)
-      :jar(offset) if @steady_pour?.into == :jar => {
-        held.pose.mouth.y = (point.y + offset.y).clamp(lowest_pour, highest)
-        @last_height = held.pose.mouth.y
-        @drag = :jar(xy(held.pose.mouth.x - point.x, offset.y))
-      }
-      :jar(offset) => held.move_to(point + offset)
       :bead(offset) => held.swing_bead_to(point + offset)
+      :jar(offset) => match @mode {
+        :by_hand => held.move_to(point + offset)
+        :pouring(_) => {
+          held.pose.mouth.y = (point.y + offset.y).clamp(lowest_pour, highest)
+          @last_height = held.pose.mouth.y
+          @drag = :jar(xy(held.pose.mouth.x - point.x, offset.y))
+        }
+        :filling(_) => @drag = :jar(held.pose.mouth - point)
+      }
     }
   }
 }
@@ -106,7 +138,7 @@ pub fn Hand.drag_to(edit self, point: Vector) {
 pub fn Hand.release(edit self) {
   // Letting go leaves a steady pour running, at any height to which a drag can take it.
   claim if old @grip is some(held) and held.pose.mouth.y >= 30.0 {
-    identical((@grip, @steady_pour), old (@grip, @steady_pour))
+    identical((@grip, @mode), old (@grip, @mode))
   }
 
   @drag = none
@@ -117,61 +149,71 @@ pub fn Hand.release(edit self) {
 pub fn Hand.put_down(edit self) {
   @grip = none
   @drag = none
-  @steady_pour = none
+  @mode = :by_hand
 }
 
 // Tips the held jar further by `angle`, or back as far as upright if that's negative.
 pub fn Hand.tip_by(edit self, angle: F64) {
-  @steady_pour = none
+  @mode = :by_hand
   if edit @grip is some(held) {
     side = held.tipping_side()
     held.tip_to(side * max(side * held.pose.tilt + angle, 0.0))
   }
 }
 
-// The height of the held jar's mouth, or else the height to which the next will be lifted. Filling
-// the cup has a height of its own, and leaves this one alone.
+// What Height is set to.
 pub fn Hand.height(self) -> F64 {
-  if @grip is some(held) and not @is_filling() { return held.pose.mouth.y }
-  max(@last_height, lowest_pour)
+  next_height = max(@last_height, lowest_pour)
+  match @mode {
+    :by_hand | :pouring(_) => @grip?.pose.mouth.y else next_height
+    :filling(_) => next_height
+  }
 }
 
 // The same, in the whole centimeters that Height shows.
 pub fn Hand.shown_height(self) -> Int { @height().round().to_int_clamped() }
 
-// Takes the held jar to a height, or the fuller one if none is held.
+// Sets Height.
 pub fn Hand.lift_to(edit self, kitchen: Kitchen, height: F64) {
+  match @mode {
+    :by_hand | :pouring(_) => _ = @lift_jar(kitchen, height)
+    :filling(_) => @last_height = height.clamp(lowest_pour, highest)
+  }
+}
+
+// Takes the held jar to a height, or the fuller one if none is held, and returns the new grip.
+fn Hand.lift_jar(edit self, kitchen: Kitchen, height: F64) -> Grip {
   var held = @grip else Grip { glaze: kitchen.fuller_jar(), pose: kitchen.fuller_jar().home() }
   held.move_to(xy(held.pose.mouth.x, height))
   @last_height = held.pose.mouth.y
-  if not @is_filling() { @grip = held }
+  @grip = held
+  held
 }
 
-// Moves the held jar a step, which if it's sideways takes the aim away from a steady pour. If none
-// is held, a step sideways takes the jar on that side, and a step upward takes the fuller one.
+// A step of the arrow keys. If no jar is held, a step sideways takes the one on that side, and a
+// step upward takes the fuller one.
 pub fn Hand.nudge(edit self, kitchen: Kitchen, step: Vector) {
   if @grip is none and step.x != 0.0 {
     glaze: Glaze = if step.x < 0.0 { :red } else { :blue }
-    @grip = Grip { glaze, pose: Pose { mouth: xy(glaze.home_x, lowest_pour) } }
-    return
-  }
-
-  if @is_filling() and step.x == 0.0 {
-    @lift_to(kitchen, @height() + step.y)
+    @hold_by_hand(glaze, Pose { mouth: xy(glaze.home_x, lowest_pour) })
     return
   }
 
   if @grip is none and step.y > 0.0 { @lift_to(kitchen, pose.height) }
-  if step.x != 0.0 { @steady_pour = none }
+  match @mode {
+    :pouring(_) | :filling(_) if step.x != 0.0 => {
+      @mode = :by_hand
+      @move_by(step)
+    }
+    :by_hand | :pouring(_) => @move_by(step)
+    :filling(_) => @lift_to(kitchen, @height() + step.y)
+  }
+}
+
+fn Hand.move_by(edit self, step: Vector) {
   if edit @grip is some(held) { held.move_to(held.pose.mouth + step) }
   if @drag is none { @release() }
 }
-
-pub fn Hand.is_pouring(self) -> Bool { @steady_pour is not none }
-
-pub fn Hand.is_pouring_across(self) -> Bool { @steady_pour?.into == :jar }
-
-pub fn Hand.is_filling(self) -> Bool { @steady_pour?.into == :cup }
 
 // The jar that Pour or Fill the cup would use: the held one unless it's empty, or else the fuller.
 pub fn Hand.jar_to_pour(self, kitchen: Kitchen) -> Glaze {
@@ -181,15 +223,11 @@ pub fn Hand.jar_to_pour(self, kitchen: Kitchen) -> Glaze {
 
 pub fn Hand.start_pouring(edit self, kitchen: Kitchen) {
   if not kitchen.has_chocolate() { return }
-  if @grip is some(held) and held.glaze != @jar_to_pour(kitchen) { @put_down() }
-  if @drag is some(:bead(_)) { @drag = none }
-  height = max(@height(), lowest_pour)
-  if @is_filling() { @stop_pouring() }
-  @lift_to(kitchen, height)
-  @steady_pour = @grip.map(held => SteadyPour { into: :jar, side: held.pouring_side() })
+  if @is_filling() { @right_jar() }
+  held = @lift_jar_to_pour(kitchen)
+  @mode = :pouring(SteadyPour.across(held))
 }
 
-// A jar fills the cup from its own side, since on the far side the other jar would be in its way.
 pub fn Hand.start_filling(edit self, kitchen: Kitchen) {
   // The hints go by this jar.
   claim if kitchen.can_fill() and not old @is_filling() {
@@ -197,43 +235,73 @@ pub fn Hand.start_filling(edit self, kitchen: Kitchen) {
   }
 
   if @is_filling() or not kitchen.can_fill() { return }
-  @stop_pouring()
-  @start_pouring(kitchen)
-  @steady_pour = @grip.map(held => SteadyPour { into: :cup, side: side_of(-held.glaze.home_x) })
+  @right_jar()
+  held = @lift_jar_to_pour(kitchen)
+  @mode = :filling(SteadyPour.into_cup(held.glaze))
 }
 
+// Both steady pours begin with their jar on its way to Height, and the bead let go.
+fn Hand.lift_jar_to_pour(edit self, kitchen: Kitchen) -> Grip {
+  if @grip is some(held) and held.glaze != @jar_to_pour(kitchen) { @put_down() }
+  if @drag is some(:bead(_)) { @drag = none }
+  @lift_jar(kitchen, max(@height(), lowest_pour))
+}
+
+// Ends either steady pour, and keeps the jar in the air.
 pub fn Hand.stop_pouring(edit self) {
-  @steady_pour = none
+  @mode = :by_hand
+  @right_jar()
+}
+
+fn Hand.right_jar(edit self) {
   if edit @grip is some(held) { held.tip_to(0.0) }
 }
 
 // Moves on by a tick, and returns the grip for the kitchen to follow.
 pub fn Hand.step(edit self, kitchen: Kitchen) -> Grip? {
-  if @is_filling() and kitchen.waiting() is none { @put_down() }
+  @finish_if_due(kitchen)
   glaze = (try @grip).glaze
   jar = kitchen.jar(glaze)
 
-  // An empty jar waits for the last of its stream to land, since its way home may cross that.
-  if @is_pouring() and jar.units() == 0 and kitchen.drops.all(drop => drop.source != glaze.vessel) {
-    if @drag is none { @put_down() } else { @stop_pouring() }
-  }
-
-  if @drag is not none and not @is_pouring() { return @grip }
+  // A jar that's dragged by hand keeps up with the pointer.
+  if @mode is :by_hand and @drag is not none { return @grip }
 
   // A jar that's sent somewhere doesn't leave the floor or pour until the other is back in its
   // place.
-  if not kitchen.is_home(glaze.other()) {
-    return if kitchen.is_home(glaze) { none } else { @grip.map(held => paced(held, jar.pose())) }
-  }
-
-  if edit @steady_pour is some(pour) and edit @grip is some(held) { pour.steer(edit held, jar) }
+  if kitchen.is_home(glaze.other()) { @steer(jar) } else if kitchen.is_home(glaze) { return none }
 
   @grip.map(held => paced(held, jar.pose()))
 }
 
+fn Hand.finish_if_due(edit self, kitchen: Kitchen) {
+  match @mode {
+    :by_hand => {}
+    :filling(_) if kitchen.waiting() is none => @put_down()
+    :pouring(_) | :filling(_) => if @has_run_dry(kitchen) {
+      if @drag is none { @put_down() } else { @stop_pouring() }
+    }
+  }
+}
+
+// An empty jar waits for the last of its stream to land, since its way home may cross that.
+fn Hand.has_run_dry(self, kitchen: Kitchen) -> Bool {
+  glaze = @grip?.glaze else return false
+  kitchen.jar(glaze).units() == 0 and kitchen.drops.all(drop => drop.source != glaze.vessel)
+}
+
+fn Hand.steer(edit self, jar: Jar) {
+  if edit @grip is some(held) {
+    match edit @mode {
+      :by_hand => {}
+      :pouring(pour) => pour.steer_across(edit held, jar)
+      :filling(pour) => pour.steer_into_cup(edit held, jar)
+    }
+  }
+}
+
 // A steady pour carries its jar in just the same way whether or not that's being dragged.
 pub proof fn steers_alike_under_a_drag(hand: Hand, kitchen: Kitchen) {
-  require hand.is_pouring(), hand.grip is some(held) and kitchen.jar(held.glaze).units() > 0
+  require hand.is_steered(), hand.grip is some(held) and kitchen.jar(held.glaze).units() > 0
   claim identical(after_tick(hand, kitchen), after_tick(Hand { ..hand, drag: none }, kitchen))
 }
 

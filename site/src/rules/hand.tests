@@ -93,7 +93,7 @@ test "a steady pour goes there and back from any height, and loses under 1% to s
     }
 
     expect bench.kitchen.jar(glaze).units() == 0
-    expect bench.hand.grip is none and not bench.hand.is_pouring()
+    expect bench.hand.grip is none and not bench.hand.is_steered()
   }
 
   expect bench.kitchen.tally().spilled < 8000 / 100

@@ -69,7 +69,7 @@ pub fn hint_for(kitchen: Kitchen, hand: Hand) -> Hint {
   }
 
   can_go_higher = hand.shown_height() < highest.to_int_clamped()
-  if hand.is_pouring() {
+  if hand.is_steered() {
     if not can_go_higher { return :at_the_top }
     guest = kitchen.waiting() else return :raise
     if head_lacking(guest, kitchen) > 0 { return :raise }
@@ -104,7 +104,7 @@ fn hint_at_feast(kitchen: Kitchen, hand: Hand, shown: Guide?) -> Hint? {
 
   is_ready =
     has_froth_for(head_lacking(guest, kitchen), kitchen.jar(hand.jar_to_pour(kitchen)).contents)
-  if hand.grip is none or hand.is_pouring() {
+  if hand.grip is none or hand.is_steered() {
     return if is_ready { :fill } else { :froth }
   }
 

@@ -1,12 +1,14 @@
-// A steady pour, which aims and tips the jar by itself. One into the other jar leaves the height to
-// the person.
+// A steady pour, which aims and tips the jar by itself. Pour steers one across to the other jar,
+// and leaves the height to the person. Fill the cup steers one into the cup, from a height of its
+// own.
 import ./contents { Contents }
 import ./drop { reach }
+import ./glaze { Glaze }
 import ./grip { Grip }
 import ./jar { Jar, outflow_speed }
 import ./pose { Pose, steepest_tilt }
 import ./shape { Shape }
-import ./space { Vector, approach, tick, xy }
+import ./space { approach, side_of, tick, xy }
 import ./surface
 
 // The pour starts as a trickle, and swells. These are the liquid's levels above the lip.
@@ -23,44 +25,54 @@ const filling_rate = 480.0
 const tipping_speed = 0.9
 
 // `side` is the sign of the tilt. `seconds` only starts to count once the jar has reached its mark.
-pub data SteadyPour { into: Shape, side: F64, seconds: F64 = 0.0 }
+pub type SteadyPour { side: F64, seconds: F64 = 0.0 }
 
-// Adjusts the grip for one tick.
-pub fn SteadyPour.steer(edit self, edit grip: Grip, jar: Jar) {
+pub fn SteadyPour.across(held: Grip) -> SteadyPour { SteadyPour { side: held.pouring_side() } }
+
+// A jar fills the cup from its own side, since on the far side the other jar would be in its way.
+pub fn SteadyPour.into_cup(glaze: Glaze) -> SteadyPour {
+  SteadyPour { side: side_of(-glaze.home_x) }
+}
+
+// Adjusts the grip for one tick of Pour.
+pub fn SteadyPour.steer_across(edit self, edit grip: Grip, jar: Jar) {
   mouth = jar.pose().mouth
-  mark = @mark(grip, mouth.y)
+  mark = xy(grip.glaze.other().home_x - @lead(mouth.y, Shape.jar), grip.pose.mouth.y)
   grip.move_to(mark)
+  has_arrived = (mouth.x - mark.x).abs() < 1.5 and mouth.y > mark.y - 15.0
+  @tip(edit grip, has_arrived, seconds => {
+    tilt_for(jar.contents, (trickle + 0.5 * (seconds - 1.9)).clamp(trickle, full_flow))
+  })
+}
 
-  is_at_height = if @into == :cup { mouth.y < mark.y + 1.5 } else { mouth.y > mark.y - 15.0 }
-  has_arrived = (mouth.x - mark.x).abs() < 1.5 and is_at_height
+// Adjusts the grip for one tick of Fill the cup.
+pub fn SteadyPour.steer_into_cup(edit self, edit grip: Grip, jar: Jar) {
+  mouth = jar.pose().mouth
+  mark = xy(-@lead(filling_height, Shape.cup), filling_height)
+  grip.move_to(mark)
+  has_arrived = (mouth.x - mark.x).abs() < 1.5 and mouth.y < mark.y + 1.5
+  @tip(edit grip, has_arrived, _ => filling_tilt(jar.contents))
+}
+
+// Keeps the jar upright until it first reaches its mark. From then on it's tipped toward what
+// `tilt_after` gives for the seconds since.
+fn SteadyPour.tip(edit self, edit grip: Grip, has_arrived: Bool, tilt_after: fn(F64) -> F64) {
   if @seconds > 0.0 or has_arrived { @seconds += tick }
-
-  tilt = if @seconds > 0.0 { @side * @tilt_wanted(jar.contents) } else { 0.0 }
+  tilt = if @seconds > 0.0 { @side * tilt_after(@seconds) } else { 0.0 }
   grip.tip_to(approach(grip.pose.tilt, tilt, tipping_speed * tick))
 }
 
-fn SteadyPour.tilt_wanted(self, contents: Contents) -> F64 {
-  match @into {
-    :jar => tilt_for(contents, (trickle + 0.5 * (@seconds - 1.9)).clamp(trickle, full_flow))
-    :cup => least_tilt(tilt => {
-      tipped = Jar(Pose { mouth: xy(0.0, filling_height), tilt }, contents)
-      tipped.liquid_rate() + tipped.froth_rate() >= filling_rate
-    })
-  }
-}
-
-// Where to hold a mouth that's at `height`, so that both a trickle and the full flow go in.
-fn SteadyPour.mark(self, grip: Grip, height: F64) -> Vector {
-  match @into {
-    :jar => xy(grip.glaze.other().home_x - @lead(height), grip.pose.mouth.y)
-    :cup => xy(-@lead(filling_height), filling_height)
-  }
-}
-
-// How far to the right of the mouth the stream lands.
-fn SteadyPour.lead(self, height: F64) -> F64 {
-  throw = reach(xy(outflow_speed(0.45), -8.0), height - @into.height / 2.0)
+// How far to the right of a mouth at `height` the stream is, once it's halfway down the `target`.
+fn SteadyPour.lead(self, height: F64, target: Shape) -> F64 {
+  throw = reach(xy(outflow_speed(0.45), -8.0), height - target.height / 2.0)
   @side * (pose.radius + throw)
+}
+
+fn filling_tilt(contents: Contents) -> F64 {
+  least_tilt(tilt => {
+    tipped = Jar(Pose { mouth: xy(0.0, filling_height), tilt }, contents)
+    tipped.liquid_rate() + tipped.froth_rate() >= filling_rate
+  })
 }
 
 // The tilt that puts the liquid at `level`, or the steepest if there's too little to reach that.

@@ -61,11 +61,12 @@ test "Height and a touch on the jar don't move it while it fills the cup" {
   expect bench.hand.shown_height() == 95 and bench.kitchen.tally().spilled == 0
 }
 
+type Button = pour | fill_the_cup
 type Brief = Int where 0 <= it <= 80
 data Tug { x: Across, y: Up, ticks: Brief, lets_go: Bool }
 
 test "any drag does to Pour just what Height would, and does nothing to Fill the cup" (
-  into: Shape,
+  button: Button,
   is_held_first: Bool,
   delay: Ticks,
   tugs: [Tug; 6],
@@ -78,27 +79,27 @@ test "any drag does to Pour just what Height would, and does nothing to Fill the
   if not is_held_first { bench.hand.release() }
   var plain = copy bench
   plain.hand.release()
-  start(edit bench, into, delay)
-  start(edit plain, into, delay)
+  start(edit bench, button, delay)
+  start(edit plain, button, delay)
   for tug in tugs {
     if bench.hand.drag is none { below_mouth = grab_red(edit bench) }
     bench.make(:drag(tug.x, tug.y))
-    if into == :jar { plain.lift_to((F64(tug.y) + below_mouth).clamp(30.0, 120.0)) }
+    if button == :pour { plain.lift_to((F64(tug.y) + below_mouth).clamp(30.0, 120.0)) }
     bench.run_ticks(tug.ticks)
     plain.run_ticks(tug.ticks)
     if tug.lets_go { bench.hand.release() }
     expect bench.kitchen.red.pose() == plain.kitchen.red.pose()
-    expect bench.hand.is_pouring() and bench.hand.shown_height() == plain.hand.shown_height()
+    expect bench.hand.is_steered() and bench.hand.shown_height() == plain.hand.shown_height()
   }
 
-  while bench.hand.is_pouring() and bench.kitchen.cup.units() < 1200 { bench.run_ticks(1) }
-  expect bench.kitchen.tally().spilled < if into == :jar { 100 } else { 50 }
+  while bench.hand.is_steered() and bench.kitchen.cup.units() < 1200 { bench.run_ticks(1) }
+  expect bench.kitchen.tally().spilled < if button == :pour { 100 } else { 50 }
 }
 
 test "the bead, the wheel, a step sideways and Stop take over under a drag, and the jar stays put" {
-  into = each(Shape.jar, :cup)
+  button = each(Button.all)
   var bench = Bench.at_feast()
-  start(edit bench, into, 360)
+  start(edit bench, button, 360)
   _ = grab_red(edit bench)
   wandered = bench.kitchen.red.pose().to_room(xy(0.0, -10.0)) + xy(-20.0, 15.0)
 
@@ -110,7 +111,7 @@ test "the bead, the wheel, a step sideways and Stop take over under a drag, and 
 
   mouth = bench.kitchen.red.pose().mouth
   bench.make(each(Move.grab_bead, :tip(-1), :nudge(1, 0), :stop))
-  expect not bench.hand.is_pouring()
+  expect not bench.hand.is_steered()
   if bench.hand.drag is some(:bead(_)) { return }
   for step in [xy(0.0, 0.0), xy(-3.0, 4.0)] {
     bench.hand.drag_to(wandered + step)
@@ -127,8 +128,8 @@ fn grab_red(edit bench: Bench) -> F64 {
   place.mouth.y - point.y
 }
 
-fn start(edit bench: Bench, into: Shape, ticks: Int) {
-  if into == :jar { bench.start_pouring() } else { bench.start_filling() }
+fn start(edit bench: Bench, button: Button, ticks: Int) {
+  if button == :pour { bench.start_pouring() } else { bench.start_filling() }
   bench.run_ticks(ticks)
 }
 
