@@ -64,33 +64,40 @@ pub fn hint_for(kitchen: Kitchen, hand: Hand) -> Hint {
   }
 
   if kitchen.floor.count_units() == batch { return :all_spilled }
-  if hand.is_filling() {
-    return if kitchen.cup.units() < units_wanted { :filling } else { :filled }
+  match hand.mode {
+    :by_hand => hint_by_hand(kitchen, hand)
+    :pouring(_) => hint_under_pour(kitchen, hand)
+    :filling(_) => if kitchen.cup.units() < units_wanted { :filling } else { :filled }
   }
+}
 
-  can_go_higher = hand.shown_height() < highest.to_int_clamped()
-  if hand.is_steered() {
-    if not can_go_higher { return :at_the_top }
-    guest = kitchen.waiting() else return :raise
-    if head_lacking(guest, kitchen) > 0 { return :raise }
-  }
+fn hint_under_pour(kitchen: Kitchen, hand: Hand) -> Hint {
+  if not can_go_higher(hand) { return :at_the_top }
+  guest = kitchen.waiting() else return :raise
+  if head_lacking(guest, kitchen) > 0 { return :raise }
 
+  // The cup's head is enough, so all that it can lack is units.
+  if guest.remark_on(kitchen.cup.contents.portion()) == :pleased { return :serve }
+  if kitchen.has_chocolate() { :fill } else { :last_cup }
+}
+
+fn hint_by_hand(kitchen: Kitchen, hand: Hand) -> Hint {
   shown = guide_for(kitchen, hand)
   if shown is some(:miss(_)) { return :missing }
   if hint_at_feast(kitchen, hand, shown) is some(advice) { return advice }
 
-  held = hand.grip else return hint_at_rest(kitchen, can_go_higher)
+  held = hand.grip else return hint_at_rest(kitchen, hand)
   if kitchen.jar(held.glaze).units() == 0 { return :empty }
   if held.is_grounded() or hand.bead(kitchen) is none { return :lift }
   if shown is some(:spread(aim)) and not aim.is_true() { return :aim }
   if held.pose.tilt.abs() < 0.3 { :tip } else { :keep_tipping }
 }
 
-fn hint_at_rest(kitchen: Kitchen, can_go_higher: Bool) -> Hint {
+fn hint_at_rest(kitchen: Kitchen, hand: Hand) -> Hint {
   match verdict_on(head_millimeters(kitchen.head_units())) {
     :flat => :lift
     :royal => :done
-    else => if can_go_higher { :again } else { :again_at_top }
+    else => if can_go_higher(hand) { :again } else { :again_at_top }
   }
 }
 
@@ -104,13 +111,15 @@ fn hint_at_feast(kitchen: Kitchen, hand: Hand, shown: Guide?) -> Hint? {
 
   is_ready =
     has_froth_for(head_lacking(guest, kitchen), kitchen.jar(hand.jar_to_pour(kitchen)).contents)
-  if hand.grip is none or hand.is_steered() {
+  if hand.grip is none {
     return if is_ready { :fill } else { :froth }
   }
 
   if not (try shown).is_red() { return none }
   if is_ready { :fill_or_aim } else { :froth_or_aim }
 }
+
+fn can_go_higher(hand: Hand) -> Bool { hand.shown_height() < highest.to_int_clamped() }
 
 // The millimeters by which the cup's head falls short of the guest's wish.
 fn head_lacking(guest: Guest, kitchen: Kitchen) -> Int {
