@@ -5,14 +5,15 @@ import ./grip { Grip }
 import ./space { ticks_per_second }
 import ./vessel { Vessel }
 
-// After a pause of this many ticks, more from the same jar counts as another pour, unless it has
-// been held still all that time.
-const longest_pause = 3 * ticks_per_second
+// A jar has paused once nothing has left it for more than this many ticks.
+const longest_gap = 3 * ticks_per_second
 
 pub type Handling = held | going_home | standing
 
 // A jar's latest pour, and the last tick at which it ran.
 data Latest { number: Int, last_tick: Int }
+
+fn Latest.has_paused(self, now: Int) -> Bool { now - @last_tick > longest_gap }
 
 pub type Numbering {
   newest: Int? = none,
@@ -36,21 +37,35 @@ pub fn Numbering.watch(edit self, grip: Grip?, now: Int) {
 // anything else that it slops is part of none. What overflows the cup counts toward the newest.
 pub fn Numbering.of_liquid(edit self, vessel: Vessel, handling: Handling, now: Int) -> Int? {
   if vessel == :cup { return @newest }
-  edit latest = if vessel == :red { @red } else { @blue }
-  var number = if latest is some(own)
-      and (now - own.last_tick <= longest_pause
-        or (handling == :held and @moved_at <= own.last_tick)) {
-    own.number
-  } else {
-    none
+  latest = if vessel == :red { @red } else { @blue }
+  number = match handling {
+    :held => @pour_to_continue(latest, now) else @begin_pour()
+    :going_home | :standing => try pour_to_finish(latest, now)
   }
 
-  if handling == :held and (number is none or number != @newest) {
-    @newest = (@newest else 0) + 1
-    number = @newest
-  }
+  running = Latest { number, last_tick: now }
+  if vessel == :red { @red = running } else { @blue = running }
+  number
+}
 
-  latest = Latest { number: try number, last_tick: now }
+// The held jar stays on its pour unless the other has poured since, or it has paused and been moved
+// or tipped meanwhile.
+fn Numbering.pour_to_continue(self, latest: Latest?, now: Int) -> Int? {
+  own = try latest
+  has_other_poured = own.number != @newest
+  was_moved = @moved_at > own.last_tick
+  if has_other_poured or (own.has_paused(now) and was_moved) { none } else { own.number }
+}
+
+// A jar that has been let go stays on its pour until it pauses.
+fn pour_to_finish(latest: Latest?, now: Int) -> Int? {
+  own = try latest
+  if own.has_paused(now) { none } else { own.number }
+}
+
+fn Numbering.begin_pour(edit self) -> Int {
+  number = (@newest else 0) + 1
+  @newest = number
   number
 }
 
