@@ -84,20 +84,19 @@ spec fn is_usual_turn(feast: Feast) -> Bool {
   }
 }
 
-spec fn has_waited_a_second(feast: Feast, now: MonotonicTime) -> Bool {
-  every time in feast.served_at {
-    if time is some(served) { now - served >= 1s }
+spec fn has_waited_a_second(feast: Feast, time: MonotonicTime) -> Bool {
+  every cup in feast.cups {
+    if cup is some(served) { time - served.time >= 1s }
   }
 }
 
 spec fn keeps_its_past(before: Feast?, after: Feast?) -> Bool {
   was = before else return true
   now = after else return false
-  now.called_at == was.called_at
-    and (if was.is_over() { now.ended_at == was.ended_at })
+  now.call_tick == was.call_tick
+    and (if was.is_over() { now.end_tick == was.end_tick })
     and every guest: Guest {
-      (was.cup_of(guest) is none or now.cup_of(guest) == was.cup_of(guest))
-        and (was.cup_of(guest) is none or now.served_at[Int(guest)] == was.served_at[Int(guest)])
+      (was.cup_of(guest) is none or now.cups[Int(guest)] == was.cups[Int(guest)])
         and (was.remark_of(guest) is none or now.remark_of(guest) == was.remark_of(guest))
     }
 }
@@ -198,7 +197,7 @@ pub fn Kitchen.choose(edit self, guest: Guest) {
 
   // Nothing changes but whose turn it is.
   claim identical(self, Kitchen { ..old self, feast: @feast })
-  claim @feast?.cups == old @feast?.cups and @feast?.ended_at == old @feast?.ended_at
+  claim @feast?.cups == old @feast?.cups and @feast?.end_tick == old @feast?.end_tick
 
   if edit @feast is some(feast) { feast.choose(guest) }
 }
@@ -207,14 +206,14 @@ pub fn Kitchen.can_fill(self) -> Bool { @waiting() is not none and @has_chocolat
 
 pub fn Kitchen.can_serve(self) -> Bool { @waiting() is not none and @cup.units() > 0 }
 
-pub fn Kitchen.serve(edit self, now: MonotonicTime) {
-  spec is_due = old @cup.units() > 0 and old @feast is some(was) and has_waited_a_second(was, now)
+pub fn Kitchen.serve(edit self, time: MonotonicTime) {
+  spec is_due = old @cup.units() > 0 and old @feast is some(was) and has_waited_a_second(was, time)
 
   // The guest who's waiting gets exactly what's in the cup, if there's anything. A press that comes
   // too soon changes nothing, and so doesn't put off the next.
   claim if old @waiting() is some(guest) and is_due {
     @feast is some(feast)
-      and feast.served_at[Int(guest)] == now
+      and feast.cups[Int(guest)]?.time == time
       and feast.cup_of(guest) is some(given)
       and given.liquid == old @cup.contents.liquid
       and given.froth == old @cup.contents.froth
@@ -234,8 +233,8 @@ pub fn Kitchen.serve(edit self, now: MonotonicTime) {
       and is_usual_turn(feast)
   }
 
-  if @can_serve() and edit @feast is some(feast) and not feast.has_just_served(now) {
-    feast.serve(@cup.contents.portion(), now)
+  if @can_serve() and edit @feast is some(feast) and not feast.has_just_served(time) {
+    feast.serve(@cup.contents.portion(), time)
     feast.end_if_due(@floor.count_units(), @ticks)
     @cup = empty_cup()
   }
