@@ -40,7 +40,7 @@ pub fn Tremors.step(edit self, kitchen: Kitchen, report: Report) {
 fn Tremor.step(edit self, vessel: Vessel, jar: Jar, report: Report, now: Int) {
   var momentum = 0.0, whipped = 0.0
   for landing in report.landings {
-    if landing.jar != vessel { continue }
+    if landing.vessel != vessel { continue }
     momentum += F64(landing.portion.units() * landing.speed)
     whipped += F64(landing.whipped)
     @plunge_x += 0.15 * (landing.x - jar.surface_middle().x - @plunge_x)

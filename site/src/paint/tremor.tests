@@ -5,7 +5,7 @@ import ../rules/pose { Pose }
 test "a plunge churns the jar that it lands in, and the churn dies away" {
   jar = Jar(Glaze.red.home(), Contents(4000))
   portion = Portion { liquid: 10 }
-  plunge = Report { landings: [Landing { jar: :red, x: -12.0, portion, speed: 300 }] }
+  plunge = Report { landings: [Landing { vessel: :red, x: -12.0, portion, speed: 300 }] }
   var red = Tremor {}, blue = Tremor {}
   for now in 0..120 {
     red.step(:red, jar, plunge, now)

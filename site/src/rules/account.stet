@@ -36,7 +36,7 @@ pub spec fn froth_from(vessel: Vessel, poured: [Drop]) -> Int {
 pub spec fn Account.after_landings(self, vessel: Vessel, landings: [Landing]) -> Account {
   last = landings.last() else return self
   before = @after_landings(vessel, landings[..landings.size - 1])
-  if last.jar == vessel { before.after_landing(last) } else { before }
+  if last.vessel == vessel { before.after_landing(last) } else { before }
 }
 
 pub spec fn Account.after_landing(self, landing: Landing) -> Account {
@@ -68,5 +68,5 @@ pub spec fn Account.agrees_with(self, vessel: Vessel, landings: [Landing]) -> Bo
   last = landings.last() else return true
   earlier = landings[..landings.size - 1]
   @agrees_with(vessel, earlier)
-    and (last.jar != vessel or last.whipped == @after_landings(vessel, earlier).new_froth(last))
+    and (last.vessel != vessel or last.whipped == @after_landings(vessel, earlier).new_froth(last))
 }

@@ -2,7 +2,7 @@
 import ./contents { Contents }
 import ./drop { reach }
 import ./grip { Grip }
-import ./jar { Jar }
+import ./jar { Jar, leaving_velocity }
 import ./pose { Pose }
 import ./shape { Shape }
 import ./space { Vector, side_of, xy }
@@ -47,8 +47,8 @@ fn Arc.outside(self, shape: Shape, x: F64, y: F64) -> F64 {
 
 // The thinnest stream leaves the lip at 13 cm/s. That of a held T leaves at up to 31, from a spout
 // that's 2 cm above the lip. These speeds add what the draft can do to each, as aim.tests checks.
-const gentle_speed = 9.0
-const heavy_speed = 34.0
+const gentle_edge_speed = 9.0
+const heavy_edge_speed = 34.0
 const heavy_rise = 2.0
 
 // The green leaves this many centimeters of room to aim in. From high up the mouth is too narrow
@@ -69,20 +69,20 @@ pub fn Aim.new(held: Grip, jar: Jar, has_cup: Bool = false) -> Aim {
   lip = Pose { mouth: jar.pose().mouth }.lip(side)
 
   // Such a jar sinks as it's tipped, and its stream then has less time to travel.
-  gentle_throw = gentle_speed * seconds_to_rim(min(lip.y, held.pose.mouth.y))
-  heavy_throw = heavy_speed * seconds_to_rim(lip.y + heavy_rise)
+  gentle_throw = gentle_edge_speed * seconds_to_rim(min(lip.y, held.pose.mouth.y))
+  heavy_throw = heavy_edge_speed * seconds_to_rim(lip.y + heavy_rise)
   room = if head_goes_first(jar.contents) { least_room_for_head } else { least_room }
   throw = max(gentle_throw, heavy_throw - (2.0 * Shape.jar.mid_wall() - room))
   Aim {
     gentle: Arc {
       start: lip,
-      velocity: xy(side * throw / seconds_to_rim(lip.y), -8.0),
+      velocity: leaving_velocity(side * throw / seconds_to_rim(lip.y)),
       target_x,
       has_cup,
     },
     heavy: Arc {
       start: lip + xy(0.0, heavy_rise),
-      velocity: xy(side * heavy_speed, -8.0),
+      velocity: leaving_velocity(side * heavy_edge_speed),
       target_x,
       has_cup,
     },
@@ -96,7 +96,7 @@ fn head_goes_first(contents: Contents) -> Bool {
 }
 
 // A lip that's level with the rim counts as just above it, so that this is never zero.
-fn seconds_to_rim(y: F64) -> F64 { reach(xy(1.0, -8.0), max(y - pose.height, 0.01)) }
+fn seconds_to_rim(y: F64) -> F64 { reach(leaving_velocity(1.0), max(y - pose.height, 0.01)) }
 
 // A spread with one edge in the cup and the other in the jar would spill between them.
 pub fn Aim.is_true(self) -> Bool { @gentle.goes_in() and @gentle.catcher() == @heavy.catcher() }

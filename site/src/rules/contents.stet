@@ -1,7 +1,7 @@
 // What's in one jar, in whole units of chocolate, and how liquid and froth turn into each other.
 
 // Chocolate that lands no faster than this, in centimeters a second, slips in and traps no air.
-pub const gentle_speed = 140
+pub const gentle_landing_speed = 140
 
 // Anything less than this is only a film on the bottom of the jar, with nothing to plunge into.
 pub const smallest_pool = 200
@@ -42,10 +42,12 @@ pub fn Contents.has_pool(self) -> Bool { @liquid >= smallest_pool }
 // The speed is capped where a unit would froth more than itself.
 pub fn air_trapped(units: Size, speed: Size) -> Int {
   claim 0 <= result <= units * air_per_unit
-  claim (result == 0) == (units == 0 or speed <= gentle_speed)
-  claim if 0 <= speed - gentle_speed <= air_per_unit { result == units * (speed - gentle_speed) }
+  claim (result == 0) == (units == 0 or speed <= gentle_landing_speed)
+  claim if 0 <= speed - gentle_landing_speed <= air_per_unit {
+    result == units * (speed - gentle_landing_speed)
+  }
 
-  units * (speed - gentle_speed).clamp(0, air_per_unit)
+  units * (speed - gentle_landing_speed).clamp(0, air_per_unit)
 }
 
 // Takes in liquid that lands at `speed`, and returns how many units that whips into froth.
@@ -57,7 +59,7 @@ pub fn Contents.plunge(edit self, units: Size, speed: Size) -> Size {
   }
 
   // There's no froth from a dry jar or a gentle pour, and never more than what landed.
-  claim if old @liquid < smallest_pool or speed <= gentle_speed { result == 0 }
+  claim if old @liquid < smallest_pool or speed <= gentle_landing_speed { result == 0 }
   claim result <= units
 
   air = @air + (if @has_pool() { air_trapped(units, speed) } else { 0 })

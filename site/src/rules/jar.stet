@@ -1,6 +1,8 @@
 // A jar of chocolate: how it's carried, how it sloshes, and when it pours. The cup is a small jar
 // that's never carried.
-import ./contents { Contents, Portion, air_per_unit, air_trapped, gentle_speed, smallest_pool }
+import ./contents {
+  Contents, Portion, air_per_unit, air_trapped, gentle_landing_speed, smallest_pool,
+}
 import ./pose { Pose }
 import ./shape { Shape }
 import ./space { Vector, side_of, tick, turned_clockwise, xy }
@@ -20,6 +22,9 @@ const steepest_slosh = 1.0
 // centimeter of froth that overhangs.
 const liquid_flow = 1100.0
 const froth_slump = 80.0
+
+// Chocolate is already falling at this many centimeters a second as it leaves a lip.
+const leaving_fall_speed = 8.0
 
 pub type Jar {
   pub readonly shape: Shape,
@@ -171,8 +176,12 @@ pub fn Jar.spout(self) -> Vector {
 
 // The velocity of chocolate as it leaves the lip. A deeper flow is thrown further.
 pub fn Jar.outflow_velocity(self) -> Vector {
-  xy(side_of(@lean()) * outflow_speed(@liquid_level()), -8.0) + @velocity() * 0.4
+  leaving_velocity(side_of(@lean()) * outflow_speed(@liquid_level())) + @velocity() * 0.4
 }
+
+// The same for a jar that's still, from its speed to the right. The guide and the steady pours aim
+// by this too.
+pub fn leaving_velocity(sideways: F64) -> Vector { xy(sideways, -leaving_fall_speed) }
 
 pub fn outflow_speed(level: F64) -> F64 { 13.0 + 9.0 * level.clamp(0.0, 9.0).sqrt() }
 
@@ -186,7 +195,7 @@ pub fn Jar.receive(edit self, portion: Portion, speed: Size) -> Size {
   }
 
   claim if result > 0 {
-    speed > gentle_speed and old @contents.liquid >= smallest_pool
+    speed > gentle_landing_speed and old @contents.liquid >= smallest_pool
   }
 
   @contents.add_froth(portion.froth)

@@ -58,6 +58,6 @@ fn Pour.record(edit self, kitchen: Kitchen, report: Report) {
   for landing in report.landings {
     if landing.pour != @number { continue }
     @whipped += landing.whipped
-    if landing.jar is none { @spilled += landing.portion.units() }
+    if landing.vessel is none { @spilled += landing.portion.units() }
   }
 }

@@ -1,6 +1,6 @@
 // The whole batch of chocolate, wherever it is, and how it moves in a tick.
 import ./account
-import ./contents { Contents, Portion, gentle_speed }
+import ./contents { Contents, Portion, gentle_landing_speed }
 import ./drop { Drop }
 import ./feast { Feast }
 import ./floor { Floor }
@@ -19,10 +19,10 @@ import ./vessel { Vessel }
 // The Maya counted cacao by the pik, which is 8,000 beans.
 pub const batch = 8000
 
-// A drop's arrival in a jar or the cup, or on the floor if `jar` is none. `whipped` is the new
+// A drop's arrival in a jar or the cup, or on the floor if `vessel` is none. `whipped` is the new
 // froth that it made.
 pub data Landing {
-  jar: Vessel?,
+  vessel: Vessel?,
   x: F64,
   portion: Portion,
   speed: Size,
@@ -341,7 +341,7 @@ pub spec fn whipped_by(landings: [Landing]) -> Int { landings.sum(landing => lan
 spec fn froth_landed(landings: [Landing]) -> Int { landings.sum(landing => landing.portion.froth) }
 
 pub spec fn spilled_by(landings: [Landing]) -> Int {
-  landings.sum(landing => if landing.jar is none { landing.portion.units() } else { 0 })
+  landings.sum(landing => if landing.vessel is none { landing.portion.units() } else { 0 })
 }
 
 spec fn landed_from(number: Int?, landings: [Landing]) -> Int {
@@ -350,8 +350,8 @@ spec fn landed_from(number: Int?, landings: [Landing]) -> Int {
 
 spec fn is_fair(landing: Landing) -> Bool {
   landing.whipped == 0
-    or (landing.jar is not none
-      and landing.speed > gentle_speed
+    or (landing.vessel is not none
+      and landing.speed > gentle_landing_speed
       and landing.whipped <= landing.portion.liquid)
 }
 
@@ -488,20 +488,20 @@ fn land_in_jar(
   claim jar.units() >= old jar.units() and jar.contents.liquid >= old jar.contents.liquid
   claim jar.contents.froth + stream.froth(airborne)
     == old jar.contents.froth + stream.froth(old airborne) + drop.portion.froth + result.whipped
-  claim is_fair(result) and result.jar == vessel and result.portion.froth == drop.portion.froth
+  claim is_fair(result) and result.vessel == vessel and result.portion.froth == drop.portion.froth
   claim account.of(jar.contents) == account.of(old jar.contents).after_landing(result)
   claim result.whipped == account.of(old jar.contents).new_froth(result)
 
   portion = after_splash(drop, jar.head_thickness(), edit airborne, now)
   speed = (drop.velocity - jar.velocity()).length().to_int_clamped(0, 10_000)
   whipped = jar.receive(portion, speed)
-  Landing { jar: vessel, x: drop.position.x, portion, speed, whipped, pour: drop.pour }
+  Landing { vessel, x: drop.position.x, portion, speed, whipped, pour: drop.pour }
 }
 
 fn land_on_floor(drop: Drop, edit floor: Floor, edit airborne: List<Drop>, now: Int) -> Landing {
   claim floor.units() + stream.units(airborne)
     == old floor.units() + stream.units(old airborne) + drop.units()
-  claim floor.units() >= old floor.units() and result.whipped == 0 and result.jar is none
+  claim floor.units() >= old floor.units() and result.whipped == 0 and result.vessel is none
   claim floor.units() == old floor.units() + result.portion.units()
   claim stream.froth(airborne) == stream.froth(old airborne)
   claim result.portion.froth == drop.portion.froth
@@ -509,7 +509,7 @@ fn land_on_floor(drop: Drop, edit floor: Floor, edit airborne: List<Drop>, now: 
   portion = after_splash(drop, 0.0, edit airborne, now)
   floor.spill(drop.position.x, portion.units())
   speed = drop.velocity.length().to_int_clamped(0, 10_000)
-  Landing { jar: none, x: drop.position.x, portion, speed, pour: drop.pour }
+  Landing { vessel: none, x: drop.position.x, portion, speed, pour: drop.pour }
 }
 
 // Returns what's left of a drop once any splash has gone back into the air.

@@ -130,7 +130,7 @@ test "a drop lands in the jar that it's over, at the speed of its fall" (
 ) {
   var kitchen = with_bead(xy(glaze.home_x + F64(offset), F64(height)), xy(0.0, 0.0))
   landing = first_landing(edit kitchen)
-  expect landing.jar == glaze.vessel
+  expect landing.vessel == glaze.vessel
 
   // It gains 4.3 cm/s in a tick, and is only found at the end of one.
   expect F64(landing.speed).is_near((2.0 * 520.0 * (F64(height) - 7.7)).sqrt(), 4.4)
@@ -145,13 +145,13 @@ test "a drop that's over neither jar lands on the floor" {
   landing = first_landing(edit kitchen)
 
   // The draft carries it 1.7 cm.
-  expect landing.jar is none and landing.x.is_near(x, 2.0) and kitchen.head_units() == 0
+  expect landing.vessel is none and landing.x.is_near(x, 2.0) and kitchen.head_units() == 0
 }
 
 test "once the guests are called, a drop between the jars lands in the cup" {
   var kitchen = with_bead(xy(each(-4.0, 0.0, 4.0), 30.0), xy(0.0, 0.0))
   kitchen.call_guests()
-  expect first_landing(edit kitchen).jar == :cup and kitchen.tally().cup == 200
+  expect first_landing(edit kitchen).vessel == :cup and kitchen.tally().cup == 200
 }
 
 test "the cup froths and drains as a jar does, and its head isn't counted with theirs" {
@@ -185,7 +185,7 @@ test "a jar that's swung up at a drop adds its own speed" {
 
   // The jar is still moving at about 200 cm/s, and the drop alone would be too gentle to froth.
   falling_speed = 520.0 * kitchen.seconds()
-  expect falling_speed < 60.0 and landing.jar == :red and landing.whipped > 0
+  expect falling_speed < 60.0 and landing.vessel == :red and landing.whipped > 0
   expect F64(landing.speed).is_near(falling_speed + kitchen.red.velocity().y, 10.0)
 }
 
@@ -206,7 +206,9 @@ test "a jar that's swung under its own stream catches it" {
   var caught = 0
   for _ in 0..2 * ticks_per_second {
     for landing in kitchen.step(under).landings {
-      if landing.jar == :red and landing.portion.units() > 1 { caught += landing.portion.units() }
+      if landing.vessel == :red and landing.portion.units() > 1 {
+        caught += landing.portion.units()
+      }
     }
   }
 

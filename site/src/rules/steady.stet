@@ -5,7 +5,7 @@ import ./contents { Contents }
 import ./drop { reach }
 import ./glaze { Glaze }
 import ./grip { Grip }
-import ./jar { Jar, outflow_speed }
+import ./jar { Jar, leaving_velocity, outflow_speed }
 import ./pose { Pose, steepest_tilt }
 import ./shape { Shape }
 import ./space { approach, side_of, tick, xy }
@@ -14,6 +14,10 @@ import ./surface
 // The pour starts as a trickle, and swells. These are the liquid's levels above the lip.
 const trickle = 0.45
 const full_flow = 1.35
+
+// A steady pour keeps to one mark, which is aimed for a flow of this level, so that both a dribble
+// and the full flow go in. It was tuned apart from `trickle`, and the two needn't be equal.
+const aiming_level = 0.45
 
 const filling_height = 30.0
 
@@ -64,7 +68,7 @@ fn SteadyPour.tip(edit self, edit grip: Grip, has_arrived: Bool, tilt_after: fn(
 
 // How far to the right of a mouth at `height` the stream is, once it's halfway down the `target`.
 fn SteadyPour.lead(self, height: F64, target: Shape) -> F64 {
-  throw = reach(xy(outflow_speed(0.45), -8.0), height - target.height / 2.0)
+  throw = reach(leaving_velocity(outflow_speed(aiming_level)), height - target.height / 2.0)
   @side * (pose.radius + throw)
 }
 
