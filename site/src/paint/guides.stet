@@ -11,6 +11,7 @@ import ../rules/hand { Hand }
 import ../rules/hint { Hint }
 import ../rules/kitchen { Kitchen }
 import ../rules/pose { Pose, steepest_tilt }
+import ../rules/shape { Shape }
 import ../rules/space { Vector, xy }
 
 const jade = "#23885a"
@@ -37,7 +38,7 @@ fn draw_guide(pen: Pen, shown: Guide, pixel: F64) {
   match shown {
     :miss(arc) => draw_arc(pen, arc, color, pixel)
     :spread(aim) => {
-      bottom = if aim.is_true() { end_of(aim.gentle) } else { pose.height }
+      bottom = if aim.is_true() { end_of(aim.gentle) } else { Shape.jar.height }
       pen.begin_path()
       brush.add_line(pen, points_of(aim.gentle, bottom))
       for point in reverse points_of(aim.heavy, bottom) { pen.line_to(point.x, point.y) }
@@ -82,7 +83,7 @@ fn draw_height(pen: Pen, y: F64, pixel: F64) {
 fn draw_bead(pen: Pen, jar: Pose, pixel: F64) {
   bead = bead_of(jar)
   size = max(1.7, 12.0 * pixel)
-  brush.line(pen, [jar.to_room(xy(0.0, -pose.height - pottery.sag)), bead], "#8a5a2b", 0.45)
+  brush.line(pen, [jar.to_room(xy(0.0, -Shape.jar.height - pottery.sag)), bead], "#8a5a2b", 0.45)
   brush.disc(pen, bead, size, "#2f9e6b")
   brush.stroke(pen, ink, 0.22)
   brush.disc(pen, bead + xy(-0.12, 0.14) * size, 0.7 * size, "#4fbd88")

@@ -4,7 +4,7 @@ import ./brush { Pen }
 import ./pottery
 import ./tremor { Tremor }
 import ../rules/jar { Jar }
-import ../rules/pose
+import ../rules/shape { Shape }
 import ../rules/space { Vector, chance, scatter, xy }
 
 pub const dark = "#3b1a0e"
@@ -77,5 +77,5 @@ fn draw_plume(pen: Pen, tremor: Tremor, time: F64) {
 fn draw_reflection(pen: Pen, jar: Jar) {
   brush.enter_jar(pen, jar.pose())
   brush.blend(pen, xy(-7.5, 0.0), xy(-1.0, 0.0), ["#ffd9b000", "#ffd9b016", "#ffd9b000"])
-  pen.fill_rect(-7.5, -pose.depth, 6.5, pose.depth)
+  pen.fill_rect(-7.5, -Shape.jar.depth, 6.5, Shape.jar.depth)
 }

@@ -4,9 +4,14 @@ import browser
 import math { pi, tau }
 import ./brush { Pen, cream, ink }
 import ../rules/glaze { Glaze }
-import ../rules/pose { Pose, depth, height, outer_radius, radius, wall }
+import ../rules/pose { Pose }
 import ../rules/shape { Shape }
 import ../rules/space { Vector, xy }
+
+const radius = Shape.jar.radius
+const outer_radius = Shape.jar.outer_radius()
+const depth = Shape.jar.depth
+const height = Shape.jar.height
 
 // A ring around a jar is drawn this far above its level at the back, and as far below in front.
 pub const sag = 1.3
@@ -122,7 +127,7 @@ fn draw_walls(pen: Pen, glaze: Glaze) {
 
   for side in [-1.0, 1.0] {
     for row in 0..8 {
-      center = xy(side * (radius + wall / 2.0), -1.7 - 2.15 * F64(row))
+      center = xy(side * (radius + Shape.jar.wall / 2.0), -1.7 - 2.15 * F64(row))
       if glaze == :red { draw_jaguar_spot(pen, center) } else { draw_petal(pen, center, row) }
     }
   }

@@ -10,7 +10,7 @@ import ./tremor { Tremor, Tremors }
 import ../rules/glaze { Glaze }
 import ../rules/jar { Jar }
 import ../rules/kitchen { Kitchen }
-import ../rules/pose
+import ../rules/shape { Shape }
 import ../rules/space { xy }
 
 // `front` is the jar that covers the other, if they pass.
@@ -50,8 +50,8 @@ fn draw_front_of_cup(pen: Pen, kitchen: Kitchen, tremor: Tremor) {
 
 // A shadow spreads and fades as its jar rises.
 fn draw_shadow(pen: Pen, jar: Jar) {
-  middle = jar.pose().to_room(xy(0.0, -pose.height / 2.0))
-  spread = 1.0 + max(middle.y - pose.height / 2.0, 0.0) / 70.0
+  middle = jar.pose().to_room(xy(0.0, -Shape.jar.height / 2.0))
+  spread = 1.0 + max(middle.y - Shape.jar.height / 2.0, 0.0) / 70.0
   color = "rgb(56 25 15 / {(0.2 / spread / spread).to_fixed(3)})"
   for size in [1.0, 1.2] {
     brush.oval(pen, xy(middle.x + 0.8, 0.0), xy(9.6, 1.3) * (size * spread), color)

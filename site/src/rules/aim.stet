@@ -26,7 +26,7 @@ fn Arc.offset(self, shape: Shape) -> F64 { @free_x(shape.height) - @middle_of(sh
 pub fn Arc.catcher(self) -> Shape? {
   from_jar = @offset(:jar).abs()
   if from_jar < Shape.jar.mid_wall() { return :jar }
-  if not @has_cup or from_jar < pose.outer_radius { return none }
+  if not @has_cup or from_jar < Shape.jar.outer_radius() { return none }
   if @offset(:cup).abs() < Shape.cup.mid_wall() { :cup } else { none }
 }
 
@@ -96,7 +96,9 @@ fn head_goes_first(contents: Contents) -> Bool {
 }
 
 // A lip that's level with the rim counts as just above it, so that this is never zero.
-fn seconds_to_rim(y: F64) -> F64 { reach(leaving_velocity(1.0), max(y - pose.height, 0.01)) }
+fn seconds_to_rim(y: F64) -> F64 {
+  reach(leaving_velocity(1.0), max(y - Shape.jar.height, 0.01))
+}
 
 // A spread with one edge in the cup and the other in the jar would spill between them.
 pub fn Aim.is_true(self) -> Bool { @gentle.goes_in() and @gentle.catcher() == @heavy.catcher() }

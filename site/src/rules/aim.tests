@@ -48,7 +48,7 @@ fn Bench.tip_out(edit self, glaze: Glaze, gaps: [Int]) -> Misses {
       @run_ticks(1)
       outside = @kitchen.drops.filter(drop => {
         drop.source == glaze.vessel
-          and drop.position.y < pose.height
+          and drop.position.y < Shape.jar.height
           and (drop.position.x - glaze.other().home_x).abs() > 8.7
       })
 

@@ -2,6 +2,7 @@
 import math { pi, tau }
 import ./glaze { Glaze }
 import ./pose { Pose, steepest_tilt }
+import ./shape { Shape }
 import ./space { Vector, side_of, xy }
 
 // The limits of the arm's reach, for the middle of the jar's mouth.
@@ -9,13 +10,13 @@ pub const highest = 120.0
 pub const widest = 45.0
 
 // The bead hangs on a cord, this far below the mouth.
-pub const bead_drop = pose.height + 5.5
+pub const bead_drop = Shape.jar.height + 5.5
 
 // The jar that's being held, and where it's wanted.
 pub data Grip { glaze: Glaze, pose: Pose }
 
 pub fn Grip.move_to(edit self, mouth: Vector) {
-  @pose.mouth = xy(mouth.x.clamp(-widest, widest), mouth.y.clamp(pose.height, highest))
+  @pose.mouth = xy(mouth.x.clamp(-widest, widest), mouth.y.clamp(Shape.jar.height, highest))
 }
 
 pub fn Grip.tip_to(edit self, tilt: F64) { @pose.tilt = tilt.clamp(-steepest_tilt, steepest_tilt) }
@@ -29,7 +30,7 @@ pub fn Grip.is_near(self, other: Grip) -> Bool {
 }
 
 // Whether the jar is low enough that letting go puts it down.
-pub fn Grip.is_grounded(self) -> Bool { @pose.mouth.y < pose.height + 4.0 }
+pub fn Grip.is_grounded(self) -> Bool { @pose.mouth.y < Shape.jar.height + 4.0 }
 
 // The sign of a tilt that pours toward the other jar.
 pub fn Grip.pouring_side(self) -> F64 { side_of(@glaze.other().home_x - @pose.mouth.x) }
@@ -49,9 +50,9 @@ pub fn Grip.swing_bead_to(edit self, point: Vector) {
 
   // A jar that's well tipped keeps its side, so that passing over the top can't flip it.
   side = if @pose.tilt.abs() > 0.4 { side_of(@pose.tilt) } else { -side_of(from_mouth.x) }
-  angle = (pose.radius - side * from_mouth.x).atan2(-from_mouth.y)
+  angle = (Shape.jar.radius - side * from_mouth.x).atan2(-from_mouth.y)
   unwrapped = if angle < -pi / 2.0 { angle + tau } else { angle }
-  @tip_to(side * max(unwrapped - pose.radius.atan2(bead_drop), 0.0))
+  @tip_to(side * max(unwrapped - Shape.jar.radius.atan2(bead_drop), 0.0))
 }
 
 test "pulling the bead to where a tilt would put it gives that tilt" {

@@ -11,6 +11,7 @@ import ./grip { Grip, bead_of, highest }
 import ./jar { Jar }
 import ./kitchen { Kitchen }
 import ./pose { Pose }
+import ./shape { Shape }
 import ./space { Vector, approach, xy }
 import ./steady { SteadyPour }
 
@@ -199,7 +200,7 @@ pub fn Hand.nudge(edit self, kitchen: Kitchen, step: Vector) {
     return
   }
 
-  if @grip is none and step.y > 0.0 { @lift_to(kitchen, pose.height) }
+  if @grip is none and step.y > 0.0 { @lift_to(kitchen, Shape.jar.height) }
   match @mode {
     :pouring(_) | :filling(_) if step.x != 0.0 => {
       @mode = :by_hand

@@ -87,8 +87,8 @@ test "a steady pour goes there and back from any height, and loses under 1% to s
 
       // A splash has no source, so this is the stream itself, which never gets past the rim.
       for drop in bench.kitchen.drops {
-        if drop.source is none or drop.position.y > pose.height { continue }
-        expect (drop.position.x - glaze.other().home_x).abs() < pose.outer_radius
+        if drop.source is none or drop.position.y > Shape.jar.height { continue }
+        expect (drop.position.x - glaze.other().home_x).abs() < Shape.jar.outer_radius()
       }
     }
 

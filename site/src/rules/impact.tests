@@ -5,7 +5,7 @@ import ./glaze { Glaze }
 import ./jar { empty_cup }
 import ./kitchen { Kitchen }
 import ./person { Move }
-import ./pose { depth, radius }
+import ./shape { Shape }
 import ./space { Vector }
 
 // Lets a bead go from a point, and gives it as it lands in the jar, or none if it misses.
@@ -83,7 +83,11 @@ test "liquid plunges through a head, and a clump settles on top of it" {
 // How deep a point is inside a jar's hollow, or none if it's outside that.
 fn depth_in(jar: Jar, point: Vector) -> F64? {
   local = jar.pose().to_jar(point)
-  if local.x.abs() <= radius and -depth < local.y <= 0.0 { -local.y } else { none }
+  if local.x.abs() <= Shape.jar.radius and -Shape.jar.depth < local.y <= 0.0 {
+    -local.y
+  } else {
+    none
+  }
 }
 
 fn is_same(a: Drop, b: Drop) -> Bool {

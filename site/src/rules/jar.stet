@@ -100,7 +100,7 @@ pub fn Jar.follow(edit self, goal: Pose, other_x: F64) {
   if clear_y > @y.value { @y = Spring { value: clear_y, speed: max(@y.speed, 0.0) } }
 
   // Tipping swings the liquid about the lip, which pushes it as carrying does.
-  push = (@x.speed - speed_before) - pose.radius * (@tilt.speed - spin_before)
+  push = (@x.speed - speed_before) - Shape.jar.radius * (@tilt.speed - spin_before)
   @rock(push / tick)
 }
 

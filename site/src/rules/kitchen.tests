@@ -1,12 +1,13 @@
 // These give the kitchen its grips directly, with no hand, and so don't use the bench.
 import ./drop { reach }
+import ./shape { Shape }
 import ./space { Vector, ticks_per_second, xy }
 
 // Pours all of one jar at the other from `height`, `wide_by` off the mark, and puts it down.
 fn pour_across(edit kitchen: Kitchen, glaze: Glaze, height: F64, wide_by: F64 = 0.0) {
   target = glaze.other().home_x
   side = target.sign()
-  x = target - side * (pose.radius + reach(xy(21.0, -8.0), height - 15.0) + wide_by)
+  x = target - side * (Shape.jar.radius + reach(xy(21.0, -8.0), height - 15.0) + wide_by)
   hold(edit kitchen, Grip { glaze, pose: Pose { mouth: xy(x, height) } }, seconds: 2)
   for step in 0..8 * ticks_per_second {
     tilt = side * min(F64(step) * tick * 0.3, pose.steepest_tilt)

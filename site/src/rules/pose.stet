@@ -1,13 +1,10 @@
-// The shape of a jar, and where it is. Both jars are cylinders, which are seen in cross section.
+// Where a jar is, and how it's tipped.
+import ./shape { Shape }
 import ./space { Vector, side_of, turned_clockwise, xy }
 
-// These two measure the inside.
-pub const radius = 8.0
-pub const depth = 19.0
-
-pub const wall = 1.1
-pub const outer_radius = radius + wall
-pub const height = depth + 1.6
+const radius = Shape.jar.radius
+const outer_radius = Shape.jar.outer_radius()
+const height = Shape.jar.height
 
 // A jar that's tipped this far, in radians, empties completely.
 pub const steepest_tilt = 1.95

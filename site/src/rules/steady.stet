@@ -69,7 +69,7 @@ fn SteadyPour.tip(edit self, edit grip: Grip, has_arrived: Bool, tilt_after: fn(
 // How far to the right of a mouth at `height` the stream is, once it's halfway down the `target`.
 fn SteadyPour.lead(self, height: F64, target: Shape) -> F64 {
   throw = reach(leaving_velocity(outflow_speed(aiming_level)), height - target.height / 2.0)
-  @side * (pose.radius + throw)
+  @side * (Shape.jar.radius + throw)
 }
 
 fn filling_tilt(contents: Contents) -> F64 {
