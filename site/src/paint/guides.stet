@@ -49,7 +49,7 @@ fn draw_guide(pen: Pen, shown: Guide, pixel: F64) {
 }
 
 // An arc ends at the mouth that it goes into, or else on the floor.
-fn end_of(arc: Arc) -> F64 { arc.catcher()?.height else 0.0 }
+fn end_of(arc: Arc) -> F64 { arc.catcher()?.shape.height else 0.0 }
 
 fn draw_arc(pen: Pen, arc: Arc, color: Str, pixel: F64) {
   dotted(pen, points_of(arc, end_of(arc)), color, pixel)

@@ -12,6 +12,7 @@ import ../rules/jar { Jar }
 import ../rules/kitchen { Kitchen }
 import ../rules/shape { Shape }
 import ../rules/space { xy }
+import ../rules/vessel { cup_x }
 
 // `front` is the jar that covers the other, if they pass.
 pub fn draw(pen: Pen, kitchen: Kitchen, tremors: Tremors, front: Glaze) {
@@ -37,7 +38,7 @@ fn draw_front_of_cup(pen: Pen, kitchen: Kitchen, tremor: Tremor) {
   pen.save()
   for glaze in Glaze.all {
     pen.begin_path()
-    pen.rect(-20, -20, 40, 60)
+    pen.rect(cup_x - 20.0, -20, 40, 60)
     brush.add_line(pen, kitchen.jar(glaze).pose().corners())
     pen.clip(:evenodd)
   }

@@ -8,24 +8,33 @@ import ./shape { Shape }
 import ./space { Vector, side_of, xy }
 import ./steady { tilt_for }
 import ./surface
+import ./vessel { cup_x }
 
-// The way that chocolate falls through still air, toward the jar that stands at `target_x` and any
-// cup in the middle of the floor.
+// What a held jar can be poured into.
+pub table Destination | shape: Shape {
+  other_jar           | :jar
+  cup                 | :cup
+}
+
+// The way that chocolate falls through still air, toward the jar that stands at `target_x`, and the
+// cup if that's out.
 pub data Arc { start: Vector, velocity: Vector, target_x: F64, has_cup: Bool }
 
 fn Arc.free_x(self, y: F64) -> F64 { @start.x + reach(@velocity, @start.y - y) }
 
-fn Arc.middle_of(self, shape: Shape) -> F64 {
-  if shape == :jar { @target_x } else { 0.0 }
+fn Arc.middle_of(self, destination: Destination) -> F64 {
+  if destination == :other_jar { @target_x } else { cup_x }
 }
 
 // How far to the right of the jar's middle or the cup's it is, as it passes that one's rim.
-fn Arc.offset(self, shape: Shape) -> F64 { @free_x(shape.height) - @middle_of(shape) }
+fn Arc.offset(self, destination: Destination) -> F64 {
+  @free_x(destination.shape.height) - @middle_of(destination)
+}
 
 // What it goes into. One that clips the jar's wall is stopped short of the cup.
-pub fn Arc.catcher(self) -> Shape? {
-  from_jar = @offset(:jar).abs()
-  if from_jar < Shape.jar.mid_wall() { return :jar }
+pub fn Arc.catcher(self) -> Destination? {
+  from_jar = @offset(:other_jar).abs()
+  if from_jar < Shape.jar.mid_wall() { return :other_jar }
   if not @has_cup or from_jar < Shape.jar.outer_radius() { return none }
   if @offset(:cup).abs() < Shape.cup.mid_wall() { :cup } else { none }
 }
@@ -34,15 +43,15 @@ pub fn Arc.goes_in(self) -> Bool { @catcher() is not none }
 
 pub fn Arc.point_at_height(self, y: F64) -> Vector {
   if @goes_in() { return xy(@free_x(y), y) }
-  x = @outside(:jar, @free_x(y), y)
+  x = @outside(:other_jar, @free_x(y), y)
   xy(if @has_cup { @outside(:cup, x, y) } else { x }, y)
 }
 
 // Chocolate that has missed a mouth runs down the outside, if it gets that far.
-fn Arc.outside(self, shape: Shape, x: F64, y: F64) -> F64 {
-  if y >= shape.height { return x }
-  (side, middle) = (side_of(@offset(shape)), @middle_of(shape))
-  middle + side * max(side * (x - middle), shape.outer_radius() + 0.2)
+fn Arc.outside(self, missed: Destination, x: F64, y: F64) -> F64 {
+  if y >= missed.shape.height { return x }
+  (side, middle) = (side_of(@offset(missed)), @middle_of(missed))
+  middle + side * max(side * (x - middle), missed.shape.outer_radius() + 0.2)
 }
 
 // The thinnest stream leaves the lip at 13 cm/s. That of a held T leaves at up to 31, from a spout

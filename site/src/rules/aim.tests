@@ -176,7 +176,7 @@ test "at 30 cm each jar has over 2.5 cm of green for the cup, around its own pla
 test "a spread that's partly in the cup and partly in the jar is red" {
   place = Pose { mouth: xy(-8.0, 50.0) }
   aim = Aim(Grip { glaze: :red, pose: place }, Jar(place, Contents(8000)), has_cup: true)
-  expect aim.gentle.catcher() == :cup and aim.heavy.catcher() == :jar and not aim.is_true()
+  expect aim.gentle.catcher() == :cup and aim.heavy.catcher() == :other_jar and not aim.is_true()
 }
 
 // From 55 cm up, the spread is wider than the cup.

@@ -8,6 +8,7 @@ import ./shape { Shape }
 import ./space { Vector, side_of, tick, turned_clockwise, xy }
 import ./spring { Spring }
 import ./surface
+import ./vessel { cup_x }
 
 // How quickly a jar follows the hand, and how quickly its liquid rocks, in radians a second.
 const carry_frequency = 15.0
@@ -54,9 +55,8 @@ pub fn Jar.new(pose: Pose, contents: Contents, shape: Shape = :jar) -> Jar {
   }
 }
 
-// The cup stands on the floor, midway between the jars' places.
 pub fn empty_cup() -> Jar {
-  Jar(Pose { mouth: xy(0.0, Shape.cup.height) }, Contents(0), shape: :cup)
+  Jar(Pose { mouth: xy(cup_x, Shape.cup.height) }, Contents(0), shape: :cup)
 }
 
 pub fn Jar.units(self) -> Int { @contents.units() }

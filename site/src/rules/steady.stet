@@ -10,6 +10,7 @@ import ./pose { Pose, steepest_tilt }
 import ./shape { Shape }
 import ./space { approach, side_of, tick, xy }
 import ./surface
+import ./vessel { cup_x }
 
 // The pour starts as a trickle, and swells. These are the liquid's levels above the lip.
 const trickle = 0.45
@@ -35,7 +36,7 @@ pub fn SteadyPour.across(held: Grip) -> SteadyPour { SteadyPour { side: held.pou
 
 // A jar fills the cup from its own side, since on the far side the other jar would be in its way.
 pub fn SteadyPour.into_cup(glaze: Glaze) -> SteadyPour {
-  SteadyPour { side: side_of(-glaze.home_x) }
+  SteadyPour { side: side_of(cup_x - glaze.home_x) }
 }
 
 // Adjusts the grip for one tick of Pour.
@@ -52,7 +53,7 @@ pub fn SteadyPour.steer_across(edit self, edit grip: Grip, jar: Jar) {
 // Adjusts the grip for one tick of Fill the cup.
 pub fn SteadyPour.steer_into_cup(edit self, edit grip: Grip, jar: Jar) {
   mouth = jar.pose().mouth
-  mark = xy(-@lead(filling_height, Shape.cup), filling_height)
+  mark = xy(cup_x - @lead(filling_height, Shape.cup), filling_height)
   grip.move_to(mark)
   has_arrived = (mouth.x - mark.x).abs() < 1.5 and mouth.y < mark.y + 1.5
   @tip(edit grip, has_arrived, _ => filling_tilt(jar.contents))
