@@ -2,8 +2,8 @@
 import browser
 import icons { Icon }
 import ./rules/kitchen { Kitchen, Report }
+import ./rules/luck { Purpose }
 import ./rules/plink { Plink, plink_of }
-import ./rules/space { chance }
 
 var is_on = false
 
@@ -25,7 +25,7 @@ pub view SoundButton() {
 pub fn play(report: Report, kitchen: Kitchen) {
   if @is_on and @audio is some(context) and report.landings.first() is some(landing) {
     // A frame's ticks all run at once, so their sounds are spread out again.
-    delay = 0.02 * chance(kitchen.ticks, purpose: 12)
+    delay = 0.02 * Purpose.plink_delay.chance(kitchen.ticks)
     if plink_of(landing, kitchen) is some(sound) { ring(context, sound, delay) }
   }
 }

@@ -1,7 +1,8 @@
 // A cacao tree, as it's painted on the wall. Its pods grow straight from the trunk.
 import browser
 import ./brush { Pen }
-import ../rules/space { Vector, chance, scatter, turned_clockwise, xy }
+import ../rules/luck { chance, scatter }
+import ../rules/space { Vector, turned_clockwise, xy }
 
 const line_color = "#6a3d22"
 const bark = "#b07a48"
@@ -83,7 +84,7 @@ fn draw_leaves(pen: Pen, limb: Limb, shares: [F64], seed: Int) {
 }
 
 fn draw_leaf(pen: Pen, seed: Int) {
-  size = 0.9 + 0.3 * chance(seed, purpose: 1)
+  size = 0.9 + 0.3 * chance(seed, roll: 1)
   pen.scale(size, size)
   pen.begin_path()
   pen.move_to(0, 0)

@@ -4,8 +4,9 @@ import ./brush { Pen }
 import ./tremor { Tremor }
 import ../rules/drop { Drop }
 import ../rules/jar { Jar }
+import ../rules/luck { Purpose, chance, scatter }
 import ../rules/shape { Shape }
-import ../rules/space { Vector, chance, scatter, xy }
+import ../rules/space { Vector, xy }
 import ../rules/surface
 
 const outline = "#7a4522"
@@ -58,14 +59,14 @@ fn head_puffs(jar: Jar, thickness: F64, tremor: Tremor, time: F64) -> List<Puff>
     for row in 0..(top / spacing + 1.5).to_int_clamped(1, 26) {
       seed = column.floor_mod(512) * 32 + row
       x = along + 0.5 * spacing * F64(row % 2) + 0.3 * scatter(seed)
-      y = top - 0.6 * size - F64(row) * spacing + 0.22 * size * scatter(seed, purpose: 1)
+      y = top - 0.6 * size - F64(row) * spacing + 0.22 * size * scatter(seed, roll: 1)
       height = (y / max(thickness, 1.0)).clamp(0.0, 1.0)
       center = base + right * (x + sway_at(height, thickness, tremor)) + up * y
 
       // A puff shrinks back into the head as it leaves the jar, and so never pops out of sight.
       room = (room_around(place.to_jar(center), jar.shape, bulge) + 0.7).clamp(0.0, 1.0)
       if room == 0.0 { continue }
-      full_size = size * ((if row == 0 { 0.82 } else { 0.95 }) + 0.2 * chance(seed, purpose: 2))
+      full_size = size * ((if row == 0 { 0.82 } else { 0.95 }) + 0.2 * chance(seed, roll: 2))
       tucked = center + (base - center).normalize_or_zero() * (0.9 * (1.0 - room))
       puffs.push(Puff { center: tucked, radius: room * full_size, seed, height })
     }
@@ -102,7 +103,7 @@ pub fn draw_clumps(pen: Pen, drops: [Drop], time: F64) {
   var puffs = List<Puff>()
   for drop in drops {
     if drop.form != :clump { continue }
-    size = 0.25 * F64(drop.units()).sqrt() * (0.75 + 0.6 * chance(drop.born))
+    size = 0.25 * F64(drop.units()).sqrt() * (0.75 + 0.6 * Purpose.drop_size.chance(drop.born))
     stride = drop.velocity.normalize_or_zero() * size * (0.3 + drop.velocity.length() / 420.0)
     for part in -2..=2 {
       seed = drop.born * 5 + part + 2
@@ -150,8 +151,8 @@ fn draw_bubbles(pen: Pen, puffs: [Puff], time: F64) {
 
 // Each bubble swells for some seconds and then bursts. The old ones, near the top, grow largest.
 fn bubble_radius(puff: Puff, time: F64) -> F64 {
-  life = 5.0 + 9.0 * chance(puff.seed, purpose: 3)
-  age = (time / life + chance(puff.seed, purpose: 4)).floor_mod(1.0)
-  largest = 0.2 + (0.25 + 0.5 * puff.height) * chance(puff.seed, purpose: 5).powi(3)
+  life = 5.0 + 9.0 * chance(puff.seed, roll: 3)
+  age = (time / life + chance(puff.seed, roll: 4)).floor_mod(1.0)
+  largest = 0.2 + (0.25 + 0.5 * puff.height) * chance(puff.seed, roll: 5).powi(3)
   puff.radius * largest * (0.4 + 0.6 * age.sqrt())
 }

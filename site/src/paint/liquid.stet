@@ -4,8 +4,9 @@ import ./brush { Pen }
 import ./pottery
 import ./tremor { Tremor }
 import ../rules/jar { Jar }
+import ../rules/luck { chance, scatter }
 import ../rules/shape { Shape }
-import ../rules/space { Vector, chance, scatter, xy }
+import ../rules/space { Vector, xy }
 
 pub const dark = "#3b1a0e"
 pub const body = "#542813"
@@ -62,11 +63,11 @@ fn draw_plume(pen: Pen, tremor: Tremor, time: F64) {
   if tremor.aeration < 0.02 { return }
   pen.begin_path()
   for bubble in 0..70 {
-    phase = (time * (0.8 + chance(bubble)) + chance(bubble, purpose: 1)).floor_mod(1.0)
-    dive = (2.0 + 8.0 * chance(bubble, purpose: 2)) * tremor.aeration.sqrt()
+    phase = (time * (0.8 + chance(bubble)) + chance(bubble, roll: 1)).floor_mod(1.0)
+    dive = (2.0 + 8.0 * chance(bubble, roll: 2)) * tremor.aeration.sqrt()
     rise = phase.sqrt()
-    x = tremor.plunge_x + scatter(bubble, purpose: 3) * (0.4 + 6.0 * phase)
-    size = (0.1 + 0.24 * chance(bubble, purpose: 4).powi(2)) * min(3.0 * tremor.aeration, 1.0)
+    x = tremor.plunge_x + scatter(bubble, roll: 3) * (0.4 + 6.0 * phase)
+    size = (0.1 + 0.24 * chance(bubble, roll: 4).powi(2)) * min(3.0 * tremor.aeration, 1.0)
     brush.add_circle(pen, xy(x, -0.4 - 4.0 * dive * rise * (1.0 - rise)), size)
   }
 

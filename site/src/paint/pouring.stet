@@ -4,7 +4,8 @@ import ./brush { Pen }
 import ./liquid
 import ../rules/drop { Drop }
 import ../rules/floor { Puddle }
-import ../rules/space { Vector, scatter, tick, xy }
+import ../rules/luck { Purpose, scatter }
+import ../rules/space { Vector, tick, xy }
 
 // A short length of the stream.
 data Link { from: Vector, to: Vector, width: F64 }
@@ -44,7 +45,7 @@ fn next_position(drop: Drop) -> Vector {
 
 // Swellings ride down a thread, and grow until it pinches off between them.
 fn swollen_width(drop: Drop) -> F64 {
-  swelling = (F64(drop.born) * 1.9 + 1.5 * scatter(drop.born)).sin()
+  swelling = (F64(drop.born) * 1.9 + 1.5 * Purpose.drop_size.scatter(drop.born)).sin()
   drop.width() * (1.0 + swelling * (0.04 + 0.7 * drop.pinch.powi(3)))
 }
 

@@ -8,7 +8,8 @@ import ./guests
 import ./quetzal
 import ../camera { Camera, floor_depth }
 import ../rules/feast { Feast }
-import ../rules/space { Vector, chance, scatter, xy }
+import ../rules/luck { chance, scatter }
+import ../rules/space { Vector, xy }
 
 const plaster = "#f3dfb4"
 
@@ -53,8 +54,8 @@ fn draw_mural(pen: Pen, corner: Vector, feast: Feast?) {
   if feast is some(called) { guests.draw(pen, called) }
   pen.begin_path()
   for fleck in 0..700 {
-    place = xy(150.0 * scatter(fleck), 170.0 * chance(fleck, purpose: 1))
-    brush.add_circle(pen, place, 0.08 + 0.2 * chance(fleck, purpose: 2).powi(3))
+    place = xy(150.0 * scatter(fleck), 170.0 * chance(fleck, roll: 1))
+    brush.add_circle(pen, place, 0.08 + 0.2 * chance(fleck, roll: 2).powi(3))
   }
 
   brush.fill(pen, "#8a5a2b2a")

@@ -3,7 +3,8 @@
 import ../rules/glaze { Glaze }
 import ../rules/jar { Jar }
 import ../rules/kitchen { Kitchen, Report }
-import ../rules/space { Vector, chance, side_of, tick, xy }
+import ../rules/luck { Purpose }
+import ../rules/space { Vector, side_of, tick, xy }
 import ../rules/spring { Spring }
 import ../rules/vessel { Vessel }
 
@@ -52,8 +53,8 @@ fn Tremor.step(edit self, vessel: Vessel, jar: Jar, report: Report, now: Int) {
   // The head lags behind a jar that's moved, and is drummed on by the stream.
   jolt = jar.velocity() - @last_velocity
   @last_velocity = jar.velocity()
-  @sway.speed += 2.2 * @churn * (chance(now, purpose: 7) - 0.5) - 0.1 * jolt.x
-  @stretch.speed += 0.5 * @churn * (chance(now, purpose: 8) - 0.5) - 0.012 * jolt.y
+  @sway.speed += 2.2 * @churn * (Purpose.head_sway.chance(now) - 0.5) - 0.1 * jolt.x
+  @stretch.speed += 0.5 * @churn * (Purpose.head_stretch.chance(now) - 0.5) - 0.012 * jolt.y
   @sway.pull(0.0, 15.0, 0.09)
   @stretch.pull(0.0, 19.0, 0.09)
 

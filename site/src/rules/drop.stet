@@ -1,6 +1,7 @@
 // A piece of chocolate in the air. The stream is a chain of these, one for each tick of pouring.
 import ./contents { Portion }
-import ./space { Vector, gravity, scatter, tick, xy }
+import ./luck { Purpose }
+import ./space { Vector, gravity, tick, xy }
 import ./vessel { Vessel }
 
 // A thread is still joined to its neighbors, a bead has pinched off, and a clump is froth.
@@ -56,7 +57,10 @@ fn Drop.tighten(edit self) {
   @pinch = min(@pinch + tick / (thread_life * width * width.sqrt()), 1.0)
   if @pinch == 1.0 {
     @form = :bead
-    @velocity += xy(2.5 * scatter(@born, purpose: 1), 12.0 * scatter(@born, purpose: 2))
+    @velocity += xy(
+      2.5 * Purpose.bead_kick_x.scatter(@born),
+      12.0 * Purpose.bead_kick_y.scatter(@born),
+    )
   }
 }
 

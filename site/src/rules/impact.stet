@@ -2,8 +2,9 @@
 import ./contents { Portion }
 import ./drop { Drop }
 import ./jar { Jar }
+import ./luck { Purpose }
 import ./pose { Pose }
-import ./space { chance, scatter, side_of, tick, turned_clockwise, xy }
+import ./space { side_of, tick, turned_clockwise, xy }
 import ./vessel { Vessel }
 
 // Chocolate has to land at this many centimeters a second to splash.
@@ -66,9 +67,10 @@ pub fn splash(drop: Drop, head_thickness: F64, now: Int) -> Drop? {
 
   speed = drop.velocity.length()
   likelihood = (speed - splashing_speed) / 300.0 - head_thickness / 12.0
-  if drop.portion.liquid <= 1 or chance(drop.born, purpose: 4) >= likelihood { return none }
+  if drop.portion.liquid <= 1 or Purpose.splashing.chance(drop.born) >= likelihood { return none }
 
-  rebound = xy(0.16 * scatter(drop.born, purpose: 5), 0.18 + 0.24 * chance(drop.born, purpose: 6))
+  rebound =
+    xy(0.16 * Purpose.splash_x.scatter(drop.born), 0.18 + 0.24 * Purpose.splash_y.chance(drop.born))
   Drop {
     portion: Portion { liquid: 1 },
     form: :bead,

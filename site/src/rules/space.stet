@@ -1,5 +1,4 @@
 // The room is measured in centimeters, from the middle of the floor, with y pointing up.
-import shading
 import vectors
 
 pub type Vector = vectors.Vec2<F64>
@@ -27,9 +26,3 @@ pub fn side_of(value: F64) -> F64 {
 pub fn approach(value: F64, goal: F64, limit: F64) -> F64 {
   value + (goal - value).clamp(-limit, limit)
 }
-
-// A number from 0 up to 1 that looks random, but is always the same for the same seed and purpose.
-pub fn chance(seed: Int, purpose: Int = 0) -> F64 { F64(shading.random(seed * 16 + purpose)) }
-
-// The same, from -1 up to 1.
-pub fn scatter(seed: Int, purpose: Int = 0) -> F64 { 2.0 * chance(seed, purpose: purpose) - 1.0 }

@@ -1,7 +1,7 @@
 // Everything that's in the air, oldest first.
 import ./contents { Portion }
 import ./drop { Drop }
-import ./space { chance }
+import ./luck { Purpose }
 
 pub spec fn units(drops: [Drop]) -> Int {
   drops.sum(drop => drop.portion.liquid + drop.portion.froth)
@@ -38,7 +38,7 @@ fn is_drawn_into(bead: Drop, ahead: Drop) -> Bool {
   ahead.form == :bead
     and ahead.pour == bead.pour
     and (ahead.position - bead.position).length() < 4.5
-    and chance(bead.born, purpose: 3) < 0.65
+    and Purpose.beads_joining.chance(bead.born) < 0.65
 }
 
 fn joined(a: Portion, b: Portion) -> Portion {
