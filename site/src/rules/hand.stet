@@ -10,9 +10,10 @@ import ./glaze { Glaze }
 import ./grip { Grip, bead_of, highest }
 import ./jar { Jar }
 import ./kitchen { Kitchen }
+import ./pace
 import ./pose { Pose }
 import ./shape { Shape }
-import ./space { Vector, approach, xy }
+import ./space { Vector, xy }
 import ./steady { SteadyPour }
 
 // The lowest that a jar is lifted for a steady pour, which is just clear of the other's rim.
@@ -271,7 +272,7 @@ pub fn Hand.step(edit self, kitchen: Kitchen) -> Grip? {
   // place.
   if kitchen.is_home(glaze.other()) { @steer(jar) } else if kitchen.is_home(glaze) { return none }
 
-  @grip.map(held => paced(held, jar.pose()))
+  @grip.map(held => Grip { ..held, pose: pace.way_to(jar, held.pose) })
 }
 
 fn Hand.finish_if_due(edit self, kitchen: Kitchen) {
@@ -311,11 +312,4 @@ spec fn after_tick(hand: Hand, kitchen: Kitchen) -> (Grip?, Hand) {
   var trial = hand
   given = trial.step(kitchen)
   (given, Hand { ..trial, drag: none })
-}
-
-// A jar that's sent somewhere goes at an arm's pace, by heading for a point a little way ahead.
-fn paced(goal: Grip, now: Pose) -> Grip {
-  x = approach(now.mouth.x, goal.pose.mouth.x, 7.0)
-  y = approach(now.mouth.y, goal.pose.mouth.y, 14.0)
-  Grip { ..goal, pose: Pose { mouth: xy(x, y), tilt: approach(now.tilt, goal.pose.tilt, 0.5) } }
 }

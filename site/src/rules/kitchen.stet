@@ -11,7 +11,7 @@ import ./impact
 import ./jar { Jar, empty_cup }
 import ./numbering { Handling, Numbering }
 import ./outcome { Outcome }
-import ./pose { Pose }
+import ./pace
 import ./space { tick }
 import ./stream
 import ./vessel { Vessel }
@@ -522,19 +522,11 @@ fn after_splash(drop: Drop, head: F64, edit airborne: List<Drop>, now: Int) -> P
 fn carry(edit jar: Jar, glaze: Glaze, grip: Grip?) {
   claim identical(jar.contents, old jar.contents)
 
-  goal = if grip is some(held) and held.glaze == glaze { held.pose } else { way_home(jar, glaze) }
+  goal = if grip is some(held) and held.glaze == glaze {
+    held.pose
+  } else {
+    pace.way_home(jar, glaze)
+  }
+
   jar.follow(goal, glaze.other().home_x)
-}
-
-// A jar that's put down is righted first, so that it doesn't pour on the way. It then heads for a
-// point that's a little way ahead, which keeps it to a gentle pace.
-fn way_home(jar: Jar, glaze: Glaze) -> Pose {
-  here = jar.pose()
-  upright = space.approach(here.tilt, 0.0, 0.6)
-  if jar.froth_level() > 0.0 and here.tilt.abs() > 0.2 { return Pose { ..here, tilt: upright } }
-
-  home = glaze.home().mouth
-  x = space.approach(here.mouth.x, home.x, 9.0)
-  y = space.approach(here.mouth.y, home.y, 20.0)
-  Pose { mouth: space.xy(x, y), tilt: upright }
 }

@@ -2,16 +2,17 @@
 import ./drop { reach }
 import ./shape { Shape }
 import ./space { Vector, ticks_per_second, xy }
+import ./pose
 
 // Pours all of one jar at the other from `height`, `wide_by` off the mark, and puts it down.
 fn pour_across(edit kitchen: Kitchen, glaze: Glaze, height: F64, wide_by: F64 = 0.0) {
   target = glaze.other().home_x
   side = target.sign()
   x = target - side * (Shape.jar.radius + reach(xy(21.0, -8.0), height - 15.0) + wide_by)
-  hold(edit kitchen, Grip { glaze, pose: Pose { mouth: xy(x, height) } }, seconds: 2)
+  hold(edit kitchen, Grip { glaze, pose: pose.Pose { mouth: xy(x, height) } }, seconds: 2)
   for step in 0..8 * ticks_per_second {
     tilt = side * min(F64(step) * tick * 0.3, pose.steepest_tilt)
-    _ = kitchen.step(Grip { glaze, pose: Pose { mouth: xy(x, height), tilt } })
+    _ = kitchen.step(Grip { glaze, pose: pose.Pose { mouth: xy(x, height), tilt } })
   }
 
   hold(edit kitchen, none, seconds: 3)
@@ -69,9 +70,9 @@ test "the head slides across with the next pour" {
 
 test "a jar that's put down in the middle of a pour goes home without spilling" {
   var kitchen = Kitchen()
-  hold(edit kitchen, Grip { glaze: :red, pose: Pose { mouth: xy(0.0, 40.0) } }, seconds: 2)
+  hold(edit kitchen, Grip { glaze: :red, pose: pose.Pose { mouth: xy(0.0, 40.0) } }, seconds: 2)
   for step in 0..400 {
-    pose = Pose { mouth: xy(0.0, 40.0), tilt: F64(step) * 0.0025 }
+    pose = pose.Pose { mouth: xy(0.0, 40.0), tilt: F64(step) * 0.0025 }
     _ = kitchen.step(Grip { glaze: :red, pose })
   }
 
@@ -88,7 +89,7 @@ data Jerk { glaze: Glaze?, x: Across, y: Up, tilt: Degrees }
 test "however the jars are thrown about, all that's in the air comes down" (jerks: [Jerk; 5]) {
   var kitchen = Kitchen()
   for jerk in jerks {
-    pose = Pose { mouth: xy(F64(jerk.x), F64(jerk.y)), tilt: F64(jerk.tilt).to_radians() }
+    pose = pose.Pose { mouth: xy(F64(jerk.x), F64(jerk.y)), tilt: F64(jerk.tilt).to_radians() }
     hold(edit kitchen, jerk.glaze.map(glaze => Grip { glaze, pose }), ticks: 40)
   }
 
@@ -181,8 +182,10 @@ test "the cup froths and drains as a jar does, and its head isn't counted with t
 
 test "a jar that's swung up at a drop adds its own speed" {
   var kitchen = with_bead(xy(-15.0, 22.0), xy(0.0, 0.0))
-  landing =
-    first_landing(edit kitchen, grip: Grip { glaze: :red, pose: Pose { mouth: xy(-15.0, 60.0) } })
+  landing = first_landing(edit kitchen, grip: Grip {
+    glaze: :red,
+    pose: pose.Pose { mouth: xy(-15.0, 60.0) },
+  })
 
   // The jar is still moving at about 200 cm/s, and the drop alone would be too gentle to froth.
   falling_speed = 520.0 * kitchen.seconds()
@@ -194,16 +197,16 @@ test "a jar that's swung under its own stream catches it" {
   var kitchen = Kitchen()
   hold(
     edit kitchen,
-    Grip { glaze: :red, pose: Pose { mouth: xy(-40.0, 120.0), tilt: 0.6 } },
+    Grip { glaze: :red, pose: pose.Pose { mouth: xy(-40.0, 120.0), tilt: 0.6 } },
     seconds: 3,
   )
   for step in 0..240 {
-    pose = Pose { mouth: xy(-40.0, 120.0), tilt: 0.6 + F64(step) * 0.002 }
+    pose = pose.Pose { mouth: xy(-40.0, 120.0), tilt: 0.6 + F64(step) * 0.002 }
     _ = kitchen.step(Grip { glaze: :red, pose })
   }
 
   // The stream is about 25 cm left of the middle, and the jar gets there ahead of the last of it.
-  under = Grip { glaze: :red, pose: Pose { mouth: xy(-23.0, 50.0) } }
+  under = Grip { glaze: :red, pose: pose.Pose { mouth: xy(-23.0, 50.0) } }
   var caught = 0
   for _ in 0..2 * ticks_per_second {
     for landing in kitchen.step(under).landings {
