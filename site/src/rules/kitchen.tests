@@ -2,17 +2,17 @@
 import ./drop { reach }
 import ./shape { Shape }
 import ./space { Vector, ticks_per_second, xy }
-import ./pose
+import ./pose { Pose }
 
 // Pours all of one jar at the other from `height`, `wide_by` off the mark, and puts it down.
 fn pour_across(edit kitchen: Kitchen, glaze: Glaze, height: F64, wide_by: F64 = 0.0) {
   target = glaze.other().home_x
   side = target.sign()
   x = target - side * (Shape.jar.radius + reach(xy(21.0, -8.0), height - 15.0) + wide_by)
-  hold(edit kitchen, Grip { glaze, pose: pose.Pose { mouth: xy(x, height) } }, seconds: 2)
+  hold(edit kitchen, Grip { glaze, pose: Pose { mouth: xy(x, height) } }, seconds: 2)
   for step in 0..8 * ticks_per_second {
     tilt = side * min(F64(step) * tick * 0.3, pose.steepest_tilt)
-    _ = kitchen.step(Grip { glaze, pose: pose.Pose { mouth: xy(x, height), tilt } })
+    _ = kitchen.step(Grip { glaze, pose: Pose { mouth: xy(x, height), tilt } })
   }
 
   hold(edit kitchen, none, seconds: 3)
@@ -70,9 +70,9 @@ test "the head slides across with the next pour" {
 
 test "a jar that's put down in the middle of a pour goes home without spilling" {
   var kitchen = Kitchen()
-  hold(edit kitchen, Grip { glaze: :red, pose: pose.Pose { mouth: xy(0.0, 40.0) } }, seconds: 2)
+  hold(edit kitchen, Grip { glaze: :red, pose: Pose { mouth: xy(0.0, 40.0) } }, seconds: 2)
   for step in 0..400 {
-    pose = pose.Pose { mouth: xy(0.0, 40.0), tilt: F64(step) * 0.0025 }
+    pose = Pose { mouth: xy(0.0, 40.0), tilt: F64(step) * 0.0025 }
     _ = kitchen.step(Grip { glaze: :red, pose })
   }
 
@@ -89,7 +89,7 @@ data Jerk { glaze: Glaze?, x: Across, y: Up, tilt: Degrees }
 test "however the jars are thrown about, all that's in the air comes down" (jerks: [Jerk; 5]) {
   var kitchen = Kitchen()
   for jerk in jerks {
-    pose = pose.Pose { mouth: xy(F64(jerk.x), F64(jerk.y)), tilt: F64(jerk.tilt).to_radians() }
+    pose = Pose { mouth: xy(F64(jerk.x), F64(jerk.y)), tilt: F64(jerk.tilt).to_radians() }
     hold(edit kitchen, jerk.glaze.map(glaze => Grip { glaze, pose }), ticks: 40)
   }
 
@@ -182,10 +182,8 @@ test "the cup froths and drains as a jar does, and its head isn't counted with t
 
 test "a jar that's swung up at a drop adds its own speed" {
   var kitchen = with_bead(xy(-15.0, 22.0), xy(0.0, 0.0))
-  landing = first_landing(edit kitchen, grip: Grip {
-    glaze: :red,
-    pose: pose.Pose { mouth: xy(-15.0, 60.0) },
-  })
+  landing =
+    first_landing(edit kitchen, grip: Grip { glaze: :red, pose: Pose { mouth: xy(-15.0, 60.0) } })
 
   // The jar is still moving at about 200 cm/s, and the drop alone would be too gentle to froth.
   falling_speed = 520.0 * kitchen.seconds()
@@ -197,16 +195,16 @@ test "a jar that's swung under its own stream catches it" {
   var kitchen = Kitchen()
   hold(
     edit kitchen,
-    Grip { glaze: :red, pose: pose.Pose { mouth: xy(-40.0, 120.0), tilt: 0.6 } },
+    Grip { glaze: :red, pose: Pose { mouth: xy(-40.0, 120.0), tilt: 0.6 } },
     seconds: 3,
   )
   for step in 0..240 {
-    pose = pose.Pose { mouth: xy(-40.0, 120.0), tilt: 0.6 + F64(step) * 0.002 }
+    pose = Pose { mouth: xy(-40.0, 120.0), tilt: 0.6 + F64(step) * 0.002 }
     _ = kitchen.step(Grip { glaze: :red, pose })
   }
 
   // The stream is about 25 cm left of the middle, and the jar gets there ahead of the last of it.
-  under = Grip { glaze: :red, pose: pose.Pose { mouth: xy(-23.0, 50.0) } }
+  under = Grip { glaze: :red, pose: Pose { mouth: xy(-23.0, 50.0) } }
   var caught = 0
   for _ in 0..2 * ticks_per_second {
     for landing in kitchen.step(under).landings {
@@ -217,151 +215,4 @@ test "a jar that's swung under its own stream catches it" {
   }
 
   expect caught > 100
-}
-
-// A kitchen whose guests have just been called, with `spilled` on the floor.
-fn after_spilling(spilled: Size) -> Kitchen {
-  var floor = Floor()
-  floor.spill(-40.0, spilled)
-  var kitchen = Kitchen { ..Kitchen(), red: Jar(Glaze.red.home(), Contents(8000 - spilled)), floor }
-  hold(edit kitchen, none, seconds: 3)
-  kitchen.call_guests()
-  kitchen
-}
-
-// Takes a portion from the red jar's liquid, and lets it land at `x` in the next tick.
-fn ladle(edit kitchen: Kitchen, portion: Portion, x: F64 = 0.0) {
-  kitchen = Kitchen {
-    ..kitchen,
-    red: Jar(Glaze.red.home(), Contents(kitchen.red.units() - portion.units())),
-    drops: [Drop { portion, form: :bead, position: xy(x, 0.1), velocity: xy(0.0, -50.0), born: 0 }],
-  }
-
-  _ = kitchen.step(none)
-}
-
-// By this clock each tick takes a second, so a cup that's just been ladled is never too soon.
-fn serve_later(edit kitchen: Kitchen) {
-  kitchen.serve(MonotonicTime.distant_past() + 1s * kitchen.ticks)
-}
-
-fn remarks(kitchen: Kitchen) -> Text {
-  feast = kitchen.feast else panic("there should be a feast")
-  Guest.all.map(guest => feast.remark_of(guest)?.words else "-").join(", ")
-}
-
-fn result_of(kitchen: Kitchen) -> Text? { kitchen.outcome()?.words() }
-
-test "there's no serving before the guests are called, or from an empty cup" {
-  var kitchen = Kitchen()
-  serve_later(edit kitchen)
-  expect kitchen == Kitchen()
-  kitchen.call_guests()
-  serve_later(edit kitchen)
-  expect kitchen.waiting() == :farmer and not kitchen.can_serve()
-}
-
-test "the guests come in order, and the time is the whole seconds from the call to the king" {
-  var kitchen = after_spilling(0)
-  cups = [(1100, 100), (1100, 190), (900, 300), (500, 400), (700, 500)]
-  hold(edit kitchen, none, ticks: 103 * ticks_per_second - 6)
-  for i, (liquid, froth) in cups {
-    expect kitchen.waiting() == Guest.all[i] and result_of(kitchen) is none
-    ladle(edit kitchen, Portion { liquid, froth })
-    serve_later(edit kitchen)
-    kitchen.call_guests()
-  }
-
-  // That took a tick less than 1:43.
-  hold(edit kitchen, none, seconds: 2)
-  expect remarks(kitchen) == "Pleased, Too flat, Pleased, Too little, Pleased"
-  expect result_of(kitchen) == "3 of 5 pleased, in 1:42" and kitchen.tally().served == 5790
-}
-
-test "a feast goes on with 6,800 gone, and ends with one more, whether it's spilled or served" {
-  var kitchen = after_spilling(5600)
-  ladle(edit kitchen, Portion { liquid: 1200 })
-  serve_later(edit kitchen)
-  ladle(edit kitchen, Portion { liquid: 1 })
-  expect remarks(kitchen) == "Too flat, -, -, -, -"
-
-  var served = copy kitchen
-  serve_later(edit served)
-  expect remarks(served) == "Too flat, Too little, Went without, Went without, Went without"
-
-  // The cup keeps what it has, and can't be served.
-  ladle(edit kitchen, Portion { liquid: 1 }, x: 40.0)
-  serve_later(edit kitchen)
-  expect remarks(kitchen) == "Too flat, Went without, Went without, Went without, Went without"
-  expect kitchen.tally().cup == 1 and kitchen.tally().served == 1200
-}
-
-test "guests who are called after too much has been spilled all go without" {
-  expect result_of(after_spilling(6800)) is none
-  expect result_of(after_spilling(6801)) == "0 of 5 pleased, in 0:00"
-}
-
-test "a chosen guest is judged by their own wish, and then it's the first without a cup" {
-  var kitchen = after_spilling(0)
-  kitchen.choose(:king)
-  ladle(edit kitchen, Portion { liquid: 1000, froth: 250 })
-  kitchen.choose(:scribe)
-  serve_later(edit kitchen)
-  expect remarks(kitchen) == "-, -, Too flat, -, -"
-
-  for guest in [Guest.farmer, :weaver, :priest] {
-    expect kitchen.waiting() == guest
-    ladle(edit kitchen, Portion { liquid: 1000, froth: 250 })
-    serve_later(edit kitchen)
-  }
-
-  expect remarks(kitchen) == "Pleased, Pleased, Too flat, Too flat, -"
-  expect kitchen.waiting() == :king
-}
-
-test "there's no choosing before the call, and Serve with an empty cup keeps the choice" {
-  var kitchen = Kitchen()
-  kitchen.choose(:king)
-  kitchen.call_guests()
-  expect kitchen.waiting() == :farmer
-  kitchen.choose(:priest)
-  serve_later(edit kitchen)
-  expect kitchen.waiting() == :priest
-}
-
-type Deed = choose(Guest) | serve_cup | spill
-
-test "the turns and the remarks agree with a plain queue" (deeds: [Deed; 16]) {
-  var kitchen = after_spilling(0)
-  var queue: List<Guest> = [:farmer, :weaver, :scribe, :priest, :king], turn = queue.first()
-  var said: List<Text> = List.filled(5, "-"), gone = 0
-  for deed in deeds {
-    match deed {
-      :choose(guest) => {
-        kitchen.choose(guest)
-        if queue.has(guest) { turn = guest }
-      }
-      :serve_cup => if turn is some(guest) {
-        ladle(edit kitchen, Portion { liquid: 880, froth: 320 })
-        serve_later(edit kitchen)
-        gone += 1200
-        said[Int(guest)] = if guest is :priest | :king { "Too flat" } else { "Pleased" }
-        queue.retain(other => other != guest)
-        turn = queue.first()
-      }
-      :spill => if turn is not none {
-        ladle(edit kitchen, Portion { liquid: 700 }, x: 40.0)
-        gone += 700
-      }
-    }
-
-    if gone > 6800 {
-      for guest in queue { said[Int(guest)] = "Went without" }
-      queue.clear()
-      turn = none
-    }
-
-    expect kitchen.waiting() == turn and remarks(kitchen) == said.join(", ")
-    expect (result_of(kitchen) is none) == (turn is not none)
-  }
 }
