@@ -1,5 +1,5 @@
 import ../rules/contents { Contents, Portion }
-import ../rules/kitchen { Landing }
+import ../rules/landing { Landing }
 import ../rules/pose { Pose }
 
 test "a plunge churns the jar that it lands in, and the churn dies away" {

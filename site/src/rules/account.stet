@@ -2,7 +2,8 @@
 // read this. It shares no constant or helper with the code, so that one slip can't change both.
 import ./contents { Contents }
 import ./drop { Drop }
-import ./kitchen { Landing, Report }
+import ./kitchen { Report }
+import ./landing { Landing }
 import ./vessel { Vessel }
 
 // `air` and `seepage` are the remainders that are carried over from frothing and from draining.

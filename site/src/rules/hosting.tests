@@ -1,3 +1,4 @@
+import ./contents { Portion }
 import ./space { ticks_per_second, xy }
 
 // A kitchen whose guests have just been called, with `spilled` on the floor.

@@ -1,6 +1,7 @@
 // A record of the latest pours, and of the best head so far.
 import ./glaze { Glaze }
-import ./kitchen { Kitchen, Report, spilled_by, whipped_by }
+import ./kitchen { Kitchen, Report }
+import ./laws { spilled_by, whipped_by }
 
 const pours_kept = 4
 

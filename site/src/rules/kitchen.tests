@@ -1,8 +1,9 @@
 // These give the kitchen its grips directly, with no hand, and so don't use the bench.
+import ./contents { Portion }
 import ./drop { reach }
+import ./pose { Pose }
 import ./shape { Shape }
 import ./space { Vector, ticks_per_second, xy }
-import ./pose { Pose }
 
 // Pours all of one jar at the other from `height`, `wide_by` off the mark, and puts it down.
 fn pour_across(edit kitchen: Kitchen, glaze: Glaze, height: F64, wide_by: F64 = 0.0) {

@@ -1,5 +1,6 @@
 // The sound of a pour is the ringing of many small bubbles, each for a few hundredths of a second.
-import ./kitchen { Kitchen, Landing, batch }
+import ./kitchen { Kitchen, batch }
+import ./landing { Landing }
 import ./luck { Purpose }
 
 // `pitch` is in hertz, and `bend` is how many times higher it ends than it began.
