@@ -37,7 +37,7 @@ pub view Serving() {
 }
 
 view Order(feast: Feast) {
-  live cup = session.kitchen.cup.contents.portion()
+  live cup = session.kitchen.cup().contents.portion()
 
   <div class="order">
     <p id="wish" aria-live="polite">

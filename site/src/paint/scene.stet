@@ -44,8 +44,8 @@ fn draw_front_of_cup(pen: Pen, kitchen: Kitchen, tremor: Tremor) {
   }
 
   cup.draw_near_rim(pen)
-  froth.draw_head(pen, kitchen.cup, tremor, kitchen.seconds())
-  liquid.draw(pen, kitchen.cup, tremor, kitchen.seconds())
+  froth.draw_head(pen, kitchen.cup(), tremor, kitchen.seconds())
+  liquid.draw(pen, kitchen.cup(), tremor, kitchen.seconds())
   pen.restore()
 }
 

@@ -33,9 +33,9 @@ pub fn Tremors.of(self, glaze: Glaze) -> Tremor {
 }
 
 pub fn Tremors.step(edit self, kitchen: Kitchen, report: Report) {
-  @red.step(:red, kitchen.red, report, kitchen.ticks)
-  @blue.step(:blue, kitchen.blue, report, kitchen.ticks)
-  @cup.step(:cup, kitchen.cup, report, kitchen.ticks)
+  @red.step(:red, kitchen.jar(:red), report, kitchen.ticks)
+  @blue.step(:blue, kitchen.jar(:blue), report, kitchen.ticks)
+  @cup.step(:cup, kitchen.cup(), report, kitchen.ticks)
 }
 
 fn Tremor.step(edit self, vessel: Vessel, jar: Jar, report: Report, now: Int) {

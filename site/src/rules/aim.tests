@@ -140,8 +140,8 @@ test "a thick head narrows the green, and so slides into the other jar too" {
   }
 
   stance = stance_of(:red, each(90, 105, 120), true)
-  places = stance.green_places(bench.kitchen.red.contents)
-  expect bench.kitchen.red.contents.froth > 2000 and places.size > 100
+  places = stance.green_places(bench.kitchen.jar(:red).contents)
+  expect bench.kitchen.jar(:red).contents.froth > 2000 and places.size > 100
   bench.carry(stance, places[places.size - 1], 0)
   expect bench.hint() == :tip
 

@@ -83,5 +83,5 @@ pub fn Bench.pour_across(edit self) {
 // Fills the cup until it shows `units` or the jar is empty, and leaves the stream running.
 pub fn Bench.fill_to(edit self, units: Int) {
   @start_filling()
-  while @hand.is_filling() and @kitchen.cup.units() < units { _ = @step() }
+  while @hand.is_filling() and @kitchen.cup().units() < units { _ = @step() }
 }

@@ -7,6 +7,6 @@ test "in about a minute the cook raises a head that stands above the rim, and sp
     expect bench.kitchen.seconds() < 70.0
   }
 
-  expect cook.pours_begun == 5 and bench.kitchen.red.units() == 0 and bench.hand.grip is none
-  expect bench.kitchen.blue.froth_level() > 2.0 and bench.kitchen.tally().spilled < 80
+  expect cook.pours_begun == 5 and bench.kitchen.jar(:red).units() == 0 and bench.hand.grip is none
+  expect bench.kitchen.jar(:blue).froth_level() > 2.0 and bench.kitchen.tally().spilled < 80
 }

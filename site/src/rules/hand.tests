@@ -21,7 +21,7 @@ test "a press on the wall takes hold of nothing" {
 
 test "a jar is carried by the point that was pressed, and stays where it's let go" {
   bench = lifted(xy(-5.0, 60.0))
-  expect (bench.kitchen.red.pose().mouth - xy(-5.0, 70.6)).length() < 0.01
+  expect (bench.kitchen.jar(:red).pose().mouth - xy(-5.0, 70.6)).length() < 0.01
 }
 
 test "a jar can't be carried out of reach" {
@@ -74,7 +74,7 @@ test "a jar that has poured before, and is taken hold of twice, still tips towar
     bench.run_seconds(1)
   }
 
-  expect bench.kitchen.tally().spilled < 80 and bench.kitchen.red.units() == 0
+  expect bench.kitchen.tally().spilled < 80 and bench.kitchen.jar(:red).units() == 0
 }
 
 test "a steady pour goes there and back from any height, and loses under 1% to splashes" {
@@ -103,7 +103,7 @@ test "a steady pour can be made from the far side" {
   var bench = lifted(xy(40.0, 60.0))
   bench.start_pouring()
   bench.run_seconds(14)
-  expect bench.kitchen.blue.units() > 7980 and bench.kitchen.is_home(:red)
+  expect bench.kitchen.jar(:blue).units() > 7980 and bench.kitchen.is_home(:red)
 }
 
 test "a steady pour keeps its aim while the jar is raised and lowered" {
@@ -115,7 +115,7 @@ test "a steady pour keeps its aim while the jar is raised and lowered" {
   }
 
   bench.run_seconds(8)
-  expect bench.kitchen.blue.units() > 7950
+  expect bench.kitchen.jar(:blue).units() > 7950
 }
 
 test "stopping a pour rights the jar, and keeps it in the air with the rest" {
@@ -124,10 +124,11 @@ test "stopping a pour rights the jar, and keeps it in the air with the rest" {
   bench.run_seconds(5)
   bench.hand.stop_pouring()
   bench.run_seconds(2)
-  left = bench.kitchen.red.units()
+  left = bench.kitchen.jar(:red).units()
   bench.run_seconds(2)
-  expect 2000 < left < 7000 and bench.kitchen.red.units() == left
-  expect bench.kitchen.red.pose().mouth.y.is_near(60.0, 0.1) and bench.kitchen.tally().spilled < 10
+  expect 2000 < left < 7000 and bench.kitchen.jar(:red).units() == left
+  expect bench.kitchen.jar(:red).pose().mouth.y.is_near(60.0, 0.1)
+    and bench.kitchen.tally().spilled < 10
 }
 
 test "pouring from an empty jar puts it down, and takes the full one" {
@@ -138,7 +139,7 @@ test "pouring from an empty jar puts it down, and takes the full one" {
   bench.run_seconds(2)
   bench.start_pouring()
   bench.run_seconds(14)
-  expect bench.kitchen.blue.units() > 7980
+  expect bench.kitchen.jar(:blue).units() > 7980
 }
 
 test "a jar that's let go in the air stays there while the other is still on its way home" {
@@ -150,7 +151,7 @@ test "a jar that's let go in the air stays there while the other is still on its
   expect not bench.kitchen.is_home(:red)
   for _ in 0..120 {
     _ = bench.step()
-    expect bench.kitchen.blue.pose().mouth.y > 69.0
+    expect bench.kitchen.jar(:blue).pose().mouth.y > 69.0
   }
 }
 

@@ -53,21 +53,22 @@ pub fn hint_for(kitchen: Kitchen, hand: Hand) -> Hint {
 
   // A cup that the hint calls right does please.
   claim if result == :serve {
-    kitchen.waiting() is some(guest) and guest.remark_on(kitchen.cup.contents.portion()) == :pleased
+    kitchen.waiting() is some(guest)
+      and guest.remark_on(kitchen.cup().contents.portion()) == :pleased
   }
 
   // These are all the hints that send the person after more froth. None is given while the cup's
   // head, as it's shown, meets the wish of the guest who's waiting.
   claim if result is :froth | :froth_or_aim | :aim | :too_flat | :raise | :again | :again_at_top
       and kitchen.waiting() is some(guest) {
-    kitchen.cup.contents.froth < 95 + 100 * Int(guest)
+    kitchen.cup().contents.froth < 95 + 100 * Int(guest)
   }
 
   if kitchen.floor.count_units() == batch { return :all_spilled }
   match hand.mode {
     :by_hand => hint_by_hand(kitchen, hand)
     :pouring(_) => hint_under_pour(kitchen, hand)
-    :filling(_) => if kitchen.cup.units() < units_wanted { :filling } else { :filled }
+    :filling(_) => if kitchen.cup().units() < units_wanted { :filling } else { :filled }
   }
 }
 
@@ -77,7 +78,7 @@ fn hint_under_pour(kitchen: Kitchen, hand: Hand) -> Hint {
   if head_lacking(guest, kitchen) > 0 { return :raise }
 
   // The cup's head is enough, so all that it can lack is units.
-  if guest.remark_on(kitchen.cup.contents.portion()) == :pleased { return :serve }
+  if guest.remark_on(kitchen.cup().contents.portion()) == :pleased { return :serve }
   if kitchen.has_chocolate() { :fill } else { :last_cup }
 }
 
@@ -104,7 +105,7 @@ fn hint_at_rest(kitchen: Kitchen, hand: Hand) -> Hint {
 // This is none where the usual hints for pouring by hand will do.
 fn hint_at_feast(kitchen: Kitchen, hand: Hand, shown: Guide?) -> Hint? {
   guest = (try kitchen.feast).waiting() else return :feast_over
-  remark = guest.remark_on(kitchen.cup.contents.portion())
+  remark = guest.remark_on(kitchen.cup().contents.portion())
   if remark == :pleased { return :serve }
   if not kitchen.has_chocolate() { return :last_cup }
   if remark == :too_flat { return :too_flat }
@@ -123,7 +124,7 @@ fn can_go_higher(hand: Hand) -> Bool { hand.shown_height() < highest.to_int_clam
 
 // The millimeters by which the cup's head falls short of the guest's wish.
 fn head_lacking(guest: Guest, kitchen: Kitchen) -> Int {
-  guest.head_wanted - head_on(kitchen.cup.contents.portion())
+  guest.head_wanted - head_on(kitchen.cup().contents.portion())
 }
 
 // A rule of thumb, which hint.tests tries: a jar adds a centimeter to the cup's head for each 4% of

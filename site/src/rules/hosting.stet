@@ -38,10 +38,11 @@ pub fn Kitchen.choose(edit self, guest: Guest) {
 
 pub fn Kitchen.can_fill(self) -> Bool { @waiting() is not none and @has_chocolate() }
 
-pub fn Kitchen.can_serve(self) -> Bool { @waiting() is not none and @cup.units() > 0 }
+pub fn Kitchen.can_serve(self) -> Bool { @waiting() is not none and @vessels.cup.units() > 0 }
 
 pub fn Kitchen.serve(edit self, time: MonotonicTime) {
-  spec is_due = old @cup.units() > 0 and old @feast is some(was) and has_waited_a_second(was, time)
+  spec is_due =
+    old @vessels.cup.units() > 0 and old @feast is some(was) and has_waited_a_second(was, time)
 
   // The guest who's waiting gets exactly what's in the cup, if there's anything. A press that comes
   // too soon changes nothing, and so doesn't put off the next.
@@ -49,13 +50,13 @@ pub fn Kitchen.serve(edit self, time: MonotonicTime) {
     @feast is some(feast)
       and feast.cups[Int(guest)]?.time == time
       and feast.cup_of(guest) is some(given)
-      and given.liquid == old @cup.contents.liquid
-      and given.froth == old @cup.contents.froth
+      and given.liquid == old @vessels.cup.contents.liquid
+      and given.froth == old @vessels.cup.contents.froth
       and (every other: Guest {
         other == guest or feast.cup_of(other) == old @feast?.cup_of(other)
       })
-      and @served() == old @served() + old @cup.units()
-      and @cup.units() == 0
+      and @served() == old @served() + old @vessels.cup.units()
+      and @vessels.cup.units() == 0
   } else {
     identical(self, old self)
   }
@@ -63,14 +64,14 @@ pub fn Kitchen.serve(edit self, time: MonotonicTime) {
   // It's judged by that guest's wish, and a choice only lasts for the one cup.
   claim if old @waiting() is some(guest) and is_due {
     @feast is some(feast)
-      and feast.remark_of(guest) == guest.remark_on(old @cup.contents.portion())
+      and feast.remark_of(guest) == guest.remark_on(old @vessels.cup.contents.portion())
       and is_usual_turn(feast)
   }
 
   if @can_serve() and edit @feast is some(feast) and not feast.has_just_served(time) {
-    feast.serve(@cup.contents.portion(), time)
+    feast.serve(@vessels.cup.contents.portion(), time)
     feast.end_if_due(@floor.count_units(), @ticks)
-    @cup = empty_cup()
+    @vessels.cup = empty_cup()
   }
 }
 

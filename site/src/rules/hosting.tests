@@ -1,11 +1,15 @@
 import ./contents { Portion }
 import ./space { ticks_per_second, xy }
 
+fn with_red_liquid(kitchen: Kitchen, liquid: Size) -> Vessels {
+  Vessels { ..kitchen.vessels, red: Jar(Glaze.red.home(), Contents(liquid)) }
+}
+
 // A kitchen whose guests have just been called, with `spilled` on the floor.
 fn after_spilling(spilled: Size) -> Kitchen {
   var floor = Floor()
   floor.spill(-40.0, spilled)
-  var kitchen = Kitchen { ..Kitchen(), red: Jar(Glaze.red.home(), Contents(8000 - spilled)), floor }
+  var kitchen = Kitchen { vessels: with_red_liquid(Kitchen(), 8000 - spilled), floor }
   hold(edit kitchen, none, seconds: 3)
   kitchen.call_guests()
   kitchen
@@ -15,7 +19,7 @@ fn after_spilling(spilled: Size) -> Kitchen {
 fn ladle(edit kitchen: Kitchen, portion: Portion, x: F64 = 0.0) {
   kitchen = Kitchen {
     ..kitchen,
-    red: Jar(Glaze.red.home(), Contents(kitchen.red.units() - portion.units())),
+    vessels: with_red_liquid(kitchen, kitchen.jar(:red).units() - portion.units()),
     drops: [Drop { portion, form: :bead, position: xy(x, 0.1), velocity: xy(0.0, -50.0), born: 0 }],
   }
 

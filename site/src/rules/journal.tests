@@ -103,7 +103,7 @@ test "a slop is listed with its own spills, and the stream that it cut off with 
   [slop, stream] = bench.journal.pours else panic("there should be two pours")
   expect (slop.from, slop.units, slop.spilled, slop.whipped) == (:blue, 12, 12, 0)
   expect stream.spilled == bench.kitchen.tally().spilled - 12 > 550
-  expect stream.units == 8000 - bench.kitchen.red.units()
+  expect stream.units == 8000 - bench.kitchen.jar(:red).units()
 }
 
 // A brisk person has a second pour under way before the first has landed.

@@ -17,6 +17,7 @@ import ./pace
 import ./space { tick }
 import ./stream
 import ./vessel { Vessel }
+import ./vessels { Vessels }
 
 part hosting, ledger
 
@@ -27,9 +28,7 @@ pub const batch = 8000
 pub data Report { poured: List<Drop> = [], landings: List<Landing> = [] }
 
 pub type Kitchen {
-  pub readonly red: Jar,
-  pub readonly blue: Jar,
-  pub readonly cup: Jar = empty_cup(),
+  pub readonly vessels: Vessels,
   pub readonly feast: Feast? = none,
   pub readonly drops: List<Drop> = [],
   pub readonly floor: Floor = Floor(),
@@ -37,16 +36,10 @@ pub type Kitchen {
   numbering: Numbering = Numbering(),
 }
   // No unit of chocolate is ever made or lost.
-  claim @red.units()
-      + @blue.units()
-      + @cup.units()
-      + stream.units(@drops)
-      + @floor.units()
-      + @served()
-    == batch
+  claim @vessels.units() + stream.units(@drops) + @floor.units() + @served() == batch
 
   // The cup is only set out once the guests have been called.
-  claim if @feast is none { @cup.units() == 0 }
+  claim if @feast is none { @vessels.cup.units() == 0 }
 
   // A feast is over just when all five have been served, or more than 6,800 units have gone.
   claim if @feast is some(feast) {
@@ -66,26 +59,25 @@ pub type Kitchen {
   claim every method { keeps_its_past(old @feast, @feast) }
 
 pub fn Kitchen.new() -> Kitchen {
-  Kitchen { red: Jar(Glaze.red.home(), Contents(batch)), blue: Jar(Glaze.blue.home(), Contents(0)) }
+  (red, blue) = (Jar(Glaze.red.home(), Contents(batch)), Jar(Glaze.blue.home(), Contents(0)))
+  Kitchen { vessels: Vessels { red, blue } }
 }
 
 pub fn Kitchen.jar(self, glaze: Glaze) -> read Jar {
-  if glaze == :red { @red } else { @blue }
+  if glaze == :red { @vessels.red } else { @vessels.blue }
 }
 
-pub fn Kitchen.vessel(self, vessel: Vessel) -> read Jar {
-  if vessel.glaze() is some(glaze) { @jar(glaze) } else { @cup }
-}
+pub fn Kitchen.cup(self) -> read Jar { @vessels.cup }
 
 pub fn Kitchen.fuller_jar(self) -> Glaze {
-  if @blue.units() > @red.units() { :blue } else { :red }
+  if @vessels.blue.units() > @vessels.red.units() { :blue } else { :red }
 }
 
 pub fn Kitchen.lower_jar(self) -> Glaze {
-  if @blue.pose().mouth.y < @red.pose().mouth.y { :blue } else { :red }
+  if @vessels.blue.pose().mouth.y < @vessels.red.pose().mouth.y { :blue } else { :red }
 }
 
-pub fn Kitchen.has_chocolate(self) -> Bool { @red.units() + @blue.units() > 0 }
+pub fn Kitchen.has_chocolate(self) -> Bool { @vessels.red.units() + @vessels.blue.units() > 0 }
 
 pub fn Kitchen.is_home(self, glaze: Glaze) -> Bool {
   (@jar(glaze).pose().mouth - glaze.home().mouth).length() < 2.0
@@ -94,25 +86,28 @@ pub fn Kitchen.is_home(self, glaze: Glaze) -> Bool {
 pub fn Kitchen.seconds(self) -> F64 { F64(@ticks) * tick }
 
 // The froth on both jars together.
-pub fn Kitchen.head_units(self) -> Size { @red.contents.froth + @blue.contents.froth }
+pub fn Kitchen.head_units(self) -> Size {
+  @vessels.red.contents.froth + @vessels.blue.contents.froth
+}
 
 pub fn Kitchen.step(edit self, grip: Grip?) -> Report {
-  claim laws.keeps_what_is_below_its_lip(old @red, @red)
-  claim laws.keeps_what_is_below_its_lip(old @blue, @blue)
-  claim laws.keeps_what_is_below_its_lip(old @cup, @cup)
+  claim every vessel: Vessel {
+    laws.keeps_what_is_below_its_lip(old @vessels.of(vessel), @vessels.of(vessel))
+  }
 
   // That holds of what leaves it too, so a leak can't hide behind what lands in the same tick.
-  claim laws.pours_by_its_level(old @red, :red, result.poured)
-  claim laws.pours_by_its_level(old @blue, :blue, result.poured)
-  claim laws.pours_by_its_level(old @cup, :cup, result.poured)
+  claim every vessel: Vessel {
+    laws.pours_by_its_level(old @vessels.of(vessel), vessel, result.poured)
+  }
 
   // Each of them ends with just what the froth's formula gives, and the report says what that made.
-  claim laws.is_accounted_for(old @red, @red, :red, result)
-  claim laws.is_accounted_for(old @blue, @blue, :blue, result)
-  claim laws.is_accounted_for(old @cup, @cup, :cup, result)
+  claim every vessel: Vessel {
+    laws.is_accounted_for(old @vessels.of(vessel), @vessels.of(vessel), vessel, result)
+  }
 
   // All new froth, wherever it is, comes from a fast landing in a jar or the cup.
-  claim @all_froth() <= old @all_froth() + laws.whipped_by(result.landings)
+  claim @vessels.froth() + stream.froth(@drops)
+    <= old @vessels.froth() + stream.froth(old @drops) + laws.whipped_by(result.landings)
   claim every landing in result.landings { laws.is_fair(landing) }
 
   // Froth that lands was froth in the air, so none can appear under another name.
@@ -134,28 +129,25 @@ pub fn Kitchen.step(edit self, grip: Grip?) -> Report {
 
   @numbering.watch(grip, @ticks)
   (red_handling, blue_handling) = (@handling(:red, grip), @handling(:blue, grip))
-  poured = pour(edit @red, :red, red_handling, edit @numbering, @ticks)
-    + pour(edit @blue, :blue, blue_handling, edit @numbering, @ticks)
-    + pour(edit @cup, :cup, :standing, edit @numbering, @ticks)
-  prove account.of(@red.contents) == account.of(old @red.contents).after_pouring(:red, poured)
-  prove account.of(@blue.contents) == account.of(old @blue.contents).after_pouring(:blue, poured)
-  prove account.of(@cup.contents) == account.of(old @cup.contents).after_pouring(:cup, poured)
+  poured = pour(edit @vessels.red, :red, red_handling, edit @numbering, @ticks)
+    + pour(edit @vessels.blue, :blue, blue_handling, edit @numbering, @ticks)
+    + pour(edit @vessels.cup, :cup, :standing, edit @numbering, @ticks)
+  prove every vessel: Vessel {
+    account.of(@vessels.of(vessel).contents)
+      == account.of(old @vessels.of(vessel).contents).after_pouring(vessel, poured)
+  }
+
   falling = stream.fall(@drops, F64(@ticks) * tick)
-  (airborne, landings) =
-    land(falling, edit @red, edit @blue, edit @cup, @feast is not none, edit @floor, @ticks)
+  (airborne, landings) = land(falling, edit @vessels, @feast is not none, edit @floor, @ticks)
   @drops = airborne + poured
-  carry(edit @red, :red, grip)
-  carry(edit @blue, :blue, grip)
-  @red.drain()
-  @blue.drain()
-  @cup.drain()
+  carry(edit @vessels.red, :red, grip)
+  carry(edit @vessels.blue, :blue, grip)
+  @vessels.red.drain()
+  @vessels.blue.drain()
+  @vessels.cup.drain()
   @ticks += 1
   if edit @feast is some(feast) { feast.end_if_due(@floor.count_units(), @ticks) }
   Report { poured, landings }
-}
-
-spec fn Kitchen.all_froth(self) -> Int {
-  @red.contents.froth + @blue.contents.froth + @cup.contents.froth + stream.froth(@drops)
 }
 
 fn Kitchen.handling(self, glaze: Glaze, grip: Grip?) -> Handling {

@@ -32,20 +32,20 @@ fn after_pour(height: F64) -> Kitchen {
 test "left alone, nothing stirs" {
   var kitchen = Kitchen()
   hold(edit kitchen, none, seconds: 2)
-  expect kitchen.red.contents.liquid == 8000
-  expect (kitchen.red.pose().mouth - Glaze.red.home().mouth).length() < 1e-9
+  expect kitchen.jar(:red).contents.liquid == 8000
+  expect (kitchen.jar(:red).pose().mouth - Glaze.red.home().mouth).length() < 1e-9
 }
 
 test "a low pour moves everything across, and raises hardly any froth" {
   kitchen = after_pour(28.0)
-  expect kitchen.blue.units() == 8000
+  expect kitchen.jar(:blue).units() == 8000
 
   // The first 60% falls far enough to trap air, at about 13 cm/s above gentle, which makes 35.
-  expect 28 < kitchen.blue.contents.froth < 42
+  expect 28 < kitchen.jar(:blue).contents.froth < 42
 }
 
 test "the higher the pour, the more froth" {
-  froth = [45.0, 75.0, 120.0].map(height => after_pour(height).blue.contents.froth)
+  froth = [45.0, 75.0, 120.0].map(height => after_pour(height).jar(:blue).contents.froth)
   expect 100 < froth[0] < froth[1] < froth[2]
 
   // From 120 cm it falls about 112, and lands at 342 cm/s. So 7,800 units that land in liquid make
@@ -61,12 +61,12 @@ test "a pour that misses is all on the floor, and makes no froth" {
 
 test "the head slides across with the next pour" {
   var kitchen = after_pour(120.0)
-  head = kitchen.blue.contents.froth
+  head = kitchen.jar(:blue).contents.froth
   pour_across(edit kitchen, :blue, 28.0)
 
   // A low pour adds next to nothing, and 13 seconds drain 23% of what there was.
-  expect kitchen.blue.units() == 0
-  expect head * 75 / 100 < kitchen.red.contents.froth < head * 83 / 100
+  expect kitchen.jar(:blue).units() == 0
+  expect head * 75 / 100 < kitchen.jar(:red).contents.froth < head * 83 / 100
 }
 
 test "a jar that's put down in the middle of a pour goes home without spilling" {
@@ -78,8 +78,8 @@ test "a jar that's put down in the middle of a pour goes home without spilling" 
   }
 
   hold(edit kitchen, none, seconds: 4)
-  expect kitchen.blue.units() > 1000 and kitchen.tally().spilled == 0
-  expect (kitchen.red.pose().mouth - Glaze.red.home().mouth).length() < 0.01
+  expect kitchen.jar(:blue).units() > 1000 and kitchen.tally().spilled == 0
+  expect (kitchen.jar(:red).pose().mouth - Glaze.red.home().mouth).length() < 0.01
 }
 
 type Across = Int where -60 <= it <= 60
@@ -96,7 +96,7 @@ test "however the jars are thrown about, all that's in the air comes down" (jerk
 
   hold(edit kitchen, none, seconds: 5)
   expect kitchen.drops.is_empty()
-  expect kitchen.red.units() + kitchen.blue.units() + kitchen.tally().spilled == 8000
+  expect kitchen.jar(:red).units() + kitchen.jar(:blue).units() + kitchen.tally().spilled == 8000
   for glaze in Glaze.all {
     expect (kitchen.jar(glaze).pose().mouth - glaze.home().mouth).length() < 0.01
   }
@@ -108,8 +108,10 @@ test "however the jars are thrown about, all that's in the air comes down" (jerk
 fn with_bead(position: Vector, velocity: Vector) -> Kitchen {
   bead = Drop { portion: Portion { liquid: 200 }, form: :bead, position, velocity, born: 0 }
   Kitchen {
-    red: Jar(Glaze.red.home(), Contents(3900)),
-    blue: Jar(Glaze.blue.home(), Contents(3900)),
+    vessels: Vessels {
+      red: Jar(Glaze.red.home(), Contents(3900)),
+      blue: Jar(Glaze.blue.home(), Contents(3900)),
+    },
     drops: [bead],
   }
 }
@@ -167,8 +169,10 @@ test "the cup froths and drains as a jar does, and its head isn't counted with t
   }
 
   var kitchen = Kitchen {
-    red: Jar(Glaze.red.home(), Contents(6000)),
-    blue: Jar(Glaze.blue.home(), Contents(0)),
+    vessels: Vessels {
+      red: Jar(Glaze.red.home(), Contents(6000)),
+      blue: Jar(Glaze.blue.home(), Contents(0)),
+    },
     drops: [first, Drop { ..first, position: xy(-2.0, 102.0) }],
   }
 
@@ -178,7 +182,7 @@ test "the cup froths and drains as a jar does, and its head isn't counted with t
   // It falls 98.5 cm and lands at 320 cm/s, and 1,000 × (320 - 140) / 1,800 is 100.
   expect 98 <= first_landing(edit kitchen).whipped <= 102 and kitchen.head_units() == 0
   hold(edit kitchen, none, seconds: 10)
-  expect 78 <= kitchen.cup.contents.froth <= 82 and kitchen.tally().cup >= 1999
+  expect 78 <= kitchen.cup().contents.froth <= 82 and kitchen.tally().cup >= 1999
 }
 
 test "a jar that's swung up at a drop adds its own speed" {
@@ -189,7 +193,7 @@ test "a jar that's swung up at a drop adds its own speed" {
   // The jar is still moving at about 200 cm/s, and the drop alone would be too gentle to froth.
   falling_speed = 520.0 * kitchen.seconds()
   expect falling_speed < 60.0 and landing.vessel == :red and landing.whipped > 0
-  expect F64(landing.speed).is_near(falling_speed + kitchen.red.velocity().y, 10.0)
+  expect F64(landing.speed).is_near(falling_speed + kitchen.jar(:red).velocity().y, 10.0)
 }
 
 test "a jar that's swung under its own stream catches it" {

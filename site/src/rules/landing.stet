@@ -5,9 +5,12 @@ import ./drop { Drop }
 import ./floor { Floor }
 import ./impact
 import ./jar { Jar }
-import ./laws { froth_landed, has_received, is_fair, landed_from, spilled_by, whipped_by }
+import ./laws {
+  froth_landed, has_lost_nothing, has_received, is_fair, landed_from, spilled_by, whipped_by,
+}
 import ./stream
 import ./vessel { Vessel }
+import ./vessels { Vessels }
 
 // A drop's arrival in a jar or the cup, or on the floor if `vessel` is none. `whipped` is the new
 // froth that it made.
@@ -23,36 +26,25 @@ pub data Landing {
 // Puts each drop that has landed where it belongs, and returns those that are still in the air.
 pub fn land(
   drops: [Drop],
-  edit red: Jar,
-  edit blue: Jar,
-  edit cup: Jar,
+  edit vessels: Vessels,
   has_cup: Bool,
   edit floor: Floor,
   now: Int,
 ) -> (List<Drop>, List<Landing>) {
-  claim red.units() + blue.units() + cup.units() + floor.units() + stream.units(result.0)
-    == old red.units()
-      + old blue.units()
-      + old cup.units()
-      + old floor.units()
-      + stream.units(drops)
-  claim red.units() >= old red.units() and blue.units() >= old blue.units()
-  claim red.contents.liquid >= old red.contents.liquid
-  claim blue.contents.liquid >= old blue.contents.liquid
-  claim cup.units() >= old cup.units() and cup.contents.liquid >= old cup.contents.liquid
-  claim if not has_cup { cup.units() == old cup.units() }
+  claim vessels.units() + floor.units() + stream.units(result.0)
+    == old vessels.units() + old floor.units() + stream.units(drops)
+  claim every vessel: Vessel { has_lost_nothing(old vessels.of(vessel), vessels.of(vessel)) }
+  claim if not has_cup { vessels.cup.units() == old vessels.cup.units() }
   claim floor.units() >= old floor.units()
   claim floor.units() == old floor.units() + spilled_by(result.1)
   claim stream.froth(result.0) + froth_landed(result.1) == stream.froth(drops)
-  claim red.contents.froth + blue.contents.froth + cup.contents.froth + stream.froth(result.0)
-    <= old red.contents.froth
-      + old blue.contents.froth
-      + old cup.contents.froth
-      + stream.froth(drops)
-      + whipped_by(result.1)
+  claim vessels.froth() + stream.froth(result.0)
+    <= old vessels.froth() + stream.froth(drops) + whipped_by(result.1)
   claim every landing in result.1 { is_fair(landing) }
-  claim has_received(old red, red, :red, result.1) and has_received(old blue, blue, :blue, result.1)
-  claim has_received(old cup, cup, :cup, result.1)
+  claim every vessel: Vessel {
+    has_received(old vessels.of(vessel), vessels.of(vessel), vessel, result.1)
+  }
+
   claim every number: Int? {
     stream.units_from(number, result.0) + landed_from(number, result.1)
       == stream.units_from(number, drops)
@@ -60,33 +52,24 @@ pub fn land(
 
   var airborne = List<Drop>(), landings = List<Landing>()
   for i, falling in drops {
-    invariant red.units() + blue.units() + cup.units() + floor.units() + stream.units(airborne)
-      == old red.units()
-        + old blue.units()
-        + old cup.units()
-        + old floor.units()
-        + stream.units(drops[..i])
-    invariant red.contents.froth + blue.contents.froth + cup.contents.froth + stream.froth(airborne)
-      <= old (red.contents.froth + blue.contents.froth + cup.contents.froth)
-        + stream.froth(drops[..i])
-        + whipped_by(landings)
+    invariant vessels.units() + floor.units() + stream.units(airborne)
+      == old vessels.units() + old floor.units() + stream.units(drops[..i])
+    invariant vessels.froth() + stream.froth(airborne)
+      <= old vessels.froth() + stream.froth(drops[..i]) + whipped_by(landings)
     invariant floor.units() == old floor.units() + spilled_by(landings)
     invariant stream.froth(airborne) + froth_landed(landings) == stream.froth(drops[..i])
-    invariant has_received(old red, red, :red, landings)
-    invariant has_received(old blue, blue, :blue, landings)
-    invariant has_received(old cup, cup, :cup, landings)
+    invariant every vessel: Vessel {
+      has_received(old vessels.of(vessel), vessels.of(vessel), vessel, landings)
+    }
+
     invariant every number: Int? {
       stream.units_from(number, airborne) + landed_from(number, landings)
         == stream.units_from(number, drops[..i])
     }
 
     var drop = copy falling
-    if not impact.is_leaving(drop, red, :red) and impact.meet(edit drop, red) {
-      landings.push(land_in_jar(drop, edit red, :red, edit airborne, now))
-    } else if not impact.is_leaving(drop, blue, :blue) and impact.meet(edit drop, blue) {
-      landings.push(land_in_jar(drop, edit blue, :blue, edit airborne, now))
-    } else if has_cup and not impact.is_leaving(drop, cup, :cup) and impact.meet(edit drop, cup) {
-      landings.push(land_in_jar(drop, edit cup, :cup, edit airborne, now))
+    if meet_vessels(edit drop, vessels, has_cup) is some(vessel) {
+      landings.push(land_in_vessel(drop, edit vessels.of(vessel), vessel, edit airborne, now))
     } else if drop.position.y <= 0.0 {
       landings.push(land_on_floor(drop, edit floor, edit airborne, now))
     } else {
@@ -97,7 +80,22 @@ pub fn land(
   (airborne, landings)
 }
 
-fn land_in_jar(
+// Turns the drop aside at any wall that it has hit, and returns the first vessel that it's landed
+// in.
+fn meet_vessels(edit drop: Drop, vessels: Vessels, has_cup: Bool) -> Vessel? {
+  claim drop.portion == old drop.portion and drop.pour == old drop.pour
+  claim has_cup or result != :cup
+
+  for vessel in Vessel.all {
+    if vessel == :cup and not has_cup { continue }
+    jar = vessels.of(vessel)
+    if not impact.is_leaving(drop, jar, vessel) and impact.meet(edit drop, jar) { return vessel }
+  }
+
+  none
+}
+
+fn land_in_vessel(
   drop: Drop,
   edit jar: Jar,
   vessel: Vessel,
@@ -106,7 +104,7 @@ fn land_in_jar(
 ) -> Landing {
   claim jar.units() + stream.units(airborne)
     == old jar.units() + stream.units(old airborne) + drop.units()
-  claim jar.units() >= old jar.units() and jar.contents.liquid >= old jar.contents.liquid
+  claim has_lost_nothing(old jar, jar)
   claim jar.contents.froth + stream.froth(airborne)
     == old jar.contents.froth + stream.froth(old airborne) + drop.portion.froth + result.whipped
   claim is_fair(result) and result.vessel == vessel and result.portion.froth == drop.portion.froth

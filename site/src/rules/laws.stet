@@ -36,6 +36,10 @@ pub spec fn has_received(before: Jar, after: Jar, vessel: Vessel, landings: [Lan
     and opening.agrees_with(vessel, landings)
 }
 
+pub spec fn has_lost_nothing(before: Jar, after: Jar) -> Bool {
+  after.units() >= before.units() and after.contents.liquid >= before.contents.liquid
+}
+
 pub spec fn whipped_by(landings: [Landing]) -> Int { landings.sum(landing => landing.whipped) }
 
 pub spec fn froth_landed(landings: [Landing]) -> Int {

@@ -21,17 +21,18 @@ pub fn Kitchen.tally(self) -> Tally {
       + result.cup
       + result.served
     == batch
-  claim result.red == @red.contents.liquid and result.blue == @blue.contents.liquid
+  claim result.red == @vessels.red.contents.liquid and result.blue == @vessels.blue.contents.liquid
   claim result.falling == stream.units(@drops) and result.spilled == @floor.units()
-  claim result.cup == @cup.contents.liquid + @cup.contents.froth and result.served == @served()
+  claim result.cup == @vessels.cup.contents.liquid + @vessels.cup.contents.froth
+    and result.served == @served()
 
   Tally {
-    red: @red.contents.liquid,
-    blue: @blue.contents.liquid,
+    red: @vessels.red.contents.liquid,
+    blue: @vessels.blue.contents.liquid,
     froth: @head_units(),
     falling: @drops.sum(drop => drop.portion.liquid + drop.portion.froth),
     spilled: @floor.count_units(),
-    cup: @cup.units(),
+    cup: @vessels.cup.units(),
     served: @feast?.count_served() else 0,
   }
 }

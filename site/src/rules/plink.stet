@@ -15,8 +15,8 @@ pub fn plink_of(landing: Landing, kitchen: Kitchen) -> Plink? {
   variety = Purpose.plink_pitch.chance(kitchen.ticks)
 
   // The floor and a dry jar give a dull pat. A pool rings, and its note rises as the jar fills.
-  if landing.vessel is some(vessel) and kitchen.vessel(vessel).contents.has_pool() {
-    fullness = F64(kitchen.vessel(vessel).units()) / F64(batch)
+  if landing.vessel is some(vessel) and kitchen.vessels.of(vessel).contents.has_pool() {
+    fullness = F64(kitchen.vessels.of(vessel).units()) / F64(batch)
     pitch = (260.0 + 380.0 * fullness) * (1.0 + 1.3 * variety * variety)
     Plink { pitch, bend: 1.6, loudness, seconds: 0.07 }
   } else {

@@ -11,7 +11,7 @@ test "the cup fills at about 400 units a second from 30 cm, whatever the head" {
   bench.fill_to(300)
   before = bench.kitchen.tally()
   bench.run_ticks(240)
-  expect 720 < bench.kitchen.cup.units() - before.cup < 900
+  expect 720 < bench.kitchen.cup().units() - before.cup < 900
   expect bench.kitchen.jar(glaze).lip().y.is_near(30.0, 0.1)
   expect bench.kitchen.tally().spilled == before.spilled and bench.hand.shown_height() == 120
 }
@@ -34,7 +34,7 @@ test "wherever a jar is held, it fills the cup, goes home and leaves Height alon
   bench.fill_to(1200)
   bench.hand.put_down()
   bench.run_ticks(240)
-  expect 1200 < bench.kitchen.cup.units() < 1400 and bench.kitchen.tally().spilled - spilled < 30
+  expect 1200 < bench.kitchen.cup().units() < 1400 and bench.kitchen.tally().spilled - spilled < 30
   expect bench.kitchen.is_home(glaze) and bench.hand.shown_height() == height
 }
 
@@ -57,7 +57,7 @@ test "Height and a touch on the jar don't move it while it fills the cup" {
   bench.run_ticks(10)
   bench.hand.release()
   bench.run_ticks(240)
-  expect bench.hand.is_filling() and bench.kitchen.red.lip().y.is_near(30.0, 0.1)
+  expect bench.hand.is_filling() and bench.kitchen.jar(:red).lip().y.is_near(30.0, 0.1)
   expect bench.hand.shown_height() == 95 and bench.kitchen.tally().spilled == 0
 }
 
@@ -88,11 +88,11 @@ test "any drag does to Pour just what Height would, and does nothing to Fill the
     bench.run_ticks(tug.ticks)
     plain.run_ticks(tug.ticks)
     if tug.lets_go { bench.hand.release() }
-    expect bench.kitchen.red.pose() == plain.kitchen.red.pose()
+    expect bench.kitchen.jar(:red).pose() == plain.kitchen.jar(:red).pose()
     expect bench.hand.is_steered() and bench.hand.shown_height() == plain.hand.shown_height()
   }
 
-  while bench.hand.is_steered() and bench.kitchen.cup.units() < 1200 { bench.run_ticks(1) }
+  while bench.hand.is_steered() and bench.kitchen.cup().units() < 1200 { bench.run_ticks(1) }
   expect bench.kitchen.tally().spilled < if button == :pour { 100 } else { 50 }
 }
 
@@ -101,7 +101,7 @@ test "the bead, the wheel, a step sideways and Stop take over under a drag, and 
   var bench = Bench.at_feast()
   start(edit bench, button, 360)
   _ = grab_red(edit bench)
-  wandered = bench.kitchen.red.pose().to_room(xy(0.0, -10.0)) + xy(-20.0, 15.0)
+  wandered = bench.kitchen.jar(:red).pose().to_room(xy(0.0, -10.0)) + xy(-20.0, 15.0)
 
   // The page says where the pointer is in every frame.
   for _ in 0..120 {
@@ -109,20 +109,20 @@ test "the bead, the wheel, a step sideways and Stop take over under a drag, and 
     bench.run_ticks(1)
   }
 
-  mouth = bench.kitchen.red.pose().mouth
+  mouth = bench.kitchen.jar(:red).pose().mouth
   bench.make(each(Move.grab_bead, :tip(-1), :nudge(1, 0), :stop))
   expect not bench.hand.is_steered()
   if bench.hand.drag is some(:bead(_)) { return }
   for step in [xy(0.0, 0.0), xy(-3.0, 4.0)] {
     bench.hand.drag_to(wandered + step)
     bench.run_ticks(120)
-    expect (bench.kitchen.red.pose().mouth - (mouth + step)).length() < 0.1
+    expect (bench.kitchen.jar(:red).pose().mouth - (mouth + step)).length() < 0.1
   }
 }
 
 // Returns how far below the mouth the press is.
 fn grab_red(edit bench: Bench) -> F64 {
-  place = bench.kitchen.red.pose()
+  place = bench.kitchen.jar(:red).pose()
   point = place.to_room(xy(0.0, -10.0))
   expect bench.hand.press(bench.kitchen, point, 0.0)
   place.mouth.y - point.y
@@ -142,9 +142,9 @@ test "Pour and Fill the cup take over from each other, without a trail of spills
   bench.fill_to(600)
   bench.start_pouring()
   bench.run_ticks(360)
-  expect bench.kitchen.red.lip().y.is_near(height, 0.1)
+  expect bench.kitchen.jar(:red).lip().y.is_near(height, 0.1)
   bench.run_ticks(1200)
-  expect bench.kitchen.red.units() == 0 and 600 < bench.kitchen.cup.units() < 800
+  expect bench.kitchen.jar(:red).units() == 0 and 600 < bench.kitchen.cup().units() < 800
   expect bench.kitchen.tally().spilled < 30
 }
 
@@ -161,8 +161,10 @@ test "filling needs a feast, and stops when that ends" {
 
   bench.run_ticks(240)
   bench.start_filling()
-  expect bench.hand.grip is none and bench.kitchen.is_home(:red) and bench.kitchen.red.units() > 900
-  expect bench.kitchen.cup.units() > 0 and not bench.kitchen.can_serve()
+  expect bench.hand.grip is none
+    and bench.kitchen.is_home(:red)
+    and bench.kitchen.jar(:red).units() > 900
+  expect bench.kitchen.cup().units() > 0 and not bench.kitchen.can_serve()
 }
 
 // The remarks at a feast with this many pours before each guest, and `pause` ticks between steps.
@@ -178,7 +180,7 @@ fn remarks_after(pours: [Int], stop_at: Int, pause: Int) -> List<Text> {
     bench.fill_to(stop_at)
     bench.hand.put_down()
     bench.run_ticks(60)
-    expect 1250 <= bench.kitchen.cup.units() <= 1400
+    expect 1250 <= bench.kitchen.cup().units() <= 1400
     bench.serve()
     bench.run_ticks(pause)
   }
