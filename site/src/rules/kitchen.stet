@@ -142,9 +142,7 @@ pub fn Kitchen.step(edit self, grip: Grip?) -> Report {
   @drops = airborne + poured
   carry(edit @vessels.red, :red, grip)
   carry(edit @vessels.blue, :blue, grip)
-  @vessels.red.drain()
-  @vessels.blue.drain()
-  @vessels.cup.drain()
+  @vessels.drain()
   @ticks += 1
   if edit @feast is some(feast) { feast.end_if_due(@floor.count_units(), @ticks) }
   Report { poured, landings }
