@@ -1,8 +1,29 @@
-import test_tabs { wait }
+import test_tabs { becomes_true, wait }
+import ./feast_helpers { guests, order }
 import ./helpers { camera_for, hint, is_chocolate, is_froth, jars, ledger, lift, open_page, tip }
 import ./rules/space { xy }
 
 with test_tabs
+
+test "README.md's example pleases the farmer, with or without a pause after each step" {
+  set_time_limit(120s)
+  pause = each(0s, 3s)
+  tab = open_page()
+  tab.type("Height", "120")
+  wait(pause)
+  tab.click("Pour")
+  expect becomes_true(12s, () => tab.is_visible("Pour"))
+  wait(pause)
+  tab.click("Call the guests")
+  expect order(tab)[0] == "The farmer wants 1,200 units, head 1.0 cm"
+  wait(pause)
+  tab.click("Fill the cup")
+  expect becomes_true(15s, () => ledger(tab).cup >= 1200)
+  tab.click("Fill the cup")
+  wait(pause)
+  tab.click("Serve")
+  expect guests(tab)[0].starts_with("Farmer") and guests(tab)[0].ends_with("Pleased")
+}
 
 test "the red jar starts with 12.5 cm of chocolate, and the blue one is empty" {
   tab = open_page()
