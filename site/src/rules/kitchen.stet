@@ -19,6 +19,7 @@ import ./stream
 import ./vessel { Vessel }
 import ./vessels { Vessels }
 
+// These have the kitchen's methods for a feast and for the ledger.
 part hosting, ledger
 
 // The Maya counted cacao by the pik, which is 8,000 beans.
